@@ -1,0 +1,40 @@
+# Notes
+
+## Open questions
+- **What if "fewest teams first" and "across branches" disagree?** They do when everyone who is next in line is from one branch. The game exists to introduce relatives, so the last place then goes to whoever is next in line from another branch, even if they've been on more teams. That's the only way to be passed over.
+- **What if a team member never turns up?** A clue arrives in a sealed envelope. While it's sealed, an organizer can pass it to the next in line. An opened one never moves, since two people would then have read it. The organizer can send the team a hint instead.
+- **May organizers read the clues?** Yes, since they write them. So anyone who has ever been an organizer is never dealt in.
+- **Who is the "everyone" that reads the book?** Everyone in the family who has been let in, and not the public.
+
+## Rules that always hold
+There are visitors, newcomers, relatives and organizers.
+
+| Who | May see | May do |
+|-|-|-|
+| A visitor | The sign-in form | Ask to join |
+| A newcomer | That they're waiting | Change their password |
+| A relative | The countdown, the family, the book, who is on each team, and their own teams' riddles | Open their own envelope, answer for their team, say how to reach them, and write in the book's margins |
+| An organizer | Everything | Set the birthday, let people in, note their branches, write and deal riddles, and help teams |
+
+Clues and stories
+1. Until a riddle is solved, each clue is shown to just one team member, and no other relative.
+2. Nobody holds two clues to one riddle.
+3. An opened envelope never changes hands, and a riddle's clues don't change while it's being played.
+4. Until a riddle is solved, only organizers see its answers, its story and its photo.
+5. A solved riddle stays solved, and the whole family can read its story.
+
+Dealing
+
+6. Nobody is dealt a riddle that they're marked as knowing.
+7. Nobody is passed over for someone who has been on more teams, unless the team would otherwise be from one branch.
+8. A team is dealt from at least two branches, with one member for each clue.
+9. Only relatives who have joined, have a branch and aren't sitting out are dealt in. Organizers never are.
+
+Who may change what
+
+10. Only an organizer sets the birthday, lets people in, notes branches, or writes, deals and hints at riddles.
+11. Only its holder opens an envelope.
+12. Only a team member who has opened their envelope can answer, and only in their own name.
+13. A riddle is solved only by a right answer from its team, or by one of the team's answers that an organizer accepts.
+14. Nobody writes in the margins under someone else's name.
+15. Someone who hasn't been let in, or has been removed, sees nothing of the family.
