@@ -2,7 +2,7 @@
 // user themselves.
 import calls
 import server/backend { User }
-import ./family_rows { Relative }
+import ./family_rows { Branch, Relative }
 import ./roles
 import ./state { State }
 
@@ -32,5 +32,13 @@ pub fn family(db: State, _viewer: Viewer) -> Map<Text, Relative> {
 }
 
 pub fn name_of(db: State, _viewer: Viewer, id: Str) -> Text {
-  db.relatives.get(id)?.name else "A relative"
+  db.relatives.get(id)?.profile.name else "A relative"
+}
+
+pub fn branch_of(db: State, _viewer: Viewer, id: Str) -> Text? { db.relatives.get(id)?.branch_id }
+
+pub fn branches(db: State, _viewer: Viewer) -> Map<Text, Branch> { db.branches.all().to_map() }
+
+pub fn own_row(db: State, viewer: Viewer) -> Relative {
+  db.relatives.get(viewer.id) else panic("a viewer is a relative")
 }

@@ -21,8 +21,8 @@ test "a relative can't tell what the email address of someone who is invited is"
     _ = worlds.secretly_either(
       owner: organizer,
       outsiders: [bo, anonymous()],
-      () => organizer.post_call(Server.people.invite("Ann", "ann@example.com")),
-      () => organizer.post_call(Server.people.invite("Ann", "amy@example.com")),
+      () => organizer.post_call(Server.people.invite("Ann", "ann@example.com", none)),
+      () => organizer.post_call(Server.people.invite("Ann", "amy@example.com", none)),
     )
   })
 }
@@ -41,7 +41,7 @@ fn set_up_users(name: Str) -> Customer {
   Customer {
     people: [relative],
     staff: [organizer],
-    staff_only: ["/_calls/people/*"],
+    staff_only: ["/_calls/branches/*", "/_calls/people/*"],
     refused: [(newcomer, only_for_the_family), (leaver, only_for_the_family)],
   }
 }

@@ -1,5 +1,5 @@
 // Joining, signing in, and a user's own account.
-import calls
+import calls { Edit }
 import server/backend { Password, Session, User }
 import ../share/joining { anyone_may_join }
 import ./access
@@ -9,11 +9,20 @@ import ./state { database, State }
 
 pub type Name = family_rows.Name
 
-pub data Me { name: Text, is_organizer: Bool }
+pub type Profile = family_rows.Profile
+
+pub data Me { profile: Profile, is_organizer: Bool }
 
 export query me(user: User, db: State) -> Me {
   viewer = access.viewer_for(db, user)
-  Me { name: access.name_of(db, viewer, viewer.id), is_organizer: viewer.is_organizer }
+  Me { profile: access.own_row(db, viewer).profile, is_organizer: viewer.is_organizer }
+}
+
+export mutation set_profile(user: User, edit db: State, change: Edit<Profile>) -> Profile {
+  var mine = access.own_row(db, access.viewer_for(db, user))
+  mine.profile = change.over(mine.profile)
+  db.relatives.put(user.id, mine)
+  mine.profile
 }
 
 // The page calls this twice: the first call mails a code, and the second brings it. Without that, a
@@ -30,7 +39,7 @@ export mutation join(
   if not anyone_may_join { fail calls.forbidden("You need an invitation to join.") }
   account_mail.check_can_send()
   backend.sign_up_with_code(edit session, email, password, code, database, (draft, user) => {
-    draft.state.relatives.insert(user.id, Relative { name, standing: :waiting })
+    draft.state.relatives.insert(user.id, Relative(name, email, :waiting))
   })
 }
 

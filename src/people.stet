@@ -3,7 +3,7 @@
 //
 // Nothing here sets a password or an address, since whoever can do that can sign in as anyone.
 // People choose their own passwords, by a link that's mailed to them.
-import calls
+import calls { Edit }
 import server/backend { After, Staff, Tx }
 import server/members
 import server/password_reset
@@ -21,17 +21,27 @@ pub fn add_first_organizer() {
     database,
     Role.organizer.rank(),
     (draft, account) => {
-      organizer = Relative { name: "Organizer", standing: :joined, has_organized: true }
+      organizer = Relative { ..Relative("Organizer", "", :joined), has_organized: true }
       draft.state.relatives.insert(account.id, organizer)
     },
   )
+}
+
+// What an organizer notes about a relative. Someone with no branch reads along, and isn't dealt in.
+pub data Placement { branch_id: Text?, is_sitting_out: Bool = false }
+
+fn Placement.new(relative: Relative) -> Placement {
+  Placement { branch_id: relative.branch_id, is_sitting_out: relative.is_sitting_out }
 }
 
 pub data Person {
   key id: Text,
   name: Text,
   email: Text,
+  contact: Text,
   standing: Standing,
+  placement: Placement,
+  has_organized: Bool,
   is_organizer: Bool,
   is_me: Bool,
 }
@@ -42,9 +52,12 @@ export query list(staff: Staff) -> List<Person> {
     relative = try db.relatives.get(account.id)
     Person {
       id: account.id,
-      name: relative.name,
+      name: relative.profile.name,
       email: account.name,
+      contact: relative.profile.contact,
       standing: relative.standing,
+      placement: Placement(relative),
+      has_organized: relative.has_organized,
       is_organizer: roles.is_organizer(account.role),
       is_me: account.id == staff.id,
     }
@@ -55,28 +68,51 @@ fn person(db: State, id: Str) -> Relative {
   db.relatives.get(id) else fail calls.not_found("That person is no longer on the list.")
 }
 
-// Adds a relative, and mails them a link. Until they've used it, inviting them again sends a new
-// one. Checking the mail settings needs a port, which a transaction can't use. So this returns
-// `After`, and Invitation's `save` is the transaction.
-export mutation invite(_: Staff, name: Name, email: Text) -> After<Invitation, ()> {
-  account_mail.check_can_send()
-  After(Invitation { name, email })
-}
-
-data Invitation { name: Name, email: Text }
-
-Invitation is backend.Change {
-  fn save(self, staff: Staff, edit db: State, edit tx: Tx) {
-    account = password_reset.invite(edit tx, @email, members.as_staff(staff), database)
-    db.relatives.put(account.id, Relative { name: @name, standing: :invited })
+fn check_branch(db: State, branch_id: Text?) {
+  if branch_id is some(id) and not db.branches.has(id) {
+    fail calls.invalid("That branch has been deleted. Choose another.")
   }
 }
 
-export mutation let_in(_: Staff, edit db: State, id: Text) {
-  var newcomer = person(db, id)
+// Adds a relative, and mails them a link. Until they've used it, inviting them again sends a new
+// one. Checking the mail settings needs a port, which a transaction can't use. So this returns
+// `After`, and Invitation's `save` is the transaction.
+export mutation invite(
+  _: Staff,
+  name: Name,
+  email: Text,
+  branch_id: Text?,
+) -> After<Invitation, ()> {
+  account_mail.check_can_send()
+  After(Invitation { name, email, branch_id })
+}
+
+data Invitation { name: Name, email: Text, branch_id: Text? }
+
+Invitation is backend.Change {
+  fn save(self, staff: Staff, edit db: State, edit tx: Tx) {
+    check_branch(db, @branch_id)
+    account = password_reset.invite(edit tx, @email, members.as_staff(staff), database)
+    var invitee = db.relatives.get(account.id) else Relative(@name, account.name, :invited)
+    invitee.profile.name = @name
+    invitee.branch_id = @branch_id
+    db.relatives.put(account.id, invitee)
+  }
+}
+
+export mutation let_in(_: Staff, edit db: State, id: Text, branch_id: Text?) {
+  newcomer = person(db, id)
   if newcomer.standing != :waiting { fail calls.invalid("They've already been let in.") }
-  newcomer.standing = :joined
-  db.relatives.put(id, newcomer)
+  check_branch(db, branch_id)
+  db.relatives.put(id, Relative { ..newcomer, standing: :joined, branch_id })
+}
+
+export mutation place(_: Staff, edit db: State, id: Text, change: Edit<Placement>) -> Placement {
+  relative = person(db, id)
+  Placement { branch_id, is_sitting_out } = change.over(Placement(relative))
+  check_branch(db, branch_id)
+  db.relatives.put(id, Relative { ..relative, branch_id, is_sitting_out })
+  Placement { branch_id, is_sitting_out }
 }
 
 // Deletes the account of someone who is only waiting or invited, which frees their address.

@@ -6,9 +6,9 @@ import ./people
 import ./reset
 
 // Returns someone whom the organizer has invited and who has accepted, and their account's id.
-pub fn invited(name: Str, role: Role = :relative) -> (TestClient, Text) {
+pub fn invited(name: Str, role: Role = :relative, branch_id: Text? = none) -> (TestClient, Text) {
   (organizer, since) = (signed_in("admin"), checkpoint())
-  organizer.send(Server.people.invite(name, "{name}@example.com"))
+  organizer.send(Server.people.invite(name, "{name}@example.com", branch_id))
   anonymous().send(Server.reset.set_password(mailed_code(name, since), "a-password"))
   id = id_of(organizer, name)
   if role != :relative { organizer.send(Server.people.set_role(id, role)) }

@@ -3,15 +3,29 @@
 import server/members
 import server/saved_state
 import server/store
-import ./family_rows { Relative }
+import ./family_rows { Branch, Relative }
 import ./family_rules
 import ./roles { Role }
 
 pub type State {
-  pub relatives: store.Table<Text, Relative> = store.Table(),  // by account id
+  pub branches: store.Table<Text, Branch> = store.Table(),
+  // By account id.
+  pub relatives: store.Table<Text, Relative, store.InMemory, RelativeIndexes> = store.Table(),
 }
 
 pub State is store.Tables
+
+pub data RelativeIndexes { branch: store.Index<Text> }
+
+pub RelativeIndexes is store.Indexes<Text, Relative> {
+  fn add_keys(edit self, _id: Text, relative: Relative) {
+    if relative.branch_id is some(branch_id) { @branch.add(branch_id) }
+  }
+}
+
+pub fn State.has_anyone_in(self, branch_id: Str) -> Bool {
+  @relatives.count_by(it => it.branch, branch_id) > 0
+}
 
 pub const database = saved_state.Database<State>.new()
 
@@ -33,13 +47,34 @@ pub State is saved_state.Stored {
   // nothing is saved.
   fn rules(before: State, after: State, edit tx: saved_state.Tx) {
     // A new table won't compile until it's listed here.
-    State { relatives } = after
+    State { branches, relatives } = after
     is_organizer = roles.is_organizer(tx.role)
 
-    only_own_details = relatives.all_changes(before.relatives, (id, was, now) => {
+    only_own_profile = relatives.all_changes(before.relatives, (id, was, now) => {
       id == tx.user_id and family_rules.may_do_to_themselves(was, now)
     })
 
-    tx.guard_rule("only an organizer lets people in", is_organizer or only_own_details)
+    leaves_family_alone =
+      only_own_profile and branches.all_changes(before.branches, (_, _, _) => false)
+    tx.guard_rule(
+      "only an organizer lets people in and notes their branches",
+      is_organizer or leaves_family_alone,
+    )
+  }
+
+  // A release also tests these on the rows that it starts with.
+  fn invariants(before: State, after: State, edit checks: saved_state.Checks) {
+    State { branches, relatives, .. } = after
+
+    joins_real_branch = relatives.all_new_values(
+      before.relatives,
+      relative => relative.branch_id,
+      branch_id => branch_id is not some(id) or branches.has(id),
+    )
+    strands_nobody = branches.all_changes(before.branches, (id, _, _) => {
+      branches.has(id) or not after.has_anyone_in(id)
+    })
+
+    checks.guard_rule("a relative's branch exists", joins_real_branch and strands_nobody)
   }
 }

@@ -8,6 +8,6 @@ view FamilyScreen() at "/" in Shell {
   <title>"The family"</title>
   <h1>"The family"</h1>
   <ul class="list">
-    for member in @everyone { <li>{member.name}</li> }
+    for member in @everyone key member.tag.id { <li>{member.tag.name}</li> }
   </ul>
 }

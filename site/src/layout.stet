@@ -45,8 +45,8 @@ pub view Shell(children: view()) in Layout {
       </nav>
       <menus.Menu aria-label="Your account" class="ghost">
         view label() {
-          <Avatar name={@me.name}/>
-          <span class="wide-only">{@me.name}</span>
+          <Avatar name={@me.profile.name}/>
+          <span class="wide-only">{@me.profile.name}</span>
         }
         <menus.MenuLink href="/account">"Your details"</menus.MenuLink>
         <menus.MenuItem on.click={Server.sign_out("/")}>"Sign out"</menus.MenuItem>

@@ -12,7 +12,9 @@ view PeopleScreen() at "/people" in Shell {
       <li>
         <div>{person.name} <small>"{person.email}, {person.standing.name}"</small></div>
         if person.standing == :waiting {
-          <button on.click={await Server.people.let_in(person.id)}>"Let {person.name} in"</button>
+          <button on.click={await Server.people.let_in(person.id, none)}>
+            "Let {person.name} in"
+          </button>
         }
       </li>
     }
@@ -26,6 +28,7 @@ view PeopleScreen() at "/people" in Shell {
   >
     <Field label="Their name" name="name" required autocomplete="off"/>
     <Field label="Their email" name="email" type="email" required autocomplete="off"/>
+    <input type="hidden" name="branch_id"/>
     <button class="primary">"Invite"</button>
   </form>
 }
