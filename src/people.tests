@@ -56,3 +56,30 @@ test "an organizer can demote or remove another, but not themselves" with scenar
     expect not signed_in("admin").send(Server.account.me()).is_organizer
   })
 }
+
+test "an organizer names a branch, invites someone to it, and has them sit out"
+    with scenarios, test_tabs {
+  play(() => {
+    (tab, since) = (signed_in("admin").open_tab("/people"), checkpoint())
+    for name in ["North", "South"] {
+      tab.type("New branch", name)
+      tab.click("Add branch")
+    }
+
+    tab.click("Invite a relative")
+    tab.type("Their name", "Ann")
+    tab.type("Their email", "ann@example.com")
+    tab.type("Their branch", "South")
+    tab.click("Send invitation")
+    anns_cells = css("tbody tr:first-child td")
+    expect tab.texts(anns_cells)[..4] == ["Ann", "ann@example.com", "South", "Invited"]
+
+    anonymous().send(Server.reset.set_password(mailed_code("ann", since), "a-password"))
+    expect becomes_true(15s, () => tab.texts(anns_cells)[3] == "Playing")
+    tab.click("Change Ann")
+    tab.type("Branch", "North")
+    tab.click("Sitting out new riddles for now")
+    tab.click("Save")
+    expect tab.texts(anns_cells)[2..4] == ["North", "Sitting out"]
+  })
+}
