@@ -22,6 +22,9 @@
 .relative > div { min-width: 0; overflow-wrap: anywhere }
 .relative .row { --gap: .1rem .5rem }
 
+.columns.top { align-items: start }
+.branches { display: grid; gap: 1.25rem; align-items: start; grid-template-columns: repeat(auto-fill, minmax(min(19rem, 100%), 1fr)) }
+
 .sign-in { width: 100%; max-width: 24rem; margin-inline: auto }
 .signed-out { visibility: hidden }
 .sign-in-again { width: 26rem; border: 0; background: none; box-shadow: none }

@@ -1,21 +1,58 @@
-// A user's own account.
+// A relative's own details and password.
+import editing { Draft }
+import widgets/toasts
+import ../../src/account { Profile }
 import ./layout { Field, Shell }
-import ../../src/account
 
 view AccountScreen() at "/account" in Shell {
-  var is_changed = false
+  live me = await Server.account.me()
 
-  <title>"Your account"</title>
-  <h1>"Your account"</h1>
+  <title>"Your details"</title>
+  <h1>"Your details"</h1>
+  <div class="columns top">
+    <ProfileForm profile={@me.profile}/>
+    <PasswordForm/>
+  </div>
+}
+
+view ProfileForm(profile: Profile) {
+  var draft = Draft.of(profile)
+
+  <form
+    class="card wide"
+    edits={edit @draft}
+    key={1}
+    on.submit={
+      await Server.account.set_profile(form)
+      toasts.show("Your details have been saved.", kind: :success)
+    }
+  >
+    <h2>"Introduce yourself"</h2>
+    <Field label="Your name" value={edit @draft.name} required autocomplete="name"/>
+    <Field
+      label="A line about you"
+      hint="The whole family sees this. Say whose child you are, or where you live."
+      value={edit @draft.about}
+    />
+    <Field
+      label="How to reach you"
+      hint="Only your teammates and the organizers see this. Give a number, and a good time to call."
+      value={edit @draft.contact}
+    />
+    <footer><button class="primary">"Save"</button></footer>
+  </form>
+}
+
+view PasswordForm() {
   <form
     class="card"
     on.submit={
-      @is_changed = false
       await Server.account.change_password(form)
       form.reset()
-      @is_changed = true
+      toasts.show("Your password has been changed.", kind: :success)
     }
   >
+    <h2>"Your password"</h2>
     <Field
       label="Current password"
       name="old_password"
@@ -30,9 +67,6 @@ view AccountScreen() at "/account" in Shell {
       required
       autocomplete="new-password"
     />
-    <button class="primary">"Change password"</button>
-    <p role="status">
-      if @is_changed { "Your password has been changed." }
-    </p>
+    <footer><button>"Change password"</button></footer>
   </form>
 }

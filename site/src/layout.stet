@@ -62,4 +62,25 @@ fn current(section: Str) -> Literal? {
 
 // An input and its label. If what's typed is refused, Stet puts the reason after the label, inside
 // the div.
-pub view Field(label: Str, ...input) {<div><label>{label} <input .../></label></div>}
+pub view Field(label: Str, hint: Str = "", ...input) {
+  <div>
+    <label>
+      {label} <input aria-label={label} aria-description={hint} .../> <Hint text={hint}/>
+    </label>
+  </div>
+}
+
+// The same, for text of several lines.
+pub view LongField(label: Str, hint: Str = "", ...textarea) {
+  <div>
+    <label>
+      {label} <textarea aria-label={label} aria-description={hint} ...></textarea> <Hint
+        text={hint}
+      />
+    </label>
+  </div>
+}
+
+view Hint(text: Str) {
+  if not text.is_empty() { <small>{text}</small> }
+}
