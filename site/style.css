@@ -25,7 +25,24 @@
 .columns.top { align-items: start }
 .branches { display: grid; gap: 1.25rem; align-items: start; grid-template-columns: repeat(auto-fill, minmax(min(19rem, 100%), 1fr)) }
 
-.sign-in { width: 100%; max-width: 24rem; margin-inline: auto }
+.banner {
+  display: grid;
+  gap: .75rem;
+  justify-items: center;
+  padding: clamp(1.75rem, 5vw, 3rem) clamp(1rem, 4vw, 3rem);
+  border-radius: 18px;
+  background: radial-gradient(90% 90% at 50% 110%, #c2583f99, transparent), linear-gradient(#4a1226, #7a2038);
+  color: #fdf1dc;
+  text-align: center;
+  box-shadow: var(--shadow);
+}
+.banner h1 { font-size: clamp(1.9rem, 5.5vw, 3.1rem); font-weight: 500; line-height: 1.1; text-wrap: balance }
+.banner > svg { width: 3rem; height: 3rem; color: var(--gold) }
+.banner > button { border-color: #fdf1dc55; background: none; color: inherit }
+.banner :focus-visible { outline-color: var(--gold) }
+
+.welcome { display: grid; gap: 1.5rem }
+.sign-in { width: 100% }
 .signed-out { visibility: hidden }
 .sign-in-again { width: 26rem; border: 0; background: none; box-shadow: none }
 .sign-in-again[open] { display: grid; gap: 1rem }

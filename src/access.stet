@@ -2,7 +2,7 @@
 // user themselves.
 import calls
 import server/backend { User }
-import ./family_rows { Branch, Relative }
+import ./family_rows { Branch, Party, Relative }
 import ./roles
 import ./state { State }
 
@@ -23,6 +23,8 @@ pub fn viewer_for(db: State, user: User) -> Viewer {
 }
 
 // ## The family
+
+pub fn party(db: State, _viewer: Viewer) -> Party? { db.party }
 
 // Everyone whom the family knows of, by id. That leaves out those who are waiting or were removed.
 pub fn family(db: State, _viewer: Viewer) -> Map<Text, Relative> {

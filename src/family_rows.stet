@@ -1,9 +1,12 @@
 // What's saved about the family. A form shows the message that follows each `where`.
+import time
 
 pub type Name = Text
   where not it.is_blank() and it.char_count() <= 60, "Enter a name of up to 60 characters."
 
 pub type Line = Text where it.char_count() <= 300, "Keep this to 300 characters."
+
+pub data Party { honoree: Name, birthday: time.Date }
 
 pub data Branch { name: Name }
 

@@ -3,11 +3,12 @@
 import server/members
 import server/saved_state
 import server/store
-import ./family_rows { Branch, Relative }
+import ./family_rows { Branch, Party, Relative }
 import ./family_rules
 import ./roles { Role }
 
 pub type State {
+  pub party: Party? = none,
   pub branches: store.Table<Text, Branch> = store.Table(),
   // By account id.
   pub relatives: store.Table<Text, Relative, store.InMemory, RelativeIndexes> = store.Table(),
@@ -47,8 +48,10 @@ pub State is saved_state.Stored {
   // nothing is saved.
   fn rules(before: State, after: State, edit tx: saved_state.Tx) {
     // A new table won't compile until it's listed here.
-    State { branches, relatives } = after
+    State { party, branches, relatives } = after
     is_organizer = roles.is_organizer(tx.role)
+
+    tx.guard_rule("only an organizer sets the birthday", is_organizer or party == before.party)
 
     only_own_profile = relatives.all_changes(before.relatives, (id, was, now) => {
       id == tx.user_id and family_rules.may_do_to_themselves(was, now)

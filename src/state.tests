@@ -1,5 +1,6 @@
 // These tests break each rule in `State.rules` on purpose. The mutations never do, so nothing else
 // would notice if a rule were weakened or removed.
+import time
 import ./family_rows { Standing }
 
 // Olga is the organizer. Ann has joined, Ivy is invited and Walt is waiting.
@@ -29,6 +30,12 @@ fn broken_by(user_id: Str, make_edit: fn(edit State)) -> Text {
   make_edit(edit after)
   saved_state.run_rules(before, after, edit tx)
   if tx.broken_rule is some(broken) { "{broken.text()}" } else { "" }
+}
+
+test "only an organizer sets the birthday" {
+  rosas = Party { honoree: "Rosa", birthday: time.date(Moment.epoch()) }
+  expect broken_by("olga", db => { db.party = rosas }) == ""
+  expect broken_by("ann", db => { db.party = rosas }) == "only an organizer sets the birthday"
 }
 
 test "only an organizer lets people in and notes their branches" {

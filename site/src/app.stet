@@ -1,9 +1,11 @@
 // The page. Each screen is a view with an address, in one of the files that's imported here.
 import calls { CallError }
+import icons { Icon }
 import site
 import ./layout { Layout }
 import ./account_screen
 import ./family_screen
+import ./home_screen
 import ./people_screen
 import ./reset_screens
 import ./sign_in { SignInForm }
@@ -16,7 +18,7 @@ view ErrorPage(error: CallError) at else in Layout {
   <main class="flow narrow">
     // If a session has just ended, the layout is already offering a sign-in.
     if error.kind is :signed_out and not Server.session_ended {
-      <SignInForm/>
+      <Welcome/>
     } else if error.code == "waiting" {
       <Waiting/>
     } else {
@@ -24,6 +26,19 @@ view ErrorPage(error: CallError) at else in Layout {
       <a href="/">"Go to the first page"</a>
     }
   </main>
+}
+
+view Welcome() {
+  <div class="welcome">
+    <div class="banner">
+      <Icon name={icons.cake}/>
+      <h1>"A Hundred Family Memories"</h1>
+      <p>
+        "You get one clue. Relatives you hardly know get the others. Find them, solve the riddle together, and open one of her stories for the whole family."
+      </p>
+    </div>
+    <SignInForm/>
+  </div>
 }
 
 view Waiting() {

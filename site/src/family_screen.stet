@@ -5,7 +5,7 @@ import ../../src/family { Member }
 import ./layout { Shell }
 import ./tags { display_name }
 
-view FamilyScreen() at "/" in Shell {
+view FamilyScreen() at "/family" in Shell {
   live everyone = await Server.family.everyone()
   live branches = await Server.family.branches()
 

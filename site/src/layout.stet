@@ -36,7 +36,8 @@ pub view Shell(children: view()) in Layout {
     <header>
       <a class="brand" href="/"><Icon name={icons.cake}/>"A Hundred Memories"</a>
       <nav>
-        <a href="/" aria-current={current("")}><Icon name={icons.trees}/>"Family"</a>
+        <a href="/" aria-current={current("")}><Icon name={icons.flame}/>"Home"</a>
+        <a href="/family" aria-current={current("family")}><Icon name={icons.trees}/>"Family"</a>
         if @me.is_organizer {
           <a href="/people" aria-current={current("people")}>
             <Icon name={icons.user_cog}/>"People"

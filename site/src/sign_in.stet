@@ -8,7 +8,9 @@ pub view SignInForm() {
   var is_joining = false
 
   <div class="card stack sign-in">
-    <h1>"Welcome"</h1>
+    <h2>
+      if @is_joining { "Join the family" } else { "Welcome back" }
+    </h2>
     if @is_joining {
       <JoinForm/>
     } else {
@@ -64,6 +66,9 @@ view JoinForm() {
     />
     <Field label="Name" name="name" required autocomplete="name"/>
     <Field label="Password" name="password" type="password" required autocomplete="new-password"/>
+    <p class="muted">
+      "Your teammates see your email address, until you give another way to reach you."
+    </p>
     <fieldset name="code">
       if @needs_code {
         <p role="status">"We've emailed you a code."</p>
