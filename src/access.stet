@@ -2,7 +2,9 @@
 // user themselves.
 import calls
 import server/backend { User }
+import server/private_rows
 import ./family_rows { Branch, Party, Relative }
+import ./riddle_rows { Riddle, Secret }
 import ./roles
 import ./state { State }
 
@@ -20,6 +22,16 @@ pub fn viewer_for(db: State, user: User) -> Viewer {
   }
 
   Viewer { id: user.id, is_organizer: roles.is_organizer(user.role) }
+}
+
+pub fn organizer_for(db: State, user: User) -> Viewer {
+  claim if succeeds {
+    result.is_organizer and result.id == user.id and roles.is_organizer(user.role)
+  }
+
+  viewer = viewer_for(db, user)
+  if not viewer.is_organizer { fail calls.forbidden("Only an organizer can do that.") }
+  viewer
 }
 
 // ## The family
@@ -43,4 +55,26 @@ pub fn branches(db: State, _viewer: Viewer) -> Map<Text, Branch> { db.branches.a
 
 pub fn own_row(db: State, viewer: Viewer) -> Relative {
   db.relatives.get(viewer.id) else panic("a viewer is a relative")
+}
+
+// ## Riddles
+
+pub fn riddle(db: State, _viewer: Viewer, number: Int) -> Riddle {
+  db.riddles.get(number)
+    else fail calls.not_found("There's no such riddle. It may have been deleted.")
+}
+
+// All of a riddle's words.
+pub fn secret(db: State, viewer: Viewer, number: Int) -> Secret {
+  claim if succeeds { viewer.is_organizer }
+
+  _ = riddle(db, viewer, number)
+  if not viewer.is_organizer { fail calls.forbidden("That story hasn't been opened yet.") }
+  unseal(db, number)
+}
+
+// This asks no questions, so it stays private to this module.
+fn unseal(db: State, number: Int) -> Secret {
+  stored = db.secrets.get(number) else panic("every riddle has a secret")
+  stored.read(private_rows.read_as(stored.owner)) else panic("that's its owner")
 }

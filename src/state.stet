@@ -1,10 +1,12 @@
 // What the server saves, and the rules that every change has to follow. Rows are held in memory,
 // and each change is synced to a log on disk before the reply is sent.
 import server/members
+import server/private_rows { Private }
 import server/saved_state
 import server/store
 import ./family_rows { Branch, Party, Relative }
 import ./family_rules
+import ./riddle_rows { Riddle, Secret }
 import ./roles { Role }
 
 pub type State {
@@ -12,6 +14,11 @@ pub type State {
   pub branches: store.Table<Text, Branch> = store.Table(),
   // By account id.
   pub relatives: store.Table<Text, Relative, store.InMemory, RelativeIndexes> = store.Table(),
+
+  // A riddle and its secret are both saved under its number.
+  pub last_riddle_number: Int = 0,
+  pub riddles: store.Table<Int, Riddle> = store.Table(),
+  pub secrets: store.Table<Int, Private<Secret>> = store.Table(),
 }
 
 pub State is store.Tables
@@ -48,7 +55,7 @@ pub State is saved_state.Stored {
   // nothing is saved.
   fn rules(before: State, after: State, edit tx: saved_state.Tx) {
     // A new table won't compile until it's listed here.
-    State { party, branches, relatives } = after
+    State { party, branches, relatives, last_riddle_number: _, riddles, secrets } = after
     is_organizer = roles.is_organizer(tx.role)
 
     tx.guard_rule("only an organizer sets the birthday", is_organizer or party == before.party)
@@ -63,6 +70,10 @@ pub State is saved_state.Stored {
       "only an organizer lets people in and notes their branches",
       is_organizer or leaves_family_alone,
     )
+
+    leaves_riddles_alone = secrets.all_changes(before.secrets, (_, _, _) => false)
+      and riddles.all_changes(before.riddles, (_, _, _) => false)
+    tx.guard_rule("only an organizer writes riddles", is_organizer or leaves_riddles_alone)
   }
 
   // A release also tests these on the rows that it starts with.

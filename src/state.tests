@@ -2,6 +2,7 @@
 // would notice if a rule were weakened or removed.
 import time
 import ./family_rows { Standing }
+import ./riddles { goat_riddle }
 
 // Olga is the organizer. Ann has joined, Ivy is invited and Walt is waiting.
 fn sample_state() -> State {
@@ -58,4 +59,14 @@ test "a relative's branch exists" {
   rule = "a relative's branch exists"
   expect broken_by("olga", db => set_branch(edit db, "ann", "east")) == rule
   expect broken_by("olga", db => db.branches.remove("north")) == rule
+}
+
+fn write_riddle(edit db: State, number: Int) {
+  db.riddles.put(number, Riddle {})
+  db.secrets.put(number, Private("{number}", Secret { manuscript: goat_riddle() }))
+}
+
+test "only an organizer writes riddles" {
+  expect broken_by("olga", db => write_riddle(edit db, 9)) == ""
+  expect broken_by("ann", db => write_riddle(edit db, 9)) == "only an organizer writes riddles"
 }

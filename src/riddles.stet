@@ -1,0 +1,67 @@
+// Writing riddles, which only organizers do.
+import calls { Edit, Seen }
+import server/backend { Staff, User }
+import server/private_rows { Private }
+import ./access
+import ./riddle_rows { Riddle, Secret }
+import ./state { State }
+
+pub type Manuscript = riddle_rows.Manuscript
+
+export query manuscript(user: User, db: State, number: Int) -> Manuscript {
+  access.secret(db, access.organizer_for(db, user), number).manuscript
+}
+
+// Returns the new riddle's number.
+export mutation write(_: Staff, edit db: State, manuscript: Manuscript) -> Int {
+  check_clues_differ(manuscript)
+  db.last_riddle_number += 1
+  number = db.last_riddle_number
+  db.riddles.insert(number, Riddle {})
+  db.secrets.insert(number, Private("{number}", Secret { manuscript }))
+  number
+}
+
+export mutation rewrite(
+  user: User,
+  edit db: State,
+  number: Int,
+  change: Edit<Manuscript>,
+) -> Manuscript {
+  organizer = access.organizer_for(db, user)
+  saved = access.secret(db, organizer, number)
+  rewritten = change.over(saved.manuscript)
+  check_clues_differ(rewritten)
+  db.secrets.put(number, Private("{number}", Secret { ..saved, manuscript: rewritten }))
+  rewritten
+}
+
+export mutation delete(user: User, edit db: State, number: Int, seen: Seen<Manuscript>) {
+  organizer = access.organizer_for(db, user)
+  seen.check_unchanged(access.secret(db, organizer, number).manuscript)
+  db.riddles.remove(number)
+  db.secrets.remove(number)
+}
+
+// Marks a relative as knowing a riddle's story, or takes the mark off.
+export mutation set_knows(user: User, edit db: State, number: Int, relative_id: Text, knows: Bool) {
+  organizer = access.organizer_for(db, user)
+  var riddle = access.riddle(db, organizer, number)
+  riddle.knower_ids.retain(id => id != relative_id)
+  if knows {
+    if not db.relatives.has(relative_id) {
+      fail calls.invalid("That person is no longer on the list.")
+    }
+
+    riddle.knower_ids.push(relative_id)
+  }
+
+  db.riddles.put(number, riddle)
+}
+
+// A clue that's written twice would be shown to two people.
+fn check_clues_differ(written: Manuscript) {
+  if Set.of(written.clues.map(clue => Text(clue.text.trim()))).size < written.clues.size {
+    fail calls.invalid("Two of the clues are the same. Give each team member their own.")
+  }
+}

@@ -1,0 +1,60 @@
+import server/scenarios { TestClient }
+import ./account { signed_in }
+import ./main { play }
+import ./people { invited }
+import ./riddle_rows { Clue }
+
+pub fn goat_riddle(clues: [Str] = ["It had a beard.", "It ate the veil."]) -> Manuscript {
+  var numbered = List<Clue>()
+  for id, text in clues { numbered.push(Clue { id, text }) }
+  Manuscript {
+    title: "The wedding guest",
+    year: 1948,
+    story: "Nobody had shut the gate.",
+    question: "Who came uninvited?",
+    clues: numbered,
+    answer: "A goat",
+    other_answers: ["Pepito"],
+  }
+}
+
+// Changes a riddle as an organizer's form would.
+pub fn rewrite_as(organizer: TestClient, number: Int, make_edit: fn(edit Manuscript)) {
+  saved = organizer.send(Server.riddles.manuscript(number))
+  var edited = copy saved
+  make_edit(edit edited)
+  _ = organizer.send(Server.riddles.rewrite(number, Edit.of(saved, edited)))
+}
+
+test "a riddle isn't deleted from a screen that's behind, and its number isn't used again"
+    with scenarios {
+  play(() => {
+    organizer = signed_in("admin")
+    number = organizer.send(Server.riddles.write(goat_riddle()))
+    rewrite_as(organizer, number, it => { it.title = "The gatecrasher" })
+    expect organizer.send(Server.riddles.delete(number, Seen.of(goat_riddle()))) fails e
+      and e.code == "changed_elsewhere"
+
+    rewritten = organizer.send(Server.riddles.manuscript(number))
+    expect rewritten.title == "The gatecrasher"
+    organizer.send(Server.riddles.delete(number, Seen.of(rewritten)))
+    expect organizer.send(Server.riddles.manuscript(number)) fails e and e.kind is :not_found
+    expect (number, organizer.send(Server.riddles.write(goat_riddle()))) == (1, 2)
+  })
+}
+
+test "a riddle can't have the same clue twice" with scenarios {
+  play(() => {
+    twice = goat_riddle(["It had a beard.", "It had a beard. "])
+    expect signed_in("admin").send(Server.riddles.write(twice)) fails e
+      and e.message.starts_with("Two of the clues are the same.")
+  })
+}
+
+test "a relative can't read a riddle as it was written" with scenarios {
+  play(() => {
+    number = signed_in("admin").send(Server.riddles.write(goat_riddle()))
+    expect invited("ann").0.send(Server.riddles.manuscript(number)) fails e
+      and e.message == "Only an organizer can do that."
+  })
+}
