@@ -128,6 +128,10 @@ export mutation turn_away(staff: Staff, edit db: State, edit tx: Tx, id: Text) {
 export mutation set_role(staff: Staff, edit db: State, edit tx: Tx, id: Text, role: Role) {
   var relative = person(db, id)
   if relative.standing != :joined { fail calls.invalid("They have to join first.") }
+  if role == :organizer and db.holds_unsolved_clue(id) {
+    fail calls.invalid("They hold a clue, and an organizer sees them all. Wait until it's solved.")
+  }
+
   members.set_role(edit tx, id, role.rank(), members.as_staff(staff), database)
   if role == :organizer { relative.has_organized = true }
   db.relatives.put(id, relative)

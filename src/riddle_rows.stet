@@ -36,5 +36,22 @@ pub data Manuscript {
 // look inside.
 pub data Secret { manuscript: Manuscript }
 
-// The rest of a riddle, which has none of its words.
-pub data Riddle { knower_ids: List<Text> = [] }
+// A place on a team. Its holder can read its clue once they've opened the envelope.
+pub data Seat { holder_id: Text, is_opened: Bool = false }
+
+// The rest of a riddle, which has none of its words. The first seat holds the first clue, and so
+// on.
+pub data Riddle { knower_ids: List<Text> = [], team: List<Seat> = [], dealt_at: Moment? = none }
+
+pub type Stage = draft | in_play
+
+pub fn Riddle.stage(self) -> Stage {
+  if @team.is_empty() { :draft } else { :in_play }
+}
+
+pub fn Riddle.holder_ids(self) -> List<Text> { @team.map(seat => seat.holder_id) }
+
+pub fn Riddle.is_held_by(self, id: Str) -> Bool { @team.any(seat => seat.holder_id == id) }
+
+// Whether they've been on its team.
+pub fn Riddle.has_had(self, id: Str) -> Bool { @is_held_by(id) }

@@ -32,12 +32,21 @@ export mutation rewrite(
   saved = access.secret(db, organizer, number)
   rewritten = change.over(saved.manuscript)
   check_clues_differ(rewritten)
+  if rewritten.clues != saved.manuscript.clues
+      and access.riddle(db, organizer, number).stage() == :in_play {
+    fail calls.invalid("The clues can't change while a team holds them.")
+  }
+
   db.secrets.put(number, Private("{number}", Secret { ..saved, manuscript: rewritten }))
   rewritten
 }
 
 export mutation delete(user: User, edit db: State, number: Int, seen: Seen<Manuscript>) {
   organizer = access.organizer_for(db, user)
+  if access.riddle(db, organizer, number).stage() != :draft {
+    fail calls.invalid("A riddle that has been dealt can't be deleted.")
+  }
+
   seen.check_unchanged(access.secret(db, organizer, number).manuscript)
   db.riddles.remove(number)
   db.secrets.remove(number)
@@ -51,6 +60,10 @@ export mutation set_knows(user: User, edit db: State, number: Int, relative_id: 
   if knows {
     if not db.relatives.has(relative_id) {
       fail calls.invalid("That person is no longer on the list.")
+    }
+
+    if riddle.is_held_by(relative_id) {
+      fail calls.invalid("They're already on this riddle's team.")
     }
 
     riddle.knower_ids.push(relative_id)

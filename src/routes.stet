@@ -4,6 +4,7 @@ import server/http
 import ./account
 import ./account_mail
 import ./branches
+import ./dealing
 import ./family
 import ./party
 import ./people
@@ -21,6 +22,7 @@ pub fn config() -> http.Config {
 pub fn add(edit router: backend.Router) {
   account.add_routes(edit router)
   branches.add_routes(edit router)
+  dealing.add_routes(edit router)
   family.add_routes(edit router)
   party.add_routes(edit router)
   people.add_routes(edit router)

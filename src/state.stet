@@ -7,6 +7,7 @@ import server/store
 import ./family_rows { Branch, Party, Relative }
 import ./family_rules
 import ./riddle_rows { Riddle, Secret }
+import ./riddle_rules
 import ./roles { Role }
 
 pub type State {
@@ -17,7 +18,7 @@ pub type State {
 
   // A riddle and its secret are both saved under its number.
   pub last_riddle_number: Int = 0,
-  pub riddles: store.Table<Int, Riddle> = store.Table(),
+  pub riddles: store.Table<Int, Riddle, store.InMemory, RiddleIndexes> = store.Table(),
   pub secrets: store.Table<Int, Private<Secret>> = store.Table(),
 }
 
@@ -33,6 +34,25 @@ pub RelativeIndexes is store.Indexes<Text, Relative> {
 
 pub fn State.has_anyone_in(self, branch_id: Str) -> Bool {
   @relatives.count_by(it => it.branch, branch_id) > 0
+}
+
+pub data RiddleIndexes { dealt_to: store.Index<Text> }
+
+pub RiddleIndexes is store.Indexes<Int, Riddle> {
+  fn add_keys(edit self, _number: Int, riddle: Riddle) {
+    for seat in riddle.team { @dealt_to.add(seat.holder_id) }
+  }
+}
+
+// The riddles whose teams a relative has been on, by number.
+pub fn State.riddles_dealt_to(self, id: Str) -> Map<Int, Riddle> {
+  @riddles.all_with_key(it => it.dealt_to, id).to_map()
+}
+
+pub fn State.team_count(self, id: Str) -> Int { @riddles.count_by(it => it.dealt_to, id) }
+
+pub fn State.holds_unsolved_clue(self, id: Str) -> Bool {
+  @riddles_dealt_to(id).any((_, riddle) => riddle.stage() == :in_play and riddle.is_held_by(id))
 }
 
 pub const database = saved_state.Database<State>.new()
@@ -74,11 +94,40 @@ pub State is saved_state.Stored {
     leaves_riddles_alone = secrets.all_changes(before.secrets, (_, _, _) => false)
       and riddles.all_changes(before.riddles, (_, _, _) => false)
     tx.guard_rule("only an organizer writes riddles", is_organizer or leaves_riddles_alone)
+
+    is_fair = riddles.all_changes(before.riddles, (_, was, now) => {
+      now is not some(riddle) or riddle_rules.is_dealt_fairly(before, was, riddle)
+    })
+
+    tx.guard_rule("a team is dealt across branches, fewest teams first", is_fair)
+
+    // An organizer can read every clue.
+    organizers_are_marked = tx.members.new_roles().all(given => {
+      not roles.is_organizer(given.role) or relatives.get(given.id)?.has_organized == true
+    })
+
+    organizers_stay_out = relatives.all_changes(before.relatives, (id, was, now) => {
+      if now?.has_organized == true {
+        not after.holds_unsolved_clue(id)
+      } else {
+        was?.has_organized != true
+      }
+    })
+
+    tx.guard_rule("no organizer holds a clue", organizers_are_marked and organizers_stay_out)
+
+    clues_stay = secrets.all_changes(before.secrets, (number, was, now) => {
+      reader = private_rows.read_as("{number}")
+      riddles.get(number)?.stage() != :in_play
+        or riddle_rules.clues_in(was, reader) == riddle_rules.clues_in(now, reader)
+    })
+
+    tx.guard_rule("the clues don't change while a team holds them", clues_stay)
   }
 
   // A release also tests these on the rows that it starts with.
   fn invariants(before: State, after: State, edit checks: saved_state.Checks) {
-    State { branches, relatives, .. } = after
+    State { branches, relatives, riddles, .. } = after
 
     joins_real_branch = relatives.all_new_values(
       before.relatives,
@@ -90,5 +139,17 @@ pub State is saved_state.Stored {
     })
 
     checks.guard_rule("a relative's branch exists", joins_real_branch and strands_nobody)
+
+    has_no_knowers = riddles.all_changes(before.riddles, (_, _, now) => {
+      now is not some(riddle) or riddle_rules.has_no_knower_on_team(riddle)
+    })
+
+    checks.guard_rule("nobody is dealt a riddle that they know", has_no_knowers)
+
+    has_one_each = riddles.all_changes(before.riddles, (_, _, now) => {
+      now is not some(riddle) or riddle_rules.has_nobody_twice(riddle)
+    })
+
+    checks.guard_rule("nobody holds two clues to a riddle", has_one_each)
   }
 }

@@ -4,12 +4,16 @@ import time
 import ./family_rows { Standing }
 import ./riddles { goat_riddle }
 
-// Olga is the organizer. Ann has joined, Ivy is invited and Walt is waiting.
+// Olga is the organizer. Ann and Al are from the north, and Bo and Cy from the south. Ivy is
+// invited and Walt is waiting. Ann and Bo hold riddle 1, and riddle 2 is a draft.
 fn sample_state() -> State {
   var sample = State {}
   for id in ["north", "south"] { sample.branches.put(id, Branch { name: "A branch" }) }
   sample.relatives.put("olga", Relative { ..Relative("Olga", "", :joined), has_organized: true })
-  set_branch(edit sample, "ann", "north")
+  for id in ["ann", "al"] { set_branch(edit sample, id, "north") }
+  for id in ["bo", "cy"] { set_branch(edit sample, id, "south") }
+  for number in [1, 2] { write_riddle(edit sample, number) }
+  seat(edit sample, 1, ["ann", "bo"])
   set_standing(edit sample, "ivy", :invited)
   set_standing(edit sample, "walt", :waiting)
   sample
@@ -69,4 +73,52 @@ fn write_riddle(edit db: State, number: Int) {
 test "only an organizer writes riddles" {
   expect broken_by("olga", db => write_riddle(edit db, 9)) == ""
   expect broken_by("ann", db => write_riddle(edit db, 9)) == "only an organizer writes riddles"
+}
+
+fn change_riddle(edit db: State, number: Int, make_edit: fn(edit Riddle)) {
+  _ = db.riddles.update(number, make_edit)
+}
+
+fn seat(edit db: State, number: Int, ids: [Str]) {
+  change_riddle(edit db, number, it => {
+    it.team = ids.map(id => riddle_rows.Seat { holder_id: id })
+  })
+}
+
+test "a team is dealt across branches, fewest teams first" {
+  rule = "a team is dealt across branches, fewest teams first"
+  expect broken_by("olga", db => seat(edit db, 2, ["al", "cy"])) == ""
+  expect broken_by("olga", db => seat(edit db, 2, ["al", "bo"])) == rule
+  expect broken_by("olga", db => seat(edit db, 2, ["al", "cy", each("olga", "ivy", "walt")]))
+    == rule
+
+  // With Cy out of it, Bo is the only one from the south.
+  (partner, expected) = each(("bo", ""), ("ann", rule))
+  broken = broken_by("olga", db => {
+    change_riddle(edit db, 2, it => it.knower_ids.push("cy"))
+    seat(edit db, 2, ["al", partner])
+  })
+
+  expect broken == expected
+}
+
+test "nobody is dealt a riddle that they know, or two of its clues" {
+  expect broken_by("olga", db => change_riddle(edit db, 1, it => it.knower_ids.push("bo")))
+    == "nobody is dealt a riddle that they know"
+  expect broken_by("olga", db => seat(edit db, 2, ["al", "cy", "al"]))
+    == "nobody holds two clues to a riddle"
+}
+
+test "no organizer holds a clue" {
+  (id, is_marked) = each(("ann", true), ("olga", false))
+  expect broken_by("olga", db => _ =
+      db.relatives.update(id, it => { it.has_organized = is_marked }))
+    == "no organizer holds a clue"
+}
+
+test "the clues don't change while a team holds them" {
+  swapped = Secret { manuscript: goat_riddle(["It ate the veil.", "It had a beard."]) }
+  expect broken_by("olga", db => db.secrets.put(2, Private("2", swapped))) == ""
+  expect broken_by("olga", db => db.secrets.put(1, Private("1", swapped)))
+    == "the clues don't change while a team holds them"
 }

@@ -1,0 +1,67 @@
+// Dealing a riddle to a team. This finds who may be dealt in, and teams.stet chooses among them.
+import calls { Seen }
+import server/backend { Tx, User }
+import ./access { Viewer }
+import ./riddle_rows { Riddle, Seat }
+import ./state { State }
+import ./teams { Candidate }
+
+// The team that an organizer was shown when they chose to deal.
+pub data Plan { number: Int, member_ids: List<Text> }
+
+// Everyone who may be dealt this riddle, and hasn't been.
+pub fn candidates(db: State, riddle: Riddle) -> List<Candidate> {
+  claim every candidate in result { not riddle.knower_ids.has(candidate.id) }
+
+  var found = List<Candidate>()
+  for row in db.relatives.all() {
+    (id, relative) = (row.key(), row.value())
+    if relative.can_be_dealt() and not riddle.knower_ids.has(id) and not riddle.has_had(id) {
+      found.push(as_candidate(db, id))
+    }
+  }
+
+  found
+}
+
+fn as_candidate(db: State, id: Str) -> Candidate {
+  claim result.id == id
+
+  Candidate {
+    id,
+    branch_id: db.relatives.get(id)?.branch_id else "",
+    team_count: db.team_count(id),
+    met_ids: db.riddles_dealt_to(id).values().flat_map(riddle => riddle.holder_ids()),
+  }
+}
+
+// The team that the riddle would get now. If it can't have one, this fails with the reason.
+pub fn plan(db: State, organizer: Viewer, number: Int) -> Plan {
+  riddle = access.riddle(db, organizer, number)
+  if riddle.stage() != :draft { fail calls.invalid("That riddle has already been dealt.") }
+
+  size = access.secret(db, organizer, number).manuscript.clues.size
+  pool = candidates(db, riddle)
+  team = teams.pick(pool, size) else fail calls.invalid(why_no_team(pool.size, size))
+  Plan { number, member_ids: team.map(member => member.id) }
+}
+
+fn why_no_team(available: Int, needed: Int) -> Text {
+  if available >= needed {
+    return "Everyone who can be dealt this riddle is from one branch, and a team needs at least two."
+  }
+
+  "This riddle has {needed} clues, but only {available} of the family can be dealt it."
+}
+
+export mutation deal(user: User, edit db: State, edit tx: Tx, seen: Seen<Plan>) {
+  organizer = access.organizer_for(db, user)
+  number = seen.value.number
+  current = plan(db, organizer, number)
+  seen.check_unchanged(current, "The team has changed since you looked. Check it, and deal again.")
+
+  var riddle = access.riddle(db, organizer, number)
+  riddle.team = current.member_ids.map(holder_id => Seat { holder_id })
+  riddle.dealt_at = tx.now
+  db.riddles.put(number, riddle)
+}

@@ -1,0 +1,52 @@
+// The family that the scenes of the game are played with.
+import calls { Seen }
+import server/scenarios { TestClient }
+import ./account { signed_in }
+import ./people { invited }
+import ./riddles { goat_riddle }
+import ./branches
+import ./dealing
+
+pub data Player { client: TestClient, id: Text }
+
+// Ann and Al are from the North branch, Bo from the South, and Cy from the West. The first riddle
+// with two clues is dealt to Ann and Bo, in that order.
+pub data Family { organizer: TestClient, ann: Player, al: Player, bo: Player, cy: Player }
+
+pub fn gather() -> Family {
+  organizer = signed_in("admin")
+  branch_ids = ["North", "South", "West"].map(name => organizer.send(Server.branches.add(name)))
+  Family {
+    organizer,
+    ann: player("ann", branch_ids[0]),
+    al: player("al", branch_ids[0]),
+    bo: player("bo", branch_ids[1]),
+    cy: player("cy", branch_ids[2]),
+  }
+}
+
+fn player(name: Str, branch_id: Text) -> Player {
+  (client, id) = invited(name, branch_id: branch_id)
+  Player { client, id }
+}
+
+pub fn Family.write(self, clues: [Str] = ["It had a beard.", "It ate the veil."]) -> Int {
+  @organizer.send(Server.riddles.write(goat_riddle(clues)))
+}
+
+pub fn Family.mark_knows(self, number: Int, knower: Player) {
+  @organizer.send(Server.riddles.set_knows(number, knower.id, true))
+}
+
+// This fails unless the server's own choice is `team`.
+pub fn Family.deal_to(self, number: Int, team: [Player]) {
+  plan = dealing.Plan { number, member_ids: team.map(member => member.id) }
+  @organizer.send(Server.dealing.deal(Seen.of(plan)))
+}
+
+// Returns the number of a new riddle that Ann and Bo hold.
+pub fn Family.deal_first(self) -> Int {
+  number = @write()
+  @deal_to(number, [@ann, @bo])
+  number
+}
