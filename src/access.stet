@@ -3,8 +3,9 @@
 import calls
 import server/backend { User }
 import server/private_rows
-import ./family_rows { Branch, Party, Relative }
-import ./riddle_rows { Riddle, Secret }
+import ./answers
+import ./family_rows { Branch, Party, Profile, Relative }
+import ./riddle_rows { Answer, Guess, Riddle, Seat, Secret }
 import ./roles
 import ./state { State }
 
@@ -73,8 +74,63 @@ pub fn secret(db: State, viewer: Viewer, number: Int) -> Secret {
   unseal(db, number)
 }
 
+// The position of the viewer's seat on a riddle's team.
+pub fn own_seat(db: State, viewer: Viewer, number: Int) -> Size {
+  claim if succeeds {
+    db.riddles.row(number) is some(saved) and saved.team.get(result)?.holder_id == viewer.id
+  }
+
+  riddle(db, viewer, number).team.find_where(seat => seat.holder_id == viewer.id)
+    else fail calls.forbidden("You aren't on this riddle's team.")
+}
+
+// All that a team member may read of a riddle before it's solved.
+pub data Hand { question: Text, clue: Text? }
+
+pub fn hand(db: State, viewer: Viewer, number: Int) -> Hand {
+  claim if succeeds { db.riddles.row(number)?.is_held_by(viewer.id) == true }
+  claim if succeeds and result.clue is not none {
+    db.riddles.row(number)?.is_opened_by(viewer.id) == true
+  }
+
+  position = own_seat(db, viewer, number)
+  is_opened = riddle(db, viewer, number).team[position].is_opened
+  written = unseal(db, number).manuscript
+  Hand {
+    question: written.question,
+    clue: if is_opened { written.clues[position].text } else { none },
+  }
+}
+
+pub fn is_right_answer(db: State, viewer: Viewer, number: Int, guess: Answer) -> Bool {
+  claim if succeeds { db.riddles.row(number)?.is_held_by(viewer.id) == true }
+
+  _ = own_seat(db, viewer, number)
+  answers.is_right(unseal(db, number).manuscript, guess)
+}
+
 // This asks no questions, so it stays private to this module.
 fn unseal(db: State, number: Int) -> Secret {
   stored = db.secrets.get(number) else panic("every riddle has a secret")
   stored.read(private_rows.read_as(stored.owner)) else panic("that's its owner")
+}
+
+// ## What a team shares
+// These are for a riddle's team and the organizers.
+
+fn check_is_involved(db: State, viewer: Viewer, number: Int) {
+  if not viewer.is_organizer { _ = own_seat(db, viewer, number) }
+}
+
+pub fn team(db: State, viewer: Viewer, number: Int) -> List<(Seat, Profile)> {
+  check_is_involved(db, viewer, number)
+  riddle(db, viewer, number).team.map(seat => {
+    holder = db.relatives.get(seat.holder_id) else panic("nobody who has joined is ever deleted")
+    (seat, holder.profile)
+  })
+}
+
+pub fn guesses(db: State, viewer: Viewer, number: Int) -> Map<(Int, Text), Guess> {
+  check_is_involved(db, viewer, number)
+  db.guesses.all().under(number).to_map()
 }

@@ -6,6 +6,8 @@ import ./people { invited }
 import ./riddles { goat_riddle }
 import ./branches
 import ./dealing
+import ./rooms
+import ./playing
 
 pub data Player { client: TestClient, id: Text }
 
@@ -49,4 +51,12 @@ pub fn Family.deal_first(self) -> Int {
   number = @write()
   @deal_to(number, [@ann, @bo])
   number
+}
+
+pub fn Player.room(self, number: Int) -> rooms.Room { @client.send(Server.rooms.room(number)) }
+
+pub fn Player.open(self, number: Int) { @client.send(Server.playing.open_envelope(number)) }
+
+pub fn Player.answer(self, number: Int, text: Str) -> playing.Verdict {
+  @client.send(Server.playing.answer(number, text))
 }

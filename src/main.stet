@@ -19,7 +19,12 @@ import ./state { database }
 
 // Only these can look inside a riddle's secret. Each of access.stet's has a claim about whom it
 // shows what, and the rules show nothing to anyone.
-claim never uses private_rows.read_as except [access.secret, state.State.rules]
+claim never uses private_rows.read_as except [
+  access.secret,
+  access.hand,
+  access.is_right_answer,
+  state.State.rules,
+]
 
 fn main() {
   system.private_file_modes()  // so that this machine's other users can't read what it saves

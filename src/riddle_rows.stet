@@ -39,19 +39,33 @@ pub data Secret { manuscript: Manuscript }
 // A place on a team. Its holder can read its clue once they've opened the envelope.
 pub data Seat { holder_id: Text, is_opened: Bool = false }
 
+pub data Solving { solver_id: Text, answer: Answer, at: Moment }
+
 // The rest of a riddle, which has none of its words. The first seat holds the first clue, and so
 // on.
-pub data Riddle { knower_ids: List<Text> = [], team: List<Seat> = [], dealt_at: Moment? = none }
+pub data Riddle {
+  knower_ids: List<Text> = [],
+  team: List<Seat> = [],
+  dealt_at: Moment? = none,
+  solving: Solving? = none,
+}
 
-pub type Stage = draft | in_play
+pub type Stage = draft | in_play | solved
 
 pub fn Riddle.stage(self) -> Stage {
-  if @team.is_empty() { :draft } else { :in_play }
+  if @solving is not none { :solved } else if @team.is_empty() { :draft } else { :in_play }
 }
 
 pub fn Riddle.holder_ids(self) -> List<Text> { @team.map(seat => seat.holder_id) }
 
 pub fn Riddle.is_held_by(self, id: Str) -> Bool { @team.any(seat => seat.holder_id == id) }
 
+pub fn Riddle.is_opened_by(self, id: Str) -> Bool {
+  @team.any(seat => seat.holder_id == id and seat.is_opened)
+}
+
 // Whether they've been on its team.
 pub fn Riddle.has_had(self, id: Str) -> Bool { @is_held_by(id) }
+
+// A wrong answer.
+pub data Guess { author_id: Text, text: Answer, at: Moment }

@@ -1,7 +1,7 @@
 // The tests that `State.rules` makes of a change to a riddle. They share no code with dealing.stet
 // or teams.stet, so that a mistake there can't hide itself here.
 import server/private_rows { Private, Reader }
-import ./riddle_rows { Clue, Riddle, Secret }
+import ./riddle_rows { Manuscript, Riddle, Secret }
 import ./state { State }
 
 pub fn has_no_knower_on_team(riddle: Riddle) -> Bool {
@@ -12,9 +12,35 @@ pub fn has_nobody_twice(riddle: Riddle) -> Bool {
   Set.of(riddle.team.map(seat => seat.holder_id)).size == riddle.team.size
 }
 
-pub fn clues_in(stored: Private<Secret>?, reader: Reader) -> List<Clue> {
-  row = stored else return []
-  row.read(reader)?.manuscript.clues else []
+pub fn manuscript_in(stored: Private<Secret>?, reader: Reader) -> Manuscript? {
+  row = try stored
+  row.read(reader)?.manuscript
+}
+
+// A player can open an envelope and solve a riddle, which have rules of their own.
+pub fn is_only_played(was: Riddle?, now: Riddle?) -> Bool {
+  (some(earlier), some(later)) = (was, now) else return false
+  later.holder_ids() == earlier.holder_ids()
+    and later == Riddle { ..earlier, team: later.team, solving: later.solving }
+}
+
+pub fn keeps_opened_seats(was: Riddle?, now: Riddle?) -> Bool {
+  earlier = was else return true
+  for position, seat in earlier.team {
+    if seat.is_opened and now?.team.get(position) != seat { return false }
+  }
+
+  true
+}
+
+pub fn opens_only_own(user_id: Str, was: Riddle?, now: Riddle?) -> Bool {
+  later = now else return true
+  for position, seat in later.team {
+    is_newly_opened = seat.is_opened and was?.team.get(position) != seat
+    if is_newly_opened and seat.holder_id != user_id { return false }
+  }
+
+  true
 }
 
 // Tests each person whom a change has put on the team, against the family as it was `before`.

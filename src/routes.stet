@@ -8,8 +8,10 @@ import ./dealing
 import ./family
 import ./party
 import ./people
+import ./playing
 import ./reset
 import ./riddles
+import ./rooms
 import ./state { database }
 
 pub fn config() -> http.Config {
@@ -26,8 +28,10 @@ pub fn add(edit router: backend.Router) {
   family.add_routes(edit router)
   party.add_routes(edit router)
   people.add_routes(edit router)
+  playing.add_routes(edit router)
   reset.add_routes(edit router)
   riddles.add_routes(edit router)
+  rooms.add_routes(edit router)
   backend.add_sign_out(edit router, database)
   router.background(() => account_mail.send_codes(database))
   router.background(() => account_mail.send_links(database))

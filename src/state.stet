@@ -4,9 +4,10 @@ import server/members
 import server/private_rows { Private }
 import server/saved_state
 import server/store
+import ./answers
 import ./family_rows { Branch, Party, Relative }
 import ./family_rules
-import ./riddle_rows { Riddle, Secret }
+import ./riddle_rows { Guess, Riddle, Secret }
 import ./riddle_rules
 import ./roles { Role }
 
@@ -20,6 +21,9 @@ pub type State {
   pub last_riddle_number: Int = 0,
   pub riddles: store.Table<Int, Riddle, store.InMemory, RiddleIndexes> = store.Table(),
   pub secrets: store.Table<Int, Private<Secret>> = store.Table(),
+
+  // By riddle number and id.
+  pub guesses: store.Table<(Int, Text), Guess> = store.Table(),
 }
 
 pub State is store.Tables
@@ -75,7 +79,7 @@ pub State is saved_state.Stored {
   // nothing is saved.
   fn rules(before: State, after: State, edit tx: saved_state.Tx) {
     // A new table won't compile until it's listed here.
-    State { party, branches, relatives, last_riddle_number: _, riddles, secrets } = after
+    State { party, branches, relatives, last_riddle_number: _, riddles, secrets, guesses } = after
     is_organizer = roles.is_organizer(tx.role)
 
     tx.guard_rule("only an organizer sets the birthday", is_organizer or party == before.party)
@@ -92,8 +96,14 @@ pub State is saved_state.Stored {
     )
 
     leaves_riddles_alone = secrets.all_changes(before.secrets, (_, _, _) => false)
-      and riddles.all_changes(before.riddles, (_, _, _) => false)
-    tx.guard_rule("only an organizer writes riddles", is_organizer or leaves_riddles_alone)
+      and riddles.all_changes(
+        before.riddles,
+        (_, was, now) => riddle_rules.is_only_played(was, now),
+      )
+    tx.guard_rule(
+      "only an organizer writes and deals riddles",
+      is_organizer or leaves_riddles_alone,
+    )
 
     is_fair = riddles.all_changes(before.riddles, (_, was, now) => {
       now is not some(riddle) or riddle_rules.is_dealt_fairly(before, was, riddle)
@@ -119,10 +129,44 @@ pub State is saved_state.Stored {
     clues_stay = secrets.all_changes(before.secrets, (number, was, now) => {
       reader = private_rows.read_as("{number}")
       riddles.get(number)?.stage() != :in_play
-        or riddle_rules.clues_in(was, reader) == riddle_rules.clues_in(now, reader)
+        or riddle_rules.manuscript_in(was, reader)?.clues
+          == riddle_rules.manuscript_in(now, reader)?.clues
     })
 
     tx.guard_rule("the clues don't change while a team holds them", clues_stay)
+
+    stay_put = riddles.all_changes(before.riddles, (_, was, now) => {
+      riddle_rules.keeps_opened_seats(was, now)
+        and riddle_rules.opens_only_own(tx.user_id, was, now)
+    })
+
+    tx.guard_rule("only its holder opens an envelope, and it then never changes hands", stay_put)
+
+    only_own_guesses = guesses.all_changes(before.guesses, ((number, _), was, now) => {
+      was is none
+        and now?.author_id == tx.user_id
+        and riddles.get(number)?.is_opened_by(tx.user_id) == true
+    })
+
+    tx.guard_rule("only its team answers a riddle, each in their own name", only_own_guesses)
+
+    is_earned = riddles.all_changes(before.riddles, (number, was, now) => {
+      solving = now?.solving else return true
+      written = riddle_rules.manuscript_in(secrets.get(number), private_rows.read_as("{number}"))
+      was?.solving is not none
+        or (was?.is_opened_by(solving.solver_id) == true
+          and solving.solver_id == tx.user_id
+          and written is some(manuscript)
+          and answers.is_right(manuscript, solving.answer))
+    })
+
+    tx.guard_rule("a riddle is only solved by its team's right answer", is_earned)
+
+    stays_solved = riddles.all_changes(before.riddles, (_, was, now) => {
+      was?.solving is none or now?.solving == was?.solving
+    })
+
+    tx.guard_rule("a solved riddle stays solved", stays_solved)
   }
 
   // A release also tests these on the rows that it starts with.

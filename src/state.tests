@@ -2,10 +2,12 @@
 // would notice if a rule were weakened or removed.
 import time
 import ./family_rows { Standing }
+import ./riddle_rows { Seat, Solving }
 import ./riddles { goat_riddle }
 
 // Olga is the organizer. Ann and Al are from the north, and Bo and Cy from the south. Ivy is
-// invited and Walt is waiting. Ann and Bo hold riddle 1, and riddle 2 is a draft.
+// invited and Walt is waiting. Ann and Bo hold riddle 1, and only Ann has opened her envelope.
+// Riddle 2 is a draft.
 fn sample_state() -> State {
   var sample = State {}
   for id in ["north", "south"] { sample.branches.put(id, Branch { name: "A branch" }) }
@@ -14,6 +16,7 @@ fn sample_state() -> State {
   for id in ["bo", "cy"] { set_branch(edit sample, id, "south") }
   for number in [1, 2] { write_riddle(edit sample, number) }
   seat(edit sample, 1, ["ann", "bo"])
+  open_seat(edit sample, 0)
   set_standing(edit sample, "ivy", :invited)
   set_standing(edit sample, "walt", :waiting)
   sample
@@ -29,7 +32,10 @@ fn set_branch(edit db: State, id: Str, branch_id: Text) {
 
 // Returns the name of the rule that stops `user_id` from making this edit, or "" if none does.
 fn broken_by(user_id: Str, make_edit: fn(edit State)) -> Text {
-  before = sample_state()
+  broken_from(sample_state(), user_id, make_edit)
+}
+
+fn broken_from(before: State, user_id: Str, make_edit: fn(edit State)) -> Text {
   role: Role = if user_id == "olga" { :organizer } else { :relative }
   var after = copy before, tx = saved_state.fake_tx(user_id, Moment.epoch(), role.rank())
   make_edit(edit after)
@@ -70,9 +76,12 @@ fn write_riddle(edit db: State, number: Int) {
   db.secrets.put(number, Private("{number}", Secret { manuscript: goat_riddle() }))
 }
 
-test "only an organizer writes riddles" {
+test "only an organizer writes and deals riddles" {
   expect broken_by("olga", db => write_riddle(edit db, 9)) == ""
-  expect broken_by("ann", db => write_riddle(edit db, 9)) == "only an organizer writes riddles"
+  expect broken_by("ann", db => write_riddle(edit db, 9))
+    == "only an organizer writes and deals riddles"
+  expect broken_by("al", db => seat(edit db, 2, ["al", "cy"]))
+    == "only an organizer writes and deals riddles"
 }
 
 fn change_riddle(edit db: State, number: Int, make_edit: fn(edit Riddle)) {
@@ -80,9 +89,7 @@ fn change_riddle(edit db: State, number: Int, make_edit: fn(edit Riddle)) {
 }
 
 fn seat(edit db: State, number: Int, ids: [Str]) {
-  change_riddle(edit db, number, it => {
-    it.team = ids.map(id => riddle_rows.Seat { holder_id: id })
-  })
+  change_riddle(edit db, number, it => { it.team = ids.map(id => Seat { holder_id: id }) })
 }
 
 test "a team is dealt across branches, fewest teams first" {
@@ -121,4 +128,48 @@ test "the clues don't change while a team holds them" {
   expect broken_by("olga", db => db.secrets.put(2, Private("2", swapped))) == ""
   expect broken_by("olga", db => db.secrets.put(1, Private("1", swapped)))
     == "the clues don't change while a team holds them"
+}
+
+fn open_seat(edit db: State, position: Int) {
+  change_riddle(edit db, 1, it => { it.team[position].is_opened = true })
+}
+
+test "only its holder opens an envelope, and it then never changes hands" {
+  rule = "only its holder opens an envelope, and it then never changes hands"
+  expect broken_by("bo", db => open_seat(edit db, 1)) == ""
+  expect broken_by(each("ann", "olga"), db => open_seat(edit db, 1)) == rule
+  expect broken_by("olga", db => seat(edit db, 1, ["al", "bo"])) == rule
+  expect broken_by("olga", db => change_riddle(edit db, 1, it => it.team.reverse())) == rule
+  expect broken_by("olga", db => db.riddles.remove(1)) == rule
+}
+
+fn guess(edit db: State, author_id: Str) {
+  db.guesses.put((1, "a"), Guess { author_id, text: "cat", at: Moment.epoch() })
+}
+
+test "only its team answers a riddle, each in their own name" {
+  expect broken_by("ann", db => guess(edit db, "ann")) == ""
+  (user_id, author_id) = each(("ann", "bo"), ("bo", "bo"), ("cy", "cy"))
+  expect broken_by(user_id, db => guess(edit db, author_id))
+    == "only its team answers a riddle, each in their own name"
+}
+
+fn solve(edit db: State, solver_id: Str, answer: Str) {
+  change_riddle(edit db, 1, it => {
+    it.solving = Solving { solver_id, answer, at: Moment.epoch() }
+  })
+}
+
+test "a riddle is only solved by its team's right answer" {
+  rule = "a riddle is only solved by its team's right answer"
+  expect broken_by("ann", db => solve(edit db, "ann", "goat")) == ""
+  expect broken_by(each("ann", "olga"), db => solve(edit db, "ann", "cat")) == rule
+  expect broken_by("cy", db => solve(edit db, each("ann", "cy"), "goat")) == rule
+}
+
+test "a solved riddle stays solved" {
+  var solved = sample_state()
+  solve(edit solved, "ann", "goat")
+  expect broken_from(solved, "olga", db => change_riddle(edit db, 1, it => { it.solving = none }))
+    == "a solved riddle stays solved"
 }
