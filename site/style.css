@@ -41,6 +41,10 @@
 .banner > button { border-color: #fdf1dc55; background: none; color: inherit }
 .banner :focus-visible { outline-color: var(--gold) }
 
+.story-field { min-height: 19rem }
+.clue-field { display: flex; gap: .25rem; align-items: end }
+.clue-field > div { flex: 1 }
+
 .welcome { display: grid; gap: 1.5rem }
 .sign-in { width: 100% }
 .signed-out { visibility: hidden }

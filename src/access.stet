@@ -60,6 +60,8 @@ pub fn own_row(db: State, viewer: Viewer) -> Relative {
 
 // ## Riddles
 
+pub fn riddles(db: State, _viewer: Viewer) -> Map<Int, Riddle> { db.riddles.all().to_map() }
+
 pub fn riddle(db: State, _viewer: Viewer, number: Int) -> Riddle {
   db.riddles.get(number)
     else fail calls.not_found("There's no such riddle. It may have been deleted.")

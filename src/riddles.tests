@@ -1,3 +1,4 @@
+import test_tabs
 import server/scenarios { TestClient }
 import ./account { signed_in }
 import ./main { play }
@@ -56,5 +57,42 @@ test "a relative can't read a riddle as it was written" with scenarios {
     number = signed_in("admin").send(Server.riddles.write(goat_riddle()))
     expect invited("ann").0.send(Server.riddles.manuscript(number)) fails e
       and e.message == "Only an organizer can do that."
+  })
+}
+
+test "an organizer writes a riddle, is told of a mistake, and edits it later"
+    with scenarios, test_tabs {
+  play(() => {
+    organizer = signed_in("admin")
+    tab = organizer.open_tab("/desk")
+    tab.click("Write a riddle")
+    for (label, text) in [
+      ("Title", "The wedding guest"),
+      ("Year", "48"),
+      ("Story", "Nobody had shut the gate."),
+      ("Question", "Who came uninvited?"),
+      ("Clue 1", "It had a beard."),
+      ("Clue 3", "It ate the veil."),
+      ("Answer", "A goat"),
+      ("Other answers that count", "Pepito"),
+    ] {
+      tab.type(label, text)
+    }
+
+    tab.press("enter")
+    tab.click("Remove clue 2")
+    tab.click("Save riddle")
+    expect tab.is_visible("Enter a year, such as 1948.")
+    tab.type("Year", "1948")
+    tab.click("Save riddle")
+    saved = organizer.send(Server.riddles.manuscript(1))
+    expect saved.clues.map(clue => Text(clue.text)) == ["It had a beard.", "It ate the veil."]
+    expect saved == Manuscript { ..goat_riddle(), clues: saved.clues }
+
+    tab.visit("/desk/1/edit")
+    tab.click("Add a clue")
+    tab.type("Clue 3", "It wore a bell.")
+    tab.click("Save riddle")
+    expect organizer.send(Server.riddles.manuscript(1)).clues[2].text == "It wore a bell."
   })
 }

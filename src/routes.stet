@@ -5,6 +5,7 @@ import ./account
 import ./account_mail
 import ./branches
 import ./dealing
+import ./desk
 import ./family
 import ./party
 import ./people
@@ -25,6 +26,7 @@ pub fn add(edit router: backend.Router) {
   account.add_routes(edit router)
   branches.add_routes(edit router)
   dealing.add_routes(edit router)
+  desk.add_routes(edit router)
   family.add_routes(edit router)
   party.add_routes(edit router)
   people.add_routes(edit router)

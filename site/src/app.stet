@@ -4,11 +4,13 @@ import icons { Icon }
 import site
 import ./layout { Layout }
 import ./account_screen
+import ./desk_screen
 import ./family_screen
 import ./home_screen
 import ./people_screen
 import ./reset_screens
 import ./sign_in { SignInForm }
+import ./writing_screens
 
 const config = site.Config {}
 

@@ -39,6 +39,7 @@ pub view Shell(children: view()) in Layout {
         <a href="/" aria-current={current("")}><Icon name={icons.flame}/>"Home"</a>
         <a href="/family" aria-current={current("family")}><Icon name={icons.trees}/>"Family"</a>
         if @me.is_organizer {
+          <a href="/desk" aria-current={current("desk")}><Icon name={icons.feather}/>"Riddles"</a>
           <a href="/people" aria-current={current("people")}>
             <Icon name={icons.user_cog}/>"People"
           </a>

@@ -1,0 +1,87 @@
+// The organizers' list of riddles.
+import fields
+import icons { Icon }
+import locale
+import extra/data_table
+import ../../src/desk { Entry, Stage }
+import ./layout { Shell }
+
+view DeskScreen() at "/desk" in Shell {
+  live entries = await Server.desk.list()
+
+  <title>"Riddles"</title>
+  <header>
+    <hgroup>
+      <h1>"Riddles"</h1>
+      <p>"Write them from her stories, and deal a few each week until the birthday."</p>
+    </hgroup>
+    <a class="button primary" href="/write"><Icon name={icons.feather}/>"Write a riddle"</a>
+  </header>
+  <dl class="stats">
+    for stage in Stage.all {
+      <div>
+        <dt>{stage_label(stage)}</dt><dd>"{@entries.count(entry => entry.stage == stage)}"</dd>
+      </div>
+    }
+  </dl>
+  <RiddleTable entries={@entries}/>
+}
+
+table stage_label(stage: Stage) -> Str {
+  :draft   => "Not dealt yet"
+  :in_play => "Being played"
+  :solved  => "Solved"
+}
+
+table stage_tone(stage: Stage) -> Literal {
+  :draft   => ""
+  :in_play => "warning"
+  :solved  => "success"
+}
+
+pub view StageBadge(stage: Stage) {
+  <span class="badge {stage_tone(stage)}">{stage_label(stage)}</span>
+}
+
+data RiddleRow { number: Int, title: Text, stage: Stage, team: Text, waiting_on: Text }
+
+RiddleRow is fields.Fields
+
+fn RiddleRow.new(entry: Entry) -> RiddleRow {
+  is_waiting = entry.stage == :in_play and entry.sealed_count > 0
+  RiddleRow {
+    number: entry.number,
+    title: entry.title,
+    stage: entry.stage,
+    team: locale.list(entry.team),
+    waiting_on: if is_waiting { entry.sealed_count.with_noun("envelope", "envelopes") } else { "" },
+  }
+}
+
+view RiddleTable(entries: List<Entry>) {
+  live rows = entries.map(entry => RiddleRow(entry))
+  live stages =
+    Stage.all.map(stage => data_table.FilterOption { value: stage.name, label: stage_label(stage) })
+  live columns = [
+    data_table.column("title", "Story", cell_class: "wrap"),
+    data_table.column("number", "Riddle"),
+    data_table.column("stage", "Stage", options: @stages),
+    data_table.column("team", "Team", cell_class: "wrap"),
+    data_table.column("waiting_on", "Unopened"),
+  ]
+  live table = data_table.table(@rows, row => "{row.number}", @columns, default_sort: "-number")
+
+  <data_table.DataTable
+    table={@table}
+    label="Riddles"
+    empty="No riddles yet. Start with a story that only a few have heard."
+  >
+    view cell(row, field) {
+      match field {
+        "title" => <a class="row-link" href="/desk/{row.number}">{row.title}</a>
+        "stage" => <StageBadge stage={row.stage}/>
+        else => "{@table.cell_text(row, field)}"
+      }
+    }
+  </data_table.DataTable>
+}
