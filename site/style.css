@@ -21,6 +21,8 @@
 .relative { display: flex; gap: .75rem; align-items: start; min-width: 0 }
 .relative > div { min-width: 0; overflow-wrap: anywhere }
 .relative .row { --gap: .1rem .5rem }
+.contact { display: flex; gap: .35rem; align-items: baseline }
+.contact svg { flex: none; translate: 0 .15em; color: var(--primary-text) }
 
 .columns.top { align-items: start }
 .branches { display: grid; gap: 1.25rem; align-items: start; grid-template-columns: repeat(auto-fill, minmax(min(19rem, 100%), 1fr)) }
@@ -44,6 +46,13 @@
 .story-field { min-height: 19rem }
 .clue-field { display: flex; gap: .25rem; align-items: end }
 .clue-field > div { flex: 1 }
+
+.eyebrow { color: var(--muted-foreground); font-size: .78rem; font-weight: 600; letter-spacing: .09em; text-transform: uppercase }
+.question { font-family: var(--font-heading); font-size: 1.4rem; line-height: 1.3; overflow-wrap: anywhere }
+.prose { display: grid; gap: .8em; overflow-wrap: anywhere; white-space: pre-line }
+.clues { display: grid; gap: .5rem; margin: 0; padding: 0; list-style: none }
+.clues > li { padding: .6rem .9rem; border-inline-start: 3px solid var(--gold); border-radius: 4px; background: color-mix(in srgb, var(--gold) 12%, transparent); overflow-wrap: anywhere }
+.clues small { display: block; color: var(--muted-foreground) }
 
 .welcome { display: grid; gap: 1.5rem }
 .sign-in { width: 100% }

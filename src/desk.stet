@@ -1,6 +1,10 @@
 // What organizers are shown of the riddles.
 import server/backend { User }
-import ./access
+import ./access { Viewer }
+import ./dealing { Plan }
+import ./family { NameTag, name_tag }
+import ./riddles { Manuscript }
+import ./rooms { Teammate, WrongAnswer }
 import ./riddle_rows
 import ./state { State }
 
@@ -21,4 +25,50 @@ export query list(user: User, db: State) -> List<Entry> {
 
 export query stage(user: User, db: State, number: Int) -> Stage {
   access.riddle(db, access.organizer_for(db, user), number).stage()
+}
+
+pub data Pick { tag: NameTag, team_count: Int }
+
+// `skips_the_line` says that someone is in it ahead of their turn, to bring in a second branch.
+pub data Proposal { plan: Plan, picks: List<Pick>, skips_the_line: Bool }
+
+pub data Progress { team: List<Teammate>, wrong_answers: List<WrongAnswer>, dealt_at: Moment }
+
+pub type Outlook = ready(Proposal) | blocked(reason: Text) | dealt(Progress)
+
+pub data Overview { manuscript: Manuscript, stage: Stage, knowers: List<NameTag>, outlook: Outlook }
+
+export query overview(user: User, db: State, number: Int) -> Overview {
+  organizer = access.organizer_for(db, user)
+  riddle = access.riddle(db, organizer, number)
+  Overview {
+    manuscript: access.secret(db, organizer, number).manuscript,
+    stage: riddle.stage(),
+    knowers: riddle.knower_ids
+      .filter(id => db.relatives.has(id))
+      .map(id => name_tag(db, organizer, id)),
+    outlook: outlook(db, organizer, number),
+  }
+}
+
+fn outlook(db: State, organizer: Viewer, number: Int) -> Outlook {
+  if access.riddle(db, organizer, number).dealt_at is some(dealt_at) {
+    return :dealt(Progress {
+      team: rooms.teammates(db, organizer, number),
+      wrong_answers: rooms.wrong_answers(db, organizer, number),
+      dealt_at,
+    })
+  }
+
+  plan = dealing.plan(db, organizer, number) catch refusal { return :blocked(refusal.message) }
+  picks = plan.member_ids.map(id => Pick {
+    tag: name_tag(db, organizer, id),
+    team_count: db.team_count(id),
+  })
+
+  skips_the_line = dealing.candidates(db, access.riddle(db, organizer, number)).any(other => {
+    not plan.member_ids.has(other.id) and picks.any(pick => pick.team_count > other.team_count)
+  })
+
+  :ready(Proposal { plan, picks, skips_the_line })
 }

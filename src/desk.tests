@@ -1,5 +1,5 @@
-import test_tabs { css }
-import server/scenarios
+import test_tabs { css, role }
+import server/scenarios { wait }
 import ./game { gather }
 import ./main { play }
 
@@ -21,5 +21,60 @@ test "the list shows each riddle's stage and team, and how many are at each stag
     expect tab.texts(css("tbody tr:nth-child(3) td"))[1..]
       == ["2", "Being played", "al and cy", "1 envelope"]
     expect tab.texts(css("tbody tr:nth-child(4) td"))[1..] == ["1", "Solved", "ann and bo", ""]
+  })
+}
+
+test "an organizer marks who knows a story, sees the team change, and deals it" with test_tabs {
+  play(() => {
+    kin = gather()
+    _ = kin.deal_first()
+    tab = kin.organizer.open_tab("/desk/{kin.write()}")
+    expect tab.texts(css(".team strong")) == ["al", "cy"]
+      and not tab.has_text(css("main"), "ahead of")
+
+    tab.type("Who already knows this story?", "c")
+    tab.click(role(:option, "cy"))
+    expect tab.texts(css(".team strong")) == ["al", "bo"]
+    expect tab.texts(css(".team small")) == ["No teams so far", "1 team so far"]
+
+    tab.click("Deal this riddle")
+    expect tab.is_visible("Being played") and kin.bo.room(2).team.size == 2
+    expect tab.texts(css(".clues small")) == ["al's clue", "bo's clue"]
+
+    tab.visit("/family")
+    expect tab.texts(css(".branch small")) == ["1 team", "1 team", "2 teams"]
+  })
+}
+
+test "an organizer is told when someone is dealt in early, or there can't be a team"
+    with test_tabs {
+  play(() => {
+    kin = gather()
+    for_others = kin.write()
+    for knower in [kin.ann, kin.al] { kin.mark_knows(for_others, knower) }
+    kin.deal_to(for_others, [kin.bo, kin.cy])
+
+    number = kin.write()
+    tab = kin.organizer.open_tab("/desk/{number}")
+    expect tab.texts(css(".team strong")) == ["ann", "bo"] and tab.has_text(css("main"), "ahead of")
+    for knower in [kin.bo, kin.cy] { kin.mark_knows(number, knower) }
+    tab.reload()
+    expect tab.has_text(css(".alert"), "from one branch") and not tab.is_visible("Deal this riddle")
+
+    tab.click("Delete")
+    tab.click("Delete riddle")
+    expect tab.address() == "/desk" and tab.texts(css(".stats dd")) == ["0", "1", "0"]
+  })
+}
+
+test "a riddle is dealt once, whatever the network does" with test_tabs {
+  play(() => {
+    kin = gather()
+    tab = kin.organizer.open_tab("/desk/{kin.write()}")
+    tab.set_network(each(:lost_request(1), :lost_reply(1), :repeat(5s)))
+    tab.click("Deal this riddle")
+    wait(45s)
+    expect tab.is_visible("Being played") and not tab.has_text(css("body"), "already been dealt")
+    expect kin.ann.client.send(Server.family.everyone()).sum(member => member.team_count) == 2
   })
 }

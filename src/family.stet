@@ -9,7 +9,7 @@ pub data BranchTag { key id: Text, name: Text, hue: Int }
 // A relative as they're named on any screen.
 pub data NameTag { key id: Text, name: Text, branch: BranchTag?, is_me: Bool }
 
-pub data Member { tag: NameTag, about: Text, is_invited: Bool }
+pub data Member { tag: NameTag, about: Text, team_count: Int, is_invited: Bool }
 
 export query branches(user: User, db: State) -> List<BranchTag> {
   branch_tags(db, access.viewer_for(db, user))
@@ -20,6 +20,7 @@ export query everyone(user: User, db: State) -> List<Member> {
   access.family(db, viewer).map((id, relative) => Member {
     tag: name_tag(db, viewer, id),
     about: relative.profile.about,
+    team_count: db.team_count(id),
     is_invited: relative.standing == :invited,
   })
 }

@@ -9,6 +9,7 @@ import ./family_screen
 import ./home_screen
 import ./people_screen
 import ./reset_screens
+import ./riddle_screen
 import ./sign_in { SignInForm }
 import ./writing_screens
 

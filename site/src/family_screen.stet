@@ -44,6 +44,9 @@ view BranchCard(name: Str, hue: Int, members: List<Member>) {
         <div>
           <p class="row">
             <strong>{display_name(member.tag)}</strong>
+            if member.team_count > 0 {
+              <small class="muted">{member.team_count.with_noun("team", "teams")}</small>
+            }
             if member.is_invited { <small class="muted">"Invited"</small> }
           </p>
           if not member.about.is_blank() { <p class="muted">{member.about}</p> }

@@ -1,0 +1,95 @@
+// Where an organizer marks who knows a riddle, and deals it.
+import calls
+import icons { Icon }
+import text_search
+import widgets/combobox { Option }
+import widgets/toasts
+import ../../src/dealing
+import ../../src/desk { Overview, Proposal }
+import ../../src/family { NameTag }
+import ./tags { Relative }
+import ../../src/riddles
+
+pub view DealPanel(number: Int, overview: Overview) {
+  <div class="card stack"><KnowerPicker number={number} knowers={overview.knowers}/></div>
+  <div class="card stack">
+    <h2>"If you deal it now"</h2>
+    match overview.outlook {
+      :ready(proposal) => <ProposedTeam proposal={proposal}/>
+      :blocked(reason) => {
+        <p class="alert warning">{reason}</p>
+        <a href="/people">"Invite more relatives, or check their branches"</a>
+      }
+      :dealt(_) => {}
+    }
+  </div>
+}
+
+view KnowerPicker(number: Int, knowers: List<NameTag>) {
+  var typed = ""
+  live everyone = Server.family.everyone()
+  live chosen = knowers.map(as_option)
+  live options = @everyone.map(members => {
+    members
+      .filter(member => text_search.contains(member.tag.name, @typed))
+      .map(member => as_option(member.tag))
+  })
+
+  // This sends only what the person changed, so that it can't undo another organizer's marks.
+  action save(shown: List<Option>, wanted: List<Option>) {
+    queue if running
+
+    for option in shown + wanted {
+      if shown.has(option) != wanted.has(option) {
+        await Server.riddles.set_knows(number, option.value, wanted.has(option))
+      }
+    }
+  }
+
+  <hgroup>
+    <h2><label for="knowers">"Who already knows this story?"</label></h2>
+    <p>"They're never dealt this riddle."</p>
+  </hgroup>
+  <combobox.MultiSelect
+    id="knowers"
+    placeholder="Type a name"
+    chosen={@chosen}
+    options={@options}
+    no_options="Nobody else has that name."
+    on.search={@typed = value}
+    on.change={save(@chosen, value)}
+  />
+}
+
+fn as_option(tag: NameTag) -> Option { Option { value: tag.id, label: tag.name } }
+
+view ProposedTeam(proposal: Proposal) {
+  live decision = calls.deciding_on(proposal.plan)
+
+  <ul class="list team">
+    for pick in proposal.picks key pick.tag.id {
+      <li><Relative tag={pick.tag}><small>{teams_so_far(pick.team_count)}</small></Relative></li>
+    }
+  </ul>
+  if proposal.skips_the_line {
+    <p class="muted">
+      "Everyone at the front of the line is from one branch, so the last place goes to someone from another, ahead of their turn."
+    </p>
+  } else {
+    <p class="muted">"Those who have been on the fewest teams come first."</p>
+  }
+  <button
+    class="primary"
+    on.click={
+      await Server.dealing.deal(@decision.seen)
+      toasts.show("The envelopes are on their way.", kind: :success)
+    }
+  >
+    <Icon name={icons.send}/>
+    "Deal this riddle"
+  </button>
+}
+
+fn teams_so_far(count: Int) -> Text {
+  if count == 0 { "No teams so far" } else { "{count.with_noun("team", "teams")} so far" }
+}
