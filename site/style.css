@@ -41,6 +41,8 @@
 .banner h1 { font-size: clamp(1.9rem, 5.5vw, 3.1rem); font-weight: 500; line-height: 1.1; text-wrap: balance }
 .banner > svg { width: 3rem; height: 3rem; color: var(--gold) }
 .banner > button { border-color: #fdf1dc55; background: none; color: inherit }
+.banner h2 { font-size: 1.9rem; font-weight: 500 }
+.banner .gold { border-color: transparent; background: var(--gold); color: #3a0e1e }
 .banner :focus-visible { outline-color: var(--gold) }
 
 .story-field { min-height: 19rem }

@@ -10,6 +10,7 @@ import ./home_screen
 import ./people_screen
 import ./reset_screens
 import ./riddle_screen
+import ./room_screen
 import ./sign_in { SignInForm }
 import ./writing_screens
 

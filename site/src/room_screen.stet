@@ -1,0 +1,109 @@
+// A riddle, as a member of its team sees it.
+import icons { Icon }
+import widgets/relative_time { RelativeTime }
+import ../../src/playing { Verdict }
+import ../../src/rooms { Room }
+import ./layout { Field, Shell }
+import ./team_list { TeammateRow }
+
+view RoomScreen(number: Int) at "/riddles/{number}" in Shell {
+  live room = await Server.rooms.room(number)
+
+  <title>"Riddle {number}"</title>
+  <div class="riddle-heading">
+    <p class="eyebrow">"Riddle {number}"</p>
+    <h1>{@room.question}</h1>
+  </div>
+  if @room.is_solved {
+    <Solved number={number}/>
+  } else {
+    <div class="columns top">
+      <div class="stack">
+        <Envelope room={@room}/>
+        if @room.clue is not none { <AnswerForm room={@room}/> }
+      </div>
+      <div class="card stack">
+        <hgroup>
+          <h2>"Your team"</h2>
+          <p>"Each of you holds a different clue. Call or write, say hello, and compare."</p>
+        </hgroup>
+        <ul class="list team">
+          for teammate in @room.team key teammate.tag.id { <TeammateRow teammate={teammate}/> }
+        </ul>
+        <a href="/account">"Change how they can reach you"</a>
+      </div>
+    </div>
+  }
+}
+
+view Envelope(room: Room) {
+  if room.clue is some(clue) {
+    <div class="letter" role="status">
+      <p class="eyebrow">"Your clue"</p>
+      <p class="question">{clue}</p>
+    </div>
+  } else {
+    <button class="plain envelope" on.click={await Server.playing.open_envelope(room.number)}>
+      <span class="seal" aria-hidden="true">"100"</span>
+      <span>"Open your envelope"</span>
+    </button>
+    <p class="muted">
+      "If you can't play this one, leave it sealed and tell an organizer, who can pass it on."
+    </p>
+  }
+}
+
+view AnswerForm(room: Room) {
+  var verdict: Verdict? = none
+
+  <form
+    class="card"
+    on.submit={
+      @verdict = none
+      @verdict = await Server.playing.answer(room.number, form)
+      form.reset()
+    }
+  >
+    <Field
+      label="Your team's answer"
+      hint={tries_hint(room.tries_left)}
+      name="text"
+      required
+      autocomplete="off"
+    />
+    <div role="status">
+      if @verdict == :wrong {
+        <p class="alert warning">"That's not it. Have you heard everyone's clue?"</p>
+      }
+      if @verdict == :repeated { <p class="alert">"Your team has already tried that one."</p> }
+    </div>
+    <button class="primary">"Send answer"</button>
+    if not room.wrong_answers.is_empty() {
+      <p class="eyebrow">"Already tried"</p>
+      <ul class="list tried">
+        for tried in room.wrong_answers {
+          <li>
+            <div>
+              {tried.text} <small>
+                "{tried.author}, " <RelativeTime at={tried.at} is_past={true}/>
+              </small>
+            </div>
+          </li>
+        }
+      </ul>
+    }
+  </form>
+}
+
+fn tries_hint(tries_left: Int) -> Text {
+  "You have {tries_left.with_noun("try", "tries")} left. Each one comes back after a day."
+}
+
+view Solved(number: Int) {
+  <div class="banner" role="status">
+    <Icon name={icons.party_popper}/>
+    <h2>"Your team solved it!"</h2>
+    <p>"Another of her stories is open, for the whole family to read."</p>
+    <a class="button gold" href="/book/{number}">"Read the story"</a>
+  </div>
+}
