@@ -5,7 +5,7 @@ import server/backend { User }
 import server/private_rows
 import ./answers
 import ./family_rows { Branch, Party, Profile, Relative }
-import ./riddle_rows { Answer, Guess, Riddle, Seat, Secret }
+import ./riddle_rows { Answer, Guess, Riddle, Seat, Secret, Solving }
 import ./roles
 import ./state { State }
 
@@ -67,12 +67,21 @@ pub fn riddle(db: State, _viewer: Viewer, number: Int) -> Riddle {
     else fail calls.not_found("There's no such riddle. It may have been deleted.")
 }
 
+const not_opened = "That story hasn't been opened yet."
+
+// The book only has solved riddles, even for an organizer.
+pub fn solving(db: State, viewer: Viewer, number: Int) -> Solving {
+  riddle(db, viewer, number).solving else fail calls.forbidden(not_opened)
+}
+
 // All of a riddle's words.
 pub fn secret(db: State, viewer: Viewer, number: Int) -> Secret {
-  claim if succeeds { viewer.is_organizer }
+  claim succeeds
+    == (db.riddles.row(number) is some(saved)
+      and (viewer.is_organizer or saved.solving is not none))
 
-  _ = riddle(db, viewer, number)
-  if not viewer.is_organizer { fail calls.forbidden("That story hasn't been opened yet.") }
+  is_solved = riddle(db, viewer, number).stage() == :solved
+  if not (is_solved or viewer.is_organizer) { fail calls.forbidden(not_opened) }
   unseal(db, number)
 }
 

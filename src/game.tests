@@ -60,3 +60,8 @@ pub fn Player.open(self, number: Int) { @client.send(Server.playing.open_envelop
 pub fn Player.answer(self, number: Int, text: Str) -> playing.Verdict {
   @client.send(Server.playing.answer(number, text))
 }
+
+pub fn Player.solve(self, number: Int) {
+  @open(number)
+  expect @answer(number, "goat") == :right
+}

@@ -32,11 +32,7 @@ export mutation rewrite(
   saved = access.secret(db, organizer, number)
   rewritten = change.over(saved.manuscript)
   check_clues_differ(rewritten)
-  if rewritten.clues != saved.manuscript.clues
-      and access.riddle(db, organizer, number).stage() == :in_play {
-    fail calls.invalid("The clues can't change while a team holds them.")
-  }
-
+  check_clues_may_change(access.riddle(db, organizer, number), saved.manuscript, rewritten)
   db.secrets.put(number, Private("{number}", Secret { ..saved, manuscript: rewritten }))
   rewritten
 }
@@ -76,5 +72,15 @@ export mutation set_knows(user: User, edit db: State, number: Int, relative_id: 
 fn check_clues_differ(written: Manuscript) {
   if Set.of(written.clues.map(clue => Text(clue.text.trim()))).size < written.clues.size {
     fail calls.invalid("Two of the clues are the same. Give each team member their own.")
+  }
+}
+
+fn check_clues_may_change(riddle: Riddle, saved: Manuscript, rewritten: Manuscript) {
+  if riddle.stage() == :in_play and rewritten.clues != saved.clues {
+    fail calls.invalid("The clues can't change while a team holds them.")
+  }
+
+  if riddle.stage() == :solved and rewritten.clues.size != saved.clues.size {
+    fail calls.invalid("It has been solved, so it keeps one clue for each of its team.")
   }
 }

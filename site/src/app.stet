@@ -4,6 +4,7 @@ import icons { Icon }
 import site
 import ./layout { Layout }
 import ./account_screen
+import ./book_screens
 import ./desk_screen
 import ./family_screen
 import ./home_screen

@@ -37,6 +37,7 @@ pub view Shell(children: view()) in Layout {
       <a class="brand" href="/"><Icon name={icons.cake}/>"A Hundred Memories"</a>
       <nav>
         <a href="/" aria-current={current("")}><Icon name={icons.flame}/>"Home"</a>
+        <a href="/book" aria-current={current("book")}><Icon name={icons.book_open}/>"Book"</a>
         <a href="/family" aria-current={current("family")}><Icon name={icons.trees}/>"Family"</a>
         if @me.is_organizer {
           <a href="/desk" aria-current={current("desk")}><Icon name={icons.feather}/>"Riddles"</a>

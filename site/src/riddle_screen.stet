@@ -22,6 +22,9 @@ view RiddleScreen(number: Int) at "/desk/{number}" in Shell {
     if @overview.stage == :draft {
       <DeleteButton number={number} manuscript={@overview.manuscript}/>
     }
+    if @overview.stage == :solved {
+      <a class="button" href="/book/{number}">"See it in the book"</a>
+    }
     <a class="button" href="/desk/{number}/edit"><Icon name={icons.pencil}/>"Edit"</a>
   </header>
   <div class="columns top">

@@ -1,0 +1,42 @@
+// One page of the book.
+import locale
+import ../../src/book { Story }
+
+// `children` goes at the foot of the page.
+pub view StoryPage(story: Story, children: view()) {
+  live chapter = story.chapter
+
+  <article class="page">
+    <hgroup>
+      if @chapter.year is some(year) {
+        <p class="eyebrow">
+          "{year}" if @chapter.age is some(age) { " · {age_text(age)}" }
+        </p>
+      }
+      <h2>{@chapter.title}</h2>
+    </hgroup>
+    <div class="prose">
+      for i, paragraph in story.text.lines() key i {
+        if not paragraph.is_blank() { <p>{paragraph}</p> }
+      }
+    </div>
+    <div class="stack afterword">
+      <p class="eyebrow">"The riddle that opened it"</p>
+      <p class="question">{story.question}</p>
+      <ol class="clues">
+        for clue in story.clues key clue.holder.id {
+          <li><small>"{clue.holder.name}'s clue"</small>{clue.text}</li>
+        }
+      </ol>
+      <p>"The answer: " <strong>{story.answer}</strong></p>
+      <p class="muted">
+        "Solved by {locale.list(story.clues.map(clue => clue.holder.name))} on {locale.moment_date(@chapter.solved_at, :long)}."
+      </p>
+    </div>
+    children()
+  </article>
+}
+
+pub fn age_text(age: Int) -> Text {
+  if age == 0 { "newborn" } else { "age {age}" }
+}
