@@ -56,6 +56,21 @@
 .clues > li { padding: .6rem .9rem; border-inline-start: 3px solid var(--gold); border-radius: 4px; background: color-mix(in srgb, var(--gold) 12%, transparent); overflow-wrap: anywhere }
 .clues small { display: block; color: var(--muted-foreground) }
 
+.faces { display: flex; flex: none }
+.faces > * { outline: 2px solid var(--background) }
+.faces > * + * { margin-inline-start: -.3rem }
+
+.own-riddle { display: flex; flex-wrap: wrap; gap: 1rem 1.25rem; align-items: center }
+.own-riddle > svg { width: 2.5rem; height: 2.5rem; color: var(--primary-text); stroke-width: 1.25 }
+.own-riddle > div { flex: 1 1 14rem; min-width: 0 }
+.own-riddle.sealed { border-color: var(--gold); background: color-mix(in srgb, var(--gold) 14%, var(--paper)); box-shadow: var(--shadow) }
+
+.checklist { display: grid; gap: .6rem; margin: 0; padding: 0; list-style: none }
+.checklist li { display: flex; gap: .6rem; align-items: center }
+.checklist svg { flex: none; color: var(--muted-foreground) }
+.checklist .done, .checklist .done a { color: var(--muted-foreground); text-decoration: none }
+.checklist .done svg { color: var(--primary-text) }
+
 .welcome { display: grid; gap: 1.5rem }
 .sign-in { width: 100% }
 .signed-out { visibility: hidden }

@@ -11,11 +11,12 @@ pub type Name = family_rows.Name
 
 pub type Profile = family_rows.Profile
 
-pub data Me { profile: Profile, is_organizer: Bool }
+pub data Me { profile: Profile, is_organizer: Bool, can_be_dealt: Bool }
 
 export query me(user: User, db: State) -> Me {
   viewer = access.viewer_for(db, user)
-  Me { profile: access.own_row(db, viewer).profile, is_organizer: viewer.is_organizer }
+  mine = access.own_row(db, viewer)
+  Me { profile: mine.profile, is_organizer: viewer.is_organizer, can_be_dealt: mine.can_be_dealt() }
 }
 
 export mutation set_profile(user: User, edit db: State, change: Edit<Profile>) -> Profile {

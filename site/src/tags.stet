@@ -20,6 +20,12 @@ pub view Relative(tag: NameTag, children: view()) {
   </div>
 }
 
+pub view Faces(tags: List<NameTag>) {
+  <span class="faces" aria-hidden="true">
+    for tag in tags { <Avatar name={tag.name}/> }
+  </span>
+}
+
 pub fn display_name(tag: NameTag) -> Text {
   if tag.is_me { "{tag.name} (you)" } else { tag.name }
 }
