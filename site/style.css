@@ -5,6 +5,7 @@
 
 :root {
   --font-size: 17px;
+  --spacing: 4.5px;
   --radius: 10px;
   --font-heading: "Iowan Old Style", "Palatino Linotype", Palatino, Georgia, "Noto Serif", serif;
   --background: light-dark(#fbf7f0, #1a1514);
@@ -14,7 +15,12 @@
 }
 
 .brand { font-family: var(--font-heading) }
-.brand svg { color: var(--primary-text) }
+h2, h2 label { font: 600 1.35rem/1.25 var(--font-heading) }
+.flow section { border-top: 1px solid var(--border) }
+
+/* These boxes space what's in them by their gaps. */
+:is(.banner, .own-riddle > div, .relative > div, .prose, .letter, .riddle-heading, .page, .cover, .chapter > div, form.card) > * { margin-block: 0 }
+
 .badge.large { padding: .3em .9em; font-size: 1rem }
 .inline-form > div, .inline-form > select { flex: 0 1 18rem }
 
@@ -45,6 +51,7 @@
 .banner .gold { border-color: transparent; background: var(--gold); color: #3a0e1e }
 .banner :focus-visible { outline-color: var(--gold) }
 
+.manuscript { max-width: none }
 .story-field { min-height: 19rem }
 .clue-field { display: flex; gap: .25rem; align-items: end }
 .clue-field > div { flex: 1 }
@@ -62,7 +69,7 @@
 
 .own-riddle { display: flex; flex-wrap: wrap; gap: 1rem 1.25rem; align-items: center }
 .own-riddle > svg { width: 2.5rem; height: 2.5rem; color: var(--primary-text); stroke-width: 1.25 }
-.own-riddle > div { flex: 1 1 14rem; min-width: 0 }
+.own-riddle > div { display: grid; gap: .15rem; flex: 1 1 14rem; min-width: 0 }
 .own-riddle.sealed { border-color: var(--gold); background: color-mix(in srgb, var(--gold) 14%, var(--paper)); box-shadow: var(--shadow) }
 
 .checklist { display: grid; gap: .6rem; margin: 0; padding: 0; list-style: none }
@@ -71,8 +78,12 @@
 .checklist .done, .checklist .done a { color: var(--muted-foreground); text-decoration: none }
 .checklist .done svg { color: var(--primary-text) }
 
-.welcome { display: grid; gap: 1.5rem }
-.sign-in { width: 100% }
+.at-work small { white-space: normal }
+
+.welcome { display: flex; flex-wrap: wrap; gap: 1.5rem; margin-top: min(8vh, 5vw) }
+.welcome .banner { flex: 3 1 18rem; align-content: center }
+.sign-in { flex: 2 1 19rem; width: 100% }
+main.flow.narrow:has(.welcome) { max-width: 64rem }
 .signed-out { visibility: hidden }
 .sign-in-again { width: 26rem; border: 0; background: none; box-shadow: none }
 .sign-in-again[open] { display: grid; gap: 1rem }

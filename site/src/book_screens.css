@@ -1,4 +1,4 @@
-.timeline { display: grid; width: 100%; max-width: 52rem; margin: 0; padding: 0; list-style: none }
+.timeline { display: grid; width: 100%; margin: 0; padding: 0; list-style: none }
 .timeline > li { display: grid; grid-template-columns: clamp(4.25rem, 14vw, 6.5rem) minmax(0, 1fr); gap: clamp(.9rem, 3vw, 1.5rem) }
 .timeline .chapter { margin-bottom: 1rem }
 

@@ -1,5 +1,6 @@
 // Where organizers add, rename and delete the family's branches.
 import editing { Draft }
+import icons { Icon }
 import widgets/dialog
 import ../../src/account { Name }
 import ../../src/branches
@@ -17,7 +18,7 @@ pub view BranchList(branches: List<BranchTag>) {
     <div class="row">
       for branch in branches {
         <button class="plain" aria-label="Change {branch.name}" on.click={@open_id = branch.id}>
-          <span class="badge large hue-{branch.hue}">{branch.name}</span>
+          <span class="badge large hue-{branch.hue}">{branch.name}<Icon name={icons.pencil}/></span>
         </button>
       }
     </div>

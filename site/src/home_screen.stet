@@ -75,7 +75,7 @@ view OwnRiddleCard(own: OwnRiddle) {
 view LatestStories(chapters: List<Chapter>) {
   live newest_first = chapters.sorted_by(chapter => chapter.solved_at).reversed()
 
-  <section class="wide stack">
+  <section class="stack">
     <h2>"New in the book"</h2>
     for chapter in @newest_first[..min(3, chapters.size)] { <ChapterCard chapter={chapter}/> }
   </section>

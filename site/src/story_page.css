@@ -10,7 +10,7 @@
   background: var(--paper);
   box-shadow: inset 14px 0 18px -18px #3b1d1070, var(--shadow);
 }
-hgroup { text-align: center }
+hgroup { display: grid; justify-items: center; text-align: center }
 h2 { font-size: clamp(1.8rem, 5vw, 2.5rem); font-weight: 500; line-height: 1.15; overflow-wrap: anywhere; text-wrap: balance }
 
 .prose { font: 1.22rem/1.65 var(--font-heading) }

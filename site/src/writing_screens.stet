@@ -18,6 +18,7 @@ view WriteScreen() at "/write" in Shell {
   <title>"Write a riddle"</title>
   <h1>"Write a riddle"</h1>
   <form
+    class="manuscript"
     edits={edit @draft}
     key={1}
     on.submit={
@@ -42,6 +43,7 @@ view RewriteScreen(number: Int) at "/desk/{number}/edit" in Shell {
   <title>"Edit riddle {number}"</title>
   <h1>"Edit riddle {number}"</h1>
   <form
+    class="manuscript"
     edits={edit @draft}
     key={number}
     on.submit={
