@@ -145,3 +145,8 @@ pub fn guesses(db: State, viewer: Viewer, number: Int) -> Map<(Int, Text), Guess
   check_is_involved(db, viewer, number)
   db.guesses.all().under(number).to_map()
 }
+
+pub fn hints(db: State, viewer: Viewer, number: Int) -> List<Text> {
+  check_is_involved(db, viewer, number)
+  db.hints.all().under(number).values().map(hint => Text(hint.text))
+}

@@ -42,8 +42,8 @@ fn set_up_users(name: Str) -> Customer {
     people: [relative],
     staff: [organizer],
     staff_only: [
-      "/_calls/branches/*", "/_calls/dealing/*", "/_calls/desk/*", "/_calls/party/set",
-      "/_calls/people/*", "/_calls/riddles/*",
+      "/_calls/branches/*", "/_calls/dealing/*", "/_calls/desk/*", "/_calls/helping/*",
+      "/_calls/party/set", "/_calls/people/*", "/_calls/riddles/*",
     ],
     refused: [(newcomer, only_for_the_family), (leaver, only_for_the_family)],
   }

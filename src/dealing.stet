@@ -24,7 +24,7 @@ pub fn candidates(db: State, riddle: Riddle) -> List<Candidate> {
   found
 }
 
-fn as_candidate(db: State, id: Str) -> Candidate {
+pub fn as_candidate(db: State, id: Str) -> Candidate {
   claim result.id == id
 
   Candidate {

@@ -46,6 +46,7 @@ pub data Solving { solver_id: Text, answer: Answer, at: Moment }
 pub data Riddle {
   knower_ids: List<Text> = [],
   team: List<Seat> = [],
+  former_ids: List<Text> = [],  // those whose envelopes were passed on
   dealt_at: Moment? = none,
   solving: Solving? = none,
 }
@@ -65,7 +66,10 @@ pub fn Riddle.is_opened_by(self, id: Str) -> Bool {
 }
 
 // Whether they've been on its team.
-pub fn Riddle.has_had(self, id: Str) -> Bool { @is_held_by(id) }
+pub fn Riddle.has_had(self, id: Str) -> Bool { @is_held_by(id) or @former_ids.has(id) }
 
 // A wrong answer.
 pub data Guess { author_id: Text, text: Answer, at: Moment }
+
+// From an organizer, to the whole team.
+pub data Hint { text: Passage }

@@ -1,7 +1,7 @@
 // The tests that `State.rules` makes of a change to a riddle. They share no code with dealing.stet
 // or teams.stet, so that a mistake there can't hide itself here.
 import server/private_rows { Private, Reader }
-import ./riddle_rows { Manuscript, Riddle, Secret }
+import ./riddle_rows { Manuscript, Riddle, Secret, Solving }
 import ./state { State }
 
 pub fn has_no_knower_on_team(riddle: Riddle) -> Bool {
@@ -41,6 +41,12 @@ pub fn opens_only_own(user_id: Str, was: Riddle?, now: Riddle?) -> Bool {
   }
 
   true
+}
+
+pub fn was_guessed(db: State, number: Int, solving: Solving) -> Bool {
+  db.guesses.all().under(number).values().any(guess => {
+    guess.author_id == solving.solver_id and guess.text == solving.answer
+  })
 }
 
 // Tests each person whom a change has put on the team, against the family as it was `before`.

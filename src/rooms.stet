@@ -15,6 +15,7 @@ pub data Room {
   clue: Text?,
   team: List<Teammate>,
   wrong_answers: List<WrongAnswer>,
+  hints: List<Text>,
   tries_left: Int,
   is_solved: Bool,
 }
@@ -28,6 +29,7 @@ export query room(user: User, db: State, now: Now, number: Int) -> Room {
     clue: hand.clue,
     team: teammates(db, viewer, number),
     wrong_answers: wrong_answers(db, viewer, number),
+    hints: access.hints(db, viewer, number),
     tries_left: playing.tries_left(access.guesses(db, viewer, number).values(), viewer.id, now),
     is_solved: access.riddle(db, viewer, number).stage() == :solved,
   }

@@ -9,6 +9,7 @@ import ./branches
 import ./dealing
 import ./desk
 import ./family
+import ./helping
 import ./party
 import ./people
 import ./playing
@@ -32,6 +33,7 @@ pub fn add(edit router: backend.Router) {
   dealing.add_routes(edit router)
   desk.add_routes(edit router)
   family.add_routes(edit router)
+  helping.add_routes(edit router)
   party.add_routes(edit router)
   people.add_routes(edit router)
   playing.add_routes(edit router)

@@ -7,7 +7,7 @@ import server/store
 import ./answers
 import ./family_rows { Branch, Party, Relative }
 import ./family_rules
-import ./riddle_rows { Guess, Riddle, Secret }
+import ./riddle_rows { Guess, Hint, Riddle, Secret }
 import ./riddle_rules
 import ./roles { Role }
 
@@ -24,6 +24,7 @@ pub type State {
 
   // By riddle number and id.
   pub guesses: store.Table<(Int, Text), Guess> = store.Table(),
+  pub hints: store.Table<(Int, Text), Hint> = store.Table(),
 }
 
 pub State is store.Tables
@@ -45,6 +46,7 @@ pub data RiddleIndexes { dealt_to: store.Index<Text> }
 pub RiddleIndexes is store.Indexes<Int, Riddle> {
   fn add_keys(edit self, _number: Int, riddle: Riddle) {
     for seat in riddle.team { @dealt_to.add(seat.holder_id) }
+    for id in riddle.former_ids { @dealt_to.add(id) }
   }
 }
 
@@ -79,7 +81,8 @@ pub State is saved_state.Stored {
   // nothing is saved.
   fn rules(before: State, after: State, edit tx: saved_state.Tx) {
     // A new table won't compile until it's listed here.
-    State { party, branches, relatives, last_riddle_number: _, riddles, secrets, guesses } = after
+    State { party, branches, relatives, last_riddle_number: _, riddles, secrets, guesses, hints } =
+      after
     is_organizer = roles.is_organizer(tx.role)
 
     tx.guard_rule("only an organizer sets the birthday", is_organizer or party == before.party)
@@ -96,6 +99,7 @@ pub State is saved_state.Stored {
     )
 
     leaves_riddles_alone = secrets.all_changes(before.secrets, (_, _, _) => false)
+      and hints.all_changes(before.hints, (_, _, _) => false)
       and riddles.all_changes(
         before.riddles,
         (_, was, now) => riddle_rules.is_only_played(was, now),
@@ -152,15 +156,17 @@ pub State is saved_state.Stored {
 
     is_earned = riddles.all_changes(before.riddles, (number, was, now) => {
       solving = now?.solving else return true
+      if was?.solving is not none { return true }
+      if is_organizer { return riddle_rules.was_guessed(before, number, solving) }
+
       written = riddle_rules.manuscript_in(secrets.get(number), private_rows.read_as("{number}"))
-      was?.solving is not none
-        or (was?.is_opened_by(solving.solver_id) == true
-          and solving.solver_id == tx.user_id
-          and written is some(manuscript)
-          and answers.is_right(manuscript, solving.answer))
+      solving.solver_id == tx.user_id
+        and was?.is_opened_by(tx.user_id) == true
+        and written is some(manuscript)
+        and answers.is_right(manuscript, solving.answer)
     })
 
-    tx.guard_rule("a riddle is only solved by its team's right answer", is_earned)
+    tx.guard_rule("a riddle is only solved by its team's right or accepted answer", is_earned)
 
     stays_solved = riddles.all_changes(before.riddles, (_, was, now) => {
       was?.solving is none or now?.solving == was?.solving

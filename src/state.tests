@@ -77,6 +77,8 @@ fn write_riddle(edit db: State, number: Int) {
 }
 
 test "only an organizer writes and deals riddles" {
+  expect broken_by("ann", db => db.hints.put((1, "a"), Hint { text: "It bleats." }))
+    == "only an organizer writes and deals riddles"
   expect broken_by("olga", db => write_riddle(edit db, 9)) == ""
   expect broken_by("ann", db => write_riddle(edit db, 9))
     == "only an organizer writes and deals riddles"
@@ -160,11 +162,16 @@ fn solve(edit db: State, solver_id: Str, answer: Str) {
   })
 }
 
-test "a riddle is only solved by its team's right answer" {
-  rule = "a riddle is only solved by its team's right answer"
+test "a riddle is only solved by its team's right or accepted answer" {
+  rule = "a riddle is only solved by its team's right or accepted answer"
   expect broken_by("ann", db => solve(edit db, "ann", "goat")) == ""
   expect broken_by(each("ann", "olga"), db => solve(edit db, "ann", "cat")) == rule
   expect broken_by("cy", db => solve(edit db, each("ann", "cy"), "goat")) == rule
+
+  var guessed = sample_state()
+  guess(edit guessed, "ann")
+  expect broken_from(guessed, "olga", db => solve(edit db, "ann", "cat")) == ""
+  expect broken_from(guessed, "ann", db => solve(edit db, "ann", "cat")) == rule
 }
 
 test "a solved riddle stays solved" {

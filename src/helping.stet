@@ -1,0 +1,63 @@
+// What an organizer can do for a team that's stuck. None of it shows a clue to a second person.
+import calls
+import server/backend { Tx, User }
+import ./access { Viewer }
+import ./dealing
+import ./riddle_rows { Hint, Passage, Riddle, Seat, Solving }
+import ./state { State }
+import ./teams
+
+fn riddle_in_play(db: State, organizer: Viewer, number: Int) -> Riddle {
+  riddle = access.riddle(db, organizer, number)
+  if riddle.stage() == :solved { fail calls.invalid("That riddle has already been solved.") }
+  if riddle.stage() == :draft { fail calls.invalid("That riddle isn't with a team.") }
+  riddle
+}
+
+// Gives a sealed envelope to whoever is next in line, and returns their name.
+export mutation pass_on(user: User, edit db: State, number: Int, holder_id: Text) -> Text {
+  organizer = access.organizer_for(db, user)
+  var riddle = riddle_in_play(db, organizer, number)
+  position = riddle.team.find_where(seat => seat.holder_id == holder_id)
+    else fail calls.invalid("They're no longer on this team.")
+  if riddle.team[position].is_opened {
+    fail calls.invalid("They've opened their envelope, so it stays with them. Try a hint instead.")
+  }
+
+  staying =
+    riddle.holder_ids().filter(id => id != holder_id).map(id => dealing.as_candidate(db, id))
+  waiting = dealing.candidates(db, riddle)
+  next = teams.next_in_line(waiting, staying, is_last_place: true)
+    else fail calls.invalid("Nobody who would keep this team across branches can be dealt it.")
+
+  riddle.team[position] = Seat { holder_id: waiting[next].id }
+  riddle.former_ids.push(holder_id)
+  db.riddles.put(number, riddle)
+  access.name_of(db, organizer, waiting[next].id)
+}
+
+// Undoes a deal, as if it had never been made.
+export mutation take_back(user: User, edit db: State, number: Int) {
+  riddle = riddle_in_play(db, access.organizer_for(db, user), number)
+  if riddle.team.any(seat => seat.is_opened) {
+    fail calls.invalid("Someone has opened their envelope, so it's too late to take this back.")
+  }
+
+  db.riddles.put(number, Riddle { knower_ids: riddle.knower_ids })
+  _ = db.hints.remove_range(:under(number))
+}
+
+export mutation hint(user: User, edit db: State, edit tx: Tx, number: Int, text: Passage) {
+  _ = riddle_in_play(db, access.organizer_for(db, user), number)
+  db.hints.insert((number, tx.new_id()), Hint { text })
+}
+
+// Counts one of the team's wrong answers as close enough.
+export mutation accept(user: User, edit db: State, edit tx: Tx, number: Int, guess_id: Text) {
+  organizer = access.organizer_for(db, user)
+  var riddle = riddle_in_play(db, organizer, number)
+  guess = access.guesses(db, organizer, number).get((number, guess_id))
+    else fail calls.not_found("The team hasn't given that answer.")
+  riddle.solving = Solving { solver_id: guess.author_id, answer: guess.text, at: tx.now }
+  db.riddles.put(number, riddle)
+}

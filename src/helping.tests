@@ -1,0 +1,104 @@
+import tasks
+import server/scenarios
+import ./game { Family, Player, gather }
+import ./main { play }
+import ./family
+import ./playing
+import ./book
+
+with scenarios
+
+fn replace_holder(kin: Family, number: Int, holder: Player) -> Text {
+  kin.organizer.send(Server.helping.pass_on(number, holder.id))
+}
+
+test "a sealed envelope goes to the next in line from another branch, and never comes back" {
+  play(() => {
+    kin = gather()
+    number = kin.deal_first()
+    kin.ann.open(number)
+    expect replace_holder(kin, number, kin.ann) fails e
+      and e.message.starts_with("They've opened their envelope")
+
+    // Al has had no turn either, but is from Ann's branch.
+    expect replace_holder(kin, number, kin.bo) == "cy"
+    expect kin.bo.open(number) fails e and e.message == "You aren't on this riddle's team."
+    kin.cy.open(number)
+    expect kin.cy.room(number).clue == "It ate the veil."
+    expect replace_holder(kin, number, kin.bo) fails e
+      and e.message == "They're no longer on this team."
+
+    // Bo's turn still counts, along with Ann's and Cy's.
+    expect kin.ann.client.send(Server.family.everyone()).filter(it => it.team_count == 1).size == 3
+  })
+}
+
+test "an envelope isn't passed to someone who knows the story, or has already had it" {
+  play(() => {
+    kin = gather()
+    number = kin.deal_first()
+    kin.mark_knows(number, kin.al)
+    expect replace_holder(kin, number, kin.ann) == "cy"
+    expect replace_holder(kin, number, kin.cy) fails e
+      and e.message.starts_with("Nobody who would keep")
+  })
+}
+
+test "if an envelope is opened just as it's passed on or taken back, only one of those happens" {
+  play(() => {
+    undoes_deal = each(false, true)
+    simulate(only: [], () => {
+      kin = gather()
+      number = kin.deal_first()
+      replies = tasks.map_index(2, i => {
+        if i == 0 {
+          return kin.bo.client.post_call(Server.playing.open_envelope(number))
+        }
+
+        if undoes_deal {
+          return kin.organizer.post_call(Server.helping.take_back(number))
+        }
+
+        kin.organizer.post_call(Server.helping.pass_on(number, kin.bo.id))
+      })
+
+      expect replies.count(reply => reply.status() < 300) == 1
+      expect (replies[0].status() < 300) != (kin.bo.room(number) fails _)
+    })
+  })
+}
+
+test "a deal that's taken back leaves no turns or hints behind" {
+  play(() => {
+    kin = gather()
+    number = kin.deal_first()
+    kin.organizer.send(Server.helping.hint(number, "Think of farms."))
+    expect kin.bo.room(number).hints == ["Think of farms."]
+    kin.organizer.send(Server.helping.take_back(number))
+    expect kin.organizer.send(Server.helping.hint(number, "Too late.")) fails e
+      and e.message == "That riddle isn't with a team."
+
+    kin.deal_to(number, [kin.ann, kin.bo])
+    expect kin.bo.room(number).hints.is_empty()
+  })
+}
+
+test "an organizer can accept a near miss, but only for the riddle that it was given to" {
+  play(() => {
+    kin = gather()
+    (number, other) = (kin.deal_first(), kin.write())
+    kin.deal_to(other, [kin.al, kin.cy])
+    kin.ann.open(number)
+    expect kin.ann.answer(number, "a billy goat") == :wrong
+    guess_id = kin.ann.room(number).wrong_answers[0].id
+    expect kin.ann.client.send(Server.helping.accept(number, guess_id)) fails e
+      and e.kind is :forbidden
+    expect kin.organizer.send(Server.helping.accept(other, guess_id)) fails e
+      and e.kind is :not_found
+
+    kin.organizer.send(Server.helping.accept(number, guess_id))
+    expect kin.cy.client.send(Server.book.contents()).map(chapter => chapter.number) == [number]
+    expect replace_holder(kin, number, kin.bo) fails e
+      and e.message == "That riddle has already been solved."
+  })
+}
