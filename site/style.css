@@ -27,6 +27,7 @@ h2, h2 label { font: 600 1.35rem/1.25 var(--font-heading) }
 .relative { display: flex; gap: .75rem; align-items: start; min-width: 0 }
 .relative > div { min-width: 0; overflow-wrap: anywhere }
 .relative .row { --gap: .1rem .5rem }
+.seat { display: grid; gap: .35rem; justify-items: end }
 .contact { display: flex; gap: .35rem; align-items: baseline }
 .contact svg { flex: none; translate: 0 .15em; color: var(--primary-text) }
 

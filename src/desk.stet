@@ -32,7 +32,12 @@ pub data Pick { tag: NameTag, team_count: Int }
 // `skips_the_line` says that someone is in it ahead of their turn, to bring in a second branch.
 pub data Proposal { plan: Plan, picks: List<Pick>, skips_the_line: Bool }
 
-pub data Progress { team: List<Teammate>, wrong_answers: List<WrongAnswer>, dealt_at: Moment }
+pub data Progress {
+  team: List<Teammate>,
+  wrong_answers: List<WrongAnswer>,
+  hints: List<Text>,
+  dealt_at: Moment,
+}
 
 pub type Outlook = ready(Proposal) | blocked(reason: Text) | dealt(Progress)
 
@@ -56,6 +61,7 @@ fn outlook(db: State, organizer: Viewer, number: Int) -> Outlook {
     return :dealt(Progress {
       team: rooms.teammates(db, organizer, number),
       wrong_answers: rooms.wrong_answers(db, organizer, number),
+      hints: access.hints(db, organizer, number),
       dealt_at,
     })
   }

@@ -1,5 +1,6 @@
 import tasks
-import server/scenarios
+import test_tabs { css }
+import server/scenarios { becomes_true }
 import ./game { Family, Player, gather }
 import ./main { play }
 import ./family
@@ -100,5 +101,51 @@ test "an organizer can accept a near miss, but only for the riddle that it was g
     expect kin.cy.client.send(Server.book.contents()).map(chapter => chapter.number) == [number]
     expect replace_holder(kin, number, kin.bo) fails e
       and e.message == "That riddle has already been solved."
+  })
+}
+
+// ## Through the page
+
+test "an organizer passes an envelope on, sends a hint, and accepts a near miss" with test_tabs {
+  play(() => {
+    kin = gather()
+    number = kin.deal_first()
+    kin.ann.open(number)
+    _ = kin.ann.answer(number, "a billy goat")
+    (desk, room) =
+      (kin.organizer.open_tab("/desk/{number}"), kin.ann.client.open_tab("/riddles/{number}"))
+    expect not desk.is_visible("Take this deal back")
+      and not desk.is_visible("Pass on ann's envelope")
+
+    desk.click("Pass on bo's envelope")
+    desk.click("Pass it on")
+    expect desk.is_visible("cy has the envelope now.")
+      and desk.texts(css(".team strong")) == ["ann", "cy"]
+    desk.type("A hint for the whole team", "Think of farms.")
+    desk.click("Send hint")
+    expect becomes_true(15s, () => room.has_text(css("main"), "Think of farms."))
+
+    desk.click("Accept a billy goat")
+    desk.click("Accept it")
+    expect desk.is_visible("See it in the book") and not desk.is_visible("Send hint")
+    expect becomes_true(15s, () => room.is_visible("Your team solved it!"))
+  })
+}
+
+test "an organizer who takes a deal back is told if an envelope has just been opened"
+    with test_tabs {
+  play(() => {
+    kin = gather()
+    number = kin.deal_first()
+    desk = kin.organizer.open_tab("/desk/{number}")
+    desk.click("Take this deal back")
+    desk.click("Take them back")
+    desk.click("Deal this riddle")
+
+    desk.click("Take this deal back")
+    kin.bo.open(number)
+    desk.click("Take them back")
+    expect desk.has_text(css("body"), "Someone has opened their envelope")
+      and desk.is_visible("Being played")
   })
 }

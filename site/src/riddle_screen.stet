@@ -30,7 +30,7 @@ view RiddleScreen(number: Int) at "/desk/{number}" in Shell {
   <div class="columns top">
     <div class="stack">
       if @overview.outlook is :dealt(progress) {
-        <ProgressPanel progress={progress}/>
+        <ProgressPanel number={number} progress={progress} is_solved={@overview.stage == :solved}/>
       } else {
         <DealPanel number={number} overview={@overview}/>
       }

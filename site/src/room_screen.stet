@@ -1,10 +1,9 @@
 // A riddle, as a member of its team sees it.
 import icons { Icon }
-import widgets/relative_time { RelativeTime }
 import ../../src/playing { Verdict }
 import ../../src/rooms { Room }
 import ./layout { Field, Shell }
-import ./team_list { TeammateRow }
+import ./team_list { Hints, TeammateRow, WrongAnswerRow }
 
 view RoomScreen(number: Int) at "/riddles/{number}" in Shell {
   live room = await Server.rooms.room(number)
@@ -20,6 +19,7 @@ view RoomScreen(number: Int) at "/riddles/{number}" in Shell {
     <div class="columns top">
       <div class="stack">
         <Envelope room={@room}/>
+        <Hints hints={@room.hints}/>
         if @room.clue is not none { <AnswerForm room={@room}/> }
       </div>
       <div class="card stack">
@@ -80,16 +80,8 @@ view AnswerForm(room: Room) {
     <button class="primary">"Send answer"</button>
     if not room.wrong_answers.is_empty() {
       <p class="eyebrow">"Already tried"</p>
-      <ul class="list tried">
-        for tried in room.wrong_answers {
-          <li>
-            <div>
-              {tried.text} <small>
-                "{tried.author}, " <RelativeTime at={tried.at} is_past={true}/>
-              </small>
-            </div>
-          </li>
-        }
+      <ul class="list">
+        for answer in room.wrong_answers { <WrongAnswerRow answer={answer}/> }
       </ul>
     }
   </form>
