@@ -64,6 +64,10 @@ h2, h2 label { font: 600 1.35rem/1.25 var(--font-heading) }
 .clues > li { padding: .6rem .9rem; border-inline-start: 3px solid var(--gold); border-radius: 4px; background: color-mix(in srgb, var(--gold) 12%, transparent); overflow-wrap: anywhere }
 .clues small { display: block; color: var(--muted-foreground) }
 
+/* A photo is shown as a print with a white edge. */
+img.print { justify-self: center; max-width: 100%; max-height: 26rem; padding: .5rem; background: #fff; box-shadow: var(--shadow), 0 0 0 1px #3b1d1014; rotate: -1deg }
+img.thumbnail { flex: none; width: clamp(3.5rem, 12vw, 5.5rem); aspect-ratio: 1; border-radius: 6px; object-fit: cover }
+
 .faces { display: flex; flex: none }
 .faces > * { outline: 2px solid var(--background) }
 .faces > * + * { margin-inline-start: -.3rem }

@@ -11,6 +11,7 @@ pub data Chapter {
   year: Int?,
   age: Int?,
   opening: Text,
+  photo_id: Text?,
   solved_at: Moment,
 }
 
@@ -43,13 +44,15 @@ fn chapters(db: State, viewer: Viewer) -> List<Chapter> {
 
 fn chapter(db: State, viewer: Viewer, number: Int) -> Chapter {
   solving = access.solving(db, viewer, number)
-  written = access.secret(db, viewer, number).manuscript
+  secret = access.secret(db, viewer, number)
+  written = secret.manuscript
   Chapter {
     number,
     title: written.title,
     year: written.year,
     age: age_in(written.year, access.party(db, viewer)?.birthday.year),
     opening: opening_of(written.story),
+    photo_id: secret.photo?.id,
     solved_at: solving.at,
   }
 }

@@ -41,13 +41,21 @@ pub data Progress {
 
 pub type Outlook = ready(Proposal) | blocked(reason: Text) | dealt(Progress)
 
-pub data Overview { manuscript: Manuscript, stage: Stage, knowers: List<NameTag>, outlook: Outlook }
+pub data Overview {
+  manuscript: Manuscript,
+  photo_id: Text?,
+  stage: Stage,
+  knowers: List<NameTag>,
+  outlook: Outlook,
+}
 
 export query overview(user: User, db: State, number: Int) -> Overview {
   organizer = access.organizer_for(db, user)
   riddle = access.riddle(db, organizer, number)
+  secret = access.secret(db, organizer, number)
   Overview {
-    manuscript: access.secret(db, organizer, number).manuscript,
+    manuscript: secret.manuscript,
+    photo_id: secret.photo?.id,
     stage: riddle.stage(),
     knowers: riddle.knower_ids
       .filter(id => db.relatives.has(id))

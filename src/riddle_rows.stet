@@ -1,4 +1,5 @@
 // What's saved about riddles. A form shows the message that follows each `where`.
+import server/backend_uploads { SavedFile }
 
 pub type Title = Text
   where not it.is_blank() and it.char_count() <= 100, "Enter a title of up to 100 characters."
@@ -32,9 +33,11 @@ pub data Manuscript {
   other_answers: OtherAnswers = [],
 }
 
+pub data Photo { id: Text, file: SavedFile }
+
 // The part of a riddle that would spoil it. It's saved as a private row, which only access.stet can
 // look inside.
-pub data Secret { manuscript: Manuscript }
+pub data Secret { manuscript: Manuscript, photo: Photo? = none }
 
 // A place on a team. Its holder can read its clue once they've opened the envelope.
 pub data Seat { holder_id: Text, is_opened: Bool = false }

@@ -1,7 +1,6 @@
 // Writing riddles, which only organizers do.
 import calls { Edit, Seen }
 import server/backend { Staff, User }
-import server/private_rows { Private }
 import ./access
 import ./riddle_rows { Riddle, Secret }
 import ./state { State }
@@ -18,7 +17,7 @@ export mutation write(_: Staff, edit db: State, manuscript: Manuscript) -> Int {
   db.last_riddle_number += 1
   number = db.last_riddle_number
   db.riddles.insert(number, Riddle {})
-  db.secrets.insert(number, Private("{number}", Secret { manuscript }))
+  db.put_secret(number, Secret { manuscript })
   number
 }
 
@@ -33,7 +32,7 @@ export mutation rewrite(
   rewritten = change.over(saved.manuscript)
   check_clues_differ(rewritten)
   check_clues_may_change(access.riddle(db, organizer, number), saved.manuscript, rewritten)
-  db.secrets.put(number, Private("{number}", Secret { ..saved, manuscript: rewritten }))
+  db.put_secret(number, Secret { ..saved, manuscript: rewritten })
   rewritten
 }
 

@@ -1,6 +1,7 @@
 // The server's routes.
 import server/backend
 import server/http
+import server/verbs { Verbs }
 import ./account
 import ./account_mail
 import ./board
@@ -12,6 +13,7 @@ import ./family
 import ./helping
 import ./party
 import ./people
+import ./photos
 import ./playing
 import ./reset
 import ./riddles
@@ -36,10 +38,12 @@ pub fn add(edit router: backend.Router) {
   helping.add_routes(edit router)
   party.add_routes(edit router)
   people.add_routes(edit router)
+  photos.add_routes(edit router)
   playing.add_routes(edit router)
   reset.add_routes(edit router)
   riddles.add_routes(edit router)
   rooms.add_routes(edit router)
+  router.stream("GET /photos/:number", photos.send)
   backend.add_sign_out(edit router, database)
   router.background(() => account_mail.send_codes(database))
   router.background(() => account_mail.send_links(database))

@@ -61,6 +61,11 @@ pub fn State.holds_unsolved_clue(self, id: Str) -> Bool {
   @riddles_dealt_to(id).any((_, riddle) => riddle.stage() == :in_play and riddle.is_held_by(id))
 }
 
+// A secret's owner is its riddle.
+pub fn State.put_secret(edit self, number: Int, take secret: Secret) {
+  @secrets.put(number, Private("{number}", secret))
+}
+
 pub const database = saved_state.Database<State>.new()
 
 // People sign in with an email address that they've shown is theirs. Their session is in a cookie.
@@ -75,6 +80,7 @@ pub const store_options: saved_state.Options = saved_state.Options {
 pub State is saved_state.Stored {
   keeps_members = true
   keeps_jobs = true
+  keeps_files = true
   staff_role = Role.organizer.rank()
 
   // This runs after every change, whichever mutation, job or sign-up made it. If a rule is broken,

@@ -3,6 +3,7 @@ import icons { Icon }
 import ../../src/book { Chapter }
 import ../../src/party { Party }
 import ./layout { Shell }
+import ./photo { Photo }
 import ./story_page { StoryPage, age_text }
 
 view ContentsScreen() at "/book" in Shell {
@@ -45,6 +46,9 @@ pub view ChapterCard(chapter: Chapter) {
       <h3>{chapter.title}</h3>
       <p class="muted">{chapter.opening}</p>
     </div>
+    if chapter.photo_id is some(id) {
+      <Photo number={chapter.number} photo_id={id} class="thumbnail" alt="" loading="lazy"/>
+    }
   </a>
 }
 

@@ -8,6 +8,7 @@ import ../../src/riddles { Manuscript }
 import ./deal_panel { DealPanel }
 import ./desk_screen { StageBadge }
 import ./layout { Shell }
+import ./photo { PhotoPicker }
 import ./progress_panel { ProgressPanel }
 
 view RiddleScreen(number: Int) at "/desk/{number}" in Shell {
@@ -35,11 +36,11 @@ view RiddleScreen(number: Int) at "/desk/{number}" in Shell {
         <DealPanel number={number} overview={@overview}/>
       }
     </div>
-    <div class="stack"><Words overview={@overview}/></div>
+    <div class="stack"><Words number={number} overview={@overview}/></div>
   </div>
 }
 
-view Words(overview: Overview) {
+view Words(number: Int, overview: Overview) {
   live written = overview.manuscript
 
   <div class="card stack">
@@ -62,6 +63,7 @@ view Words(overview: Overview) {
       "The story" if @written.year is some(year) { ", {year}" }
     </p>
     <p class="prose">{@written.story}</p>
+    <PhotoPicker number={number} photo_id={overview.photo_id}/>
   </div>
 }
 

@@ -1,6 +1,7 @@
 // One page of the book.
 import locale
 import ../../src/book { Story }
+import ./photo { Photo }
 
 // `children` goes at the foot of the page.
 pub view StoryPage(story: Story, children: view()) {
@@ -15,6 +16,14 @@ pub view StoryPage(story: Story, children: view()) {
       }
       <h2>{@chapter.title}</h2>
     </hgroup>
+    if @chapter.photo_id is some(id) {
+      <Photo
+        number={@chapter.number}
+        photo_id={id}
+        class="print"
+        alt="A photo for “{@chapter.title}”"
+      />
+    }
     <div class="prose">
       for i, paragraph in story.text.lines() key i {
         if not paragraph.is_blank() { <p>{paragraph}</p> }

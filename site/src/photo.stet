@@ -1,0 +1,43 @@
+// A story's photo, and the organizers' control for it.
+import icons { Icon }
+import uploads
+import widgets/dialog
+import ../../src/photos
+
+// The id is in the address so that a new photo is fetched at once.
+pub view Photo(number: Int, photo_id: Str, ...img) {<img src="/photos/{number}?id={photo_id}" .../>}
+
+pub view PhotoPicker(number: Int, photo_id: Text?) {
+  live group = "{number}"
+
+  <uploads.DropZone class="stack" on.files={upload(number, value)}>
+    if photo_id is some(id) {
+      <Photo number={number} photo_id={id} class="print" alt="The story's photo"/>
+    }
+    <div class="row">
+      <uploads.FileButton accept="image/*" multiple={false} on.files={upload(number, value)}>
+        <Icon name={icons.image}/>
+        if photo_id is none { "Add a photo" } else { "Replace the photo" }
+      </uploads.FileButton>
+      if photo_id is some(id) {
+        <button class="ghost" on.click={remove(number, id)}>"Remove the photo"</button>
+      }
+    </div>
+    <uploads.UploadList group={@group}/>
+  </uploads.DropZone>
+}
+
+action upload(number: Int, files: List<File>) {
+  overlap if running
+
+  file = files.first() else return
+  _ = await uploads.send(file, () => await Server.photos.add(number, file), group: "{number}")
+}
+
+action remove(number: Int, photo_id: Text) {
+  skip if running
+
+  if await dialog.confirm("Remove this photo?", accept: "Remove it", is_destructive: true) {
+    await Server.photos.remove(number, photo_id)
+  }
+}

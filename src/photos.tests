@@ -1,0 +1,65 @@
+import codec
+import test_tabs { css }
+import server/scenarios { anonymous }
+import ./game { gather }
+import ./main { play }
+import ./riddles { rewrite_as }
+import ./desk
+
+with scenarios
+
+const one_pixel =
+  "iVBORw0KGgoAAAANSUhEUgAAAAEAAAABCAYAAAAfFcSJAAAADUlEQVR42mNk+M9QDwADhgGAWjR9awAAAABJRU5ErkJggg=="
+
+pub fn tiny_photo() -> calls.Upload<10_000_000> {
+  bytes = codec.from_base64(one_pixel) else panic("that's base64")
+  calls.Upload { client_file_name: "goat.png", client_content_type: "image/png", bytes }
+}
+
+test "a photo opens with its story, only to the family, and lasts through an edit" {
+  play(() => {
+    kin = gather()
+    number = kin.deal_first()
+    kin.organizer.send(Server.photos.add(number, tiny_photo()))
+    rewrite_as(kin.organizer, number, it => { it.title = "The gatecrasher" })
+    readers = [kin.organizer, kin.ann.client, kin.cy.client, anonymous()]
+    expect readers.map(reader => Int(reader.get("/photos/{number}").status()))
+      == [200, 403, 403, 401]
+    kin.ann.solve(number)
+    expect readers.map(reader => Int(reader.get("/photos/{number}").status()))
+      == [200, 200, 200, 401]
+  })
+}
+
+test "a photo that has been replaced isn't removed from a screen that's behind" {
+  play(() => {
+    kin = gather()
+    number = kin.write()
+    kin.organizer.send(Server.photos.add(number, tiny_photo()))
+    first_id = kin.organizer.send(Server.desk.overview(number)).photo_id else panic("it was added")
+    kin.organizer.send(Server.photos.add(number, tiny_photo()))
+    expect kin.organizer.send(Server.photos.remove(number, first_id)) fails e
+      and e.message == "That photo has been replaced since you looked."
+  })
+}
+
+test "an organizer adds a photo, which the book shows, and then removes it" with test_tabs {
+  play(() => {
+    kin = gather()
+    number = kin.deal_first()
+    kin.ann.solve(number)
+    desk = kin.organizer.open_tab("/desk/{number}")
+    desk.add_file("notes.txt", "text/plain", "Not a picture")
+    desk.add_file("goat.png", "image/png", tiny_photo().bytes)
+    desk.drop_files(css(".drop-zone"), ["notes.txt"])
+    expect desk.has_text(css("body"), "Choose a JPEG, PNG, GIF or WebP picture.")
+    desk.drop_files(css(".drop-zone"), ["goat.png"])
+
+    page = kin.cy.client.open_tab("/book/{number}")
+    expect page.attribute(css(".page img"), "src")?.starts_with("/photos/{number}?") == true
+    desk.click("Remove the photo")
+    desk.click("Remove it")
+    page.reload()
+    expect page.count(css(".page img")) == 0
+  })
+}
