@@ -2,6 +2,7 @@
 import calls { Seen }
 import server/backend { Tx, User }
 import ./access { Viewer }
+import ./game_mail
 import ./riddle_rows { Riddle, Seat }
 import ./state { State }
 import ./teams { Candidate }
@@ -64,4 +65,5 @@ export mutation deal(user: User, edit db: State, edit tx: Tx, seen: Seen<Plan>) 
   riddle.team = current.member_ids.map(holder_id => Seat { holder_id })
   riddle.dealt_at = tx.now
   db.riddles.put(number, riddle)
+  game_mail.tell(edit tx, current.member_ids, number, :envelope)
 }

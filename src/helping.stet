@@ -3,6 +3,7 @@ import calls
 import server/backend { Tx, User }
 import ./access { Viewer }
 import ./dealing
+import ./game_mail
 import ./riddle_rows { Hint, Passage, Riddle, Seat, Solving }
 import ./state { State }
 import ./teams
@@ -15,7 +16,13 @@ fn riddle_in_play(db: State, organizer: Viewer, number: Int) -> Riddle {
 }
 
 // Gives a sealed envelope to whoever is next in line, and returns their name.
-export mutation pass_on(user: User, edit db: State, number: Int, holder_id: Text) -> Text {
+export mutation pass_on(
+  user: User,
+  edit db: State,
+  edit tx: Tx,
+  number: Int,
+  holder_id: Text,
+) -> Text {
   organizer = access.organizer_for(db, user)
   var riddle = riddle_in_play(db, organizer, number)
   position = riddle.team.find_where(seat => seat.holder_id == holder_id)
@@ -33,6 +40,7 @@ export mutation pass_on(user: User, edit db: State, number: Int, holder_id: Text
   riddle.team[position] = Seat { holder_id: waiting[next].id }
   riddle.former_ids.push(holder_id)
   db.riddles.put(number, riddle)
+  game_mail.tell(edit tx, [waiting[next].id], number, :envelope)
   access.name_of(db, organizer, waiting[next].id)
 }
 
@@ -48,8 +56,9 @@ export mutation take_back(user: User, edit db: State, number: Int) {
 }
 
 export mutation hint(user: User, edit db: State, edit tx: Tx, number: Int, text: Passage) {
-  _ = riddle_in_play(db, access.organizer_for(db, user), number)
+  riddle = riddle_in_play(db, access.organizer_for(db, user), number)
   db.hints.insert((number, tx.new_id()), Hint { text })
+  game_mail.tell(edit tx, riddle.holder_ids(), number, :hint)
 }
 
 // Counts one of the team's wrong answers as close enough.

@@ -51,9 +51,9 @@ test "an organizer adds a photo, which the book shows, and then removes it" with
     desk = kin.organizer.open_tab("/desk/{number}")
     desk.add_file("notes.txt", "text/plain", "Not a picture")
     desk.add_file("goat.png", "image/png", tiny_photo().bytes)
-    desk.drop_files(css(".drop-zone"), ["notes.txt"])
+    desk.drop_files("Add a photo", ["notes.txt"])
     expect desk.has_text(css("body"), "Choose a JPEG, PNG, GIF or WebP picture.")
-    desk.drop_files(css(".drop-zone"), ["goat.png"])
+    desk.drop_files("Add a photo", ["goat.png"])
 
     page = kin.cy.client.open_tab("/book/{number}")
     expect page.attribute(css(".page img"), "src")?.starts_with("/photos/{number}?") == true

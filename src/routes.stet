@@ -10,6 +10,7 @@ import ./branches
 import ./dealing
 import ./desk
 import ./family
+import ./game_mail
 import ./helping
 import ./party
 import ./people
@@ -47,6 +48,7 @@ pub fn add(edit router: backend.Router) {
   backend.add_sign_out(edit router, database)
   router.background(() => account_mail.send_codes(database))
   router.background(() => account_mail.send_links(database))
+  router.background(() => game_mail.send_notices())
 }
 
 // Says who sent each request.
