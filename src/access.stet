@@ -5,7 +5,7 @@ import server/backend { User }
 import server/private_rows
 import ./answers
 import ./family_rows { Branch, Party, Profile, Relative }
-import ./riddle_rows { Answer, Guess, Riddle, Seat, Secret, Solving }
+import ./riddle_rows { Answer, Guess, MarginNote, Riddle, Seat, Secret, Solving }
 import ./roles
 import ./state { State }
 
@@ -149,4 +149,15 @@ pub fn guesses(db: State, viewer: Viewer, number: Int) -> Map<(Int, Text), Guess
 pub fn hints(db: State, viewer: Viewer, number: Int) -> List<Text> {
   check_is_involved(db, viewer, number)
   db.hints.all().under(number).values().map(hint => Text(hint.text))
+}
+
+// ## The book's margins
+
+pub fn margin_notes(db: State, viewer: Viewer, number: Int) -> Map<(Int, Text), MarginNote> {
+  _ = solving(db, viewer, number)
+  db.margin_notes.all().under(number).to_map()
+}
+
+pub fn may_erase(viewer: Viewer, note: MarginNote) -> Bool {
+  viewer.is_organizer or note.author_id == viewer.id
 }

@@ -2,6 +2,7 @@
 import server/backend { User }
 import ./access { Viewer }
 import ./family { NameTag, name_tag }
+import ./margins { Note }
 import ./state { State }
 
 // `age` is the birthday that she had in that year.
@@ -17,7 +18,14 @@ pub data Chapter {
 
 pub data HeldClue { holder: NameTag, text: Text }
 
-pub data Story { chapter: Chapter, text: Text, question: Text, clues: List<HeldClue>, answer: Text }
+pub data Story {
+  chapter: Chapter,
+  text: Text,
+  question: Text,
+  clues: List<HeldClue>,
+  answer: Text,
+  notes: List<Note>,
+}
 
 // In the order of her life. Stories with no year come last.
 export query contents(user: User, db: State) -> List<Chapter> {
@@ -74,6 +82,7 @@ fn tell(db: State, viewer: Viewer, number: Int) -> Story {
     question: written.question,
     clues,
     answer: written.answer,
+    notes: margins.notes_on(db, viewer, number),
   }
 }
 

@@ -76,3 +76,6 @@ pub data Guess { author_id: Text, text: Answer, at: Moment }
 
 // From an organizer, to the whole team.
 pub data Hint { text: Passage }
+
+// A relative's own memory of a story that's in the book.
+pub data MarginNote { author_id: Text, text: Passage }

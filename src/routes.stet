@@ -12,6 +12,7 @@ import ./desk
 import ./family
 import ./game_mail
 import ./helping
+import ./margins
 import ./party
 import ./people
 import ./photos
@@ -37,6 +38,7 @@ pub fn add(edit router: backend.Router) {
   desk.add_routes(edit router)
   family.add_routes(edit router)
   helping.add_routes(edit router)
+  margins.add_routes(edit router)
   party.add_routes(edit router)
   people.add_routes(edit router)
   photos.add_routes(edit router)

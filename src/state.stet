@@ -7,7 +7,7 @@ import server/store
 import ./answers
 import ./family_rows { Branch, Party, Relative }
 import ./family_rules
-import ./riddle_rows { Guess, Hint, Riddle, Secret }
+import ./riddle_rows { Guess, Hint, MarginNote, Riddle, Secret }
 import ./riddle_rules
 import ./roles { Role }
 
@@ -25,6 +25,7 @@ pub type State {
   // By riddle number and id.
   pub guesses: store.Table<(Int, Text), Guess> = store.Table(),
   pub hints: store.Table<(Int, Text), Hint> = store.Table(),
+  pub margin_notes: store.Table<(Int, Text), MarginNote> = store.Table(),
 }
 
 pub State is store.Tables
@@ -87,8 +88,18 @@ pub State is saved_state.Stored {
   // nothing is saved.
   fn rules(before: State, after: State, edit tx: saved_state.Tx) {
     // A new table won't compile until it's listed here.
-    State { party, branches, relatives, last_riddle_number: _, riddles, secrets, guesses, hints } =
-      after
+    State {
+      party,
+      branches,
+      relatives,
+      last_riddle_number: _,
+      riddles,
+      secrets,
+      guesses,
+      hints,
+      margin_notes,
+    } = after
+
     is_organizer = roles.is_organizer(tx.role)
 
     tx.guard_rule("only an organizer sets the birthday", is_organizer or party == before.party)
@@ -179,6 +190,13 @@ pub State is saved_state.Stored {
     })
 
     tx.guard_rule("a solved riddle stays solved", stays_solved)
+
+    only_own_notes = margin_notes.all_changes(before.margin_notes, (_, was, now) => {
+      may_take_out = was is none or is_organizer or was?.author_id == tx.user_id
+      may_take_out and (now is none or now?.author_id == tx.user_id)
+    })
+
+    tx.guard_rule("nobody writes in the margins under someone else's name", only_own_notes)
   }
 
   // A release also tests these on the rows that it starts with.

@@ -180,3 +180,14 @@ test "a solved riddle stays solved" {
   expect broken_from(solved, "olga", db => change_riddle(edit db, 1, it => { it.solving = none }))
     == "a solved riddle stays solved"
 }
+
+test "nobody writes in the margins under someone else's name" {
+  rule = "nobody writes in the margins under someone else's name"
+  anns_note = MarginNote { author_id: "ann", text: "I was there." }
+  expect broken_by("ann", db => db.margin_notes.put((1, "a"), anns_note)) == ""
+  expect broken_by(each("bo", "olga"), db => db.margin_notes.put((1, "a"), anns_note)) == rule
+
+  var noted = sample_state()
+  noted.margin_notes.put((1, "a"), anns_note)
+  expect broken_from(noted, "bo", db => db.margin_notes.remove((1, "a"))) == rule
+}

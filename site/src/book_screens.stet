@@ -58,7 +58,7 @@ view StoryScreen(number: Int) at "/book/{number}" in Shell {
   live position = @chapters.find_where(chapter => chapter.number == number) else 0
 
   <title>{@story.chapter.title}</title>
-  <StoryPage story={@story}/>
+  <StoryPage story={@story} can_write={true}/>
   <nav class="row page-turns" aria-label="Other stories">
     if @chapters.get(@position - 1) is some(earlier) {
       <a href="/book/{earlier.number}" rel="prev">"← {earlier.title}"</a>

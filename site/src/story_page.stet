@@ -1,10 +1,10 @@
 // One page of the book.
 import locale
 import ../../src/book { Story }
+import ./margin_notes { MarginNotes }
 import ./photo { Photo }
 
-// `children` goes at the foot of the page.
-pub view StoryPage(story: Story, children: view()) {
+pub view StoryPage(story: Story, can_write: Bool = false) {
   live chapter = story.chapter
 
   <article class="page">
@@ -42,7 +42,7 @@ pub view StoryPage(story: Story, children: view()) {
         "Solved by {locale.list(story.clues.map(clue => clue.holder.name))} on {locale.moment_date(@chapter.solved_at, :long)}."
       </p>
     </div>
-    children()
+    <MarginNotes number={@chapter.number} notes={story.notes} can_write={can_write}/>
   </article>
 }
 
