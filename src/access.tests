@@ -1,50 +1,86 @@
+import calls { Seen }
 import server/access_test { Customer }
-import server/scenarios { anonymous }
-import server/two_worlds
+import server/scenarios { TestClient }
 import ./account { joined, signed_in }
 import ./main { play }
 import ./people { invited }
+import ./photos { tiny_photo }
+import ./riddles { goat_riddle, rewrite_as }
+import ./branches
+import ./playing
+import ./rooms
+import ./helping
+import ./margins
+import ./desk
+import ./dealing
+import ./board
 
 // This finds each export by itself, and fails if someone can use one that isn't for them. The whole
-// family plays one game, so what relatives hide from each other has tests of its own.
+// family plays one game, so what relatives hide from each other is tested in secrets.tests.
 test "each route refuses those who may not use it" with scenarios {
   set_time_limit(5m)
   access_test.run(play, set_up_users, [:shared("/*")])
 }
 
-// This plays a scene twice, changing only a secret, and fails if any route then sends an outsider
-// something different.
-test "a relative can't tell what the email address of someone who is invited is" with scenarios {
-  set_time_limit(5m)
-  two_worlds.run(play, worlds => {
-    (organizer, (bo, _)) = (signed_in("admin"), invited("bo"))
-    _ = worlds.secretly_either(
-      owner: organizer,
-      outsiders: [bo, anonymous()],
-      () => organizer.post_call(Server.people.invite("Ann", "ann@example.com", none)),
-      () => organizer.post_call(Server.people.invite("Ann", "amy@example.com", none)),
-    )
-  })
-}
-
-// What a newcomer may use is listed after `except`, so a route that's added later is refused too.
+// What's allowed is listed after `except`, so a route that's added later is refused too.
 const only_for_the_family = """
-  /_calls/* except /_calls/account/join /_calls/account/sign_in /_calls/account/change_password
-  /_calls/reset/* /_calls/session /_calls/sign_out /_calls/changes
+  /photos/* /_calls/* except /_calls/account/join /_calls/account/sign_in
+  /_calls/account/change_password /_calls/reset/* /_calls/session /_calls/sign_out
   """
 
-// This is called for each of two users, on one server.
+const only_for_organizers: List<Text> = [
+  "/_calls/branches/*", "/_calls/dealing/*", "/_calls/desk/*", "/_calls/helping/*",
+  "/_calls/party/set", "/_calls/people/*", "/_calls/photos/*", "/_calls/riddles/*",
+]
+
+// This is called for each of two names, on one server.
 fn set_up_users(name: Str) -> Customer {
-  ((relative, _), newcomer, organizer) = (invited(name), joined("new-{name}"), signed_in("admin"))
+  organizer = signed_in("admin")
+  (relative, _) = (in_own_branch(organizer, name), in_own_branch(organizer, "cousin-{name}"))
+  play_every_move(organizer, relative, name)
+
   (leaver, leaver_id) = invited("left-{name}", :organizer)
   organizer.send(Server.people.set_removed(leaver_id, true))
   Customer {
     people: [relative],
     staff: [organizer],
-    staff_only: [
-      "/_calls/branches/*", "/_calls/dealing/*", "/_calls/desk/*", "/_calls/helping/*",
-      "/_calls/party/set", "/_calls/people/*", "/_calls/riddles/*",
-    ],
-    refused: [(newcomer, only_for_the_family), (leaver, only_for_the_family)],
+    staff_only: only_for_organizers,
+    refused: [(joined("new-{name}"), only_for_the_family), (leaver, only_for_the_family)],
   }
+}
+
+fn in_own_branch(organizer: TestClient, name: Str) -> TestClient {
+  invited(name, branch_id: organizer.send(Server.branches.add("{name}'s"))).0
+}
+
+// The test can't make up these calls by themselves.
+fn play_every_move(organizer: TestClient, relative: TestClient, name: Str) {
+  scrapped = organizer.send(Server.riddles.write(goat_riddle()))
+  organizer.send(Server.riddles.delete(scrapped, Seen.of(goat_riddle())))
+
+  solved = deal_another(organizer)
+  rewrite_as(organizer, solved, it => { it.year = 1950 })
+  organizer.send(Server.photos.add(solved, tiny_photo()))
+  relative.send(Server.playing.open_envelope(solved))
+  _ = relative.send(Server.playing.answer(solved, "cat"))
+  guess_id = relative.send(Server.rooms.room(solved)).wrong_answers[0].id
+  organizer.send(Server.helping.accept(solved, guess_id))
+  relative.send(Server.margins.write(solved, "I was there."))
+
+  in_play = deal_another(organizer)
+  organizer.send(Server.helping.hint(in_play, "Think of farms."))
+  _ = in_own_branch(organizer, "spare-{name}")
+  holder = organizer.send(Server.board.today()).other_teams.last()?.members[0].id
+    else panic("it was dealt")
+  _ = organizer.send(Server.helping.pass_on(in_play, holder))
+  _ = organizer.send(Server.riddles.write(goat_riddle()))
+}
+
+// The newest relatives have been on the fewest teams, so it goes to them.
+fn deal_another(organizer: TestClient) -> Int {
+  number = organizer.send(Server.riddles.write(goat_riddle()))
+  :ready(proposal) =
+    organizer.send(Server.desk.overview(number)).outlook else panic("it has a team")
+  organizer.send(Server.dealing.deal(Seen.of(proposal.plan)))
+  number
 }
