@@ -123,7 +123,7 @@ pub fn is_right_answer(db: State, viewer: Viewer, number: Int, guess: Answer) ->
 // This asks no questions, so it stays private to this module.
 fn unseal(db: State, number: Int) -> Secret {
   stored = db.secrets.get(number) else panic("every riddle has a secret")
-  stored.read(private_rows.read_as(stored.owner)) else panic("that's its owner")
+  stored.read(private_rows.read_as("{number}")) else panic("a secret's owner is its riddle")
 }
 
 // ## What a team shares

@@ -12,17 +12,19 @@ pub data Plan { number: Int, member_ids: List<Text> }
 
 // Everyone who may be dealt this riddle, and hasn't been.
 pub fn candidates(db: State, riddle: Riddle) -> List<Candidate> {
-  claim every candidate in result { not riddle.knower_ids.has(candidate.id) }
-
-  var found = List<Candidate>()
-  for row in db.relatives.all() {
-    (id, relative) = (row.key(), row.value())
-    if relative.can_be_dealt() and not riddle.knower_ids.has(id) and not riddle.has_had(id) {
-      found.push(as_candidate(db, id))
-    }
+  claim every candidate in result {
+    not riddle.knower_ids.has(candidate.id) and not riddle.has_had(candidate.id)
   }
 
-  found
+  claim teams.are_distinct(result)
+
+  free_ids = db.relatives.all().keys().filter(id => {
+    db.relatives.get(id)?.can_be_dealt() == true
+      and not riddle.knower_ids.has(id)
+      and not riddle.has_had(id)
+  })
+
+  free_ids.map(id => as_candidate(db, id))
 }
 
 pub fn as_candidate(db: State, id: Str) -> Candidate {

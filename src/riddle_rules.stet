@@ -1,30 +1,38 @@
-// The tests that `State.rules` makes of a change to a riddle. They share no code with dealing.stet
-// or teams.stet, so that a mistake there can't hide itself here.
-import server/private_rows { Private, Reader }
-import ./riddle_rows { Manuscript, Riddle, Secret, Solving }
+// The tests that `State.rules` makes of writing, playing and the book. In each, `was` is none for a
+// row that's being added, and `now` is none for one that's being removed.
+import server/private_rows { Reader }
+import ./answers
+import ./riddle_rows { Manuscript, Riddle, Solving }
 import ./state { State }
 
-pub fn has_no_knower_on_team(riddle: Riddle) -> Bool {
-  riddle.team.all(seat => not riddle.knower_ids.has(seat.holder_id))
-}
-
-pub fn has_nobody_twice(riddle: Riddle) -> Bool {
-  Set.of(riddle.team.map(seat => seat.holder_id)).size == riddle.team.size
-}
-
-pub fn manuscript_in(stored: Private<Secret>?, reader: Reader) -> Manuscript? {
-  row = try stored
-  row.read(reader)?.manuscript
-}
-
 // A player can open an envelope and solve a riddle, which have rules of their own.
-pub fn is_only_played(was: Riddle?, now: Riddle?) -> Bool {
-  (some(earlier), some(later)) = (was, now) else return false
-  later.holder_ids() == earlier.holder_ids()
-    and later == Riddle { ..earlier, team: later.team, solving: later.solving }
+pub fn only_plays(before: State, after: State) -> Bool {
+  after.secrets.all_changes(before.secrets, (_, _, _) => false)
+    and after.hints.all_changes(before.hints, (_, _, _) => false)
+    and after.riddles.all_changes(before.riddles, (_, was, now) => {
+      (some(earlier), some(later)) = (was, now) else return false
+      later.holder_ids() == earlier.holder_ids()
+        and later == Riddle { ..earlier, team: later.team, solving: later.solving }
+    })
 }
 
-pub fn keeps_opened_seats(was: Riddle?, now: Riddle?) -> Bool {
+pub fn keeps_clues(before: State, after: State, number: Int, reader: Reader) -> Bool {
+  after.riddles.get(number)?.stage() != :in_play
+    or manuscript_of(before, number, reader)?.clues == manuscript_of(after, number, reader)?.clues
+}
+
+fn manuscript_of(db: State, number: Int, reader: Reader) -> Manuscript? {
+  stored = try db.secrets.get(number)
+  stored.read(reader)?.manuscript
+}
+
+pub fn respects_envelopes(before: State, after: State, user_id: Str) -> Bool {
+  after.riddles.all_changes(before.riddles, (_, was, now) => {
+    keeps_opened_seats(was, now) and opens_only_own(user_id, was, now)
+  })
+}
+
+fn keeps_opened_seats(was: Riddle?, now: Riddle?) -> Bool {
   earlier = was else return true
   for position, seat in earlier.team {
     if seat.is_opened and now?.team.get(position) != seat { return false }
@@ -33,7 +41,7 @@ pub fn keeps_opened_seats(was: Riddle?, now: Riddle?) -> Bool {
   true
 }
 
-pub fn opens_only_own(user_id: Str, was: Riddle?, now: Riddle?) -> Bool {
+fn opens_only_own(user_id: Str, was: Riddle?, now: Riddle?) -> Bool {
   later = now else return true
   for position, seat in later.team {
     is_newly_opened = seat.is_opened and was?.team.get(position) != seat
@@ -43,46 +51,42 @@ pub fn opens_only_own(user_id: Str, was: Riddle?, now: Riddle?) -> Bool {
   true
 }
 
+pub fn adds_only_own_guesses(before: State, after: State, user_id: Str) -> Bool {
+  after.guesses.all_changes(before.guesses, ((number, _), was, now) => {
+    was is none
+      and now?.author_id == user_id
+      and after.riddles.get(number)?.is_opened_by(user_id) == true
+  })
+}
+
 pub fn was_guessed(db: State, number: Int, solving: Solving) -> Bool {
   db.guesses.all().under(number).values().any(guess => {
     guess.author_id == solving.solver_id and guess.text == solving.answer
   })
 }
 
-// Tests each person whom a change has put on the team, against the family as it was `before`.
-pub fn is_dealt_fairly(before: State, was: Riddle?, now: Riddle) -> Bool {
-  earlier = was else Riddle {}
-  newcomers = now.team.map(seat => seat.holder_id).filter(id => not earlier.is_held_by(id))
-  if newcomers.is_empty() { return true }
+pub fn is_rightly_answered(db: State, number: Int, solving: Solving, reader: Reader) -> Bool {
+  db.riddles.get(number)?.is_opened_by(solving.solver_id) == true
+    and manuscript_of(db, number, reader) is some(written)
+    and answers.is_right(written, solving.answer)
+}
 
-  free_ids = before.relatives.all().keys().filter(id => {
-    before.relatives.get(id)?.can_be_dealt() == true
-      and not now.knower_ids.has(id)
-      and not earlier.has_had(id)
+pub fn unsolves_nothing(before: State, after: State) -> Bool {
+  after.riddles.all_changes(
+    before.riddles,
+    (_, was, now) => was?.solving is none or now?.solving == was?.solving,
+  )
+}
+
+// An organizer can erase anyone's note, but not write one for them.
+pub fn changes_only_own_notes(
+  before: State,
+  after: State,
+  user_id: Str,
+  is_organizer: Bool,
+) -> Bool {
+  after.margin_notes.all_changes(before.margin_notes, (_, was, now) => {
+    may_take_out = was is none or is_organizer or was?.author_id == user_id
+    may_take_out and (now is none or now?.author_id == user_id)
   })
-
-  passed_over = free_ids.filter(id => not now.is_held_by(id))
-  Set.of(now.team.map(seat => branch_of(before, seat.holder_id))).size >= 2
-    and newcomers.all(id => {
-      free_ids.has(id) and passed_over.all(other_id => may_go_ahead(before, now, id, other_id))
-    })
 }
-
-fn may_go_ahead(before: State, riddle: Riddle, id: Str, other_id: Str) -> Bool {
-  other_branch = branch_of(before, other_id)
-  times_dealt(before, id) <= times_dealt(before, other_id)
-    or riddle.team.all(
-      seat => seat.holder_id == id or branch_of(before, seat.holder_id) == other_branch
-    )
-}
-
-fn times_dealt(db: State, id: Str) -> Int {
-  var count = 0
-  for row in db.riddles.all() {
-    if row.value().has_had(id) { count += 1 }
-  }
-
-  count
-}
-
-fn branch_of(db: State, id: Str) -> Text? { db.relatives.get(id)?.branch_id }

@@ -12,6 +12,8 @@ pub fn pick(pool: [Candidate], size: Int) -> List<Candidate>? {
     team.size == size and not is_one_branch(team) and every member in team { pool.has(member) }
   }
 
+  claim if result is some(team) and are_distinct(pool) { are_distinct(team) }
+
   // Nobody is passed over for someone who has been on more teams, unless that's the team's only
   // member from another branch.
   claim if result is some(team) {
@@ -29,6 +31,12 @@ pub fn pick(pool: [Candidate], size: Int) -> List<Candidate>? {
     invariant every person in pool { team.has(person) or waiting.has(person) }
     invariant every person in team { pool.has(person) }
     invariant every person in waiting { pool.has(person) }
+    invariant if are_distinct(pool) {
+      are_distinct(team) and are_distinct(waiting) and every member in team {
+        every other in waiting { member.id != other.id }
+      }
+    }
+
     invariant if place == size { not is_one_branch(team) }
     invariant every other in waiting {
       every i in 0..place {
@@ -42,6 +50,12 @@ pub fn pick(pool: [Candidate], size: Int) -> List<Candidate>? {
   }
 
   team
+}
+
+pub spec fn are_distinct(people: [Candidate]) -> Bool {
+  every i in 0..people.size {
+    every j in 0..i { people[i].id != people[j].id }
+  }
 }
 
 spec fn is_one_branch(people: [Candidate]) -> Bool {

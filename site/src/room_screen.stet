@@ -56,6 +56,7 @@ view Envelope(room: Room) {
 view AnswerForm(room: Room) {
   var verdict: Verdict? = none
 
+  // allow(unchecked-edit): the field starts empty, and only its hint comes from the room.
   <form
     class="card"
     on.submit={

@@ -1,0 +1,76 @@
+// The tests that `State.rules` makes of a team. They don't call dealing.stet or teams.stet, so that
+// a mistake there can't hide itself here.
+import ./riddle_rows { Riddle }
+import ./state { State }
+
+// A proof starts from any rows at all, so this and the next let off one that was already wrong.
+// There's no such row, since a release tests them all as if they were new.
+pub fn seats_no_knower(before: State, after: State) -> Bool {
+  after.riddles.all_changes(
+    before.riddles,
+    (_, was, now) => not seats_a_knower(now) or seats_a_knower(was),
+  )
+}
+
+pub fn seats_nobody_twice(before: State, after: State) -> Bool {
+  after.riddles.all_changes(
+    before.riddles,
+    (_, was, now) => not seats_anyone_twice(now) or seats_anyone_twice(was),
+  )
+}
+
+fn seats_a_knower(row: Riddle?) -> Bool {
+  row is some(riddle) and riddle.team.any(seat => riddle.knower_ids.has(seat.holder_id))
+}
+
+fn seats_anyone_twice(row: Riddle?) -> Bool {
+  riddle = row else return false
+  for i, seat in riddle.team {
+    if riddle.team[..i].any(earlier => earlier.holder_id == seat.holder_id) { return true }
+  }
+
+  false
+}
+
+pub fn is_fair(before: State, after: State) -> Bool {
+  after.riddles.all_changes(before.riddles, (_, was, now) => {
+    now is not some(riddle) or is_dealt_fairly(before, was else Riddle {}, riddle)
+  })
+}
+
+// Tests each person whom a change has put on the team, against the family as it was `before`.
+fn is_dealt_fairly(before: State, earlier: Riddle, now: Riddle) -> Bool {
+  newcomers = now.team.map(seat => seat.holder_id).filter(id => not earlier.is_held_by(id))
+  if newcomers.is_empty() { return true }
+
+  free_ids = before.relatives.all().keys().filter(id => {
+    before.relatives.get(id)?.can_be_dealt() == true
+      and not now.knower_ids.has(id)
+      and not earlier.has_had(id)
+  })
+
+  passed_over = free_ids.filter(id => not now.is_held_by(id))
+  Set.of(now.team.map(seat => branch_of(before, seat.holder_id))).size >= 2
+    and newcomers.all(id => {
+      free_ids.has(id) and passed_over.all(other_id => may_go_ahead(before, now, id, other_id))
+    })
+}
+
+fn may_go_ahead(before: State, riddle: Riddle, id: Str, other_id: Str) -> Bool {
+  other_branch = branch_of(before, other_id)
+  times_dealt(before, id) <= times_dealt(before, other_id)
+    or riddle.team.all(
+      seat => seat.holder_id == id or branch_of(before, seat.holder_id) == other_branch
+    )
+}
+
+fn times_dealt(db: State, id: Str) -> Int {
+  var count = 0
+  for row in db.riddles.all() {
+    if row.value().has_had(id) { count += 1 }
+  }
+
+  count
+}
+
+fn branch_of(db: State, id: Str) -> Text? { db.relatives.get(id)?.branch_id }

@@ -1,0 +1,124 @@
+// The rules that every change has to follow, whichever mutation, job or sign-up made it. If one is
+// broken, nothing is saved. Each `keeps_rule` is also proved, so no mutation can break it.
+part of state
+
+pub State is saved_state.Stored {
+  keeps_members = true
+  keeps_jobs = true
+  keeps_files = true
+  staff_role = Role.organizer.rank()
+
+  fn rules(before: State, after: State, edit tx: saved_state.Tx) {
+    // A new table won't compile until it's listed here, as a reminder to give it a rule.
+    State {
+      party,
+      branches: _,
+      relatives: _,
+      last_riddle_number: _,
+      riddles,
+      secrets,
+      guesses: _,
+      hints: _,
+      margin_notes: _,
+    } = after
+
+    is_organizer = roles.is_organizer(tx.role)
+
+    // ## The family
+
+    kept_party =
+      tx.keeps_rule("only an organizer sets the birthday", is_organizer or party == before.party)
+    proved require kept_party
+
+    tx.guard_rule(
+      "only an organizer lets people in and notes their branches",
+      is_organizer or family_rules.changes_only_themselves(before, after, tx.user_id),
+    )
+    tx.guard_rule(
+      "no organizer holds a clue",
+      family_rules.keeps_organizers_out(before, after, tx.members),
+    )
+
+    // ## Writing and dealing
+
+    kept_writing = tx.keeps_rule(
+      "only an organizer writes and deals riddles",
+      is_organizer or riddle_rules.only_plays(before, after),
+    )
+    proved require kept_writing
+
+    tx.guard_rule(
+      "a team is dealt across branches, fewest teams first",
+      dealing_rules.is_fair(before, after),
+    )
+
+    clues_stay = secrets.all_changes(before.secrets, (number, _, _) => {
+      riddle_rules.keeps_clues(before, after, number, private_rows.read_as("{number}"))
+    })
+
+    kept_clues = tx.keeps_rule("the clues don't change while a team holds them", clues_stay)
+    proved require kept_clues
+
+    // ## Playing
+
+    kept_envelopes = tx.keeps_rule(
+      "only its holder opens an envelope, and it then never changes hands",
+      riddle_rules.respects_envelopes(before, after, tx.user_id),
+    )
+    proved require kept_envelopes
+
+    kept_guesses = tx.keeps_rule(
+      "only its team answers a riddle, each in their own name",
+      riddle_rules.adds_only_own_guesses(before, after, tx.user_id),
+    )
+    proved require kept_guesses
+
+    is_earned = riddles.all_changes(before.riddles, (number, was, now) => {
+      solving = now?.solving else return true
+      if was?.solving is not none { return true }
+      if is_organizer and riddle_rules.was_guessed(before, number, solving) { return true }
+      solving.solver_id == tx.user_id
+        and riddle_rules.is_rightly_answered(
+          before,
+          number,
+          solving,
+          private_rows.read_as("{number}"),
+        )
+    })
+
+    kept_solving =
+      tx.keeps_rule("a riddle is only solved by its team's right or accepted answer", is_earned)
+    proved require kept_solving
+
+    // ## The book
+
+    kept_book =
+      tx.keeps_rule("a solved riddle stays solved", riddle_rules.unsolves_nothing(before, after))
+    proved require kept_book
+
+    kept_margins = tx.keeps_rule(
+      "nobody writes in the margins under someone else's name",
+      riddle_rules.changes_only_own_notes(before, after, tx.user_id, is_organizer),
+    )
+    proved require kept_margins
+  }
+
+  // A release also tests these on the rows that it starts with.
+  fn invariants(before: State, after: State, edit checks: saved_state.Checks) {
+    kept_branches =
+      checks.keeps_rule("a relative's branch exists", family_rules.has_real_branches(before, after))
+    proved require kept_branches
+
+    kept_knowers_out = checks.keeps_rule(
+      "nobody is dealt a riddle that they know",
+      dealing_rules.seats_no_knower(before, after),
+    )
+    proved require kept_knowers_out
+
+    kept_one_each = checks.keeps_rule(
+      "nobody holds two clues to a riddle",
+      dealing_rules.seats_nobody_twice(before, after),
+    )
+    proved require kept_one_each
+  }
+}
