@@ -1,5 +1,7 @@
 // Who may see what. Queries and mutations get their rows from these functions, and don't test the
 // user themselves.
+part access_proofs
+
 import calls
 import server/backend { User }
 import server/private_rows
