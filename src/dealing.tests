@@ -7,6 +7,7 @@ import ./main { play }
 import ./people { Placement }
 import ./riddles { goat_riddle, rewrite_as }
 import ./family
+import ./desk
 
 with scenarios
 
@@ -92,5 +93,22 @@ test "of several deals at once, which all showed the same team, only one goes th
       expect replies.count(reply => reply.status() < 300) == 1
       kin.deal_to(kin.write(), [kin.al, kin.cy])
     })
+  })
+}
+
+test "after a hundred riddles, everyone has been on as many teams, always across branches" {
+  play(() => {
+    kin = gather()
+    var pairs = Set<List<Text>>()
+    for _ in 0..100 {
+      :ready(proposal) =
+        kin.organizer.send(Server.desk.overview(kin.write())).outlook else panic("it has a team")
+      kin.organizer.send(Server.dealing.deal(Seen.of(proposal.plan)))
+      pairs.add(proposal.picks.map(pick => pick.tag.name).sorted())
+    }
+
+    expect kin.organizer.send(Server.family.everyone()).map(member => member.team_count)
+      == [0, 50, 50, 50, 50]
+    expect pairs.has(["ann", "bo"]) and pairs.has(["ann", "cy"]) and not pairs.has(["al", "ann"])
   })
 }

@@ -33,7 +33,7 @@ test "an organizer marks who knows a story, sees the team change, and deals it" 
       and not tab.has_text(css("main"), "ahead of")
 
     tab.type("Who already knows this story?", "c")
-    tab.click(role(:option, "cy"))
+    tab.click(role(:option, "cy (West)"))
     expect tab.texts(css(".team strong")) == ["al", "bo"]
     expect tab.texts(css(".team small")) == ["No teams so far", "1 team so far"]
 

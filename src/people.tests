@@ -83,3 +83,11 @@ test "an organizer names a branch, invites someone to it, and has them sit out"
     expect tab.texts(anns_cells)[2..4] == ["North", "Sitting out"]
   })
 }
+
+test "inviting someone who already has an account is refused in plain words" with scenarios {
+  play(() => {
+    _ = joined("walt")
+    expect signed_in("admin").send(Server.people.invite("Walt", "walt@example.com", none)) fails e
+      and e.message == "That name or email address already has an account."
+  })
+}

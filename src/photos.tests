@@ -63,3 +63,13 @@ test "an organizer adds a photo, which the book shows, and then removes it" with
     expect page.count(css(".page img")) == 0
   })
 }
+
+test "a photo of ten megabytes is kept whole" {
+  play(() => {
+    kin = gather()
+    var large = tiny_photo()
+    large.bytes.grow_by(10_000_000 - large.bytes.size, 0)
+    kin.organizer.send(Server.photos.add(kin.write(), large))
+    expect kin.organizer.get("/photos/1").header("content-length") == "10000000"
+  })
+}

@@ -61,7 +61,11 @@ view KnowerPicker(number: Int, knowers: List<NameTag>) {
   />
 }
 
-fn as_option(tag: NameTag) -> Option { Option { value: tag.id, label: tag.name } }
+// Names repeat in a big family, and marking the wrong one would spoil a riddle.
+fn as_option(tag: NameTag) -> Option {
+  label = if tag.branch is some(branch) { "{tag.name} ({branch.name})" } else { "{tag.name}" }
+  Option { value: tag.id, label }
+}
 
 view ProposedTeam(proposal: Proposal) {
   live decision = calls.deciding_on(proposal.plan)
