@@ -21,8 +21,13 @@ h2, h2 label { font: 600 1.35rem/1.25 var(--font-heading) }
 /* These boxes space what's in them by their gaps. */
 :is(.banner, .own-riddle > div, .relative > div, .prose, .letter, .riddle-heading, .page, .cover, .chapter > div, form.card) > * { margin-block: 0 }
 
+p.alert, p.empty { max-width: none }
+.banner + p.empty { padding-block: .75rem }
 .badge.large { padding: .3em .9em; font-size: 1rem }
-.inline-form > div, .inline-form > select { flex: 0 1 18rem }
+.inline-form > div, .inline-form > select { flex: 0 1 12rem }
+.list > .newcomer { flex-wrap: wrap }
+.newcomer > form { flex: 0 1 26rem; justify-content: end }
+.newcomer select { flex: 1 1 7rem }
 
 .relative { display: flex; gap: .75rem; align-items: start; min-width: 0 }
 .relative > div { min-width: 0; overflow-wrap: anywhere }
@@ -47,13 +52,14 @@ h2, h2 label { font: 600 1.35rem/1.25 var(--font-heading) }
 }
 .banner h1 { font-size: clamp(1.9rem, 5.5vw, 3.1rem); font-weight: 500; line-height: 1.1; text-wrap: balance }
 .banner > svg { width: 3rem; height: 3rem; color: var(--gold) }
-.banner > button { border-color: #fdf1dc55; background: none; color: inherit }
+.banner > button { background: #fdf1dc26; color: inherit }
 .banner h2 { font-size: 1.9rem; font-weight: 500 }
 .banner .gold { border-color: transparent; background: var(--gold); color: #3a0e1e }
 .banner :focus-visible { outline-color: var(--gold) }
 
 .manuscript { max-width: none }
 .story-field { min-height: 19rem }
+.other-answers { display: grid; gap: .35rem }
 .clue-field { display: flex; gap: .25rem; align-items: end }
 .clue-field > div { flex: 1 }
 
@@ -65,7 +71,7 @@ h2, h2 label { font: 600 1.35rem/1.25 var(--font-heading) }
 .clues small { display: block; color: var(--muted-foreground) }
 
 /* A photo is shown as a print with a white edge. */
-img.print { justify-self: center; max-width: 100%; max-height: 26rem; padding: .5rem; background: #fff; box-shadow: var(--shadow), 0 0 0 1px #3b1d1014; rotate: -1deg }
+img.print { place-self: center; max-width: 100%; max-height: 26rem; padding: .5rem; background: #fff; box-shadow: var(--shadow), 0 0 0 1px #3b1d1014; rotate: -1deg }
 img.thumbnail { flex: none; width: clamp(3.5rem, 12vw, 5.5rem); aspect-ratio: 1; border-radius: 6px; object-fit: cover }
 
 .faces { display: flex; flex: none }
@@ -95,3 +101,8 @@ main.flow.narrow:has(.welcome) { max-width: 64rem }
 .sign-in-again > .row { order: -1 }
 .sign-in-again::backdrop { background: var(--background) }
 fieldset[name=code] { display: contents }
+
+@media print {
+  :root { color-scheme: light }
+  .shell > header { display: none }
+}

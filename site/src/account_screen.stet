@@ -19,7 +19,7 @@ view ProfileForm(profile: Profile) {
   var draft = Draft.of(profile)
 
   <form
-    class="card wide"
+    class="card"
     edits={edit @draft}
     key={1}
     on.submit={

@@ -10,6 +10,7 @@
 .chapter { display: flex; gap: 1rem; align-items: start; justify-content: space-between; color: inherit; text-decoration: none; overflow-wrap: anywhere }
 .chapter:hover { border-color: var(--primary); box-shadow: var(--shadow) }
 .chapter h3 { margin-bottom: .25rem; font: 500 1.3rem/1.25 var(--font-heading) }
+.chapter p { display: -webkit-box; overflow: hidden; -webkit-box-orient: vertical; -webkit-line-clamp: 3 }
 
 .page-turns { width: 100%; max-width: 46rem; margin-inline: auto }
 

@@ -1,4 +1,4 @@
-.candles { display: flex; flex-wrap: wrap; gap: 2.4em 1em; justify-content: center; align-items: end; margin-top: 3em; font-size: clamp(10px, 2.6vw, 16px) }
+.candles { display: flex; flex-wrap: wrap; gap: 2.4em 1em; justify-content: center; align-items: end; padding-top: 2.6em; font-size: clamp(10px, 2.6vw, 16px) }
 .candles.many { font-size: clamp(6px, 1.5vw, 10px) }
 .tally { font: 1.2rem var(--font-heading) }
 

@@ -22,7 +22,7 @@ pub view InviteDialog(branches: List<BranchTag>, on.close) {
       }
     >
       <h2>"Invite a relative"</h2>
-      <p class="muted">"They get a link by email, and can be dealt in once they've used it."</p>
+      <p class="muted">"They get a link by email, and can be dealt in once they've used it. Teammates see this address until they give another way to reach them."</p>
       <Field label="Their name" name="name" required autocomplete="off"/>
       <Field label="Their email" name="email" type="email" required autocomplete="off"/>
       <label>
@@ -37,7 +37,7 @@ pub view InviteDialog(branches: List<BranchTag>, on.close) {
 }
 
 pub view NewcomerRow(person: Person, branches: List<BranchTag>) {
-  <li>
+  <li class="newcomer">
     <div>{person.name} <small>{person.email}</small></div>
     <form class="row inline-form" on.submit={await Server.people.let_in(person.id, form)}>
       <select name="branch_id" aria-label="{person.name}'s branch">

@@ -1,4 +1,4 @@
-.riddle-heading { display: grid; gap: .25rem }
+.riddle-heading { display: grid; gap: .25rem; padding-bottom: .5rem }
 .riddle-heading h1 { font-size: clamp(1.6rem, 4vw, 2.3rem); font-weight: 500; overflow-wrap: anywhere }
 
 /* The envelope is a paper thing, so it keeps its colors in the dark. */
@@ -49,6 +49,8 @@
   box-shadow: var(--shadow);
 }
 .letter .question { font-style: italic }
+
+.tried > * { margin: 0 }
 
 /* An empty status would leave a gap in the form. */
 form > [role=status]:empty { position: absolute }

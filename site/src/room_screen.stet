@@ -80,10 +80,12 @@ view AnswerForm(room: Room) {
     </div>
     <button class="primary">"Send answer"</button>
     if not room.wrong_answers.is_empty() {
-      <p class="eyebrow">"Already tried"</p>
-      <ul class="list">
-        for answer in room.wrong_answers { <WrongAnswerRow answer={answer}/> }
-      </ul>
+      <div class="tried">
+        <p class="eyebrow">"Already tried"</p>
+        <ul class="list">
+          for answer in room.wrong_answers { <WrongAnswerRow answer={answer}/> }
+        </ul>
+      </div>
     }
   </form>
 }

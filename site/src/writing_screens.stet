@@ -137,7 +137,7 @@ view OtherAnswersField(edit draft: Draft<Manuscript>) {
     for option in options { editing.enter(edit @draft.other_answers.add(), option.value) }
   }
 
-  <div form-part={edit @draft.other_answers}>
+  <div class="other-answers" form-part={edit @draft.other_answers}>
     <label for="other-answers">"Other answers that count"</label>
     <combobox.MultiSelect
       id="other-answers"
