@@ -25,7 +25,7 @@ pub view DealPanel(number: Int, overview: Overview) {
   </div>
 }
 
-view KnowerPicker(number: Int, knowers: List<NameTag>) {
+pub view KnowerPicker(number: Int, knowers: List<NameTag>) {
   var typed = ""
   live everyone = Server.family.everyone()
   live chosen = knowers.map(as_option)

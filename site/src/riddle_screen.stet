@@ -5,7 +5,7 @@ import router
 import widgets/dialog
 import ../../src/desk { Overview }
 import ../../src/riddles { Manuscript }
-import ./deal_panel { DealPanel }
+import ./deal_panel { DealPanel, KnowerPicker }
 import ./desk_screen { StageBadge }
 import ./layout { Shell }
 import ./photo { PhotoPicker }
@@ -32,6 +32,11 @@ view RiddleScreen(number: Int) at "/desk/{number}" in Shell {
     <div class="stack">
       if @overview.outlook is :dealt(progress) {
         <ProgressPanel number={number} progress={progress} is_solved={@overview.stage == :solved}/>
+
+        // A mark still matters, since an envelope may be passed on.
+        if @overview.stage == :in_play {
+          <div class="card stack"><KnowerPicker number={number} knowers={@overview.knowers}/></div>
+        }
       } else {
         <DealPanel number={number} overview={@overview}/>
       }
