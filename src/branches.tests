@@ -1,3 +1,4 @@
+import test_tabs { css }
 import server/scenarios
 import ./account { signed_in }
 import ./main { play }
@@ -29,5 +30,22 @@ test "a branch is only deleted once it's empty, and nobody can then be put in it
     organizer.send(Server.branches.delete(north))
     expect organizer.send(Server.people.place(ann_id, Edit.of(nowhere, in_north))) fails e
       and e.message == "That branch has been deleted. Choose another."
+  })
+}
+
+test "an organizer renames a branch, and deletes one that's empty" with test_tabs {
+  play(() => {
+    organizer = signed_in("admin")
+    _ = invited("ann", branch_id: organizer.send(Server.branches.add("North")))
+    _ = organizer.send(Server.branches.add("Spare"))
+    tab = organizer.open_tab("/people")
+    tab.click("Change North")
+    tab.click("Delete branch")
+    expect tab.has_text(css("body"), "Move everyone out of that branch first.")
+    tab.type("Branch name", "Lucia's")
+    tab.click("Save")
+    tab.click("Change Spare")
+    tab.click("Delete branch")
+    expect tab.texts(css(".badge")) == ["Lucia's", "Lucia's"]
   })
 }

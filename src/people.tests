@@ -91,3 +91,29 @@ test "inviting someone who already has an account is refused in plain words" wit
       and e.message == "That name or email address already has an account."
   })
 }
+
+test "an organizer promotes, removes and lets back in, and withdraws an invitation"
+    with scenarios, test_tabs {
+  play(() => {
+    (organizer, _) = (signed_in("admin"), invited("ann"))
+    organizer.send(Server.people.invite("ivy", "ivy@example.com", none))
+    (tab, statuses) = (organizer.open_tab("/people"), css("tbody td:nth-child(4)"))
+    expect tab.texts(statuses) == ["Reading along", "Invited", "Organizer"]
+
+    for (presses, expected) in [
+      (["Make an organizer", "Yes, make them one"], "Organizer"),
+      (["Remove from the family", "Remove"], "Removed"),
+      (["Let back in", "Stop being an organizer"], "Reading along"),
+    ] {
+      tab.click("Change ann")
+      for label in presses { tab.click(label) }
+      tab.click("Cancel")
+      expect tab.texts(statuses)[0] == expected
+    }
+
+    tab.click("Change ivy")
+    tab.click("Withdraw invitation")
+    tab.click("Take off")
+    expect tab.texts(statuses) == ["Reading along", "Organizer"]
+  })
+}

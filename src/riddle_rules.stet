@@ -21,6 +21,11 @@ pub fn keeps_clues(before: State, after: State, number: Int, reader: Reader) -> 
     or manuscript_of(before, number, reader)?.clues == manuscript_of(after, number, reader)?.clues
 }
 
+pub fn has_seat_for_each_clue(db: State, number: Int, reader: Reader) -> Bool {
+  riddle = db.riddles.get(number) else return true
+  riddle.team.is_empty() or manuscript_of(db, number, reader)?.clues.size == riddle.team.size
+}
+
 fn manuscript_of(db: State, number: Int, reader: Reader) -> Manuscript? {
   stored = try db.secrets.get(number)
   stored.read(reader)?.manuscript

@@ -30,6 +30,10 @@ fn set_branch(edit db: State, id: Str, branch_id: Text) {
   db.relatives.put(id, Relative { ..Relative("Someone", "", :joined), branch_id })
 }
 
+fn change_relative(edit db: State, id: Str, make_edit: fn(edit Relative)) {
+  _ = db.relatives.update(id, make_edit)
+}
+
 // Returns the name of the rule that stops `user_id` from making this edit, or "" if none does.
 fn broken_by(user_id: Str, make_edit: fn(edit State)) -> Text {
   broken_from(sample_state(), user_id, make_edit)
@@ -60,9 +64,9 @@ test "only an organizer lets people in and notes their branches" {
   expect broken_by("olga", db => set_branch(edit db, "ann", "south")) == ""
   expect broken_by("ann", db => set_branch(edit db, "ann", "south")) == rule
   expect broken_by("ann", db => db.branches.put("east", Branch { name: "East" })) == rule
-  expect broken_by("ann", db => _ =
-      db.relatives.update("ann", ann => { ann.is_sitting_out = true }))
-    == rule
+  expect broken_by("ann", db => change_relative(edit db, "ann", ann => {
+    ann.is_sitting_out = true
+  })) == rule
 }
 
 test "a relative's branch exists" {
@@ -73,7 +77,7 @@ test "a relative's branch exists" {
 
 fn write_riddle(edit db: State, number: Int) {
   db.riddles.put(number, Riddle {})
-  db.secrets.put(number, Private("{number}", Secret { manuscript: goat_riddle() }))
+  db.put_secret(number, Secret { manuscript: goat_riddle() })
 }
 
 test "only an organizer writes and deals riddles" {
@@ -114,21 +118,24 @@ test "a team is dealt across branches, fewest teams first" {
 test "nobody is dealt a riddle that they know, or two of its clues" {
   expect broken_by("olga", db => change_riddle(edit db, 1, it => it.knower_ids.push("bo")))
     == "nobody is dealt a riddle that they know"
-  expect broken_by("olga", db => seat(edit db, 2, ["al", "cy", "al"]))
-    == "nobody holds two clues to a riddle"
+
+  var with_three_clues = sample_state()
+  with_three_clues.put_secret(2, Secret { manuscript: goat_riddle(["a", "b", "c"]) })
+  twice = broken_from(with_three_clues, "olga", db => seat(edit db, 2, ["al", "cy", "al"]))
+  expect twice == "nobody holds two clues to a riddle"
 }
 
 test "no organizer holds a clue" {
   (id, is_marked) = each(("ann", true), ("olga", false))
-  expect broken_by("olga", db => _ =
-      db.relatives.update(id, it => { it.has_organized = is_marked }))
-    == "no organizer holds a clue"
+  expect broken_by("olga", db => change_relative(edit db, id, it => {
+    it.has_organized = is_marked
+  })) == "no organizer holds a clue"
 }
 
 test "the clues don't change while a team holds them" {
   swapped = Secret { manuscript: goat_riddle(["It ate the veil.", "It had a beard."]) }
-  expect broken_by("olga", db => db.secrets.put(2, Private("2", swapped))) == ""
-  expect broken_by("olga", db => db.secrets.put(1, Private("1", swapped)))
+  expect broken_by("olga", db => db.put_secret(2, swapped)) == ""
+  expect broken_by("olga", db => db.put_secret(1, swapped))
     == "the clues don't change while a team holds them"
 }
 
@@ -190,4 +197,14 @@ test "nobody writes in the margins under someone else's name" {
   var noted = sample_state()
   noted.margin_notes.put((1, "a"), anns_note)
   expect broken_from(noted, "bo", db => db.margin_notes.remove((1, "a"))) == rule
+}
+
+test "a team has one member for each clue" {
+  rule = "a team has one member for each clue"
+  expect broken_by("olga", db => seat(edit db, 2, ["al", "cy", "bo"])) == rule
+
+  var solved = sample_state()
+  solve(edit solved, "ann", "goat")
+  longer = Secret { manuscript: goat_riddle(["a", "b", "c"]) }
+  expect broken_from(solved, "olga", db => db.put_secret(1, longer)) == rule
 }
