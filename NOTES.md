@@ -12,7 +12,7 @@ There are visitors, newcomers, relatives and organizers.
 | Who | May see | May do |
 |-|-|-|
 | A visitor | The sign-in form | Ask to join |
-| A newcomer | That they're waiting | Change their password |
+| A newcomer | That they're waiting | Reset their password |
 | A relative | The countdown, the family, the book, who is on each team, and their own teams' riddles | Open their own envelope, answer for their team, say how to reach them, and write in the book's margins |
 | An organizer | Everything | Set the birthday, let people in, note their branches, write and deal riddles, and help teams |
 
@@ -38,3 +38,24 @@ Who may change what
 13. A riddle is solved only by a right answer from its team, or by one of the team's answers that an organizer accepts.
 14. Nobody writes in the margins under someone else's name.
 15. Someone who hasn't been let in, or has been removed, sees nothing of the family.
+
+## Other rules that people will notice
+- A riddle has two to five clues, and no two are the same.
+- Among those who have been on equally few teams, a branch that the team lacks comes first, then the branch with the most people waiting, and then those who haven't played together.
+- An organizer sees the team before dealing. If it has changed by the time they press, nothing is dealt.
+- A riddle isn't dealt if too few can play it, or they're all from one branch.
+- Someone who is invited can be marked as knowing a riddle, but isn't dealt in until they've accepted.
+- Someone on a riddle's team can't be marked as knowing it, or be made an organizer before it's solved.
+- Someone whose envelope was passed on has still had a turn, and isn't given another envelope in that deal.
+- A deal can be taken back until someone opens an envelope. It then counts as nobody's turn, and its hints go.
+- Only a riddle that isn't dealt can be deleted. Its story, question and answers can always be edited, and so can the wording of its clues once it's solved.
+- Only the team and the organizers see an unsolved riddle's question, hints and wrong answers. The book shows every clue, and who held it.
+- An answer is matched without regard to capitals, accents, spaces, punctuation or a leading "a", "an" or "the".
+- Each member has three wrong answers to a riddle in any 24 hours. Repeating one that the team has tried costs nothing.
+- How to reach someone starts as their email address. Only organizers and those who have shared a team with them see it.
+- Members are mailed a link when they get an envelope or a hint.
+- The countdown goes by the reader's own date, and the game carries on after the birthday.
+- The book is in order of year, with undated stories last. A story has at most one photo, of up to 10 MB.
+- Each person can have five notes in a story's margins. They can erase their own, and organizers can erase any.
+- Someone who is removed keeps their name in the book, and their envelopes until those are passed on.
+- A branch can only be deleted once nobody is in it.

@@ -22,7 +22,9 @@ pub view InviteDialog(branches: List<BranchTag>, on.close) {
       }
     >
       <h2>"Invite a relative"</h2>
-      <p class="muted">"They get a link by email, and can be dealt in once they've used it. Teammates see this address until they give another way to reach them."</p>
+      <p class="muted">
+        "They get a link by email, and can be dealt in once they've used it. Teammates see this address until they give another way to reach them."
+      </p>
       <Field label="Their name" name="name" required autocomplete="off"/>
       <Field label="Their email" name="email" type="email" required autocomplete="off"/>
       <label>
