@@ -25,6 +25,14 @@ pub fn pick(pool: [Candidate], size: Int) -> List<Candidate>? {
     }
   }
 
+  // Whatever the branches are, someone who has had fewer turns than everyone else isn't left out.
+  claim if result is some(team) {
+    every person in pool {
+      team.has(person)
+        or any other in pool { other != person and other.team_count <= person.team_count }
+    }
+  }
+
   var team = List<Candidate>(), waiting: List<Candidate> = pool
   for place in 0..size {
     invariant team.size == place and waiting.size == pool.size - place
