@@ -66,6 +66,8 @@ test "the book has the solved stories in the order of her life, and who held eac
       and tab.is_visible("Solved by al and cy on March 1, 2027.")
     expect tab.texts(css(".clues small")) == ["al's clue", "cy's clue"]
     expect tab.has_text(css(".clues li:first-child"), "It had a beard.")
+    expect tab.has_text(css(".clues li:last-child"), "It ate the veil.")
+    expect tab.is_visible("Who came uninvited?") and tab.is_visible("The answer: A goat")
     expect tab.texts(css(".page-turns a")) == ["← School", "Undated →"]
 
     tab.visit("/book/all")

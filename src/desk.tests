@@ -21,6 +21,10 @@ test "the list shows each riddle's stage and team, and how many are at each stag
     expect tab.texts(css("tbody tr:nth-child(3) td"))[1..]
       == ["2", "Being played", "al and cy", "1 envelope"]
     expect tab.texts(css("tbody tr:nth-child(4) td"))[1..] == ["1", "Solved", "ann and bo", ""]
+
+    kin.al.open(in_play)
+    tab.reload()
+    expect tab.texts(css("tbody tr:nth-child(3) td")).last() == ""
   })
 }
 
@@ -40,6 +44,8 @@ test "an organizer marks who knows a story, sees the team change, and deals it" 
     tab.click("Deal this riddle")
     expect tab.is_visible("Being played") and kin.bo.room(2).team.size == 2
     expect tab.texts(css(".clues small")) == ["al's clue", "bo's clue"]
+    expect tab.has_text(css(".clues li:last-child"), "It ate the veil.")
+    expect tab.is_visible("Answer: A goat (or Pepito)") and tab.is_visible("The story, 1948")
 
     tab.visit("/family")
     expect tab.texts(css(".branch small")) == ["1 team", "1 team", "2 teams"]

@@ -1,4 +1,4 @@
-import server/scenarios { Checkpoint, checkpoint, last_as_reply, wait }
+import server/scenarios { Checkpoint, checkpoint, last_as_reply, set_peer, wait }
 import ./game { gather }
 import ./main { play }
 import ./helping
@@ -28,5 +28,18 @@ test "whoever gets an envelope or a hint is mailed a link, and none of the riddl
     expect mail_counts(since) == [1, 0, 1, 1]
     kin.organizer.send(Server.helping.hint(number, "Think of farms."))
     expect mail_counts(since) == [2, 0, 1, 2]
+  })
+}
+
+test "mail that's held up is sent later, unless its envelope has been passed on" with scenarios {
+  play(() => {
+    kin = gather()
+    set_peer("smtp", :down)
+    _ = kin.organizer.send(Server.helping.pass_on(kin.deal_first(), kin.bo.id))
+    wait(1m)
+    since = checkpoint()
+    set_peer("smtp", :ok)
+    wait(15m)
+    expect mail_counts(since) == [1, 0, 0, 1]
   })
 }

@@ -35,6 +35,8 @@ test "each member has three tries a day, and repeating the team's answer costs n
     for guess in ["dog", "pig"] { expect kin.ann.answer(number, guess) == :wrong }
     expect kin.ann.answer(number, "goat") fails e and e.message.ends_with("within 19 hours.")
 
+    expect kin.bo.room(number).wrong_answers.map(tried => tried.text) == ["pig", "dog", "cat"]
+
     wait(19h)
     expect kin.ann.room(number).tries_left == 1
     expect kin.ann.answer(number, "pepito") == :right and kin.bo.room(number).is_solved
