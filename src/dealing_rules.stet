@@ -3,7 +3,7 @@
 import ./riddle_rows { Riddle }
 import ./state { State }
 
-// A proof starts from any rows at all, so this and the next let off one that was already wrong.
+// A proof starts from any rows at all, so this and the next two let off one that was already wrong.
 // There's no such row, since a release tests them all as if they were new.
 pub fn seats_no_knower(before: State, after: State) -> Bool {
   after.riddles.all_changes(
@@ -19,6 +19,17 @@ pub fn seats_nobody_twice(before: State, after: State) -> Bool {
   )
 }
 
+pub fn counts_no_turn_at_a_draft(before: State, after: State) -> Bool {
+  after.riddles.all_changes(
+    before.riddles,
+    (_, was, now) => not has_turns_but_no_team(now) or has_turns_but_no_team(was),
+  )
+}
+
+fn has_turns_but_no_team(row: Riddle?) -> Bool {
+  row is some(riddle) and riddle.team.is_empty() and not riddle.former_ids.is_empty()
+}
+
 fn seats_a_knower(row: Riddle?) -> Bool {
   row is some(riddle) and riddle.team.any(seat => riddle.knower_ids.has(seat.holder_id))
 }
@@ -31,6 +42,32 @@ fn seats_anyone_twice(row: Riddle?) -> Bool {
 
   false
 }
+
+// Turns are counted from the riddles' rows, so dealing is only as fair as those are true.
+pub fn keeps_turns(before: State, after: State) -> Bool {
+  after.riddles.all_changes(before.riddles, (_, was, now) => {
+    earlier = was else Riddle {}
+    later = now else return earlier.team.is_empty()
+    is_taken_back(earlier, later) or has_same_turns(earlier, later)
+  })
+}
+
+fn is_taken_back(earlier: Riddle, later: Riddle) -> Bool {
+  earlier.team.all(seat => not seat.is_opened)
+    and later.team.is_empty()
+    and later.former_ids.is_empty()
+}
+
+// A new turn can only come with a seat, which `is_fair` tests.
+fn has_same_turns(earlier: Riddle, later: Riddle) -> Bool {
+  earlier.team.all(seat => had_turn(later, seat.holder_id))
+    and earlier.former_ids.all(id => had_turn(later, id))
+    and later.former_ids.all(id => had_turn(earlier, id))
+}
+
+fn had_turn(riddle: Riddle, id: Str) -> Bool { is_seated(riddle, id) or riddle.former_ids.has(id) }
+
+fn is_seated(riddle: Riddle, id: Str) -> Bool { riddle.team.any(seat => seat.holder_id == id) }
 
 pub fn is_fair(before: State, after: State) -> Bool {
   after.riddles.all_changes(before.riddles, (_, was, now) => {

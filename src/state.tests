@@ -125,6 +125,40 @@ test "nobody is dealt a riddle that they know, or two of its clues" {
   expect twice == "nobody holds two clues to a riddle"
 }
 
+// Al and Cy were dealt riddle 2, and Cy's envelope has been passed on to Bo. Both are sealed.
+fn with_passed_envelope() -> State {
+  var passed = sample_state()
+  seat(edit passed, 2, ["al", "bo"])
+  change_riddle(edit passed, 2, it => it.former_ids.push("cy"))
+  passed
+}
+
+test "a turn is never made up, and is only forgotten if its unopened deal is taken back" {
+  rule = "a turn is never made up, and is only forgotten if its unopened deal is taken back"
+  passed = with_passed_envelope()
+  expect broken_from(passed, "olga", db => db.riddles.put(2, Riddle {})) == ""
+  expect broken_from(passed, "olga", db => db.riddles.remove(2)) == rule
+  expect broken_from(passed, "olga", db => change_riddle(edit db, 2, it => it.former_ids.clear()))
+    == rule
+  expect broken_by("olga", db => change_riddle(edit db, each(1, 2), it => it.former_ids.push("al")))
+    == rule
+  expect broken_by("olga", db => db.riddles.remove(2)) == ""
+
+  (is_recorded, expected) = each((true, ""), (false, rule))
+  broken = broken_by("olga", db => change_riddle(edit db, 1, it => {
+    it.team[1] = Seat { holder_id: "cy" }
+    if is_recorded { it.former_ids.push("bo") }
+  }))
+
+  expect broken == expected
+}
+
+test "a riddle that isn't dealt is nobody's turn" {
+  all_former = Riddle { former_ids: ["al", "bo", "cy"] }
+  expect broken_from(with_passed_envelope(), "olga", db => db.riddles.put(2, all_former))
+    == "a riddle that isn't dealt is nobody's turn"
+}
+
 test "no organizer holds a clue" {
   (id, is_marked) = each(("ann", true), ("olga", false))
   expect broken_by("olga", db => change_relative(edit db, id, it => {

@@ -77,6 +77,12 @@ pub State is saved_state.Stored {
     )
     proved require kept_envelopes
 
+    kept_turns = tx.keeps_rule(
+      "a turn is never made up, and is only forgotten if its unopened deal is taken back",
+      dealing_rules.keeps_turns(before, after),
+    )
+    proved require kept_turns
+
     kept_guesses = tx.keeps_rule(
       "only its team answers a riddle, each in their own name",
       riddle_rules.adds_only_own_guesses(before, after, tx.user_id),
@@ -130,5 +136,11 @@ pub State is saved_state.Stored {
       dealing_rules.seats_nobody_twice(before, after),
     )
     proved require kept_one_each
+
+    kept_drafts = checks.keeps_rule(
+      "a riddle that isn't dealt is nobody's turn",
+      dealing_rules.counts_no_turn_at_a_draft(before, after),
+    )
+    proved require kept_drafts
   }
 }
