@@ -16,6 +16,14 @@ pub fn candidates(db: State, riddle: Riddle) -> List<Candidate> {
     not riddle.knower_ids.has(candidate.id) and not riddle.has_had(candidate.id)
   }
 
+  claim every id: Text {
+    is_free = db.relatives.row(id)?.can_be_dealt() == true
+      and not riddle.knower_ids.has(id)
+      and not riddle.has_had(id)
+    is_free == any candidate in result { candidate.id == id }
+  }
+
+  claim every candidate in result { is_true_to_life(db, candidate) }
   claim teams.are_distinct(result)
 
   free_ids = db.relatives.all().keys().filter(id => {
@@ -27,8 +35,13 @@ pub fn candidates(db: State, riddle: Riddle) -> List<Candidate> {
   free_ids.map(id => as_candidate(db, id))
 }
 
+pub spec fn is_true_to_life(db: State, candidate: Candidate) -> Bool {
+  candidate.branch_id == (db.relatives.row(candidate.id)?.branch_id else "")
+    and candidate.team_count == min(db.turns_of(candidate.id), 1 << 50)
+}
+
 pub fn as_candidate(db: State, id: Str) -> Candidate {
-  claim result.id == id
+  claim result.id == id and is_true_to_life(db, result)
 
   Candidate {
     id,

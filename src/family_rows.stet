@@ -34,6 +34,7 @@ pub fn Relative.new(name: Name, email: Str, standing: Standing) -> Relative {
 pub fn Relative.can_be_dealt(self) -> Bool {
   claim if result { @standing == :joined and @branch_id is not none }
   claim if @is_sitting_out or @has_organized { not result }
+  claim result or @standing != :joined or @branch_id is none or @is_sitting_out or @has_organized
 
   @standing == :joined and @branch_id is not none and not @is_sitting_out and not @has_organized
 }

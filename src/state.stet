@@ -1,5 +1,6 @@
 // What the server saves. Rows are held in memory, and each change is synced to a log on disk before
 // the reply is sent.
+part state_proofs
 part state_rules
 
 import server/members
@@ -48,6 +49,8 @@ pub data RiddleIndexes { dealt_to: store.Index<Text> }
 
 pub RiddleIndexes is store.Indexes<Int, Riddle> {
   fn add_keys(edit self, _number: Int, riddle: Riddle) {
+    claim every id: Text { @dealt_to.has(id) == ((old @dealt_to).has(id) or riddle.has_had(id)) }
+
     for seat in riddle.team { @dealt_to.add(seat.holder_id) }
     for id in riddle.former_ids { @dealt_to.add(id) }
   }
@@ -55,12 +58,30 @@ pub RiddleIndexes is store.Indexes<Int, Riddle> {
 
 // The riddles whose teams a relative has been on, by number.
 pub fn State.riddles_dealt_to(self, id: Str) -> Map<Int, Riddle> {
+  claim every number: Int {
+    result.has(number) == (@riddles.row(number)?.has_had(id) == true)
+  }
+
   @riddles.all_with_key(it => it.dealt_to, id).to_map()
 }
 
-pub fn State.team_count(self, id: Str) -> Int { @riddles.count_by(it => it.dealt_to, id) }
+pub spec fn State.turns_of(self, id: Str) -> Int {
+  @riddles.entries().count(((_, riddle)) => riddle.has_had(id))
+}
+
+pub fn State.team_count(self, id: Str) -> Int {
+  claim result == min(@turns_of(id), 1 << 50)  // An index stops counting there.
+
+  count = @riddles.count_by(it => it.dealt_to, id)
+  proof index_has_each_turn_once(self, id)
+  count
+}
 
 pub fn State.holds_unsolved_clue(self, id: Str) -> Bool {
+  claim result == any number: Int {
+    @riddles.row(number) is some(riddle) and riddle.solving is none and riddle.is_held_by(id)
+  }
+
   @riddles_dealt_to(id).any((_, riddle) => riddle.stage() == :in_play and riddle.is_held_by(id))
 }
 

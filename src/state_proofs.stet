@@ -1,0 +1,24 @@
+// Lemmas about the saved data, for `stet prove`.
+part of state
+
+// The index and a walk of the table each list every riddle that the other does, and none twice.
+proof fn index_has_each_turn_once(db: State, id: Str) {
+  require every number: Int {
+    db.riddles.rows_with(it => it.dealt_to, id).has(number)
+      == (db.riddles.row(number)?.has_had(id) == true)
+  }
+
+  claim db.riddles.rows_with(it => it.dealt_to, id).size() == db.turns_of(id)
+
+  indexed = db.riddles.rows_with(it => it.dealt_to, id).keys()
+  walked = db.riddles.entries().filter(((_, riddle)) => riddle.has_had(id))
+  numbers = walked.map(((number, _)) => number)
+  prove db.riddles.entries().all_distinct(((number, _)) => number)
+  prove walked.all_distinct(((number, _)) => number)
+  prove every (number, _) in walked { indexed.has(number) }
+  pigeonhole(walked, ((number, _)) => number, indexed)
+  prove indexed.all_distinct(number => number)
+  prove every number in indexed { db.riddles.row(number)?.has_had(id) == true }
+  prove every number in indexed { numbers.has(number) }
+  pigeonhole(indexed, number => number, numbers)
+}
