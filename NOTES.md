@@ -47,6 +47,7 @@ Who may change what
 - Someone who is invited can be marked as knowing a riddle, but isn't dealt in until they've accepted.
 - Someone on a riddle's team can't be marked as knowing it, or be made an organizer before it's solved.
 - Someone whose envelope was passed on has still had a turn, and isn't given another envelope in that deal.
+- An envelope is only passed on if the team is then from two branches. A member whose branch has been cleared counts toward neither.
 - A deal can be taken back until someone opens an envelope. It then counts as nobody's turn, and its hints go.
 - Only a riddle that isn't dealt can be deleted. Its story, question and answers can always be edited, and so can the wording of its clues once it's solved.
 - Only the team and the organizers see an unsolved riddle's question, hints and wrong answers. The book shows every clue, and who held it.

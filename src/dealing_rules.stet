@@ -87,18 +87,25 @@ fn is_dealt_fairly(before: State, earlier: Riddle, now: Riddle) -> Bool {
   })
 
   passed_over = free_ids.filter(id => not now.is_held_by(id))
-  Set.of(now.team.map(seat => branch_of(before, seat.holder_id))).size >= 2
+  is_across_branches(before, now)
     and newcomers.all(id => {
       free_ids.has(id) and passed_over.all(other_id => may_go_ahead(before, now, id, other_id))
     })
 }
 
+fn is_across_branches(db: State, riddle: Riddle) -> Bool {
+  riddle.team.any(one => riddle.team.any(other => are_apart(db, one.holder_id, other.holder_id)))
+}
+
 fn may_go_ahead(before: State, riddle: Riddle, id: Str, other_id: Str) -> Bool {
-  other_branch = branch_of(before, other_id)
   times_dealt(before, id) <= times_dealt(before, other_id)
-    or riddle.team.all(
-      seat => seat.holder_id == id or branch_of(before, seat.holder_id) == other_branch
-    )
+    or riddle.team.all(seat => seat.holder_id == id or not are_apart(before, seat.holder_id, other_id))
+}
+
+// Whether they're from two branches. Having no branch isn't being from another.
+fn are_apart(db: State, id: Str, other_id: Str) -> Bool {
+  (some(one), some(other)) = (branch_of(db, id), branch_of(db, other_id)) else return false
+  one != other
 }
 
 fn times_dealt(db: State, id: Str) -> Int {

@@ -1,8 +1,8 @@
 // The family that the scenes of the game are played with.
-import calls { Seen }
+import calls { Edit, Seen }
 import server/scenarios { TestClient }
 import ./account { signed_in }
-import ./people { invited }
+import ./people { Placement, invited }
 import ./riddles { goat_riddle }
 import ./branches
 import ./dealing
@@ -38,6 +38,12 @@ pub fn Family.write(self, clues: [Str] = ["It had a beard.", "It ate the veil."]
 
 pub fn Family.mark_knows(self, number: Int, knower: Player) {
   @organizer.send(Server.riddles.set_knows(number, knower.id, true))
+}
+
+pub fn Family.place(self, player: Player, placement: Placement) {
+  person = @organizer.send(Server.people.list()).first_where(it => it.id == player.id)
+    else panic("they were invited")
+  _ = @organizer.send(Server.people.place(player.id, Edit.of(person.placement, placement)))
 }
 
 // This fails unless the server's own choice is `team`.

@@ -31,8 +31,10 @@ export mutation pass_on(
     fail calls.invalid("They've opened their envelope, so it stays with them. Try a hint instead.")
   }
 
-  staying =
-    riddle.holder_ids().filter(id => id != holder_id).map(id => dealing.as_candidate(db, id))
+  // Someone whose branch has been cleared since the deal brings no second branch to the team.
+  staying = riddle.holder_ids()
+    .filter(id => id != holder_id and db.relatives.get(id)?.branch_id is not none)
+    .map(id => dealing.as_candidate(db, id))
   waiting = dealing.candidates(db, riddle)
   next = teams.next_in_line(waiting, staying, is_last_place: true)
     else fail calls.invalid("Nobody who would keep this team across branches can be dealt it.")

@@ -3,6 +3,7 @@ import test_tabs { css, role }
 import server/scenarios { becomes_true }
 import ./game { Family, Player, gather }
 import ./main { play }
+import ./people { Placement }
 import ./family
 import ./playing
 import ./book
@@ -42,6 +43,20 @@ test "an envelope isn't passed to someone who knows the story, or has already ha
     expect replace_holder(kin, number, kin.ann) == "cy"
     expect replace_holder(kin, number, kin.cy) fails e
       and e.message.starts_with("Nobody who would keep")
+  })
+}
+
+test "a teammate whose branch has been cleared doesn't count as a second branch" {
+  play(() => {
+    kin = gather()
+    number = kin.write(["One", "Two", "Three"])
+    kin.deal_to(number, [kin.ann, kin.bo, kin.cy])
+    kin.place(kin.bo, Placement { branch_id: none })
+
+    // Only Al is free, and he's from Ann's branch.
+    expect replace_holder(kin, number, kin.cy) fails e
+      and e.message.starts_with("Nobody who would keep")
+    expect replace_holder(kin, number, kin.bo) == "al"
   })
 }
 

@@ -49,7 +49,9 @@ pub data RiddleIndexes { dealt_to: store.Index<Text> }
 
 pub RiddleIndexes is store.Indexes<Int, Riddle> {
   fn add_keys(edit self, _number: Int, riddle: Riddle) {
-    claim every id: Text { @dealt_to.has(id) == ((old @dealt_to).has(id) or riddle.has_had(id)) }
+    claim every id: Text {
+      @dealt_to.has(id) == ((old @dealt_to).has(id) or riddle.has_had(id))
+    }
 
     for seat in riddle.team { @dealt_to.add(seat.holder_id) }
     for id in riddle.former_ids { @dealt_to.add(id) }

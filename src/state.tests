@@ -115,6 +115,15 @@ test "a team is dealt across branches, fewest teams first" {
   expect broken == expected
 }
 
+test "having no branch isn't being from a second one" {
+  var unplaced = sample_state()
+  set_standing(edit unplaced, "ann", :joined)
+  expect broken_from(unplaced, "olga", db => change_riddle(edit db, 1, it => {
+    it.team[1] = Seat { holder_id: "cy" }
+    it.former_ids.push("bo")
+  })) == "a team is dealt across branches, fewest teams first"
+}
+
 test "nobody is dealt a riddle that they know, or two of its clues" {
   expect broken_by("olga", db => change_riddle(edit db, 1, it => it.knower_ids.push("bo")))
     == "nobody is dealt a riddle that they know"
