@@ -2,6 +2,7 @@
 import calls { Seen }
 import server/backend { Tx, User }
 import ./access { Viewer }
+import ./dealing_rules
 import ./game_mail
 import ./riddle_rows { Riddle, Seat }
 import ./state { State }
@@ -37,7 +38,7 @@ pub fn candidates(db: State, riddle: Riddle) -> List<Candidate> {
 
 pub spec fn is_true_to_life(db: State, candidate: Candidate) -> Bool {
   candidate.branch_id == (db.relatives.row(candidate.id)?.branch_id else "")
-    and candidate.team_count == min(db.turns_of(candidate.id), 1 << 50)
+    and candidate.team_count == db.turns_of(candidate.id)
 }
 
 pub fn as_candidate(db: State, id: Str) -> Candidate {
@@ -53,13 +54,29 @@ pub fn as_candidate(db: State, id: Str) -> Candidate {
 
 // The team that the riddle would get now. If it can't have one, this fails with the reason.
 pub fn plan(db: State, organizer: Viewer, number: Int) -> Plan {
+  claim if succeeds {
+    db.riddles.row(number) is some(saved)
+      and saved.team.is_empty()
+      and dealing_rules.is_fair_team(db, saved, result.member_ids)
+  }
+
   riddle = access.riddle(db, organizer, number)
   if riddle.stage() != :draft { fail calls.invalid("That riddle has already been dealt.") }
 
   size = access.secret(db, organizer, number).manuscript.clues.size
   pool = candidates(db, riddle)
   team = teams.pick(pool, size) else fail calls.invalid(why_no_team(pool.size, size))
-  Plan { number, member_ids: team.map(member => member.id) }
+  member_ids = team.map(member => member.id)
+  prove every member in team { is_true_to_life(db, member) }
+  prove every other in pool {
+    if not member_ids.has(other.id) {
+      every i in 0..size {
+        dealing_rules.is_justly_ahead(db, member_ids, member_ids[i], other.id)
+      }
+    }
+  }
+
+  Plan { number, member_ids }
 }
 
 fn why_no_team(available: Int, needed: Int) -> Text {
@@ -68,6 +85,52 @@ fn why_no_team(available: Int, needed: Int) -> Text {
   }
 
   "This riddle has {needed} clues, but only {available} of the family can be dealt it."
+}
+
+// Who would be passed the envelope at `position`, if anyone can be.
+pub fn successor(db: State, riddle: Riddle, position: Size) -> Text? {
+  require position < riddle.team.size
+  claim if result is some(id) {
+    dealing_rules.is_fair_team(db, riddle, riddle.holder_ids().with_item_at(position, id))
+  }
+
+  // It's only refused if nobody who is free is from another branch than someone who is staying.
+  claim if result is none {
+    every candidate in candidates(db, riddle) {
+      every i in 0..riddle.team.size {
+        i == position or not dealing_rules.are_apart(db, riddle.team[i].holder_id, candidate.id)
+      }
+    }
+  }
+
+  var staying_ids = riddle.holder_ids()
+  _ = staying_ids.remove(position)
+
+  // Someone whose branch has been cleared since the deal brings no second branch to the team.
+  staying = staying_ids
+    .filter(id => db.relatives.get(id)?.branch_id is not none)
+    .map(id => as_candidate(db, id))
+  waiting = candidates(db, riddle)
+  next = try teams.next_in_line(waiting, staying, is_last_place: true)
+  spec team_ids = riddle.holder_ids().with_item_at(position, waiting[next].id)
+  prove every id in team_ids { id == waiting[next].id or staying_ids.has(id) }
+  prove every id in staying_ids {
+    if db.relatives.row(id)?.branch_id is some(branch_id) {
+      any member in staying { member.branch_id == branch_id }
+    }
+  }
+
+  prove every other in waiting {
+    dealing_rules.is_justly_ahead(db, team_ids, waiting[next].id, other.id)
+  }
+
+  prove team_ids[position] == waiting[next].id
+  prove every id in staying_ids { team_ids.has(id) }
+  prove any member in staying {
+    team_ids.has(member.id) and dealing_rules.are_apart(db, member.id, waiting[next].id)
+  }
+
+  waiting[next].id
 }
 
 export mutation deal(user: User, edit db: State, edit tx: Tx, seen: Seen<Plan>) {

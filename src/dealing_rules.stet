@@ -69,52 +69,78 @@ fn had_turn(riddle: Riddle, id: Str) -> Bool { is_seated(riddle, id) or riddle.f
 
 fn is_seated(riddle: Riddle, id: Str) -> Bool { riddle.team.any(seat => seat.holder_id == id) }
 
+// Tests each person whom a change has put on a team, against the family as it was `before`.
 pub fn is_fair(before: State, after: State) -> Bool {
   after.riddles.all_changes(before.riddles, (_, was, now) => {
-    now is not some(riddle) or is_dealt_fairly(before, was else Riddle {}, riddle)
+    later = now else return true
+    earlier = Riddle { ..(was else Riddle {}), knower_ids: later.knower_ids }
+    team_ids = later.team.map(seat => seat.holder_id)
+    team_ids.all(id => is_seated(earlier, id)) or is_dealt_fairly(before, earlier, team_ids)
   })
 }
 
-// Tests each person whom a change has put on the team, against the family as it was `before`.
-fn is_dealt_fairly(before: State, earlier: Riddle, now: Riddle) -> Bool {
-  newcomers = now.team.map(seat => seat.holder_id).filter(id => not earlier.is_held_by(id))
-  if newcomers.is_empty() { return true }
-
-  free_ids = before.relatives.all().keys().filter(id => {
-    before.relatives.get(id)?.can_be_dealt() == true
-      and not now.knower_ids.has(id)
-      and not earlier.has_had(id)
-  })
-
-  passed_over = free_ids.filter(id => not now.is_held_by(id))
-  is_across_branches(before, now)
-    and newcomers.all(id => {
-      free_ids.has(id) and passed_over.all(other_id => may_go_ahead(before, now, id, other_id))
-    })
+// Rules 6 to 9 in NOTES.md, for a riddle that's about to have this team.
+pub spec fn is_fair_team(db: State, riddle: Riddle, team_ids: [Text]) -> Bool {
+  is_across_branches(db, team_ids) and every id in team_ids {
+    is_seated(riddle, id) or is_next_in_line(db, riddle, team_ids, id)
+  }
 }
 
-fn is_across_branches(db: State, riddle: Riddle) -> Bool {
-  riddle.team.any(one => riddle.team.any(other => are_apart(db, one.holder_id, other.holder_id)))
+spec fn is_next_in_line(db: State, riddle: Riddle, team_ids: [Text], id: Str) -> Bool {
+  is_free(db, riddle, id) and every other: Text {
+    if is_free(db, riddle, other) and not team_ids.has(other) {
+      is_justly_ahead(db, team_ids, id, other)
+    }
+  }
 }
 
-fn may_go_ahead(before: State, riddle: Riddle, id: Str, other_id: Str) -> Bool {
-  times_dealt(before, id) <= times_dealt(before, other_id)
-    or riddle.team.all(seat => seat.holder_id == id or not are_apart(before, seat.holder_id, other_id))
+// They've had no more turns than `other`, or with `other` in their place the team has one branch.
+pub spec fn is_justly_ahead(db: State, team_ids: [Text], id: Str, other: Str) -> Bool {
+  db.turns_of(id) <= db.turns_of(other)
+    or every member in team_ids { member == id or not are_apart(db, member, other) }
+}
+
+// The version of `is_fair_team` that runs.
+fn is_dealt_fairly(db: State, riddle: Riddle, team_ids: [Text]) -> Bool {
+  claim result == is_fair_team(db, riddle, team_ids)
+
+  passed_over =
+    db.relatives.all().keys().filter(id => is_free(db, riddle, id) and not team_ids.has(id))
+  is_across_branches(db, team_ids)
+    and team_ids.all(
+      id => is_seated(riddle, id)
+        or (is_free(db, riddle, id)
+          and passed_over.all(other => may_go_ahead(db, team_ids, id, other)))
+    )
+}
+
+fn is_across_branches(db: State, team_ids: [Text]) -> Bool {
+  team_ids.any(id => team_ids.any(other => are_apart(db, id, other)))
+}
+
+fn is_free(db: State, riddle: Riddle, id: Str) -> Bool {
+  db.relatives.get(id)?.can_be_dealt() == true
+    and not riddle.knower_ids.has(id)
+    and not had_turn(riddle, id)
+}
+
+fn may_go_ahead(db: State, team_ids: [Text], id: Str, other: Str) -> Bool {
+  claim result == is_justly_ahead(db, team_ids, id, other)
+
+  times_dealt(db, id) <= times_dealt(db, other)
+    or team_ids.all(member => member == id or not are_apart(db, member, other))
 }
 
 // Whether they're from two branches. Having no branch isn't being from another.
-fn are_apart(db: State, id: Str, other_id: Str) -> Bool {
+pub fn are_apart(db: State, id: Str, other_id: Str) -> Bool {
   (some(one), some(other)) = (branch_of(db, id), branch_of(db, other_id)) else return false
   one != other
 }
 
 fn times_dealt(db: State, id: Str) -> Int {
-  var count = 0
-  for row in db.riddles.all() {
-    if row.value().has_had(id) { count += 1 }
-  }
+  claim result == db.turns_of(id)
 
-  count
+  db.riddles.all().to_list().count(((_, riddle)) => had_turn(riddle, id))
 }
 
 fn branch_of(db: State, id: Str) -> Text? { db.relatives.get(id)?.branch_id }

@@ -6,7 +6,6 @@ import ./dealing
 import ./game_mail
 import ./riddle_rows { Hint, Passage, Riddle, Seat, Solving }
 import ./state { State }
-import ./teams
 
 fn riddle_in_play(db: State, organizer: Viewer, number: Int) -> Riddle {
   riddle = access.riddle(db, organizer, number)
@@ -31,19 +30,14 @@ export mutation pass_on(
     fail calls.invalid("They've opened their envelope, so it stays with them. Try a hint instead.")
   }
 
-  // Someone whose branch has been cleared since the deal brings no second branch to the team.
-  staying = riddle.holder_ids()
-    .filter(id => id != holder_id and db.relatives.get(id)?.branch_id is not none)
-    .map(id => dealing.as_candidate(db, id))
-  waiting = dealing.candidates(db, riddle)
-  next = teams.next_in_line(waiting, staying, is_last_place: true)
+  next_id = dealing.successor(db, riddle, position)
     else fail calls.invalid("Nobody who would keep this team across branches can be dealt it.")
 
-  riddle.team[position] = Seat { holder_id: waiting[next].id }
+  riddle.team[position] = Seat { holder_id: next_id }
   riddle.former_ids.push(holder_id)
   db.riddles.put(number, riddle)
-  game_mail.tell(edit tx, [waiting[next].id], number, :envelope)
-  access.name_of(db, organizer, waiting[next].id)
+  game_mail.tell(edit tx, [next_id], number, :envelope)
+  access.name_of(db, organizer, next_id)
 }
 
 // Undoes a deal, as if it had never been made.

@@ -72,9 +72,10 @@ pub spec fn State.turns_of(self, id: Str) -> Int {
 }
 
 pub fn State.team_count(self, id: Str) -> Int {
-  claim result == min(@turns_of(id), 1 << 50)  // An index stops counting there.
+  claim result == @turns_of(id)
 
   count = @riddles.count_by(it => it.dealt_to, id)
+  if count == 1 << 50 { panic("an index stops counting there") }
   proof index_has_each_turn_once(self, id)
   count
 }

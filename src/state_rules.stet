@@ -47,10 +47,11 @@ pub State is saved_state.Stored {
     )
     proved require kept_writing
 
-    tx.guard_rule(
+    kept_fairness = tx.keeps_rule(
       "a team is dealt across branches, fewest teams first",
       dealing_rules.is_fair(before, after),
     )
+    proved require kept_fairness
 
     clues_stay = secrets.all_changes(before.secrets, (number, _, _) => {
       riddle_rules.keeps_clues(before, after, number, private_rows.read_as("{number}"))
