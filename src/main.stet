@@ -24,6 +24,7 @@ claim never uses private_rows.read_as except [
   access.hand,
   access.is_right_answer,
   state.State.rules,
+  state.State.invariants,
 ]
 
 fn main() {

@@ -21,7 +21,13 @@ pub fn keeps_clues(before: State, after: State, number: Int, reader: Reader) -> 
     or manuscript_of(before, number, reader)?.clues == manuscript_of(after, number, reader)?.clues
 }
 
-pub fn has_seat_for_each_clue(db: State, number: Int, reader: Reader) -> Bool {
+// As in dealing_rules.stet, this lets off a row that was already wrong, and there's no such row.
+pub fn keeps_seat_for_each_clue(before: State, after: State, number: Int, reader: Reader) -> Bool {
+  has_seat_for_each_clue(after, number, reader)
+    or not has_seat_for_each_clue(before, number, reader)
+}
+
+fn has_seat_for_each_clue(db: State, number: Int, reader: Reader) -> Bool {
   riddle = db.riddles.get(number) else return true
   riddle.team.is_empty() or manuscript_of(db, number, reader)?.clues.size == riddle.team.size
 }

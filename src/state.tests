@@ -250,4 +250,5 @@ test "a team has one member for each clue" {
   solve(edit solved, "ann", "goat")
   longer = Secret { manuscript: goat_riddle(["a", "b", "c"]) }
   expect broken_from(solved, "olga", db => db.put_secret(1, longer)) == rule
+  expect broken_from(solved, "olga", db => db.secrets.remove(1)) == rule
 }

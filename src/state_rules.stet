@@ -60,16 +60,6 @@ pub State is saved_state.Stored {
     kept_clues = tx.keeps_rule("the clues don't change while a team holds them", clues_stay)
     proved require kept_clues
 
-    fits_clues = riddles.all_changes(before.riddles, (number, _, _) => {
-      riddle_rules.has_seat_for_each_clue(after, number, private_rows.read_as("{number}"))
-    })
-
-    fits_team = secrets.all_changes(before.secrets, (number, _, _) => {
-      riddle_rules.has_seat_for_each_clue(after, number, private_rows.read_as("{number}"))
-    })
-
-    tx.guard_rule("a team has one member for each clue", fits_clues and fits_team)
-
     // ## Playing
 
     kept_envelopes = tx.keeps_rule(
@@ -143,5 +133,16 @@ pub State is saved_state.Stored {
       dealing_rules.counts_no_turn_at_a_draft(before, after),
     )
     proved require kept_drafts
+
+    fits_clues = after.riddles.all_changes(before.riddles, (number, _, _) => {
+      riddle_rules.keeps_seat_for_each_clue(before, after, number, private_rows.read_as("{number}"))
+    })
+
+    fits_team = after.secrets.all_changes(before.secrets, (number, _, _) => {
+      riddle_rules.keeps_seat_for_each_clue(before, after, number, private_rows.read_as("{number}"))
+    })
+
+    kept_seats = checks.keeps_rule("a team has one member for each clue", fits_clues and fits_team)
+    proved require kept_seats
   }
 }
