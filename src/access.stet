@@ -17,19 +17,24 @@ pub check Viewer { pub readonly id: Text, pub readonly is_organizer: Bool }
 pub fn viewer_for(db: State, user: User) -> Viewer {
   claim succeeds == (db.relatives.row(user.id)?.standing == :joined)
   claim if succeeds {
-    result.id == user.id and result.is_organizer == roles.is_organizer(user.role)
+    is_marked = db.relatives.row(user.id)?.has_organized == true
+    result.id == user.id and result.is_organizer == (roles.is_organizer(user.role) and is_marked)
   }
 
-  if db.relatives.get(user.id)?.standing != :joined {
+  relative = db.relatives.get(user.id)
+  if relative?.standing != :joined {
     fail calls.forbidden("An organizer hasn't let you in yet.").with_code("waiting")
   }
 
-  Viewer { id: user.id, is_organizer: roles.is_organizer(user.role) }
+  // The role always comes with the mark, and it's the mark that's proved to keep them off teams.
+  is_organizer = roles.is_organizer(user.role) and relative?.has_organized == true
+  Viewer { id: user.id, is_organizer }
 }
 
 pub fn organizer_for(db: State, user: User) -> Viewer {
   claim if succeeds {
     result.is_organizer and result.id == user.id and roles.is_organizer(user.role)
+      and db.relatives.row(user.id)?.has_organized == true
   }
 
   viewer = viewer_for(db, user)

@@ -2,6 +2,7 @@
 // that's being added, and `now` is none for one that's being removed.
 import server/members
 import ./family_rows { Relative }
+import ./riddle_rows { Riddle, Seat }
 import ./roles
 import ./state { State }
 
@@ -22,20 +23,39 @@ fn may_do_to_themselves(was: Relative?, now: Relative?) -> Bool {
     and changed == Relative { ..earlier, profile: changed.profile, standing: changed.standing }
 }
 
-// An organizer can read every clue. So whoever is given the role is marked for good, and can't be
-// holding one at the time.
-pub fn keeps_organizers_out(before: State, after: State, accounts: members.Members) -> Bool {
-  are_marked = accounts.new_roles().all(given => {
+// An organizer can read every clue. So whoever is given the role is marked, and for good.
+pub fn marks_organizers(after: State, accounts: members.Members) -> Bool {
+  accounts.new_roles().all(given => {
     not roles.is_organizer(given.role) or after.relatives.get(given.id)?.has_organized == true
   })
+}
 
-  are_marked and after.relatives.all_changes(before.relatives, (id, was, now) => {
-    if now?.has_organized == true {
-      not after.holds_unsolved_clue(id)
-    } else {
-      was?.has_organized != true
-    }
+pub fn keeps_marks(before: State, after: State) -> Bool {
+  after.relatives.all_changes(before.relatives, (_, was, now) => {
+    was?.has_organized != true or now?.has_organized == true
   })
+}
+
+// It takes two tests, since it can be broken by marking a holder or by dealing to someone who is
+// marked. Each lets off what was already wrong, as those in dealing_rules.stet do.
+pub fn keeps_organizers_out(before: State, after: State) -> Bool {
+  marks_no_holder = after.relatives.all_changes(before.relatives, (id, _, _) => {
+    is_marked(before, id) or not is_marked(after, id) or not after.holds_unsolved_clue(id)
+  })
+
+  marks_no_holder and after.riddles.all_changes(before.riddles, (_, was, now) => {
+    playing_seats(now).all(seat => {
+      not is_marked(after, seat.holder_id)
+        or (is_marked(before, seat.holder_id)
+          and playing_seats(was).any(earlier => earlier.holder_id == seat.holder_id))
+    })
+  })
+}
+
+fn is_marked(db: State, id: Str) -> Bool { db.relatives.get(id)?.has_organized == true }
+
+fn playing_seats(row: Riddle?) -> List<Seat> {
+  if row is some(riddle) and riddle.solving is none { riddle.team } else { [] }
 }
 
 pub fn has_real_branches(before: State, after: State) -> Bool {

@@ -21,6 +21,10 @@ pub fn add_first_organizer() {
     database,
     Role.organizer.rank(),
     (draft, account) => {
+      // A proof doesn't know these two things about the library.
+      if not roles.is_organizer(draft.tx.role) { panic("this change is the new organizer's own") }
+      if draft.state.holds_unsolved_clue(account.id) { panic("a new account is on no team") }
+
       organizer = Relative { ..Relative("Organizer", "", :joined), has_organized: true }
       draft.state.relatives.insert(account.id, organizer)
     },
@@ -117,7 +121,8 @@ export mutation place(_: Staff, edit db: State, id: Text, change: Edit<Placement
 
 // Deletes the account of someone who is only waiting or invited, which frees their address.
 export mutation turn_away(staff: Staff, edit db: State, edit tx: Tx, id: Text) {
-  if person(db, id).standing is :joined | :removed {
+  relative = person(db, id)
+  if relative.standing is :joined | :removed or relative.has_organized {
     fail calls.invalid("They've joined since you looked. You can remove them instead.")
   }
 

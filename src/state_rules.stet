@@ -30,14 +30,19 @@ pub State is saved_state.Stored {
       tx.keeps_rule("only an organizer sets the birthday", is_organizer or party == before.party)
     proved require kept_party
 
-    tx.guard_rule(
+    kept_family = tx.keeps_rule(
       "only an organizer lets people in and notes their branches",
       is_organizer or family_rules.changes_only_themselves(before, after, tx.user_id),
     )
-    tx.guard_rule(
-      "no organizer holds a clue",
-      family_rules.keeps_organizers_out(before, after, tx.members),
-    )
+    proved require kept_family
+
+    // A proof can't tell which roles a change has set. None rests on this, since access.stet only
+    // shows a riddle's words to an organizer who has the mark.
+    tx.guard_rule("an organizer is marked as one", family_rules.marks_organizers(after, tx.members))
+
+    kept_marks =
+      tx.keeps_rule("an organizer's mark never comes off", family_rules.keeps_marks(before, after))
+    proved require kept_marks
 
     // ## Writing and dealing
 
@@ -115,6 +120,12 @@ pub State is saved_state.Stored {
     kept_branches =
       checks.keeps_rule("a relative's branch exists", family_rules.has_real_branches(before, after))
     proved require kept_branches
+
+    kept_organizers_out = checks.keeps_rule(
+      "no organizer holds a clue",
+      family_rules.keeps_organizers_out(before, after),
+    )
+    proved require kept_organizers_out
 
     kept_knowers_out = checks.keeps_rule(
       "nobody is dealt a riddle that they know",
