@@ -10,6 +10,7 @@ import ./family_rows { Branch, Party, Profile, Relative }
 import ./riddle_rows { Answer, Guess, MarginNote, Riddle, Seat, Secret, Solving }
 import ./roles
 import ./state { State }
+import ./tries
 
 // A caller who is in the family. Only this module can make one, so nobody can ask as someone else.
 pub check Viewer { pub readonly id: Text, pub readonly is_organizer: Bool }
@@ -33,7 +34,9 @@ pub fn viewer_for(db: State, user: User) -> Viewer {
 
 pub fn organizer_for(db: State, user: User) -> Viewer {
   claim if succeeds {
-    result.is_organizer and result.id == user.id and roles.is_organizer(user.role)
+    result.is_organizer
+      and result.id == user.id
+      and roles.is_organizer(user.role)
       and db.relatives.row(user.id)?.has_organized == true
   }
 
@@ -120,11 +123,33 @@ pub fn hand(db: State, viewer: Viewer, number: Int) -> Hand {
   }
 }
 
-pub fn is_right_answer(db: State, viewer: Viewer, number: Int, guess: Answer) -> Bool {
-  claim if succeeds { db.riddles.row(number)?.is_held_by(viewer.id) == true }
+pub spec fn may_answer(db: State, id: Str, number: Int, now: Moment) -> Bool {
+  db.riddles.row(number) is some(saved)
+    and saved.solving is none
+    and saved.team.first_where(seat => seat.holder_id == id)?.is_opened == true
+    and tries.left(db.guesses_at(number), id, now) > 0
+}
 
-  _ = own_seat(db, viewer, number)
+pub spec fn is_answer_to(db: State, number: Int, guess: Str) -> Bool {
+  saved_secret(db, number) is some(saved) and answers.is_right(saved.manuscript, guess)
+}
+
+// Asking has to cost a try, so main.stet lets only `playing.answer` call this.
+pub fn is_right_answer(db: State, viewer: Viewer, number: Int, guess: Answer, now: Moment) -> Bool {
+  claim succeeds == may_answer(db, viewer.id, number, now)
+  claim if succeeds { result == is_answer_to(db, number, guess) }
+
+  position = own_seat(db, viewer, number)
+  saved = riddle(db, viewer, number)
+  if saved.stage() == :solved { fail calls.invalid("Your team has already solved this one.") }
+  if not saved.team[position].is_opened { fail calls.invalid("Open your envelope first.") }
+  tries.check_has_one(db.guesses_at(number), viewer.id, now)
   answers.is_right(unseal(db, number).manuscript, guess)
+}
+
+spec fn saved_secret(db: State, number: Int) -> Secret? {
+  stored = try db.secrets.row(number)
+  stored.read(private_rows.read_as("{number}"))
 }
 
 // This asks no questions, so it stays private to this module.

@@ -14,6 +14,7 @@ import server/private_rows
 import server/saved_state
 import ./access
 import ./people
+import ./playing
 import ./routes
 import ./state { database }
 
@@ -26,6 +27,9 @@ claim never uses private_rows.read_as except [
   state.State.rules,
   state.State.invariants,
 ]
+
+// Nothing else can try an answer, so no route gives tries for free.
+claim never uses access.is_right_answer except [playing.answer]
 
 fn main() {
   system.private_file_modes()  // so that this machine's other users can't read what it saves

@@ -2,8 +2,8 @@
 import server/backend { Now, User }
 import ./access { Viewer }
 import ./family { NameTag, name_tag }
-import ./playing
 import ./state { State }
+import ./tries
 
 pub data Teammate { tag: NameTag, about: Text, contact: Text, has_opened: Bool }
 pub data WrongAnswer { key id: Text, author: Text, text: Text, at: Moment }
@@ -30,7 +30,7 @@ export query room(user: User, db: State, now: Now, number: Int) -> Room {
     team: teammates(db, viewer, number),
     wrong_answers: wrong_answers(db, viewer, number),
     hints: access.hints(db, viewer, number),
-    tries_left: playing.tries_left(access.guesses(db, viewer, number).values(), viewer.id, now),
+    tries_left: tries.left(access.guesses(db, viewer, number).values(), viewer.id, now),
     is_solved: access.riddle(db, viewer, number).stage() == :solved,
   }
 }

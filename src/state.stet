@@ -88,6 +88,9 @@ pub fn State.holds_unsolved_clue(self, id: Str) -> Bool {
   @riddles_dealt_to(id).any((_, riddle) => riddle.stage() == :in_play and riddle.is_held_by(id))
 }
 
+// A riddle's wrong answers.
+pub fn State.guesses_at(self, number: Int) -> List<Guess> { @guesses.all().under(number).values() }
+
 // A secret's owner is its riddle.
 pub fn State.put_secret(edit self, number: Int, take secret: Secret) {
   @secrets.put(number, Private("{number}", secret))
