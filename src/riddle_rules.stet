@@ -70,6 +70,19 @@ pub fn adds_only_own_guesses(before: State, after: State, user_id: Str) -> Bool 
   })
 }
 
+// A change adds one wrong answer at most, dated now, and only for someone who had a try left.
+pub fn limits_guesses(before: State, after: State, time: Moment) -> Bool {
+  after.guesses.size() <= before.guesses.size() + 1
+    and after.guesses.all_changes(before.guesses, ((number, _), _, now) => {
+      now is some(guess) and guess.at == time and has_try(before, number, guess.author_id, time)
+    })
+}
+
+pub fn has_try(db: State, number: Int, id: Str, time: Moment) -> Bool {
+  guesses = db.guesses.all().under(number).values()
+  guesses.count(guess => guess.author_id == id and time < guess.at + 24h) < 3
+}
+
 pub fn was_guessed(db: State, number: Int, solving: Solving) -> Bool {
   db.guesses.all().under(number).values().any(guess => {
     guess.author_id == solving.solver_id and guess.text == solving.answer

@@ -257,6 +257,37 @@ test "a riddle is only solved by its team's right or accepted answer" {
   expect broken_from(guessed, "ann", db => solve(edit db, "ann", "cat")) == rule
 }
 
+// Ann has given three wrong answers, and the first was `ago`.
+fn out_of_tries(ago: Duration) -> State {
+  var tried = sample_state()
+  for (id, age) in [("x", ago), ("y", 1h), ("z", 0s)] {
+    tried.guesses.put((1, id), Guess { author_id: "ann", text: "dog", at: Moment.epoch() - age })
+  }
+
+  tried
+}
+
+test "nobody gives more than three wrong answers to a riddle in a day" {
+  rule = "nobody gives more than three wrong answers to a riddle in a day"
+  expect broken_from(out_of_tries(24h), "ann", db => guess(edit db, "ann")) == ""
+  expect broken_from(out_of_tries(24h - 1ms), "ann", db => guess(edit db, "ann")) == rule
+
+  // A second answer in one change, or one that's dated yesterday, would get round the count.
+  (id, ago) = each(("b", 0s), ("a", 24h))
+  broken = broken_by("ann", db => {
+    guess(edit db, "ann")
+    db.guesses.put((1, id), Guess { author_id: "ann", text: "dog", at: Moment.epoch() - ago })
+  })
+
+  expect broken == rule
+}
+
+test "a right answer takes a try too" {
+  expect broken_from(out_of_tries(24h), "ann", db => solve(edit db, "ann", "goat")) == ""
+  expect broken_from(out_of_tries(2h), "ann", db => solve(edit db, "ann", "goat"))
+    == "a riddle is only solved by its team's right or accepted answer"
+}
+
 test "a solved riddle stays solved" {
   var solved = sample_state()
   solve(edit solved, "ann", "goat")

@@ -85,11 +85,18 @@ pub State is saved_state.Stored {
     )
     proved require kept_guesses
 
+    kept_tries = tx.keeps_rule(
+      "nobody gives more than three wrong answers to a riddle in a day",
+      riddle_rules.limits_guesses(before, after, tx.now),
+    )
+    proved require kept_tries
+
     is_earned = riddles.all_changes(before.riddles, (number, was, now) => {
       solving = now?.solving else return true
       if was?.solving is not none { return true }
       if is_organizer and riddle_rules.was_guessed(before, number, solving) { return true }
       solving.solver_id == tx.user_id
+        and riddle_rules.has_try(before, number, tx.user_id, tx.now)
         and riddle_rules.is_rightly_answered(
           before,
           number,
