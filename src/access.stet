@@ -89,6 +89,7 @@ pub fn secret(db: State, viewer: Viewer, number: Int) -> Secret {
   claim succeeds
     == (db.riddles.row(number) is some(saved)
       and (viewer.is_organizer or saved.solving is not none))
+  claim if succeeds { identical(saved_secret(db, number), some(result)) }
 
   is_solved = riddle(db, viewer, number).stage() == :solved
   if not (is_solved or viewer.is_organizer) { fail calls.forbidden(not_opened) }
@@ -109,9 +110,24 @@ pub fn own_seat(db: State, viewer: Viewer, number: Int) -> Size {
 pub data Hand { question: Text, clue: Text? }
 
 pub fn hand(db: State, viewer: Viewer, number: Int) -> Hand {
-  claim if succeeds { db.riddles.row(number)?.is_held_by(viewer.id) == true }
+  claim succeeds == (db.riddles.row(number)?.is_held_by(viewer.id) == true)
   claim if succeeds and result.clue is not none {
     db.riddles.row(number)?.is_opened_by(viewer.id) == true
+  }
+
+  // It's this riddle's question, and the clue that goes with their own seat.
+  claim if succeeds {
+    db.riddles.row(number) is some(saved)
+      and saved_secret(db, number)?.manuscript is some(words)
+      and result.question == words.question
+      and any at in 0..saved.team.size {
+        saved.team[at].holder_id == viewer.id
+          and if saved.team[at].is_opened {
+            result.clue == words.clues.get(at)?.text
+          } else {
+            result.clue is none
+          }
+      }
   }
 
   position = own_seat(db, viewer, number)
@@ -147,7 +163,7 @@ pub fn is_right_answer(db: State, viewer: Viewer, number: Int, guess: Answer, no
   answers.is_right(unseal(db, number).manuscript, guess)
 }
 
-spec fn saved_secret(db: State, number: Int) -> Secret? {
+pub spec fn saved_secret(db: State, number: Int) -> Secret? {
   stored = try db.secrets.row(number)
   stored.read(private_rows.read_as("{number}"))
 }
@@ -161,11 +177,17 @@ fn unseal(db: State, number: Int) -> Secret {
 // ## What a team shares
 // These are for a riddle's team and the organizers.
 
+spec fn is_involved(db: State, viewer: Viewer, number: Int) -> Bool {
+  viewer.is_organizer or db.riddles.row(number)?.is_held_by(viewer.id) == true
+}
+
 fn check_is_involved(db: State, viewer: Viewer, number: Int) {
   if not viewer.is_organizer { _ = own_seat(db, viewer, number) }
 }
 
 pub fn team(db: State, viewer: Viewer, number: Int) -> List<(Seat, Profile)> {
+  claim if succeeds { is_involved(db, viewer, number) }
+
   check_is_involved(db, viewer, number)
   riddle(db, viewer, number).team.map(seat => {
     holder = db.relatives.get(seat.holder_id) else panic("nobody who has joined is ever deleted")
@@ -174,11 +196,15 @@ pub fn team(db: State, viewer: Viewer, number: Int) -> List<(Seat, Profile)> {
 }
 
 pub fn guesses(db: State, viewer: Viewer, number: Int) -> Map<(Int, Text), Guess> {
+  claim succeeds == is_involved(db, viewer, number)
+
   check_is_involved(db, viewer, number)
   db.guesses.all().under(number).to_map()
 }
 
 pub fn hints(db: State, viewer: Viewer, number: Int) -> List<Text> {
+  claim succeeds == is_involved(db, viewer, number)
+
   check_is_involved(db, viewer, number)
   db.hints.all().under(number).values().map(hint => Text(hint.text))
 }
