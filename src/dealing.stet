@@ -52,6 +52,16 @@ pub fn as_candidate(db: State, id: Str) -> Candidate {
   }
 }
 
+// It's a draft, and those who are free are enough for its clues and aren't all from one branch.
+spec fn can_have_team(db: State, number: Int) -> Bool {
+  riddle = db.riddles.row(number) else return false
+  secret = access.saved_secret(db, number) else return false
+  pool = candidates(db, riddle)
+  riddle.stage() == :draft
+    and pool.size >= secret.manuscript.clues.size
+    and not teams.is_one_branch(pool)
+}
+
 // The team that the riddle would get now. If it can't have one, this fails with the reason.
 pub fn plan(db: State, organizer: Viewer, number: Int) -> Plan {
   claim if succeeds {
@@ -59,6 +69,8 @@ pub fn plan(db: State, organizer: Viewer, number: Int) -> Plan {
       and saved.team.is_empty()
       and dealing_rules.is_fair_team(db, saved, result.member_ids)
   }
+
+  claim succeeds == (organizer.is_organizer and can_have_team(db, number))
 
   riddle = access.riddle(db, organizer, number)
   if riddle.stage() != :draft { fail calls.invalid("That riddle has already been dealt.") }
@@ -134,6 +146,11 @@ pub fn successor(db: State, riddle: Riddle, position: Size) -> Text? {
 }
 
 export mutation deal(user: User, edit db: State, edit tx: Tx, seen: Seen<Plan>) {
+  // It goes to just the team that the organizer was shown.
+  claim if succeeds {
+    db.riddles.row(seen.value.number)?.holder_ids() == seen.value.member_ids
+  }
+
   organizer = access.organizer_for(db, user)
   number = seen.value.number
   current = plan(db, organizer, number)

@@ -7,6 +7,13 @@ import ./riddle_rows { Answer, Guess, Solving }
 import ./state { State }
 
 export mutation open_envelope(user: User, edit db: State, number: Int) {
+  claim succeeds
+    == (old db.relatives.row(user.id)?.standing == :joined
+      and old db.riddles.row(number)?.is_held_by(user.id) == true)
+  claim if succeeds and db.riddles.row(number) is some(saved) {
+    saved.solving is not none or saved.is_opened_by(user.id)
+  }
+
   viewer = access.viewer_for(db, user)
   position = access.own_seat(db, viewer, number)
   var riddle = access.riddle(db, viewer, number)

@@ -66,7 +66,7 @@ pub spec fn are_distinct(people: [Candidate]) -> Bool {
   }
 }
 
-spec fn is_one_branch(people: [Candidate]) -> Bool {
+pub spec fn is_one_branch(people: [Candidate]) -> Bool {
   every a in people {
     every b in people { a.branch_id == b.branch_id }
   }
