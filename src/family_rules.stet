@@ -23,6 +23,14 @@ fn may_do_to_themselves(was: Relative?, now: Relative?) -> Bool {
     and changed == Relative { ..earlier, profile: changed.profile, standing: changed.standing }
 }
 
+// Turns, envelopes and the book go by a relative's id, so their row has to last. One who was sent
+// back to waiting could be turned away.
+pub fn keeps_those_who_joined(before: State, after: State) -> Bool {
+  after.relatives.all_changes(before.relatives, (_, was, now) => has_joined(now) or not has_joined(was))
+}
+
+fn has_joined(row: Relative?) -> Bool { row?.standing is some(:joined | :removed) }
+
 // An organizer can read every clue. So whoever is given the role is marked, and for good.
 pub fn marks_organizers(after: State, accounts: members.Members) -> Bool {
   accounts.new_roles().all(given => {

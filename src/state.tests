@@ -73,6 +73,14 @@ test "only an organizer lets people in and notes their branches" {
   })) == rule
 }
 
+test "nobody who has joined is ever deleted" {
+  rule = "nobody who has joined is ever deleted"
+  expect broken_by("olga", db => db.relatives.remove(each("ivy", "walt"))) == ""
+  expect broken_by("olga", db => set_standing(edit db, "ann", :removed)) == ""
+  expect broken_by("olga", db => db.relatives.remove("ann")) == rule
+  expect broken_by("olga", db => set_standing(edit db, "ann", each(:waiting, :invited))) == rule
+}
+
 test "a relative's branch exists" {
   rule = "a relative's branch exists"
   expect broken_by("olga", db => set_branch(edit db, "ann", "east")) == rule

@@ -44,6 +44,12 @@ pub State is saved_state.Stored {
       tx.keeps_rule("an organizer's mark never comes off", family_rules.keeps_marks(before, after))
     proved require kept_marks
 
+    kept_relatives = tx.keeps_rule(
+      "nobody who has joined is ever deleted",
+      family_rules.keeps_those_who_joined(before, after),
+    )
+    proved require kept_relatives
+
     // ## Writing and dealing
 
     kept_writing = tx.keeps_rule(
