@@ -51,7 +51,7 @@ Who may change what
 - A deal can be taken back until someone opens an envelope. It then counts as nobody's turn, and its hints go.
 - Only a riddle that isn't dealt can be deleted. Its story, question and answers can always be edited, and so can the wording of its clues once it's solved.
 - Only the team and the organizers see an unsolved riddle's question, hints and wrong answers. The book shows every clue, and who held it.
-- An answer is matched without regard to capitals, accents, spaces, punctuation or a leading "a", "an" or "the".
+- An answer is matched without regard to capitals, accents, spaces, punctuation or a leading "a", "an" or "the". The one exception is a lone mark between two digits, other than a comma, which isn't the same as nothing there: 3.5 matches 3-5 and 3 5, but not 35. Symbols and emoji only count in an answer that has no other words.
 - Each member has three wrong answers to a riddle in any 24 hours. Repeating one that the team has tried costs nothing.
 - How to reach someone starts as their email address. Only organizers and those who have shared a team with them see it.
 - Members are mailed a link when they get an envelope or a hint.

@@ -4,38 +4,86 @@ import unicode
 import ./riddle_rows { Manuscript }
 
 pub fn is_right(written: Manuscript, guess: Str) -> Bool {
+  // Whatever an organizer wrote, the riddle can be solved.
+  claim if guess == written.answer { result }
+
   are_same(written.answer, guess) or written.other_answers.any(answer => are_same(answer, guess))
 }
 
 // Capitals, accents, punctuation, spaces and a leading "a", "an" or "the" make no difference.
-pub fn are_same(first: Str, second: Str) -> Bool { essence(first) == essence(second) }
+pub fn are_same(first: Str, second: Str) -> Bool {
+  claim if first == second { result }
 
-fn essence(answer: Str) -> Text {
-  folded = text_search.fold(answer)
-  var words = unicode.words(folded).map(letters_of).filter(word => not word.is_empty())
-
-  // An answer such as "🐐" would otherwise match every other that has no letters.
-  if words.is_empty() { return unicode.trim(folded) }
-  if words.size > 1 and words[0] is "a" | "an" | "the" { _ = words.remove(0) }
-  words.join("")
+  others = readings(second)
+  readings(first).any(reading => others.any(other => agree(reading, other)))
 }
 
-// A mark between two digits stays, so that 3.5 isn't 35. A comma doesn't, so that 1,000 is 1000.
-fn letters_of(word: Str) -> Text {
-  var kept = "", mark: Char? = none, follows_digit = false
-  for c in word.chars {
-    if not unicode.is_word_char(c) {
-      if follows_digit and c != ',' { mark = c }
-      follows_digit = false
-      continue
-    }
+// What's typed between two digits. A lone mark matters, so that 3.5 isn't 35. A comma or a space
+// is `loose`, and agrees with either, so that 1,000 is 1000 and 3 - 5 is 3-5.
+type Gap = touching | marked | loose
 
-    follows_digit = c.is_digit()
-    if mark.take() is some(between) and follows_digit { kept.push_char(between) }
-    kept.push_char(c)
+// A character that counts, and the gap before it.
+data Sign { char: Char, gap: Gap = :loose }
+
+fn agree(one: [Sign], other: [Sign]) -> Bool {
+  if one.size != other.size { return false }
+  for i, sign in one {
+    if sign.char != other[i].char { return false }
+    if (sign.gap, other[i].gap) is (:touching, :marked) | (:marked, :touching) { return false }
+  }
+
+  true
+}
+
+// There's no telling the article of "A goat" from the initial of "A. A. Milne", so an answer that
+// starts with one is read both with and without it.
+fn readings(answer: Str) -> List<List<Sign>> {
+  folded = text_search.fold(answer)
+  from_first_word = unicode.split_prefix_where(folded, c => not is_letter(c)).1
+  (first_word, rest) = unicode.split_prefix_where(from_first_word, is_letter)
+  if first_word is "a" | "an" | "the" {
+    if rest.chars.any(is_letter) { return [signs_of(folded), signs_of(rest)] }
+    if rest.chars.any(is_symbol) { return [signs_of(rest)] }
+  }
+
+  [signs_of(folded)]
+}
+
+// An answer with no letters, such as "🐐", goes by its symbols, or else by its punctuation.
+fn signs_of(text: Str) -> List<Sign> {
+  if text.chars.any(is_letter) { return letters_of(text) }
+  has_symbol = text.chars.any(is_symbol)
+  text.chars
+    .filter(c => if has_symbol { is_symbol(c) } else { unicode.is_punctuation_or_symbol(c) })
+    .map(char => Sign { char })
+}
+
+fn letters_of(text: Str) -> List<Sign> {
+  var kept = List<Sign>(), gap = Gap.touching
+  for char in text.chars {
+    if is_letter(char) {
+      is_in_number = char.is_digit() and kept.last()?.char.is_digit() == true
+      kept.push(Sign { char, gap: if is_in_number { gap } else { :loose } })
+      gap = :touching
+    } else {
+      is_mark = unicode.is_punctuation_or_symbol(char) and char != ','
+      gap = if is_mark and gap == :touching { :marked } else { :loose }
+    }
   }
 
   kept
+}
+
+// This takes in digits and fractions. It leaves out the invisible mark that follows many emoji.
+fn is_letter(c: Char) -> Bool {
+  (unicode.is_word_char(c) or unicode.category(c) == :other_number)
+    and not unicode.is_default_ignorable(c)
+}
+
+// An emoji that's newer than the library is unassigned.
+fn is_symbol(c: Char) -> Bool {
+  unicode.category(c) is :math_symbol | :currency_symbol | :modifier_symbol | :other_symbol
+    | :private_use | :unassigned
 }
 
 expect are_same("A goat", each("goat", " The GOAT! ", "a goat."))
