@@ -8,9 +8,11 @@ import ./game { Family, gather }
 import ./main { play }
 import ./photos { tiny_photo }
 import ./riddle_rows { Manuscript }
-import ./riddles { goat_riddle }
+import ./riddles { goat_riddle, rewrite_as }
 import ./board
+import ./book
 import ./helping
+import ./margins
 import ./playing
 import ./people
 
@@ -22,14 +24,16 @@ fn submit(kin: Family, written: Manuscript) -> Reply {
 
 // The test can't make up these calls. A refusal that depended on whether the riddle is as the
 // caller says would let them check a guess at it.
-fn pose_as_organizer(kin: Family, outsiders: [TestClient]) {
+fn pose_as_organizer(kin: Family, outsiders: [TestClient], number: Int = 1) {
   for outsider in outsiders {
     _ = outsider.post_call(Server.riddles.write(goat_riddle()))
-    _ = outsider.post_call(Server.riddles.rewrite(1, Edit.of(goat_riddle(), goat_riddle())))
-    _ = outsider.post_call(Server.riddles.delete(1, Seen.of(goat_riddle())))
-    _ = outsider.post_call(Server.photos.add(1, tiny_photo()))
-    _ = outsider.post_call(Server.helping.pass_on(1, kin.bo.id))
-    _ = outsider.post_call(Server.helping.take_back(1))
+    _ = outsider.post_call(Server.riddles.rewrite(number, Edit.of(goat_riddle(), goat_riddle())))
+    _ = outsider.post_call(Server.riddles.delete(number, Seen.of(goat_riddle())))
+    _ = outsider.post_call(Server.photos.add(number, tiny_photo()))
+    _ = outsider.post_call(Server.helping.pass_on(number, kin.bo.id))
+    _ = outsider.post_call(Server.helping.take_back(number))
+    _ = outsider.post_call(Server.helping.hint(number, "Think of farms."))
+    _ = outsider.post_call(Server.helping.accept(number, "goat"))
   }
 }
 
@@ -136,5 +140,132 @@ test "a relative can't tell the email address of someone who is invited" {
     )
 
     pose_as_organizer(kin, [kin.bo.client, anonymous()])
+  })
+}
+
+// ## Beside a book that has stories in it
+
+// Riddle 1 is solved, and has a photo and a note in its margin. So Al, Cy and Bo are next in line.
+fn gather_with_a_story() -> Family {
+  kin = gather()
+  number = kin.deal_first()
+  kin.organizer.send(Server.photos.add(number, tiny_photo()))
+  kin.ann.solve(number)
+  kin.cy.client.send(Server.margins.write(number, "I was there."))
+  kin
+}
+
+// Writes riddle 2, with a photo that's `padding` bytes longer than riddle 1's.
+fn submit_with_photo(kin: Family, written: Manuscript, padding: Int) -> Reply {
+  _ = submit(kin, written)
+  var photo = tiny_photo()
+  photo.bytes.grow_by(padding, 0)
+  kin.organizer.post_call(Server.photos.add(2, photo))
+}
+
+fn first_version() -> Manuscript {
+  Manuscript { ..goat_riddle(["Horns", "Hooves", "A beard"]), year: 1930 }
+}
+
+// This shares only its question and its middle clue with the first, and would come after riddle 1
+// in the book where that one would come before.
+fn second_version() -> Manuscript {
+  Manuscript {
+    ..goat_riddle(["Long ears", "Hooves", "A bray"]),
+    title: "Lace",
+    year: 1999,
+    story: "Hot.",
+    answer: "Mule",
+    other_answers: [],
+  }
+}
+
+test "between two stories, a team member learns only the question and their own clue" {
+  set_time_limit(5m)
+  two_worlds.run(
+    play,
+    worlds => {
+      kin = gather_with_a_story()
+      _ = worlds.secretly_either(
+        owner: kin.organizer,
+        outsiders: [kin.cy.client],
+        () => submit_with_photo(kin, first_version(), 1),
+        () => submit_with_photo(kin, second_version(), 2),
+      )
+
+      kin.deal_to(2, [kin.al, kin.cy, kin.bo])
+      for member in [kin.al, kin.cy, kin.bo] { member.open(2) }
+      expect kin.cy.room(2).clue == "Hooves"
+
+      later = kin.write()
+      kin.deal_to(later, [kin.ann, kin.cy])
+      kin.cy.solve(later)
+      expect kin.cy.client.send(Server.book.whole()).map(it => it.chapter.number) == [1, later]
+      worlds.also_get(["/photos/2"])
+      pose_as_organizer(kin, [kin.cy.client], number: 2)
+    },
+    except: ["POST /_calls/playing/answer"],
+  )  // A right answer is meant to tell.
+}
+
+test "someone who has solved one riddle learns nothing of another, as a draft or in play" {
+  set_time_limit(5m)
+  is_dealt = each(false, true)
+  two_worlds.run(play, worlds => {
+    kin = gather_with_a_story()
+    _ = worlds.secretly_either(
+      owner: kin.organizer,
+      outsiders: [kin.ann.client],
+      () => submit_with_photo(kin, first_version(), 1),
+      () => submit(kin, Manuscript { ..second_version(), question: "Who brayed?" }),
+    )
+
+    if is_dealt {
+      kin.deal_to(2, [kin.al, kin.cy, kin.bo])
+      kin.al.open(2)
+    }
+
+    _ = kin.ann.client.post_call(Server.playing.answer(2, "goat"))
+    worlds.also_get(["/photos/2"])
+    pose_as_organizer(kin, [kin.ann.client], number: 2)
+  })
+}
+
+test "with a sealed envelope or no tries left, no route tells whether an answer is right" {
+  set_time_limit(5m)
+  two_worlds.run(play, worlds => {
+    kin = gather_with_a_story()
+    outsiders = [kin.cy.client, kin.bo.client]
+    _ = worlds.secretly_either(
+      owner: kin.organizer,
+      outsiders: outsiders,
+      () => submit(kin, first_version()),
+      () => submit(kin, second_version()),
+    )
+
+    kin.deal_to(2, [kin.al, kin.cy, kin.bo])
+    kin.cy.open(2)
+    for guess in ["cat", "dog", "pig"] { expect kin.cy.answer(2, guess) == :wrong }
+    for outsider in outsiders {
+      for guess in ["goat", "mule"] { _ = outsider.post_call(Server.playing.answer(2, guess)) }
+    }
+
+    pose_as_organizer(kin, outsiders, number: 2)
+  })
+}
+
+test "someone who is waiting, or has been removed, can't tell what's in the book" {
+  set_time_limit(5m)
+  two_worlds.run(play, worlds => {
+    kin = gather_with_a_story()
+    kin.organizer.send(Server.people.set_removed(kin.bo.id, true))
+    outsiders = [kin.bo.client, joined("walt"), anonymous()]
+    _ = worlds.secretly(owner: kin.organizer, outsiders: outsiders, () => {
+      rewrite_as(kin.organizer, 1, it => { it.story = "Hot." })
+      kin.al.client.post_call(Server.margins.write(1, "So was I."))
+    })
+
+    worlds.also_get(["/photos/1"])
+    pose_as_organizer(kin, outsiders)
   })
 }
