@@ -1,81 +1,292 @@
-// This plays generated games, and watches them as a relative would: only by what each is shown.
-import calls { Seen }
-import server/scenarios { Reply }
+// This plays generated games on the server and on game_model.tests. After each move, it watches the
+// server as a relative would: only by what each is shown.
+import calls { Edit, Seen }
+import random
+import server/scenarios { Reply, wait }
+import ./account { signed_in }
 import ./board
+import ./book
+import ./dealing
 import ./desk
+import ./family
 import ./game { Family, Player, gather }
+import ./game_model { Model, Person, Puzzle }
 import ./helping
 import ./main { play }
-import ./dealing
-import ./riddles
+import ./people { Placement, invited }
 import ./playing
-import ./people
-import ./account
+import ./riddle_rows { Manuscript }
+import ./riddles { goat_riddle }
 
-type Who = Int where 0 <= it <= 3
-type Number = Int where 1 <= it <= 3
+with scenarios
 
-type Move =
-  | deal(Number)
-  | mark(Number, Who, knows: Bool)
-  | open(Number, Who)
-  | answer(Number, Who, is_right: Bool)
-  | pass_on(Number, Who)
-  | take_back(Number)
-  | promote(Who)
+const names: List<Text> = ["ann", "al", "bo", "cy", "di", "ed"]
+const clue_counts: List<Int> = [2, 2, 3, 2, 4, 3]
 
-fn Family.players(self) -> List<Player> { [@ann, @al, @bo, @cy] }
+type Small = Int where 0 <= it <= 5
 
-fn make(kin: Family, move: Move) -> Reply? {
-  (organizer, players) = (kin.organizer, kin.players())
-  match move {
-    :deal(number) => {
-      :ready(proposal) = organizer.send(Server.desk.overview(number)).outlook else return none
-      organizer.post_call(Server.dealing.deal(Seen.of(proposal.plan)))
+type Kind =
+  | deal
+  | mark
+  | pass_on
+  | take_back
+  | open
+  | answer
+  | accept
+  | reorder_clues
+  | resize_clues
+  | change_answer
+  | move_branch
+  | sit_out
+  | set_role
+  | set_removed
+  | wait_eight_hours
+
+type Animal = cat | dog | pig | hen | mule | goat
+
+// Each kind reads the fields that it needs. Most moves by anyone at all would only be refused, so
+// `pick` is a seat on the riddle's team unless `is_anyone`.
+data Move { kind: Kind, at: Small, pick: Small, is_anyone: Bool, is_on: Bool, animal: Animal }
+
+// `readers` has who has ever been shown each clue of an unsolved riddle.
+data Game {
+  kin: Family,
+  players: List<Player>,
+  branch_ids: List<Text>,
+  model: Model,
+  readers: Map<Text, Int> = Map(),
+}
+
+// There are two relatives in each of three branches, and the first riddle has been dealt.
+fn start_game() -> Game {
+  kin = gather()
+  branch_ids = kin.organizer.send(Server.family.branches()).map(branch => branch.id)
+  var players: List<Player> = [kin.ann, kin.al, kin.bo, kin.cy]
+  for branch in [1, 2] {
+    (client, id) = invited(names[players.size], branch_id: branch_ids[branch])
+    players.push(Player { client, id })
+  }
+
+  var puzzles = List<Puzzle>()
+  for at, count in clue_counts {
+    puzzles.push(Puzzle { clues: List.filled_by(count, i => "clue {i} of riddle {at + 1}") })
+    _ = kin.organizer.send(Server.riddles.write(manuscript_of(puzzles[at])))
+  }
+
+  model = Model { people: [0, 0, 1, 2, 1, 2].map(branch => Person { branch }), puzzles }
+  var game = Game { kin, players, branch_ids, model }
+  expect game.deal(0)
+  game
+}
+
+fn manuscript_of(puzzle: Puzzle) -> Manuscript {
+  Manuscript { ..goat_riddle(puzzle.clues.map(clue => clue[..])), answer: "{puzzle.answer}" }
+}
+
+// ## Moves
+// Each returns whether it was allowed, and fails the test if the model and the server disagree.
+
+fn agree(is_allowed: Bool, reply: Reply) -> Bool {
+  expect reply.status() < 500 and (reply.status() < 300) == is_allowed
+  is_allowed
+}
+
+fn Game.make(edit self, move: Move) -> Bool {
+  Move { kind, at, is_on, animal, .. } = move
+  (organizer, puzzle, number) = (copy @kin.organizer, copy @model.puzzles[at], at + 1)
+  is_seat = not move.is_anyone and not puzzle.team.is_empty()
+  who = if is_seat { puzzle.team[move.pick % puzzle.team.size] } else { move.pick }
+  (Player { client, id }, person) = (copy @players[who], copy @model.people[who])
+
+  match kind {
+    :deal => @deal(at)
+    :pass_on => @pass_on(at, who)
+    :mark => agree(
+      @model.puzzles[at].mark(who, is_on),
+      organizer.post_call(Server.riddles.set_knows(number, id, is_on)),
+    )
+    :take_back =>
+      agree(@model.puzzles[at].take_back(), organizer.post_call(Server.helping.take_back(number)))
+    :open => agree(@model.open(at, who), client.post_call(Server.playing.open_envelope(number)))
+    :answer => agree(
+      @model.answer(at, who, animal.name),
+      client.post_call(Server.playing.answer(number, animal.name)),
+    )
+    :accept => @accept(at)
+    :reorder_clues => @reword(at, puzzle.clues.reversed(), puzzle.answer)
+    :resize_clues => @reword(at, resized(puzzle.clues, number), puzzle.answer)
+    :change_answer => @reword(at, puzzle.clues, animal.name)
+    :move_branch =>
+      @place(who, Person { ..person, branch: if Int(animal) < 5 { Int(animal) % 3 } else { none } })
+    :sit_out => @place(who, Person { ..person, is_sitting_out: is_on })
+    :set_role => agree(
+      @model.set_role(who, is_on),
+      organizer.post_call(Server.people.set_role(id, if is_on { :organizer } else { :relative })),
+    )
+    :set_removed => @set_removed(who, is_on)
+    :wait_eight_hours => {
+      wait(8h)
+      @model.hour += 8
+      true
     }
-    :mark(number, who, knows) =>
-      organizer.post_call(Server.riddles.set_knows(number, players[who].id, knows))
-    :open(number, who) => players[who].client.post_call(Server.playing.open_envelope(number))
-    :answer(number, who, is_right) => {
-      players[who].client.post_call(
-        Server.playing.answer(number, if is_right { "goat" } else { "cat" })
-      )
-    }
-    :pass_on(number, who) => organizer.post_call(Server.helping.pass_on(number, players[who].id))
-    :take_back(number) => organizer.post_call(Server.helping.take_back(number))
-    :promote(who) => organizer.post_call(Server.people.set_role(players[who].id, :organizer))
   }
 }
 
-// `readers` has who has ever been shown each clue.
-fn watch(kin: Family, edit readers: Map<Text, Text>) {
-  for player in kin.players() {
-    for own in player.client.send(Server.board.today()).own {
-      number = own.team.number
-      knowers = kin.organizer.send(Server.desk.overview(number)).knowers
-      expect not knowers.any(knower => knower.id == player.id)
-      expect not player.client.send(Server.account.me()).is_organizer
-      expect Set.of(own.team.members.map(member => member.branch?.id)).size >= 2
-      if player.room(number).clue is some(clue) {
-        expect readers.get_or_insert(clue, player.id) == player.id
-      }
+fn Game.deal(edit self, at: Int) -> Bool {
+  outlook = @kin.organizer.send(Server.desk.overview(at + 1)).outlook
+  plan = if outlook is :ready(proposal) {
+    proposal.plan
+  } else {
+    dealing.Plan { number: at + 1, member_ids: [] }
+  }
+
+  reply = @kin.organizer.post_call(Server.dealing.deal(Seen.of(plan)))
+  if not agree(@model.can_deal(at), reply) { return false }
+  @follow_team(at)
+  true
+}
+
+fn Game.pass_on(edit self, at: Int, who: Int) -> Bool {
+  reply = @kin.organizer.post_call(Server.helping.pass_on(at + 1, @players[who].id))
+  if not agree(@model.can_pass_on(at, who), reply) { return false }
+  earlier = copy @model.puzzles[at].team
+  @follow_team(at)
+  for seat, member in @model.puzzles[at].team {
+    expect (member == earlier[seat]) == (earlier[seat] != who)
+  }
+
+  true
+}
+
+// The model leaves ties to the server, and takes its team if that's a fair one.
+fn Game.follow_team(edit self, at: Int) {
+  :dealt(progress) =
+    @kin.organizer.send(Server.desk.overview(at + 1)).outlook else panic("it was dealt")
+  team = progress.team
+    .filter_map(member => @players.find_where(player => player.id == member.tag.id))
+    .map(who => Int(who))
+  expect @model.is_fair(at, team)
+  @model.puzzles[at].seat(team)
+}
+
+fn Game.accept(edit self, at: Int) -> Bool {
+  outlook = @kin.organizer.send(Server.desk.overview(at + 1)).outlook
+  guess_id = if outlook is :dealt(progress) { progress.wrong_answers.first()?.id } else { none }
+  reply = @kin.organizer.post_call(Server.helping.accept(at + 1, guess_id else "unknown"))
+  agree(@model.puzzles[at].accept(), reply)
+}
+
+// Two clues become three, and any more become two.
+fn resized(clues: [Text], number: Int) -> List<Text> {
+  List.filled_by(if clues.size == 2 { 3 } else { 2 }, i => "clue {i} of riddle {number}")
+}
+
+fn Game.reword(edit self, at: Int, clues: List<Text>, answer: Str) -> Bool {
+  change = Edit.of(manuscript_of(@model.puzzles[at]), manuscript_of(Puzzle { clues, answer }))
+  reply = @kin.organizer.post_call(Server.riddles.rewrite(at + 1, change))
+  agree(@model.puzzles[at].reword(clues, answer), reply)
+}
+
+fn Game.place(edit self, who: Int, person: Person) -> Bool {
+  branch_id = person.branch.map(branch => @branch_ids[branch])
+  @kin.place(@players[who], Placement { branch_id, is_sitting_out: person.is_sitting_out })
+  @model.people[who] = person
+  true
+}
+
+fn Game.set_removed(edit self, who: Int, is_removed: Bool) -> Bool {
+  @kin.organizer.send(Server.people.set_removed(@players[who].id, is_removed))
+  if @model.people[who].is_removed and not is_removed {
+    @players[who].client = signed_in(names[who])
+  }
+
+  @model.people[who].is_removed = is_removed
+  true
+}
+
+// ## Watching
+
+fn Game.watch(edit self) {
+  everyone = @kin.organizer.send(Server.family.everyone())
+  for who in 0..@players.size {
+    listed = everyone.first_where(member => member.tag.id == @players[who].id)
+    if @model.people[who].is_removed {
+      expect listed is none and @players[who].client.post_call(Server.book.whole()).status() == 401
+    } else {
+      expect listed?.team_count == @model.turns(who)
+      @watch_as(who)
     }
   }
 }
 
-test "in any game, no clue has a second reader, and no move breaks a rule" (moves: List<Move>)
-    with scenarios {
+fn Game.watch_as(edit self, who: Int) {
+  player = copy @players[who]
+  (board, book) =
+    (player.client.send(Server.board.today()), player.client.send(Server.book.whole()))
+  for at, puzzle in @model.puzzles {
+    story = book.first_where(it => it.chapter.number == at + 1)
+    expect story.map(it => it.clues.map(clue => clue.text))
+      == if puzzle.is_solved { some(puzzle.clues) } else { none }
+
+    is_theirs = board.own.any(own => own.team.number == at + 1)
+    expect is_theirs == (puzzle.is_in_play() and puzzle.team.has(who))
+    if not is_theirs { continue }
+
+    room = player.room(at + 1)
+    own_clue = puzzle.team.find(who).map(seat => puzzle.clues[seat])
+    expect room.clue == if puzzle.openers.has(who) { own_clue } else { none }
+    expect room.tries_left == @model.tries_left(at, who)
+
+    // These don't go by the model.
+    knowers = @kin.organizer.send(Server.desk.overview(at + 1)).knowers
+    expect not knowers.any(knower => knower.id == player.id)
+    expect not player.client.send(Server.account.me()).is_organizer
+    if room.clue is some(clue) { expect @readers.get_or_insert(clue, who) == who }
+  }
+}
+
+test "in any game, no clue has a second reader, and the server agrees with the model" (
+  moves: List<Move>,
+) {
   set_time_limit(5m)
   play(() => {
-    kin = gather()
-    for clues in [["a", "b"], ["c", "d"]] { _ = kin.write(clues) }
-    _ = kin.write(["e", "f", "g"])
-    kin.deal_to(1, [kin.ann, kin.bo])
-
-    var readers = Map<Text, Text>()
+    var game = start_game()
     for move in moves {
-      if make(kin, move) is some(reply) { expect reply.status() < 500 }
-      watch(kin, edit readers)
+      _ = game.make(move)
+      game.watch()
     }
   })
+}
+
+// Generated games are short, and seldom get as far as a second turn or a last try. So these moves
+// mostly deal and play, and mostly at the first riddle that isn't solved.
+fn random_move(edit rng: random.Rng, model: Model) -> Move {
+  kinds = Kind.all[..] + [:deal, :deal, :pass_on, :open] + List.filled(8, Kind.answer)
+  current = model.puzzles.find_where(puzzle => not puzzle.is_solved) else 0
+  Move {
+    kind: kinds[rng.below(kinds.size)],
+    at: if rng.below(3) == 0 { rng.below(6) } else { current },
+    pick: rng.below(6),
+    is_anyone: rng.below(5) == 0,
+    is_on: rng.below(4) == 0,
+    animal: Animal.all[rng.below(6)],
+  }
+}
+
+test "so do long games, in which every kind of move goes through and someone runs out of tries" {
+  set_time_limit(5m)
+  var allowed = Set<Kind>(), has_run_out = false
+  for seed in 0..8 {
+    play(() => {
+      var game = start_game(), rng = random.new(seed)
+      for _ in 0..200 {
+        move = random_move(edit rng, game.model)
+        if game.make(move) { allowed.add(move.kind) }
+        if game.model.tries_left(move.at, move.pick) == 0 { has_run_out = true }
+        game.watch()
+      }
+    })
+  }
+
+  expect Kind.all.filter(kind => not allowed.has(kind)) == [] and has_run_out
 }

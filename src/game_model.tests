@@ -1,0 +1,141 @@
+// A plain model of the game, written from NOTES.md. It shares no code with the server. Relatives
+// and branches are numbers here, and each move returns whether the server should allow it.
+
+pub data Person {
+  branch: Int?,
+  is_sitting_out: Bool = false,
+  is_removed: Bool = false,
+  has_organized: Bool = false,
+}
+
+pub data Miss { author: Int, text: Text, hour: Int }
+
+// `turns` has everyone who has been on its team.
+pub data Puzzle {
+  clues: List<Text>,
+  answer: Text = "goat",
+  knowers: Set<Int> = Set(),
+  team: List<Int> = [],
+  turns: Set<Int> = Set(),
+  openers: Set<Int> = Set(),
+  misses: List<Miss> = [],
+  is_solved: Bool = false,
+}
+
+pub fn Puzzle.is_in_play(self) -> Bool { not @team.is_empty() and not @is_solved }
+
+// Riddle 1 is `puzzles[0]`.
+pub data Model { people: List<Person>, puzzles: List<Puzzle>, hour: Int = 0 }
+
+// ## Dealing
+
+pub fn Model.turns(self, who: Int) -> Int { @puzzles.count(puzzle => puzzle.turns.has(who)) }
+
+fn Model.free(self, at: Int) -> List<Int> {
+  var free = List<Int>()
+  for who, person in @people {
+    if person.branch is none or person.is_sitting_out { continue }
+    if person.is_removed or person.has_organized { continue }
+    if not @puzzles[at].knowers.has(who) and not @puzzles[at].turns.has(who) { free.push(who) }
+  }
+
+  free
+}
+
+fn Model.is_mixed(self, team: [Int]) -> Bool {
+  Set.of(team.filter_map(who => @people[who].branch)).size >= 2
+}
+
+// Each newcomer is free, and swapping them for someone with fewer turns would leave one branch.
+pub fn Model.is_fair(self, at: Int, team: [Int]) -> Bool {
+  free = @free(at)
+  if team.size != @puzzles[at].clues.size or Set.of(team).size != team.size { return false }
+  for who in team {
+    if @puzzles[at].team.has(who) { continue }
+    if not free.has(who) { return false }
+    for other in free {
+      if team.has(other) or @turns(other) >= @turns(who) { continue }
+      if @is_mixed(team.map(member => if member == who { other } else { member })) { return false }
+    }
+  }
+
+  @is_mixed(team)
+}
+
+pub fn Model.can_deal(self, at: Int) -> Bool {
+  free = @free(at)
+  @puzzles[at].team.is_empty() and free.size >= @puzzles[at].clues.size and @is_mixed(free)
+}
+
+pub fn Model.can_pass_on(self, at: Int, who: Int) -> Bool {
+  puzzle = @puzzles[at]
+  puzzle.is_in_play()
+    and puzzle.team.has(who)
+    and not puzzle.openers.has(who)
+    and @free(at).any(other => @is_mixed(puzzle.team.filter(member => member != who) + [other]))
+}
+
+pub fn Puzzle.seat(edit self, team: [Int]) {
+  @team = team
+  for who in team { @turns.add(who) }
+}
+
+pub fn Puzzle.take_back(edit self) -> Bool {
+  if not @is_in_play() or @openers.size > 0 { return false }
+  @team.clear()
+  @turns.clear()
+  true
+}
+
+pub fn Puzzle.mark(edit self, who: Int, knows: Bool) -> Bool {
+  if knows and @team.has(who) { return false }
+  if knows { @knowers.add(who) } else { _ = @knowers.swap_remove(who) }
+  true
+}
+
+pub fn Puzzle.reword(edit self, clues: [Text], answer: Str) -> Bool {
+  if @is_in_play() and clues != @clues { return false }
+  if @is_solved and clues.size != @clues.size { return false }
+  @clues = clues
+  @answer = answer
+  true
+}
+
+pub fn Model.set_role(edit self, who: Int, is_organizer: Bool) -> Bool {
+  holds_clue = @puzzles.any(puzzle => puzzle.is_in_play() and puzzle.team.has(who))
+  if @people[who].is_removed or (is_organizer and holds_clue) { return false }
+  if is_organizer { @people[who].has_organized = true }
+  true
+}
+
+// ## Playing
+
+pub fn Model.open(edit self, at: Int, who: Int) -> Bool {
+  if @people[who].is_removed or not @puzzles[at].team.has(who) { return false }
+  if not @puzzles[at].is_solved { @puzzles[at].openers.add(who) }
+  true
+}
+
+pub fn Model.tries_left(self, at: Int, who: Int) -> Int {
+  3 - @puzzles[at].misses.count(miss => miss.author == who and @hour - miss.hour < 24)
+}
+
+pub fn Model.answer(edit self, at: Int, who: Int, text: Str) -> Bool {
+  if @people[who].is_removed or @tries_left(at, who) == 0 { return false }
+  hour = @hour
+  edit puzzle = @puzzles[at]
+  if puzzle.is_solved or not puzzle.openers.has(who) { return false }
+  if text == puzzle.answer {
+    puzzle.is_solved = true
+  } else if not puzzle.misses.any(miss => miss.text == text) {
+    puzzle.misses.push(Miss { author: who, text, hour })
+  }
+
+  true
+}
+
+pub fn Puzzle.accept(edit self) -> Bool {
+  if @is_solved or @misses.is_empty() { return false }
+  @is_solved = true
+  true
+}
