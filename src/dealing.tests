@@ -96,6 +96,25 @@ test "of several deals at once, which all showed the same team, only one goes th
   })
 }
 
+test "if someone is made an organizer just as they're dealt in, only one of those happens" {
+  play(() => {
+    simulate(only: [], () => {
+      kin = gather()
+      plan = Plan { number: kin.write(), member_ids: [kin.ann.id, kin.bo.id] }
+      replies = tasks.map_index(2, i => {
+        if i == 0 {
+          return kin.organizer.post_call(Server.dealing.deal(Seen.of(plan)))
+        }
+
+        kin.organizer.post_call(Server.people.set_role(kin.bo.id, :organizer))
+      })
+
+      expect replies.count(reply => reply.status() < 300) == 1
+      expect replies.all(reply => reply.status() < 500)
+    })
+  })
+}
+
 test "after a hundred riddles, everyone has been on as many teams, always across branches" {
   play(() => {
     kin = gather()

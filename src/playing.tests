@@ -57,6 +57,20 @@ test "when two members answer rightly at once, the second is told that it's solv
   })
 }
 
+test "of four answers that one member sends at once, only three are tried" {
+  play(() => {
+    simulate(only: [], () => {
+      kin = gather()
+      (number, guesses) = (kin.deal_first(), ["cat", "dog", "pig", "hen"])
+      kin.ann.open(number)
+      replies =
+        tasks.map_index(4, i => kin.ann.client.post_call(Server.playing.answer(number, guesses[i])))
+      expect replies.count(reply => reply.status() == 200) == 3
+      expect replies.count(reply => reply.contains("out of tries")) == 1
+    })
+  })
+}
+
 test "an answer counts once, even if the server crashes or its disk fails" {
   play(() => {
     kin = gather()
