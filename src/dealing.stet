@@ -124,6 +124,8 @@ pub fn successor(db: State, riddle: Riddle, position: Size) -> Text? {
     .map(id => as_candidate(db, id))
   waiting = candidates(db, riddle)
   next = try teams.next_in_line(waiting, staying, is_last_place: true)
+
+  // The rest is proof: first that nobody is passed over, and then that the team has two branches.
   spec team_ids = riddle.holder_ids().with_item_at(position, waiting[next].id)
   prove every id in team_ids { id == waiting[next].id or staying_ids.has(id) }
   prove every id in staying_ids {

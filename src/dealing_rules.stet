@@ -106,12 +106,10 @@ fn is_dealt_fairly(db: State, riddle: Riddle, team_ids: [Text]) -> Bool {
 
   passed_over =
     db.relatives.all().keys().filter(id => is_free(db, riddle, id) and not team_ids.has(id))
-  is_across_branches(db, team_ids)
-    and team_ids.all(
-      id => is_seated(riddle, id)
-        or (is_free(db, riddle, id)
-          and passed_over.all(other => may_go_ahead(db, team_ids, id, other)))
-    )
+  is_across_branches(db, team_ids) and team_ids.all(id => {
+    if is_seated(riddle, id) { return true }
+    is_free(db, riddle, id) and passed_over.all(other => may_go_ahead(db, team_ids, id, other))
+  })
 }
 
 fn is_across_branches(db: State, team_ids: [Text]) -> Bool {

@@ -26,7 +26,10 @@ fn may_do_to_themselves(was: Relative?, now: Relative?) -> Bool {
 // Turns, envelopes and the book go by a relative's id, so their row has to last. One who was sent
 // back to waiting could be turned away.
 pub fn keeps_those_who_joined(before: State, after: State) -> Bool {
-  after.relatives.all_changes(before.relatives, (_, was, now) => has_joined(now) or not has_joined(was))
+  after.relatives.all_changes(
+    before.relatives,
+    (_, was, now) => has_joined(now) or not has_joined(was),
+  )
 }
 
 fn has_joined(row: Relative?) -> Bool { row?.standing is some(:joined | :removed) }

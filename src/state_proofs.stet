@@ -14,11 +14,6 @@ proof fn index_has_each_turn_once(db: State, id: Str) {
   walked = db.riddles.entries().filter(((_, riddle)) => riddle.has_had(id))
   numbers = walked.map(((number, _)) => number)
   prove db.riddles.entries().all_distinct(((number, _)) => number)
-  prove walked.all_distinct(((number, _)) => number)
-  prove every (number, _) in walked { indexed.has(number) }
   pigeonhole(walked, ((number, _)) => number, indexed)
-  prove indexed.all_distinct(number => number)
-  prove every number in indexed { db.riddles.row(number)?.has_had(id) == true }
-  prove every number in indexed { numbers.has(number) }
   pigeonhole(indexed, number => number, numbers)
 }
