@@ -39,6 +39,11 @@ Who may change what
 14. Nobody writes in the margins under someone else's name.
 15. Someone who hasn't been let in, or has been removed, sees nothing of the family.
 
+The record
+
+16. A turn is never made up, and is only forgotten when its deal is taken back before anyone has opened an envelope.
+17. Nobody who has joined is ever deleted, and whoever has been an organizer stays marked as one.
+
 ## Other rules that people will notice
 - A riddle has two to five clues, and no two are the same.
 - Among those who have been on equally few teams, a branch that the team lacks comes first, then the branch with the most people waiting, and then those who haven't played together.
