@@ -41,7 +41,10 @@ export mutation answer(
   claim if succeeds {
     (result == :right) == access.is_answer_to(old db, number, text) and match result {
       :right => db.riddles.row(number)?.solving is not none
-      :wrong => db.guesses.size() == (old db).guesses.size() + 1
+      :wrong => db.guesses.size() == (old db).guesses.size() + 1 and any id: Text {
+        (old db).guesses.row((number, id)) is none
+          and db.guesses.row((number, id))?.author_id == user.id
+      }
       :repeated => any guess in (old db).guesses_at(number) { answers.are_same(guess.text, text) }
     }
   }
