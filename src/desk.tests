@@ -84,3 +84,21 @@ test "a riddle is dealt once, whatever the network does" with test_tabs {
     expect kin.ann.client.send(Server.family.everyone()).sum(member => member.team_count) == 2
   })
 }
+
+test "a deal doesn't overtake a mark that was made before it" with test_tabs {
+  play(() => {
+    kin = gather()
+    number = kin.write()
+    tab = kin.organizer.open_tab("/desk/{number}")
+    tab.set_network(:late_request(5s))
+    for (typed, option) in [("cy", "cy (West)"), ("bo", "bo (South)")] {
+      tab.type("Who already knows this story?", typed)
+      tab.click(role(:option, option))
+    }
+
+    tab.click("Deal this riddle")
+    wait(45s)
+    expect kin.bo.room(number) fails e and e.message == "You aren't on this riddle's team."
+    expect tab.has_text(css("body"), "The team has changed since you looked.")
+  })
+}
