@@ -102,3 +102,49 @@ test "a deal doesn't overtake a mark that was made before it" with test_tabs {
     expect tab.has_text(css("body"), "The team has changed since you looked.")
   })
 }
+
+table Cousin | label: Str {
+  al         | "al (North)"
+  cy         | "cy (West)"
+}
+
+type Toggles = List<Cousin> where it.size <= 4
+
+// Ann and Bo hold riddle 1. So Al and Cy are next in line, for its envelopes and for riddle 2.
+test "marks count from when they're made, whatever is pressed next and however slow the network is" (
+  toggles: Toggles,
+) with test_tabs {
+  set_time_limit(3m)
+  number = each(1, 2)
+  play(() => {
+    kin = gather()
+    _ = (kin.deal_first(), kin.write())
+    tab = kin.organizer.open_tab("/desk/{number}")
+    tab.set_network(each(:late_request(5s), :late_reply(5s), :offline), optional: true)
+    var marked = Set<Text>()
+    for cousin in toggles {
+      if marked.swap_remove(cousin.name) {
+        tab.click("Remove: {cousin.label}")
+      } else {
+        marked.add(cousin.name)
+        tab.type("Who already knows this story?", cousin.name)
+        tab.click(role(:option, cousin.label))
+      }
+    }
+
+    if number == 1 {
+      tab.click("Pass on ann's envelope")
+      tab.click("Pass it on")
+    } else {
+      tab.click("Deal this riddle")
+    }
+
+    tab.set_network(:ok)
+    wait(45s)
+    overview = kin.organizer.send(Server.desk.overview(number))
+    expect Set.of(overview.knowers.map(knower => knower.name)) == marked
+    if overview.outlook is :dealt(progress) {
+      expect not progress.team.any(member => marked.has(member.tag.name))
+    }
+  })
+}
