@@ -99,7 +99,7 @@ test "a deal doesn't overtake a mark that was made before it" with test_tabs {
     tab.click("Deal this riddle")
     wait(45s)
     expect kin.bo.room(number) fails e and e.message == "You aren't on this riddle's team."
-    expect tab.has_text(css("body"), "The team has changed since you looked.")
+    expect tab.is_visible("Not dealt yet") and tab.has_text(css("main"), "from one branch")
   })
 }
 

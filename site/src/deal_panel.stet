@@ -28,20 +28,32 @@ pub view DealPanel(number: Int, overview: Overview) {
 pub view KnowerPicker(number: Int, knowers: List<NameTag>) {
   var typed = ""
   live everyone = Server.family.everyone()
-  live chosen = knowers.map(as_option)
-  live options = @everyone.map(members => {
-    members
-      .filter(member => text_search.contains(member.tag.name, @typed))
-      .map(member => as_option(member.tag))
+  live choices = @everyone.map(members => members.map(member => member.tag))
+  live options = @choices.map(tags => {
+    tags.filter(tag => text_search.contains(tag.name, @typed)).map(as_option)
   })
 
-  // This sends only what the person changed, so that it can't undo another organizer's marks.
-  action save(shown: List<Option>, wanted: List<Option>) {
-    queue if running
+  // The saved marks, as they'll be once those that are on their way have arrived.
+  live chosen = {
+    var tags = knowers
+    for call in Server.riddles.set_knows.pending {
+      if call.args.number != number { continue }
+      tags.retain(tag => tag.id != call.args.relative_id)
+      if call.args.knows {
+        tags += (@choices else []).filter(tag => tag.id == call.args.relative_id)
+      }
+    }
 
+    tags.map(as_option)
+  }
+
+  // This sends only what the person changed, so that it can't undo another organizer's marks. It
+  // doesn't wait: a tab's calls are saved in order, and a mark that waited here could be overtaken
+  // by a deal.
+  fn save(shown: List<Option>, wanted: List<Option>) {
     for option in shown + wanted {
       if shown.has(option) != wanted.has(option) {
-        await Server.riddles.set_knows(number, option.value, wanted.has(option))
+        Server.riddles.set_knows(number, option.value, wanted.has(option))
       }
     }
   }
