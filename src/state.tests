@@ -146,6 +146,32 @@ test "nobody is dealt a riddle that they know, or two of its clues" {
   expect twice == "nobody holds two clues to a riddle"
 }
 
+test "a knower stays marked while a riddle is edited, dealt or played" {
+  rule = "a knower stays marked while a riddle is edited, dealt or played"
+  var marked = sample_state()
+  for number in [1, 2] {
+    change_riddle(edit marked, number, it => it.knower_ids.push("cy"))
+  }
+
+  expect broken_from(marked, "olga", db => {
+    change_riddle(edit db, each(1, 2), it => it.knower_ids.clear())
+  }) == ""
+
+  expect broken_from(marked, "olga", db => db.riddles.remove(2)) == ""
+  expect broken_from(marked, "olga", db => {
+    db.riddles.put(2, Riddle {})
+    seat(edit db, 2, ["al", "cy"])
+  }) == rule
+  expect broken_from(marked, "olga", db => {
+    db.riddles.put(2, Riddle {})
+    db.put_secret(2, Secret { manuscript: goat_riddle(["a", "b"]) })
+  }) == rule
+
+  seat(edit marked, 2, ["al", "bo"])
+  expect broken_from(marked, "olga", db => db.riddles.put(2, Riddle { knower_ids: ["cy"] })) == ""
+  expect broken_from(marked, "olga", db => db.riddles.put(2, Riddle {})) == rule
+}
+
 // Al and Cy were dealt riddle 2, and Cy's envelope has been passed on to Bo. Both are sealed.
 fn with_passed_envelope() -> State {
   var passed = sample_state()
