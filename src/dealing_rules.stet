@@ -43,6 +43,24 @@ fn seats_anyone_twice(row: Riddle?) -> Bool {
   false
 }
 
+// Keeping knowers off a team is no use if their marks can be lost. So a mark only comes off in a
+// change that does nothing else to the riddle or its words.
+pub fn keeps_knowers(before: State, after: State) -> Bool {
+  after.riddles.all_changes(before.riddles, (_, was, now) => {
+    (some(earlier), some(later)) = (was, now) else return true
+    has_all_knowers(earlier, later) or later == Riddle { ..earlier, knower_ids: later.knower_ids }
+  })
+    and after.secrets.all_changes(before.secrets, (number, _, _) => {
+      (some(earlier), some(later)) =
+        (before.riddles.get(number), after.riddles.get(number)) else return true
+      has_all_knowers(earlier, later)
+    })
+}
+
+fn has_all_knowers(earlier: Riddle, later: Riddle) -> Bool {
+  earlier.knower_ids.all(id => later.knower_ids.has(id))
+}
+
 // Turns are counted from the riddles' rows, so dealing is only as fair as those are true.
 pub fn keeps_turns(before: State, after: State) -> Bool {
   after.riddles.all_changes(before.riddles, (_, was, now) => {

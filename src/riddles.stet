@@ -49,6 +49,15 @@ export mutation delete(user: User, edit db: State, number: Int, seen: Seen<Manus
 
 // Marks a relative as knowing a riddle's story, or takes the mark off.
 export mutation set_knows(user: User, edit db: State, number: Int, relative_id: Text, knows: Bool) {
+  claim if succeeds {
+    (old db).riddles.row(number) is some(earlier)
+      and db.riddles.row(number) is some(later)
+      and every id: Text {
+        later.knower_ids.has(id)
+          == if id == relative_id { knows } else { earlier.knower_ids.has(id) }
+      }
+  }
+
   organizer = access.organizer_for(db, user)
   var riddle = access.riddle(db, organizer, number)
   riddle.knower_ids.retain(id => id != relative_id)

@@ -162,6 +162,7 @@ test "a knower stays marked while a riddle is edited, dealt or played" {
     db.riddles.put(2, Riddle {})
     seat(edit db, 2, ["al", "cy"])
   }) == rule
+
   expect broken_from(marked, "olga", db => {
     db.riddles.put(2, Riddle {})
     db.put_secret(2, Secret { manuscript: goat_riddle(["a", "b"]) })

@@ -58,6 +58,12 @@ pub State is saved_state.Stored {
     )
     proved require kept_writing
 
+    kept_knowers = tx.keeps_rule(
+      "a knower stays marked while a riddle is edited, dealt or played",
+      dealing_rules.keeps_knowers(before, after),
+    )
+    proved require kept_knowers
+
     kept_fairness = tx.keeps_rule(
       "a team is dealt across branches, fewest teams first",
       dealing_rules.is_fair(before, after),
