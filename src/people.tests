@@ -1,6 +1,7 @@
 import test_tabs { css, open_tab }
 import server/scenarios { TestClient, anonymous, becomes_true, checkpoint }
 import ./account { join_by_form, joined, mailed_code, signed_in }
+import ./branches
 import ./main { play }
 import ./people
 import ./reset
@@ -89,6 +90,38 @@ test "inviting someone who already has an account is refused in plain words" wit
     _ = joined("walt")
     expect signed_in("admin").send(Server.people.invite("Walt", "walt@example.com", none)) fails e
       and e.message == "That name or email address already has an account."
+  })
+}
+
+test "inviting a second relative at one address doesn't replace the first" with scenarios {
+  play(() => {
+    organizer = signed_in("admin")
+    organizer.send(Server.people.invite("Ivy", "home@example.com", none))
+    expect organizer.send(Server.people.invite("Jon", "Home@example.com", none)) fails e
+      and e.message.starts_with("Ivy has already been invited at that address.")
+    expect organizer.send(Server.people.list()).map(person => person.name) == ["Organizer", "Ivy"]
+  })
+}
+
+test "a new link replaces the old, and doesn't undo what another organizer has changed"
+    with scenarios, test_tabs {
+  play(() => {
+    (organizer, first_mail) = (signed_in("admin"), checkpoint())
+    placed = Placement { branch_id: organizer.send(Server.branches.add("South")) }
+    organizer.send(Server.people.invite("Ivy", "ivy@example.com", none))
+    (old_code, since) = (mailed_code("ivy", first_mail), checkpoint())
+
+    tab = organizer.open_tab("/people")
+    tab.click("Change Ivy")
+    tab.set_network(:late_request(5s))
+    tab.click("Send a new link")
+    change = Edit.of(Placement { branch_id: none }, placed)
+    _ = organizer.send(Server.people.place(id_of(organizer, "ivy"), change))
+
+    new_code = mailed_code("ivy", since)
+    expect anonymous().send(Server.reset.set_password(old_code, "a-password")) fails _
+    anonymous().send(Server.reset.set_password(new_code, "a-password"))
+    expect organizer.send(Server.people.list())[1].placement == placed
   })
 }
 
