@@ -23,6 +23,14 @@ fn may_do_to_themselves(was: Relative?, now: Relative?) -> Bool {
     and changed == Relative { ..earlier, profile: changed.profile, standing: changed.standing }
 }
 
+// Renaming someone else would hand their row, and their marks as a knower, to another person.
+pub fn changes_only_own_profile(before: State, after: State, user_id: Str) -> Bool {
+  after.relatives.all_changes(before.relatives, (id, was, now) => {
+    (some(earlier), some(later)) = (was, now) else return true
+    id == user_id or later.profile == earlier.profile
+  })
+}
+
 // Turns, envelopes and the book go by a relative's id, so their row has to last. One who was sent
 // back to waiting could be turned away.
 pub fn keeps_those_who_joined(before: State, after: State) -> Bool {

@@ -95,6 +95,11 @@ data Invitation { name: Name, email: Text, branch_id: Text? }
 
 Invitation is backend.Change {
   fn save(self, staff: Staff, edit db: State, edit tx: Tx) {
+    // Everyone who was already on the list is left as they were.
+    claim every id: Text {
+      if (old db).relatives.row(id) is some(earlier) { db.relatives.row(id) == earlier }
+    }
+
     check_branch(db, @branch_id)
     account = password_reset.invite(edit tx, @email, members.as_staff(staff), database)
     var invitee = db.relatives.get(account.id) else Relative(@name, account.name, :invited)

@@ -73,6 +73,14 @@ test "only an organizer lets people in and notes their branches" {
   })) == rule
 }
 
+test "nobody changes someone else's name or details" {
+  expect broken_by("ann", db => change_relative(edit db, "ann", it => { it.profile.name = "Jon" }))
+    == ""
+  expect broken_by("olga", db => change_relative(edit db, each("ann", "ivy"), it => {
+    it.profile.name = "Jon"
+  })) == "nobody changes someone else's name or details"
+}
+
 test "nobody who has joined is ever deleted" {
   rule = "nobody who has joined is ever deleted"
   expect broken_by("olga", db => db.relatives.remove(each("ivy", "walt"))) == ""

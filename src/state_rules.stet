@@ -36,6 +36,12 @@ pub State is saved_state.Stored {
     )
     proved require kept_family
 
+    kept_profiles = tx.keeps_rule(
+      "nobody changes someone else's name or details",
+      family_rules.changes_only_own_profile(before, after, tx.user_id),
+    )
+    proved require kept_profiles
+
     // A proof can't tell which roles a change has set. None rests on this, since access.stet only
     // shows a riddle's words to an organizer who has the mark.
     tx.guard_rule("an organizer is marked as one", family_rules.marks_organizers(after, tx.members))
