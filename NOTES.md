@@ -49,6 +49,8 @@ The record
 - Among those who have been on equally few teams, a branch that the team lacks comes first, then the branch with the most people waiting, and then those who haven't played together.
 - An organizer sees the team before dealing. If it has changed by the time they press, nothing is dealt.
 - A riddle isn't dealt if too few can play it, or they're all from one branch.
+- Each relative needs their own email address, and inviting one that's already invited is refused. "Send a new link" ends the old link, and changes nothing else.
+- Once someone is on the list, only they can change their name.
 - Someone who is invited can be marked as knowing a riddle, but isn't dealt in until they've accepted.
 - Someone on a riddle's team can't be marked as knowing it, or be made an organizer before it's solved.
 - Someone whose envelope was passed on has still had a turn, and isn't given another envelope in that deal.

@@ -3,7 +3,7 @@ import server/access_test { Customer }
 import server/scenarios { TestClient }
 import ./account { joined, signed_in }
 import ./main { play }
-import ./people { invited }
+import ./people { id_of, invited }
 import ./photos { tiny_photo }
 import ./riddles { goat_riddle, rewrite_as }
 import ./branches
@@ -41,6 +41,8 @@ fn set_up_users(name: Str) -> Customer {
 
   (leaver, leaver_id) = invited("left-{name}", :organizer)
   organizer.send(Server.people.set_removed(leaver_id, true))
+  organizer.send(Server.people.invite("late-{name}", "late-{name}@example.com", none))
+  organizer.send(Server.people.invite_again(id_of(organizer, "late-{name}")))
   Customer {
     people: [relative],
     staff: [organizer],

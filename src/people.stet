@@ -78,9 +78,8 @@ fn check_branch(db: State, branch_id: Text?) {
   }
 }
 
-// Adds a relative, and mails them a link. Until they've used it, inviting them again sends a new
-// one. Checking the mail settings needs a port, which a transaction can't use. So this returns
-// `After`, and Invitation's `save` is the transaction.
+// Adds a relative, and mails them a link. Checking the mail settings needs a port, which a
+// transaction can't use. So this returns `After`, and Invitation's `save` is the transaction.
 export mutation invite(
   _: Staff,
   name: Name,
@@ -102,10 +101,32 @@ Invitation is backend.Change {
 
     check_branch(db, @branch_id)
     account = password_reset.invite(edit tx, @email, members.as_staff(staff), database)
-    var invitee = db.relatives.get(account.id) else Relative(@name, account.name, :invited)
-    invitee.profile.name = @name
-    invitee.branch_id = @branch_id
-    db.relatives.put(account.id, invitee)
+    if db.relatives.get(account.id) is some(earlier) {
+      fail calls.invalid(
+        "{earlier.profile.name} has already been invited at that address. Each relative needs their own. To send a new link, press Change beside their name."
+      )
+    }
+
+    invitee = Relative { ..Relative(@name, account.name, :invited), branch_id: @branch_id }
+    db.relatives.insert(account.id, invitee)
+  }
+}
+
+// Mails a new link to someone who hasn't used theirs, which then stops working.
+export mutation invite_again(_: Staff, id: Text) -> After<NewLink, ()> {
+  account_mail.check_can_send()
+  After(NewLink { id })
+}
+
+data NewLink { id: Text }
+
+NewLink is backend.Change {
+  fn save(self, staff: Staff, edit db: State, edit tx: Tx) {
+    claim identical(db, old db)
+
+    if person(db, @id).standing != :invited { fail calls.invalid("They don't need an invitation.") }
+    account = tx.members.get(@id) else panic("every relative has an account")
+    _ = password_reset.invite(edit tx, account.name, members.as_staff(staff), database)
   }
 }
 

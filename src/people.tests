@@ -95,11 +95,16 @@ test "inviting someone who already has an account is refused in plain words" wit
 
 test "inviting a second relative at one address doesn't replace the first" with scenarios {
   play(() => {
-    organizer = signed_in("admin")
+    (organizer, since) = (signed_in("admin"), checkpoint())
     organizer.send(Server.people.invite("Ivy", "home@example.com", none))
+    code = mailed_code("home", since)
     expect organizer.send(Server.people.invite("Jon", "Home@example.com", none)) fails e
       and e.message.starts_with("Ivy has already been invited at that address.")
     expect organizer.send(Server.people.list()).map(person => person.name) == ["Organizer", "Ivy"]
+
+    anonymous().send(Server.reset.set_password(code, "a-password"))
+    expect organizer.send(Server.people.invite_again(id_of(organizer, "home"))) fails e
+      and e.message == "They don't need an invitation."
   })
 }
 

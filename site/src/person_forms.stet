@@ -128,7 +128,7 @@ view AccountButtons(person: Person) {
 action invite_again(person: Person) {
   skip if running
 
-  await Server.people.invite(person.name, person.email, person.placement.branch_id)
+  await Server.people.invite_again(person.id)
   toasts.show("A new link is on its way to {person.email}.", kind: :success)
 }
 
