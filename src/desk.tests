@@ -1,6 +1,8 @@
+import calls { Edit }
 import test_tabs { css, role }
 import server/scenarios { wait }
-import ./game { gather }
+import ./account { Profile }
+import ./game { Player, gather }
 import ./main { play }
 
 with scenarios
@@ -146,5 +148,25 @@ test "marks count from when they're made, whatever is pressed next and however s
     if overview.outlook is :dealt(progress) {
       expect not progress.team.any(member => marked.has(member.tag.name))
     }
+  })
+}
+
+fn rename(player: Player, name: Str) {
+  saved = player.client.send(Server.account.me()).profile
+  _ = player.client.send(Server.account.set_profile(Edit.of(saved, Profile { ..saved, name })))
+}
+
+test "an organizer can tell a father from his son when marking who knows a story" with test_tabs {
+  play(() => {
+    kin = gather()
+    for player in [kin.ann, kin.al] { rename(player, "John") }
+    number = kin.write()
+    tab = kin.organizer.open_tab("/desk/{number}")
+    tab.type("Who already knows this story?", "john")
+    offered = tab.texts(css("[role=option]"))
+    expect offered.size == 2 and offered[0] != offered[1]
+
+    tab.click(role(:option, "John (North, al@example.com)"))
+    expect kin.organizer.send(Server.desk.overview(number)).knowers.map(it => it.id) == [kin.al.id]
   })
 }
