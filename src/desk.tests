@@ -4,6 +4,7 @@ import server/scenarios { wait }
 import ./account { Profile }
 import ./game { Player, gather }
 import ./main { play }
+import ./people { Placement }
 
 with scenarios
 
@@ -168,5 +169,37 @@ test "an organizer can tell a father from his son when marking who knows a story
 
     tab.click(role(:option, "John (North, al@example.com)"))
     expect kin.organizer.send(Server.desk.overview(number)).knowers.map(it => it.id) == [kin.al.id]
+  })
+}
+
+// People choose their own names, so a name may read like anyone else's name or label.
+table Alias | text: Str {
+  john      | "John"
+  padded    | " John "
+  cyrillic  | "J\u{43e}hn"
+  labeled   | "John (North)"
+}
+
+test "whatever relatives call themselves, the one who is picked by address is marked" (
+  aliases: [Alias; 4],
+) with test_tabs {
+  set_time_limit(3m)
+  at = each(0..4)
+  play(() => {
+    kin = gather()
+    players = [kin.ann, kin.al, kin.bo, kin.cy]
+    for i, player in players { rename(player, aliases[i].text) }
+    kin.place(kin.cy, Placement { branch_id: none })
+    address = "{["ann", "al", "bo", "cy"][at]}@example.com"
+
+    number = kin.write()
+    tab = kin.organizer.open_tab("/desk/{number}")
+    tab.type("Who already knows this story?", "hn")
+    offered = tab.texts(css("[role=option]")).filter(label => label.contains(address))
+    expect offered.size == 1
+    tab.click(role(:option, offered[0]))
+    expect kin.organizer.send(Server.desk.overview(number)).knowers.map(it => it.id)
+      == [players[at].id]
+    expect tab.has_text(css(".chip"), address)
   })
 }
