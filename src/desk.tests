@@ -40,7 +40,7 @@ test "an organizer marks who knows a story, sees the team change, and deals it" 
       and not tab.has_text(css("main"), "ahead of")
 
     tab.type("Who already knows this story?", "c")
-    tab.click(role(:option, "cy (West)"))
+    tab.click(role(:option, "cy (West, cy@example.com)"))
     expect tab.texts(css(".team strong")) == ["al", "bo"]
     expect tab.texts(css(".team small")) == ["No teams so far", "1 team so far"]
 
@@ -94,7 +94,7 @@ test "a deal doesn't overtake a mark that was made before it" with test_tabs {
     number = kin.write()
     tab = kin.organizer.open_tab("/desk/{number}")
     tab.set_network(:late_request(5s))
-    for (typed, option) in [("cy", "cy (West)"), ("bo", "bo (South)")] {
+    for (typed, option) in [("cy", "cy (West, cy@example.com)"), ("bo", "bo (South, bo@example.com)")] {
       tab.type("Who already knows this story?", typed)
       tab.click(role(:option, option))
     }
@@ -107,8 +107,8 @@ test "a deal doesn't overtake a mark that was made before it" with test_tabs {
 }
 
 table Cousin | label: Str {
-  al         | "al (North)"
-  cy         | "cy (West)"
+  al         | "al (North, al@example.com)"
+  cy         | "cy (West, cy@example.com)"
 }
 
 type Toggles = List<Cousin> where it.size <= 4

@@ -170,7 +170,10 @@ test "an organizer can mark a knower in the middle of a game, but not one on the
   play(() => {
     kin = gather()
     desk = kin.organizer.open_tab("/desk/{kin.deal_first()}")
-    for (typed, option) in [("al", "al (North)"), ("bo", "bo (South)")] {
+    for (typed, option) in [
+      ("al", "al (North, al@example.com)"),
+      ("bo", "bo (South, bo@example.com)"),
+    ] {
       desk.type("Who already knows this story?", typed)
       desk.click(role(:option, option))
     }

@@ -7,6 +7,7 @@ import widgets/toasts
 import ../../src/dealing
 import ../../src/desk { Overview, Proposal }
 import ../../src/family { NameTag }
+import ../../src/people
 import ./tags { Relative }
 import ../../src/riddles
 
@@ -28,9 +29,11 @@ pub view DealPanel(number: Int, overview: Overview) {
 pub view KnowerPicker(number: Int, knowers: List<NameTag>) {
   var typed = ""
   live everyone = Server.family.everyone()
+  live accounts = Server.people.list()
+  live emails = Map.of(@accounts else [], person => (person.id, person.email))
   live choices = @everyone.map(members => members.map(member => member.tag))
   live options = @choices.map(tags => {
-    tags.filter(tag => text_search.contains(tag.name, @typed)).map(as_option)
+    tags.filter(tag => text_search.contains(tag.name, @typed)).map(tag => as_option(tag, @emails))
   })
 
   // The saved marks, as they'll be once those that are on their way have arrived.
@@ -44,7 +47,7 @@ pub view KnowerPicker(number: Int, knowers: List<NameTag>) {
       }
     }
 
-    tags.map(as_option)
+    tags.map(tag => as_option(tag, @emails))
   }
 
   // This sends only what the person changed, so that it can't undo another organizer's marks. It
@@ -73,9 +76,11 @@ pub view KnowerPicker(number: Int, knowers: List<NameTag>) {
   />
 }
 
-// Names repeat in a big family, and marking the wrong one would spoil a riddle.
-fn as_option(tag: NameTag) -> Option {
-  label = if tag.branch is some(branch) { "{tag.name} ({branch.name})" } else { "{tag.name}" }
+// Names repeat, even within a branch, and marking the wrong person would spoil a riddle. No two
+// people share an address.
+fn as_option(tag: NameTag, emails: Map<Text, Text>) -> Option {
+  details = [tag.branch?.name, emails.get(tag.id)].filter_map(it => it)
+  label = if details.is_empty() { "{tag.name}" } else { "{tag.name} ({details.join(", ")})" }
   Option { value: tag.id, label }
 }
 
