@@ -1,6 +1,7 @@
 import test_tabs
 import server/scenarios { TestClient }
 import ./account { signed_in }
+import ./game { gather }
 import ./main { play }
 import ./people { invited }
 import ./riddle_rows { Clue }
@@ -94,5 +95,18 @@ test "an organizer writes a riddle, is told of a mistake, and edits it later"
     tab.type("Clue 3", "It wore a bell.")
     tab.click("Save riddle")
     expect organizer.send(Server.riddles.manuscript(1)).clues[2].text == "It wore a bell."
+  })
+}
+
+test "a comma doesn't turn another answer into two" with scenarios, test_tabs {
+  play(() => {
+    kin = gather()
+    number = kin.deal_first()
+    tab = kin.organizer.open_tab("/desk/{number}/edit")
+    tab.type("Other answers that count", "1,000 goats")
+    tab.click("Save riddle")
+    kin.ann.open(number)
+    expect kin.ann.answer(number, "1") == :wrong
+    expect kin.ann.answer(number, "1000 goats") == :right
   })
 }
