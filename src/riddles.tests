@@ -110,3 +110,37 @@ test "a comma doesn't turn another answer into two" with scenarios, test_tabs {
     expect kin.ann.answer(number, "1000 goats") == :right
   })
 }
+
+table Mark  | text: Str {
+  space     | " "
+  comma     | ", "
+  semicolon | ";"
+  quote     | "\""
+  stop      | ". "
+  slash     | "/"
+  ampersand | " & "
+}
+
+test "each line that's typed in a riddle's form is saved just as it was typed" (marks: [Mark; 2])
+    with scenarios, test_tabs {
+  set_time_limit(3m)
+  line = "One{marks[0].text}two{marks[1].text}three"
+  play(() => {
+    organizer = signed_in("admin")
+    tab = organizer.open_tab("/write")
+    for label in ["Title", "Story", "Question", "Answer", "Other answers that count"] {
+      tab.type(label, line)
+    }
+
+    for i in 1..=3 { tab.type("Clue {i}", "{line} {i}") }
+    tab.click("Save riddle")
+    expect organizer.send(Server.riddles.manuscript(1)) == Manuscript {
+      title: line,
+      story: line,
+      question: line,
+      clues: goat_riddle(["{line} 1", "{line} 2", "{line} 3"]).clues,
+      answer: line,
+      other_answers: [line],
+    }
+  })
+}
