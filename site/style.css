@@ -59,7 +59,6 @@ p.alert, p.empty { max-width: none }
 
 .manuscript { max-width: none }
 .story-field { min-height: 19rem }
-.other-answers { display: grid; gap: .35rem }
 .clue-field { display: flex; gap: .25rem; align-items: end }
 .clue-field > div { flex: 1 }
 

@@ -1,4 +1,4 @@
-import test_tabs
+import test_tabs { css }
 import server/scenarios { TestClient }
 import ./account { signed_in }
 import ./game { gather }
@@ -80,7 +80,6 @@ test "an organizer writes a riddle, is told of a mistake, and edits it later"
       tab.type(label, text)
     }
 
-    tab.press("enter")
     tab.click("Remove clue 2")
     tab.click("Save riddle")
     expect tab.is_visible("Enter a year, such as 1948.")
@@ -142,5 +141,33 @@ test "each line that's typed in a riddle's form is saved just as it was typed" (
       answer: line,
       other_answers: [line],
     }
+  })
+}
+
+test "other answers go one on each line, and are checked, shown again and cleared"
+    with scenarios, test_tabs {
+  play(() => {
+    (organizer, field) = (signed_in("admin"), "Other answers that count")
+    number = organizer.send(Server.riddles.write(goat_riddle()))
+    tab = organizer.open_tab("/desk/{number}/edit")
+    for (typed, message) in [
+      ("x".repeat(101), "Enter an answer of up to 100 characters."),
+      ("x\n".repeat(21), "Keep to 20 other answers."),
+    ] {
+      tab.type(field, typed)
+      tab.click("Save riddle")
+      expect tab.has_text(css("form"), message)
+    }
+
+    tab.type(field, "Pepito\n\nBilly, the kid\n")
+    expect tab.value(field) == "Pepito\n\nBilly, the kid\n"
+    tab.click("Save riddle")
+    expect tab.is_visible("Answer: A goat (or Pepito or Billy, the kid)")
+
+    tab.click("Edit")
+    expect tab.value(field) == "Pepito\nBilly, the kid"
+    tab.type(field, "")
+    tab.click("Save riddle")
+    expect organizer.send(Server.riddles.manuscript(number)).other_answers.is_empty()
   })
 }

@@ -59,7 +59,7 @@ view Words(number: Int, overview: Overview) {
     <p>
       "Answer: " <strong>{@written.answer}</strong>
       if not @written.other_answers.is_empty() {
-        <span class="muted">" (or {@written.other_answers.map(it => Text(it)).join(", ")})"</span>
+        <span class="muted">" (or {@written.other_answers.map(it => Text(it)).join(" or ")})"</span>
       }
     </p>
   </div>

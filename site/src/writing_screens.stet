@@ -2,7 +2,6 @@
 import editing { Draft }
 import icons { Icon }
 import router
-import widgets/combobox
 import ../../src/desk { Stage }
 import ../../src/riddles { Manuscript }
 import ./layout { Field, LongField, Shell }
@@ -126,26 +125,26 @@ view ClueFields(edit draft: Draft<Manuscript>, stage: Stage) {
   }
 }
 
+// They go by lines, since an answer may have a comma or any other mark in it.
 view OtherAnswersField(edit draft: Draft<Manuscript>) {
-  live chosen = @draft.other_answers.map(answer => combobox.Option {
-    value: answer.text(),
-    label: answer.text(),
-  })
+  // While it's being typed in, the field keeps the blank lines that the draft leaves out.
+  var typing: Text? = none
 
-  fn set_answers(options: List<combobox.Option>) {
+  fn set_answers(typed: Str) {
+    @typing = typed
     @draft.other_answers.clear()
-    for option in options { editing.enter(edit @draft.other_answers.add(), option.value) }
+    for line in typed.lines() {
+      if not line.is_blank() { editing.enter(edit @draft.other_answers.add(), line) }
+    }
   }
 
-  <div class="other-answers" form-part={edit @draft.other_answers}>
-    <label for="other-answers">"Other answers that count"</label>
-    <combobox.MultiSelect
-      id="other-answers"
-      placeholder="Type one, and press Enter"
-      allows_custom={true}
-      options={[]}
-      chosen={@chosen}
-      on.change={set_answers(value)}
+  <div form-part={edit @draft.other_answers}>
+    <LongField
+      label="Other answers that count"
+      hint="Put each on a line of its own."
+      value={@typing else @draft.other_answers.map(answer => answer.text()).join("\n")}
+      on.input={set_answers(value)}
+      on.blur={@typing = none}
     />
   </div>
 }
