@@ -47,7 +47,8 @@ test "a riddle isn't deleted from a screen that's behind, and its number isn't u
 
 test "a riddle can't have the same clue twice" with scenarios {
   play(() => {
-    twice = goat_riddle(["It had a beard.", "It had a beard. "])
+    again = each("It had a beard. ", "It had a beard.\u{a0}", "It had  a beard.")
+    twice = goat_riddle(["It had a beard.", again])
     expect signed_in("admin").send(Server.riddles.write(twice)) fails e
       and e.message.starts_with("Two of the clues are the same.")
   })
