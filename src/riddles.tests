@@ -54,6 +54,41 @@ test "a riddle can't have the same clue twice" with scenarios {
   })
 }
 
+// Each word's two spellings look alike on a screen, and no two words do.
+table Word | text: Str   | twin: Str {
+  now      | "now"       | "n\u{ad}ow"
+  here     | "here"      | "\u{200e}here"
+  nowhere  | "nowhere"   | "nowhere\u{200b}"
+  cafe     | "caf\u{e9}" | "cafe\u{301}"
+  polish   | "polish"    | "\u{feff}polish"
+  capital  | "Polish"    | "Polish\u{2060}"
+}
+
+table Space | text: Str {
+  plain     | " "
+  double    | "  "
+  no_break  | "\u{a0}"
+  tab       | "\t"
+  line      | "\r\n"
+  wide      | "\u{3000}"
+}
+
+data Typed { word: Word, is_twin: Bool, after: Space }
+
+type Words = List<Typed> where 1 <= it.size <= 2
+type Sentences = List<Words> where 2 <= it.size <= 5
+
+fn as_typed(words: [Typed]) -> Text {
+  words.map(it => "{if it.is_twin { it.word.twin } else { it.word.text }}{it.after.text}").join("")
+}
+
+test "clues are refused just when two of them read the same" (sentences: Sentences) {
+  readings = Set.of(sentences.map(words => words.map(typed => typed.word)))
+  texts = sentences.map(words => as_typed(words))
+  expect (check_clues_differ(goat_riddle(texts.map(text => text[..]))) fails _)
+    == (readings.size < sentences.size)
+}
+
 test "a relative can't read a riddle as it was written" with scenarios {
   play(() => {
     number = signed_in("admin").send(Server.riddles.write(goat_riddle()))
