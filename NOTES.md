@@ -45,7 +45,7 @@ The record
 17. Nobody who has joined is ever deleted, and whoever has been an organizer stays marked as one.
 
 ## Other rules that people will notice
-- A riddle has two to five clues, and no two are the same.
+- A riddle has two to five clues, and no two are the same. Spacing and invisible characters don't make two differ, but a capital or an accent does.
 - Among those who have been on equally few teams, a branch that the team lacks comes first, then the branch with the most people waiting, and then those who haven't played together.
 - An organizer sees the team before dealing. If it has changed by the time they press, nothing is dealt.
 - A riddle isn't dealt if too few can play it, or they're all from one branch.

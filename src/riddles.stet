@@ -1,5 +1,6 @@
 // Writing riddles, which only organizers do.
 import calls { Edit, Seen }
+import unicode
 import server/backend { Staff, User }
 import ./access
 import ./riddle_rows { Riddle, Secret }
@@ -30,7 +31,6 @@ export mutation rewrite(
   organizer = access.organizer_for(db, user)
   saved = access.secret(db, organizer, number)
   rewritten = change.over(saved.manuscript)
-  check_clues_differ(rewritten)
   check_clues_may_change(access.riddle(db, organizer, number), saved.manuscript, rewritten)
   db.put_secret(number, Secret { ..saved, manuscript: rewritten })
   rewritten
@@ -78,13 +78,26 @@ export mutation set_knows(user: User, edit db: State, number: Int, relative_id: 
 
 // A clue that's written twice would be shown to two people.
 fn check_clues_differ(written: Manuscript) {
-  if Set.of(written.clues.map(clue => Text(clue.text.trim()))).size < written.clues.size {
+  if Set.of(written.clues.map(clue => words_as_seen(clue.text))).size < written.clues.size {
     fail calls.invalid("Two of the clues are the same. Give each team member their own.")
   }
 }
 
+// Capitals and accents count, since a clue may turn on one.
+fn words_as_seen(text: Str) -> List<Text> {
+  var visible = ""
+  for char in text.chars {
+    if not unicode.is_default_ignorable(char) { visible.push_char(char) }
+  }
+
+  unicode.words(visible).map(word => unicode.nfc(word))
+}
+
+// Clues that are left alone aren't judged again, so the rest of a riddle can always be edited.
 fn check_clues_may_change(riddle: Riddle, saved: Manuscript, rewritten: Manuscript) {
-  if riddle.stage() == :in_play and rewritten.clues != saved.clues {
+  if rewritten.clues == saved.clues { return }
+  check_clues_differ(rewritten)
+  if riddle.stage() == :in_play {
     fail calls.invalid("The clues can't change while a team holds them.")
   }
 

@@ -54,6 +54,13 @@ test "a riddle can't have the same clue twice" with scenarios {
   })
 }
 
+test "an edit can't make two clues the same, but one that leaves the clues alone is let through" {
+  twice = goat_riddle(["It had a beard.", "It had  a beard."])
+  expect check_clues_may_change(Riddle {}, goat_riddle(), twice) fails e
+    and e.message.starts_with("Two of the clues are the same.")
+  check_clues_may_change(Riddle {}, twice, Manuscript { ..twice, story: "The gate was open." })
+}
+
 // Each word's two spellings look alike on a screen, and no two words do.
 table Word | text: Str   | twin: Str {
   now      | "now"       | "n\u{ad}ow"
