@@ -2,9 +2,11 @@ import test_tabs { css, open_tab }
 import server/scenarios { TestClient, anonymous, becomes_true, checkpoint }
 import ./account { join_by_form, joined, mailed_code, signed_in }
 import ./branches
+import ./game { gather }
 import ./main { play }
 import ./people
 import ./reset
+import ./riddles
 
 // Returns someone whom the organizer has invited and who has accepted, and their account's id.
 pub fn invited(name: Str, role: Role = :relative, branch_id: Text? = none) -> (TestClient, Text) {
@@ -127,6 +129,32 @@ test "a new link replaces the old, and doesn't undo what another organizer has c
     expect anonymous().send(Server.reset.set_password(old_code, "a-password")) fails _
     anonymous().send(Server.reset.set_password(new_code, "a-password"))
     expect organizer.send(Server.people.list())[1].placement == placed
+  })
+}
+
+test "an organizer who withdraws an invitation is told which marks go with it"
+    with scenarios, test_tabs {
+  play(() => {
+    kin = gather()
+    for name in ["ivy", "jon"] {
+      kin.organizer.send(Server.people.invite(name, "{name}@example.com", none))
+    }
+
+    (solved, first, _, second) = (kin.deal_first(), kin.write(), kin.write(), kin.write())
+    for number in [solved, first, second] {
+      kin.organizer.send(Server.riddles.set_knows(number, id_of(kin.organizer, "ivy"), true))
+    }
+
+    kin.ann.solve(solved)
+    tab = kin.organizer.open_tab("/people")
+    tab.click("Change jon")
+    tab.click("Withdraw invitation")
+    expect not tab.has_text(css("body"), "marked as knowing")
+    tab.click("Take off")
+
+    tab.click("Change ivy")
+    tab.click("Withdraw invitation")
+    expect tab.has_text(css("body"), "ivy is marked as knowing riddles 2 and 4.")
   })
 }
 
