@@ -51,7 +51,7 @@ The record
 - A riddle isn't dealt if too few can play it, or they're all from one branch.
 - Each relative needs their own email address, and inviting one that's already invited is refused. "Send a new link" ends the old link, and changes nothing else.
 - Once someone is on the list, only they can change their name.
-- Someone who is invited can be marked as knowing a riddle, but isn't dealt in until they've accepted.
+- Someone who is invited can be marked as knowing a riddle, but isn't dealt in until they've accepted. Withdrawing their invitation forgets those marks, and the organizer is told which riddles they're for.
 - Someone on a riddle's team can't be marked as knowing it, or be made an organizer before it's solved.
 - Someone whose envelope was passed on has still had a turn, and isn't given another envelope in that deal.
 - An envelope is only passed on if the team is then from two branches. A member whose branch has been cleared counts toward neither.

@@ -48,10 +48,12 @@ pub data Person {
   has_organized: Bool,
   is_organizer: Bool,
   is_me: Bool,
+  known_riddles: List<Int>,  // the unsolved ones that they're marked as knowing
 }
 
 export query list(staff: Staff) -> List<Person> {
   db = database.state()
+  known = known_riddles(db)
   database.members().list().items.filter_map(account => {
     relative = try db.relatives.get(account.id)
     Person {
@@ -64,8 +66,19 @@ export query list(staff: Staff) -> List<Person> {
       has_organized: relative.has_organized,
       is_organizer: roles.is_organizer(account.role),
       is_me: account.id == staff.id,
+      known_riddles: known.get(account.id) else [],
     }
   })
+}
+
+fn known_riddles(db: State) -> Map<Text, List<Int>> {
+  var known = Map<Text, List<Int>>()
+  for number, riddle in db.riddles.all().to_map() {
+    if riddle.stage() == :solved { continue }
+    for id in riddle.knower_ids { known.get_or_insert(id, []).push(number) }
+  }
+
+  known
 }
 
 fn person(db: State, id: Str) -> Relative {

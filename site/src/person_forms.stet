@@ -1,5 +1,6 @@
 // The forms with which organizers invite people, let them in, and change their part in the game.
 import editing { Draft }
+import locale
 import widgets/dialog
 import widgets/toasts
 import ../../src/family { BranchTag }
@@ -135,7 +136,7 @@ action invite_again(person: Person) {
 action turn_away(person: Person) {
   skip if running
 
-  detail = "The account for {person.email} is deleted. They can still ask to join later."
+  detail = "The account for {person.email} is deleted. They can still ask to join later.{marks_warning(person)}"
   if await dialog.confirm(
     "Take {person.name} off the list?",
     detail,
@@ -144,6 +145,14 @@ action turn_away(person: Person) {
   ) {
     await Server.people.turn_away(person.id)
   }
+}
+
+// Whoever is invited again gets a new account, which has no marks.
+fn marks_warning(person: Person) -> Text {
+  if person.known_riddles.is_empty() { return "" }
+  noun = if person.known_riddles.size == 1 { "riddle" } else { "riddles" }
+  numbers = locale.list(person.known_riddles.map(number => "{number}"))
+  " {person.name} is marked as knowing {noun} {numbers}. That's forgotten too, so mark them again if they come back."
 }
 
 action promote(person: Person) {
