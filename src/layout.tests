@@ -2,24 +2,41 @@
 import test_tabs { BrowserTab, css }
 import server/scenarios
 import ./game { gather }
+import ./helping
 import ./main { play }
+import ./margins
+import ./riddles { rewrite_as }
 
 with scenarios, test_tabs
 
 // Its six short lines would fit on one, if they were run together.
 fn verse(title: Str) -> Text { "{title}\n2\n3\n4\n5\n6" }
 
-fn shows_each_line(tab: BrowserTab, title: Str) -> Bool {
-  tab.bounding_box(css("h1, p, li", text: "{title} 2 3 4 5 6")).height > 6.0 * 16.0
+fn expect_each_line(tab: BrowserTab, address: Str, titles: [Str]) {
+  tab.visit(address)
+  for title in titles {
+    boxes = tab.bounding_boxes(css("h1, p, li, blockquote", showing: "{title} 2 3 4 5 6"))
+    expect not boxes.is_empty() and boxes.all(box => box.height > 6.0 * 16.0)
+  }
 }
 
-test "a clue that's written in verse is read in verse" {
+test "a question, a clue, a hint or a note that's written in verse is read in verse" {
   set_time_limit(3m)
   play(() => {
     kin = gather()
     number = kin.write([verse("Beard"), "It ate the veil."])
+    rewrite_as(kin.organizer, number, it => { it.question = verse("Who") })
     kin.deal_to(number, [kin.ann, kin.bo])
     kin.ann.open(number)
-    expect shows_each_line(kin.ann.client.open_tab("/riddles/{number}"), "Beard")
+    kin.organizer.send(Server.helping.hint(number, verse("Farms")))
+
+    (anns, organizers) = (kin.ann.client.open_tab("/"), kin.organizer.open_tab("/"))
+    expect_each_line(anns, "/", ["Who"])
+    expect_each_line(anns, "/riddles/{number}", ["Who", "Beard", "Farms"])
+    expect_each_line(organizers, "/desk/{number}", ["Who", "Beard", "Farms"])
+
+    kin.ann.solve(number)
+    kin.ann.client.send(Server.margins.write(number, verse("There")))
+    expect_each_line(anns, "/book/{number}", ["Who", "Beard", "There"])
   })
 }
