@@ -63,10 +63,10 @@ p.alert, p.empty { max-width: none }
 .clue-field > div { flex: 1 }
 
 .eyebrow { color: var(--muted-foreground); font-size: .78rem; font-weight: 600; letter-spacing: .09em; text-transform: uppercase }
-.question { font-family: var(--font-heading); font-size: 1.4rem; line-height: 1.3; overflow-wrap: anywhere }
+.question { font-family: var(--font-heading); font-size: 1.4rem; line-height: 1.3; overflow-wrap: anywhere; white-space: pre-line }
 .prose { display: grid; gap: .8em; overflow-wrap: anywhere; white-space: pre-line }
 .clues { display: grid; gap: .5rem; margin: 0; padding: 0; list-style: none }
-.clues > li { padding: .6rem .9rem; border-inline-start: 3px solid var(--gold); border-radius: 4px; background: color-mix(in srgb, var(--gold) 12%, transparent); overflow-wrap: anywhere }
+.clues > li { padding: .6rem .9rem; border-inline-start: 3px solid var(--gold); border-radius: 4px; background: color-mix(in srgb, var(--gold) 12%, transparent); overflow-wrap: anywhere; white-space: pre-line }
 .clues small { display: block; color: var(--muted-foreground) }
 
 /* A photo is shown as a print with a white edge. */

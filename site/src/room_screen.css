@@ -1,5 +1,5 @@
 .riddle-heading { display: grid; gap: .25rem; padding-bottom: .5rem }
-.riddle-heading h1 { font-size: clamp(1.6rem, 4vw, 2.3rem); font-weight: 500; overflow-wrap: anywhere }
+.riddle-heading h1 { font-size: clamp(1.6rem, 4vw, 2.3rem); font-weight: 500; overflow-wrap: anywhere; white-space: pre-line }
 
 /* The envelope is a paper thing, so it keeps its colors in the dark. */
 .envelope {
