@@ -1,8 +1,6 @@
-import calls { Edit }
 import test_tabs { css, role }
 import server/scenarios { wait }
-import ./account { Profile }
-import ./game { Player, gather }
+import ./game { gather }
 import ./main { play }
 import ./people { Placement }
 
@@ -152,15 +150,10 @@ test "marks count from when they're made, whatever is pressed next and however s
   })
 }
 
-fn rename(player: Player, name: Str) {
-  saved = player.client.send(Server.account.me()).profile
-  _ = player.client.send(Server.account.set_profile(Edit.of(saved, Profile { ..saved, name })))
-}
-
 test "an organizer can tell a father from his son when marking who knows a story" with test_tabs {
   play(() => {
     kin = gather()
-    for player in [kin.ann, kin.al] { rename(player, "John") }
+    for player in [kin.ann, kin.al] { player.rename("John") }
     number = kin.write()
     tab = kin.organizer.open_tab("/desk/{number}")
     tab.type("Who already knows this story?", "john")
@@ -188,7 +181,7 @@ test "whatever relatives call themselves, the one who is picked by address is ma
   play(() => {
     kin = gather()
     players = [kin.ann, kin.al, kin.bo, kin.cy]
-    for i, player in players { rename(player, aliases[i].text) }
+    for i, player in players { player.rename(aliases[i].text) }
     kin.place(kin.cy, Placement { branch_id: none })
     address = "{["ann", "al", "bo", "cy"][at]}@example.com"
 

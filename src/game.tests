@@ -1,7 +1,7 @@
 // The family that the scenes of the game are played with.
 import calls { Edit, Seen }
 import server/scenarios { TestClient }
-import ./account { signed_in }
+import ./account { Profile, signed_in }
 import ./people { Placement, invited }
 import ./riddles { goat_riddle }
 import ./branches
@@ -57,6 +57,11 @@ pub fn Family.deal_first(self) -> Int {
   number = @write()
   @deal_to(number, [@ann, @bo])
   number
+}
+
+pub fn Player.rename(self, name: Str) {
+  saved = @client.send(Server.account.me()).profile
+  _ = @client.send(Server.account.set_profile(Edit.of(saved, Profile { ..saved, name })))
 }
 
 pub fn Player.room(self, number: Int) -> rooms.Room { @client.send(Server.rooms.room(number)) }

@@ -1,6 +1,6 @@
 // What people type has to be readable on every screen that shows it. These run in Chromium.
 import test_tabs { BrowserTab, css }
-import server/scenarios
+import server/scenarios { TestClient }
 import ./game { gather }
 import ./helping
 import ./main { play }
@@ -38,5 +38,28 @@ test "a question, a clue, a hint or a note that's written in verse is read in ve
     kin.ann.solve(number)
     kin.ann.client.send(Server.margins.write(number, verse("Remember")))
     expect_each_line(anns, "/book/{number}", ["Uninvited", "Beard", "Remember"])
+  })
+}
+
+// Returns the screens that are too wide for a phone.
+fn too_wide(client: TestClient, addresses: [Str]) -> List<Text> {
+  tab = client.open_tab("/")
+  tab.resize(390, 800)
+  var found = List<Text>()
+  for address in addresses {
+    tab.visit(address)
+    if tab.overflows_horizontally(css("html")) { found.push(address) }
+  }
+
+  found
+}
+
+test "one relative's long name doesn't push the book off everyone's phone" {
+  set_time_limit(3m)
+  play(() => {
+    kin = gather()
+    kin.bo.rename("W".repeat(60))
+    kin.ann.solve(kin.deal_first())
+    expect too_wide(kin.cy.client, ["/book/1"]) == []
   })
 }
