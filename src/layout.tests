@@ -1,10 +1,16 @@
 // What people type has to be readable on every screen that shows it. These run in Chromium.
+import calls { Edit }
 import test_tabs { BrowserTab, css }
+import time
 import server/scenarios { TestClient }
+import ./account { joined }
+import ./branches
+import ./family
 import ./game { gather }
 import ./helping
 import ./main { play }
 import ./margins
+import ./party { Party }
 import ./riddles { rewrite_as }
 
 with scenarios, test_tabs
@@ -54,12 +60,39 @@ fn too_wide(client: TestClient, addresses: [Str]) -> List<Text> {
   found
 }
 
-test "one relative's long name doesn't push the book off everyone's phone" {
-  set_time_limit(3m)
+test "every screen fits a phone, with each text as one word of the greatest length" {
+  set_time_limit(5m)
   play(() => {
     kin = gather()
-    kin.bo.rename("W".repeat(60))
-    kin.ann.solve(kin.deal_first())
-    expect too_wide(kin.cy.client, ["/book/1"]) == []
+    (name, line, passage) = ("W".repeat(60), "W".repeat(100), "W".repeat(500))
+    party = Party { honoree: name, birthday: time.Date { year: 2027, month: 4, day: 10 } }
+    _ = kin.organizer.send(Server.party.set(Edit.of(none, some(party))))
+    north = kin.organizer.send(Server.family.branches())[0]
+    _ = kin.organizer.send(Server.branches.rename(north.id, Edit.of(north.name, name)))
+    for player in [kin.ann, kin.al, kin.bo, kin.cy] { player.rename(name) }
+    _ = joined(name.lower_ascii())
+
+    for _ in 0..4 {
+      rewrite_as(kin.organizer, kin.write([passage, "M".repeat(500)]), it => {
+        (it.title, it.answer, it.other_answers) = (line, line, ["goat", line])
+        (it.question, it.story) = (passage, "W".repeat(10_000))
+      })
+    }
+
+    // The first two are solved, the third is being played, and the fourth is a draft.
+    for i, team in [[kin.ann, kin.bo], [kin.al, kin.cy], [kin.ann, kin.cy]] {
+      kin.deal_to(i + 1, team)
+      if i < 2 { team[0].solve(i + 1) }
+    }
+
+    kin.bo.client.send(Server.margins.write(1, passage))
+    kin.ann.open(3)
+    _ = kin.ann.answer(3, "M".repeat(100))
+    kin.organizer.send(Server.helping.hint(3, passage))
+    kin.mark_knows(4, kin.ann)
+
+    for_all = ["/", "/riddles/3", "/book", "/book/1", "/book/all", "/family", "/account"]
+    for_organizers = ["/", "/desk", "/desk/1", "/desk/3", "/desk/4", "/desk/4/edit", "/people"]
+    expect too_wide(kin.ann.client, for_all) + too_wide(kin.organizer, for_organizers) == []
   })
 }
