@@ -21,6 +21,11 @@ h2, h2 label { font: 600 1.35rem/1.25 var(--font-heading) }
 /* These boxes space what's in them by their gaps. */
 :is(.banner, .own-riddle > div, .relative > div, .prose, .letter, .riddle-heading, .page, .cover, .chapter > div, form.card) > * { margin-block: 0 }
 
+/* Any name, title or answer may be one long word. */
+:is(h1, h2, h3, p, li, figcaption), .page-turns a { overflow-wrap: anywhere }
+.badge { max-width: 100%; white-space: normal; overflow-wrap: anywhere }
+button:has(> .badge) { max-width: 100% }
+
 p.alert, p.empty { max-width: none }
 .banner + p.empty { padding-block: .75rem }
 .badge.large { padding: .3em .9em; font-size: 1rem }
@@ -88,7 +93,7 @@ img.thumbnail { flex: none; width: clamp(3.5rem, 12vw, 5.5rem); aspect-ratio: 1;
 .checklist .done, .checklist .done a { color: var(--muted-foreground); text-decoration: none }
 .checklist .done svg { color: var(--primary-text) }
 
-.at-work small { white-space: normal }
+.at-work small, .newcomer small { white-space: normal }
 
 .welcome { display: flex; flex-wrap: wrap; gap: 1.5rem; margin-top: min(8vh, 5vw) }
 .welcome .banner { flex: 3 1 18rem; align-content: center }
