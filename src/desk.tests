@@ -92,7 +92,10 @@ test "a deal doesn't overtake a mark that was made before it" with test_tabs {
     number = kin.write()
     tab = kin.organizer.open_tab("/desk/{number}")
     tab.set_network(:late_request(5s))
-    for (typed, option) in [("cy", "cy (West, cy@example.com)"), ("bo", "bo (South, bo@example.com)")] {
+    for (typed, option) in [
+      ("cy", "cy (West, cy@example.com)"),
+      ("bo", "bo (South, bo@example.com)"),
+    ] {
       tab.type("Who already knows this story?", typed)
       tab.click(role(:option, option))
     }

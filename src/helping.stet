@@ -22,6 +22,18 @@ export mutation pass_on(
   number: Int,
   holder_id: Text,
 ) -> Text {
+  // It's this holder's envelope that moves, and nobody else's.
+  claim if succeeds {
+    (old db).riddles.row(number) is some(earlier)
+      and db.riddles.row(number) is some(later)
+      and any at in 0..earlier.team.size {
+        earlier.team[at].holder_id == holder_id
+          and later.team.size == earlier.team.size
+          and later.team[at].holder_id != holder_id
+          and every i in 0..earlier.team.size { i == at or later.team[i] == earlier.team[i] }
+      }
+  }
+
   organizer = access.organizer_for(db, user)
   var riddle = riddle_in_play(db, organizer, number)
   position = riddle.team.find_where(seat => seat.holder_id == holder_id)
