@@ -1,3 +1,4 @@
+import tasks
 import test_tabs { css, open_tab }
 import server/scenarios { TestClient, anonymous, becomes_true, checkpoint }
 import ./account { join_by_form, joined, mailed_code, signed_in }
@@ -57,6 +58,25 @@ test "an organizer can demote or remove another, but not themselves" with scenar
 
     ann.send(Server.people.set_removed(first_id, false))
     expect not signed_in("admin").send(Server.account.me()).is_organizer
+  })
+}
+
+test "if two organizers put each other out at once, one is left" with scenarios {
+  play(() => {
+    simulate(only: [], () => {
+      (first, (ann, ann_id)) = (signed_in("admin"), invited("ann", :organizer))
+      first_id = id_of(first, "admin")
+      replies = tasks.map_index(2, i => {
+        if i == 0 {
+          return first.post_call(Server.people.set_removed(ann_id, true))
+        }
+
+        ann.post_call(Server.people.set_role(first_id, :relative))
+      })
+
+      expect replies.count(reply => reply.status() < 300) == 1
+      expect [first, ann].count(it => it.post_call(Server.people.list()).status() == 200) == 1
+    })
   })
 }
 
