@@ -1,10 +1,16 @@
 # Notes
 
 ## Open questions
-- **What if "fewest teams first" and "across branches" disagree?** They do when everyone who is next in line is from one branch. The game exists to introduce relatives, so the last place then goes to whoever is next in line from another branch, even if they've been on more teams. That's the only way to be passed over.
-- **What if a team member never turns up?** A clue arrives in a sealed envelope. While it's sealed, an organizer can pass it to the next in line. An opened one never moves, since two people would then have read it. The organizer can send the team a hint instead.
+- **What if "fewest teams first" and "across branches" disagree?** They do when everyone who is next in line is from one branch. The game exists to introduce relatives, so the last place then goes to whoever is next in line from another branch, even if they've been on more teams. That's the only way to be passed over, but it has no limit: with three players in one branch and one in another, that one is on all of 12 pairs, and the others on 4 each. The alternatives are a team from one branch, or no deal.
+- **What if a team member never turns up?** A clue arrives in a sealed envelope. While it's sealed, an organizer can pass it to the next in line. An opened one never moves, since two people would then have read it. The organizer can send the team a hint instead. If nobody on the team ever gives an answer, an opened riddle stays unsolved for good, and its story stays out of the book. The alternative is to let an organizer open a story.
+- **Should an envelope be passed on when the team can't then be across branches?** It's refused, even if the team already isn't, as when the other member of a pair has had their branch cleared. The organizer has to give that member a branch first. The alternative is to allow a pass that leaves the team no worse.
 - **May organizers read the clues?** Yes, since they write them. So anyone who has ever been an organizer is never dealt in.
 - **Who is the "everyone" that reads the book?** Everyone in the family who has been let in, and not the public.
+- **May a hint give away a clue?** Nothing stops an organizer from pasting one in, and the whole team then reads it, though the spec shows each clue to just one member. It's the only way to rescue a team whose member opened an envelope and went quiet. The alternative is to refuse a hint that quotes a clue.
+- **May two relatives go by one name?** Yes, since names repeat in a family, and each chooses their own. So Bo can call himself Ann, and the book then signs his notes "Ann". No organizer can change that back, though they can erase the notes. The alternatives are to refuse a name that's taken, or to have organizers approve a new one.
+- **What if one person has two accounts?** The app can't tell, so they could hold two clues, or be dealt a riddle that their other account knows or wrote. It's up to the organizer who lets them in. For the same reason, mending an invitation's address means marking that person again. The alternative is to let an organizer change an address.
+- **Should a photo's place and date be removed?** They're kept, so anyone in the family can find out where a solved story's photo was taken. The alternative is to remove them on upload, with extra/exif, which the toolchain that this was built with leaves out.
+- **May any organizer put out any other?** Yes, even the first, and whoever is let back in has the role that they had. Whoever runs the server can add another with ADMIN_EMAIL. The alternative is one owner who can't be removed.
 
 ## Rules that always hold
 There are visitors, newcomers, relatives and organizers.
@@ -25,7 +31,7 @@ Clues and stories
 
 Dealing
 
-6. Nobody is dealt a riddle that they're marked as knowing.
+6. Nobody is dealt a riddle that they're marked as knowing, and editing, dealing or playing it never takes that mark off.
 7. Nobody is passed over for someone who has been on more teams, unless the team would otherwise be from one branch.
 8. A team is dealt from at least two branches, with one member for each clue.
 9. Only relatives who have joined, have a branch and aren't sitting out are dealt in. Organizers never are.
@@ -34,9 +40,9 @@ Who may change what
 
 10. Only an organizer sets the birthday, lets people in, notes branches, or writes, deals and hints at riddles.
 11. Only its holder opens an envelope.
-12. Only a team member who has opened their envelope can answer, and only in their own name.
+12. Only a team member who has opened their envelope can answer, and only from their own account.
 13. A riddle is solved only by a right answer from its team, or by one of the team's answers that an organizer accepts.
-14. Nobody writes in the margins under someone else's name.
+14. A note in the margins belongs to the account that wrote it, and nobody changes someone else's name or details.
 15. Someone who hasn't been let in, or has been removed, sees nothing of the family.
 
 The record
@@ -50,8 +56,8 @@ The record
 - An organizer sees the team before dealing. If it has changed by the time they press, nothing is dealt.
 - A riddle isn't dealt if too few can play it, or they're all from one branch.
 - Each relative needs their own email address, and inviting one that's already invited is refused. "Send a new link" ends the old link, and changes nothing else.
-- Once someone is on the list, only they can change their name.
 - Someone who is invited can be marked as knowing a riddle, but isn't dealt in until they've accepted. Withdrawing their invitation forgets those marks, and the organizer is told which riddles they're for.
+- An organizer marks who knows a riddle by name, branch and address. A mark counts from when it's made, even if Deal is pressed before it has been saved.
 - Someone on a riddle's team can't be marked as knowing it, or be made an organizer before it's solved.
 - Someone whose envelope was passed on has still had a turn, and isn't given another envelope in that deal.
 - An envelope is only passed on if the team is then from two branches. A member whose branch has been cleared counts toward neither.
