@@ -23,6 +23,7 @@ export mutation pass_on(
   holder_id: Text,
 ) -> Text {
   // It's this holder's envelope that moves, and nobody else's.
+  claim db.riddles.differs_only_at((old db).riddles, number)
   claim if succeeds {
     (old db).riddles.row(number) is some(earlier)
       and db.riddles.row(number) is some(later)

@@ -49,6 +49,7 @@ export mutation delete(user: User, edit db: State, number: Int, seen: Seen<Manus
 
 // Marks a relative as knowing a riddle's story, or takes the mark off.
 export mutation set_knows(user: User, edit db: State, number: Int, relative_id: Text, knows: Bool) {
+  claim db.riddles.differs_only_at((old db).riddles, number)
   claim if succeeds {
     (old db).riddles.row(number) is some(earlier)
       and db.riddles.row(number) is some(later)
