@@ -113,18 +113,26 @@ table Cousin | label: Str {
 }
 
 type Toggles = List<Cousin> where it.size <= 4
+type Trouble = slow_there | slow_back | offline
 
 // Ann and Bo hold riddle 1. So Al and Cy are next in line, for its envelopes and for riddle 2.
 test "marks count from when they're made, whatever is pressed next and however slow the network is" (
   toggles: Toggles,
+  trouble: Trouble,
+  passes_on: Bool,
 ) with test_tabs {
   set_time_limit(3m)
-  number = each(1, 2)
+  number = if passes_on { 1 } else { 2 }
   play(() => {
     kin = gather()
     _ = (kin.deal_first(), kin.write())
     tab = kin.organizer.open_tab("/desk/{number}")
-    tab.set_network(each(:late_request(5s), :late_reply(5s), :offline), optional: true)
+    match trouble {
+      :slow_there => tab.set_network(:late_request(5s), optional: true)
+      :slow_back => tab.set_network(:late_reply(5s), optional: true)
+      :offline => tab.set_network(:offline, optional: true)
+    }
+
     var marked = Set<Text>()
     for cousin in toggles {
       if marked.swap_remove(cousin.name) {
@@ -136,7 +144,7 @@ test "marks count from when they're made, whatever is pressed next and however s
       }
     }
 
-    if number == 1 {
+    if passes_on {
       tab.click("Pass on ann's envelope")
       tab.click("Pass it on")
     } else {
@@ -176,11 +184,13 @@ table Alias | text: Str {
   labeled   | "John (North)"
 }
 
+type Position = Int where 0 <= it < 4
+
 test "whatever relatives call themselves, the one who is picked by address is marked" (
   aliases: [Alias; 4],
+  at: Position,
 ) with test_tabs {
   set_time_limit(3m)
-  at = each(0..4)
   play(() => {
     kin = gather()
     players = [kin.ann, kin.al, kin.bo, kin.cy]
