@@ -67,6 +67,7 @@ The record
 - An answer is matched without regard to capitals, accents, spaces, punctuation or a leading "a", "an" or "the". The one exception is a lone mark between two digits, other than a comma, which isn't the same as nothing there: 3.5 matches 3-5 and 3 5, but not 35. Symbols and emoji only count in an answer that has no other words.
 - Each member has three wrong answers to a riddle in any 24 hours. Repeating one that the team has tried costs nothing.
 - How to reach someone starts as their email address. Only organizers and those who have shared a team with them see it.
+- Everyone has to sign in again 30 days after they last did.
 - Members are mailed a link when they get an envelope or a hint.
 - The countdown goes by the reader's own date, and the game carries on after the birthday.
 - The book is in order of year, with undated stories last. A story has at most one photo, of up to 10 MB.

@@ -125,8 +125,7 @@ fn Game.make(edit self, move: Move) -> Bool {
     )
     :set_removed => @set_removed(who, is_on)
     :wait_eight_hours => {
-      wait(8h)
-      @model.hour += 8
+      @wait_eight_hours()
       true
     }
   }
@@ -204,6 +203,17 @@ fn Game.set_removed(edit self, who: Int, is_removed: Bool) -> Bool {
   true
 }
 
+// A session lasts 30 days, so everyone who can signs in again after every 20.
+fn Game.wait_eight_hours(edit self) {
+  wait(8h)
+  @model.hour += 8
+  if @model.hour % (20 * 24) != 0 { return }
+  @kin.organizer = signed_in("admin")
+  for who, person in @model.people {
+    if not person.is_removed { @players[who].client = signed_in(names[who]) }
+  }
+}
+
 // ## Watching
 
 fn Game.watch(edit self) {
@@ -255,6 +265,15 @@ test "in any game, no clue has a second reader, and the server agrees with the m
       _ = game.make(move)
       game.watch()
     }
+  })
+}
+
+test "and in one that goes on for longer than a session lasts" {
+  set_time_limit(5m)
+  play(() => {
+    var game = start_game()
+    for _ in 0..(31 * 3) { game.wait_eight_hours() }
+    game.watch()
   })
 }
 
