@@ -1,16 +1,9 @@
 # Notes
 
 ## Open questions
-- **What if "fewest teams first" and "across branches" disagree?** They do when everyone who is next in line is from one branch. The game exists to introduce relatives, so the last place then goes to whoever is next in line from another branch, even if they've been on more teams. That's the only way to be passed over, but it has no limit: with three players in one branch and one in another, that one is on all of 12 pairs, and the others on 4 each. The alternatives are a team from one branch, or no deal.
-- **What if a team member never turns up?** A clue arrives in a sealed envelope. While it's sealed, an organizer can pass it to the next in line. An opened one never moves, since two people would then have read it. The organizer can send the team a hint instead. If nobody on the team ever gives an answer, an opened riddle stays unsolved for good, and its story stays out of the book. The alternative is to let an organizer open a story.
-- **Should an envelope be passed on when the team can't then be across branches?** It's refused, even if the team already isn't, as when the other member of a pair has had their branch cleared. The organizer has to give that member a branch first. The alternative is to allow a pass that leaves the team no worse.
-- **May organizers read the clues?** Yes, since they write them. So anyone who has ever been an organizer is never dealt in.
-- **Who is the "everyone" that reads the book?** Everyone in the family who has been let in, and not the public.
+- **What if a team never answers?** An opened riddle then stays unsolved for good, and its story stays out of the book. The alternative is to let an organizer open a story.
 - **May a hint give away a clue?** Nothing stops an organizer from pasting one in, and the whole team then reads it, though the spec shows each clue to just one member. It's the only way to rescue a team whose member opened an envelope and went quiet. The alternative is to refuse a hint that quotes a clue.
 - **May two relatives go by one name?** Yes, since names repeat in a family, and each chooses their own. So Bo can call himself Ann, and the book then signs his notes "Ann". No organizer can change that back, though they can erase the notes. The alternatives are to refuse a name that's taken, or to have organizers approve a new one.
-- **What if one person has two accounts?** The app can't tell, so they could hold two clues, or be dealt a riddle that their other account knows or wrote. It's up to the organizer who lets them in. For the same reason, mending an invitation's address means marking that person again. The alternative is to let an organizer change an address.
-- **Should a photo's place and date be removed?** They're kept, so anyone in the family can find out where a solved story's photo was taken. The alternative is to remove them on upload, with extra/exif, which the toolchain that this was built with leaves out.
-- **May any organizer put out any other?** Yes, even the first, and whoever is let back in has the role that they had. Whoever runs the server can add another with ADMIN_EMAIL. The alternative is one owner who can't be removed.
 
 ## Rules that always hold
 There are visitors, newcomers, relatives and organizers.
@@ -27,14 +20,14 @@ Clues and stories
 2. Nobody holds two clues to one riddle.
 3. An opened envelope never changes hands, and a riddle's clues don't change while it's being played.
 4. Until a riddle is solved, only organizers see its answers, its story and its photo.
-5. A solved riddle stays solved, and the whole family can read its story.
+5. A solved riddle stays solved, and its story is in the book, which is for the family that's let in and not the public.
 
 Dealing
 
 6. Nobody is dealt a riddle that they're marked as knowing, and editing, dealing or playing it never takes that mark off.
-7. Nobody is passed over for someone who has been on more teams, unless the team would otherwise be from one branch.
-8. A team is dealt from at least two branches, with one member for each clue.
-9. Only relatives who have joined, have a branch and aren't sitting out are dealt in. Organizers never are.
+7. Nobody is passed over for someone who has been on more teams, unless the team would otherwise be from one branch. The last place then goes to the next in line from another branch, with no limit on how often.
+8. A team is dealt from at least two branches, with one member for each clue, and passing an envelope on has to leave it with two.
+9. Only relatives who have joined, have a branch and aren't sitting out are dealt in. Whoever has been an organizer never is, since organizers read the clues.
 
 Who may change what
 
@@ -56,11 +49,13 @@ The record
 - An organizer sees the team before dealing. If it has changed by the time they press, nothing is dealt.
 - A riddle isn't dealt if too few can play it, or they're all from one branch.
 - Each relative needs their own email address, and inviting one that's already invited is refused. "Send a new link" ends the old link, and changes nothing else.
+- Spotting one person's two accounts is up to the organizers. The app treats them as two relatives.
+- Any organizer may demote or remove any other, even the first. Whoever is let back in has the role that they had.
 - Someone who is invited can be marked as knowing a riddle, but isn't dealt in until they've accepted. Withdrawing their invitation forgets those marks, and the organizer is told which riddles they're for.
 - An organizer marks who knows a riddle by name, branch and address. A mark counts from when it's made, even if Deal is pressed before it has been saved.
 - Someone on a riddle's team can't be marked as knowing it, or be made an organizer before it's solved.
 - Someone whose envelope was passed on has still had a turn, and isn't given another envelope in that deal.
-- An envelope is only passed on if the team is then from two branches. A member whose branch has been cleared counts toward neither.
+- An organizer can pass a sealed envelope to the next in line. That's refused unless the team is then from two branches, even if it already isn't. A member whose branch has been cleared counts toward neither.
 - A deal can be taken back until someone opens an envelope. It then counts as nobody's turn, and its hints go.
 - Only a riddle that isn't dealt can be deleted. Its story, question and answers can always be edited, and so can the wording of its clues once it's solved.
 - Only the team and the organizers see an unsolved riddle's question, hints and wrong answers. The book shows every clue, and who held it.
@@ -71,6 +66,7 @@ The record
 - Members are mailed a link when they get an envelope or a hint.
 - The countdown goes by the reader's own date, and the game carries on after the birthday.
 - The book is in order of year, with undated stories last. A story has at most one photo, of up to 10 MB.
+- A photo is kept as it's uploaded, so any place and date saved in it go to the family too.
 - Each person can have five notes in a story's margins. They can erase their own, and organizers can erase any.
 - Someone who is removed keeps their name in the book, and their envelopes until those are passed on.
 - A branch can only be deleted once nobody is in it.
