@@ -49,6 +49,7 @@ test "an organizer adds a photo, which the book shows, and then removes it" with
     number = kin.deal_first()
     kin.ann.solve(number)
     desk = kin.organizer.open_tab("/desk/{number}")
+    expect desk.is_visible("Any place and date saved in a photo go to the family too.")
     desk.add_file("notes.txt", "text/plain", "Not a picture")
     desk.add_file("goat.png", "image/png", tiny_photo().bytes)
     desk.drop_files("Add a photo", ["notes.txt"])

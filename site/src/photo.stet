@@ -23,6 +23,7 @@ pub view PhotoPicker(number: Int, photo_id: Text?) {
         <button class="ghost" on.click={remove(number, id)}>"Remove the photo"</button>
       }
     </div>
+    <p class="muted">"Any place and date saved in a photo go to the family too."</p>
     <uploads.UploadList group={@group}/>
   </uploads.DropZone>
 }
