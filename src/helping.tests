@@ -185,3 +185,19 @@ test "an organizer can mark a knower in the middle of a game, but not one on the
     expect desk.texts(css(".team strong")) == ["cy", "bo"]
   })
 }
+
+test "an organizer opens the story of a team that opened its envelopes and went quiet"
+    with test_tabs {
+  play(() => {
+    kin = gather()
+    number = kin.deal_first()
+    for member in [kin.ann, kin.bo] { member.open(number) }
+    desk = kin.organizer.open_tab("/desk/{number}")
+    desk.click("Open the story")
+    expect desk.has_text(css("dialog"), "for good")
+    expect kin.cy.client.send(Server.book.contents()).is_empty()
+
+    desk.click("Open it")
+    expect kin.cy.client.send(Server.book.story(number)).text == "Nobody had shut the gate."
+  })
+}
