@@ -7,6 +7,7 @@ import ./people { Placement }
 import ./family
 import ./playing
 import ./book
+import ./desk
 
 with scenarios
 
@@ -199,5 +200,39 @@ test "an organizer opens the story of a team that opened its envelopes and went 
 
     desk.click("Open it")
     expect kin.cy.client.send(Server.book.story(number)).text == "Nobody had shut the gate."
+  })
+}
+
+// How far a member got before they stopped for good.
+type Effort = nothing | opened | answered_wrongly
+data Quitter { effort: Effort, is_removed: Bool }
+
+test "however a team goes quiet, an organizer alone can get its riddle back or into the book" (
+  quitters: [Quitter; 3],
+) with test_tabs {
+  set_time_limit(3m)
+  play(() => {
+    kin = gather()
+    (number, team) = (kin.write(["One", "Two", "Three"]), [kin.ann, kin.bo, kin.cy])
+    kin.deal_to(number, team)
+    for i, quitter in quitters {
+      if quitter.effort != :nothing { team[i].open(number) }
+      if quitter.effort == :answered_wrongly { _ = team[i].answer(number, "cat") }
+      if quitter.is_removed {
+        kin.organizer.send(Server.people.set_removed(team[i].id, true))
+      }
+    }
+
+    desk = kin.organizer.open_tab("/desk/{number}")
+    ways_out = [("Take this deal back", "Take them back"), ("Open the story", "Open it")]
+    for (button, confirmation) in ways_out {
+      if not desk.is_visible(button) { continue }
+      desk.click(button)
+      desk.click(confirmation)
+    }
+
+    is_untouched = quitters.all(quitter => quitter.effort == :nothing)
+    expect kin.organizer.send(Server.desk.stage(number))
+      == if is_untouched { :draft } else { :solved }
   })
 }
