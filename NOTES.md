@@ -1,7 +1,6 @@
 # Notes
 
 ## Open questions
-- **What if a team never answers?** An opened riddle then stays unsolved for good, and its story stays out of the book. The alternative is to let an organizer open a story.
 - **May a hint give away a clue?** Nothing stops an organizer from pasting one in, and the whole team then reads it, though the spec shows each clue to just one member. It's the only way to rescue a team whose member opened an envelope and went quiet. The alternative is to refuse a hint that quotes a clue.
 - **May two relatives go by one name?** Yes, since names repeat in a family, and each chooses their own. So Bo can call himself Ann, and the book then signs his notes "Ann". No organizer can change that back, though they can erase the notes. The alternatives are to refuse a name that's taken, or to have organizers approve a new one.
 
@@ -13,7 +12,7 @@ There are visitors, newcomers, relatives and organizers.
 | A visitor | The sign-in form | Ask to join |
 | A newcomer | That they're waiting | Reset their password |
 | A relative | The countdown, the family, the book, who is on each team, and their own teams' riddles | Open their own envelope, answer for their team, say how to reach them, and write in the book's margins |
-| An organizer | Everything | Set the birthday, let people in, note their branches, write and deal riddles, and help teams |
+| An organizer | Everything | Set the birthday, let people in, note their branches, write and deal riddles, help teams, and open stories |
 
 Clues and stories
 1. Until a riddle is solved, each clue is shown to just one team member, and no other relative.
@@ -34,7 +33,7 @@ Who may change what
 10. Only an organizer sets the birthday, lets people in, notes branches, or writes, deals and hints at riddles.
 11. Only its holder opens an envelope.
 12. Only a team member who has opened their envelope can answer, and only from their own account.
-13. A riddle is solved only by a right answer from its team, or by one of the team's answers that an organizer accepts.
+13. A riddle is solved only by a right answer from its team, by one of the team's answers that an organizer accepts, or by an organizer opening its story. The book always says truly whether it was the team.
 14. A note in the margins belongs to the account that wrote it, and nobody changes someone else's name or details.
 15. Someone who hasn't been let in, or has been removed, sees nothing of the family.
 
@@ -57,6 +56,7 @@ The record
 - Someone whose envelope was passed on has still had a turn, and isn't given another envelope in that deal.
 - An organizer can pass a sealed envelope to the next in line. That's refused unless the team is then from two branches, even if it already isn't. A member whose branch has been cleared counts toward neither.
 - A deal can be taken back until someone opens an envelope. It then counts as nobody's turn, and its hints go.
+- Once someone has opened an envelope, an organizer can open an unsolved riddle's story, after confirming that it's for good. It then counts as solved, and the team keep their turns. The story says "Opened by the organizers on" and the date, and no screen says that the team solved it.
 - Only a riddle that isn't dealt can be deleted. Its story, question and answers can always be edited, and so can the wording of its clues once it's solved.
 - Only the team and the organizers see an unsolved riddle's question, hints and wrong answers. The book shows every clue, and who held it.
 - An answer is matched without regard to capitals, accents, spaces, punctuation or a leading "a", "an" or "the". The one exception is a lone mark between two digits, other than a comma, which isn't the same as nothing there: 3.5 matches 3-5 and 3 5, but not 35. Symbols and emoji only count in an answer that has no other words.

@@ -32,7 +32,15 @@ pub fn viewer_for(db: State, user: User) -> Viewer {
   Viewer { id: user.id, is_organizer }
 }
 
+pub spec fn is_organizer(db: State, user: User) -> Bool {
+  roles.is_organizer(user.role)
+    and db.relatives.row(user.id) is some(relative)
+    and relative.standing == :joined
+    and relative.has_organized
+}
+
 pub fn organizer_for(db: State, user: User) -> Viewer {
+  claim succeeds == is_organizer(db, user)
   claim if succeeds {
     result.is_organizer
       and result.id == user.id
@@ -157,7 +165,8 @@ pub fn is_right_answer(db: State, viewer: Viewer, number: Int, guess: Answer, no
 
   position = own_seat(db, viewer, number)
   saved = riddle(db, viewer, number)
-  if saved.stage() == :solved { fail calls.invalid("Your team has already solved this one.") }
+  if saved.is_solved_by_team() { fail calls.invalid("Your team has already solved this one.") }
+  if saved.stage() == :solved { fail calls.invalid("The organizers have opened this story.") }
   if not saved.team[position].is_opened { fail calls.invalid("Open your envelope first.") }
   tries.check_has_one(db.guesses_at(number), viewer.id, now)
   answers.is_right(unseal(db, number).manuscript, guess)

@@ -69,6 +69,10 @@ fn play_every_move(organizer: TestClient, relative: TestClient, name: Str) {
   organizer.send(Server.helping.accept(solved, guess_id))
   relative.send(Server.margins.write(solved, "I was there."))
 
+  abandoned = deal_another(organizer)
+  relative.send(Server.playing.open_envelope(abandoned))
+  organizer.send(Server.helping.open_story(abandoned))
+
   in_play = deal_another(organizer)
   organizer.send(Server.helping.hint(in_play, "Think of farms."))
   _ = in_own_branch(organizer, "spare-{name}")

@@ -14,6 +14,7 @@ pub data Chapter {
   opening: Text,
   photo_id: Text?,
   solved_at: Moment,
+  is_solved_by_team: Bool,
 }
 
 pub data HeldClue { holder: NameTag, text: Text }
@@ -62,10 +63,18 @@ fn chapter(db: State, viewer: Viewer, number: Int) -> Chapter {
     opening: opening_of(written.story),
     photo_id: secret.photo?.id,
     solved_at: solving.at,
+    is_solved_by_team: access.riddle(db, viewer, number).is_solved_by_team(),
   }
 }
 
 fn tell(db: State, viewer: Viewer, number: Int) -> Story {
+  // The book says truly whether it was the team.
+  claim if succeeds {
+    db.riddles.row(number)?.solving is some(solving)
+      and result.chapter.is_solved_by_team == (solving.solver != :organizers)
+      and result.chapter.solved_at == solving.at
+  }
+
   heading = chapter(db, viewer, number)
   written = access.secret(db, viewer, number).manuscript
   var clues = List<HeldClue>()

@@ -20,6 +20,7 @@ pub data Puzzle {
   openers: Set<Int> = Set(),
   misses: List<Miss> = [],
   is_solved: Bool = false,
+  is_given_away: Bool = false,  // by an organizer who opened its story
 }
 
 pub fn Puzzle.is_in_play(self) -> Bool { not @team.is_empty() and not @is_solved }
@@ -137,5 +138,11 @@ pub fn Model.answer(edit self, at: Int, who: Int, text: Str) -> Bool {
 pub fn Puzzle.accept(edit self) -> Bool {
   if @is_solved or @misses.is_empty() { return false }
   @is_solved = true
+  true
+}
+
+pub fn Puzzle.open_story(edit self) -> Bool {
+  if @is_solved or @openers.size == 0 { return false }
+  (@is_solved, @is_given_away) = (true, true)
   true
 }

@@ -1,4 +1,5 @@
-// What an organizer can do for a team that's stuck. None of it shows a clue to a second person.
+// What an organizer can do for a team that's stuck. None of it shows a second person a clue to
+// an unsolved riddle.
 import calls
 import server/backend { Tx, User }
 import ./access { Viewer }
@@ -72,10 +73,38 @@ export mutation hint(user: User, edit db: State, edit tx: Tx, number: Int, text:
 
 // Counts one of the team's wrong answers as close enough.
 export mutation accept(user: User, edit db: State, edit tx: Tx, number: Int, guess_id: Text) {
+  claim if succeeds { db.riddles.row(number)?.is_solved_by_team() == true }
+
   organizer = access.organizer_for(db, user)
   var riddle = riddle_in_play(db, organizer, number)
   guess = access.guesses(db, organizer, number).get((number, guess_id))
     else fail calls.not_found("The team hasn't given that answer.")
-  riddle.solving = Solving { solver_id: guess.author_id, answer: guess.text, at: tx.now }
+  riddle.solving = Solving { solver: :team(guess.author_id, guess.text), at: tx.now }
+  db.riddles.put(number, riddle)
+}
+
+// Puts the story in the book without an answer, once it's too late to take the deal back.
+export mutation open_story(user: User, edit db: State, edit tx: Tx, number: Int) {
+  // An organizer needs nothing more from the team.
+  claim succeeds
+    == (access.is_organizer(old db, user)
+      and (old db).riddles.row(number) is some(saved)
+      and saved.solving is none
+      and any seat in saved.team { seat.is_opened })
+
+  // The team keep their seats, and so their turns.
+  claim db.riddles.differs_only_at((old db).riddles, number)
+  claim if succeeds {
+    (old db).riddles.row(number) is some(earlier)
+      and db.riddles.row(number)
+        == Riddle { ..earlier, solving: Solving { solver: :organizers, at: old tx.now } }
+  }
+
+  var riddle = riddle_in_play(db, access.organizer_for(db, user), number)
+  if riddle.team.all(seat => not seat.is_opened) {
+    fail calls.invalid("Nobody has opened an envelope yet. You can take the deal back instead.")
+  }
+
+  riddle.solving = Solving { solver: :organizers, at: tx.now }
   db.riddles.put(number, riddle)
 }

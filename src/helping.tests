@@ -1,6 +1,6 @@
 import tasks
 import test_tabs { css, role }
-import server/scenarios { becomes_true }
+import server/scenarios { becomes_true, wait }
 import ./game { Family, Player, gather }
 import ./main { play }
 import ./people { Placement }
@@ -120,6 +120,50 @@ test "an organizer can accept a near miss, but only for the riddle that it was g
   })
 }
 
+fn open_story_of(kin: Family, number: Int) { kin.organizer.send(Server.helping.open_story(number)) }
+
+test "only an organizer opens a story, and only between its first opened envelope and its solving" {
+  play(() => {
+    kin = gather()
+    number = kin.deal_first()
+    expect open_story_of(kin, kin.write()) fails e and e.message == "That riddle isn't with a team."
+    expect open_story_of(kin, number) fails e
+      and e.message.starts_with("Nobody has opened an envelope yet.")
+    kin.ann.open(number)
+    expect kin.ann.client.send(Server.helping.open_story(number)) fails e and e.kind is :forbidden
+
+    open_story_of(kin, number)
+    expect open_story_of(kin, number) fails e
+      and e.message == "That riddle has already been solved."
+    expect kin.ann.answer(number, "goat") fails e
+      and e.message == "The organizers have opened this story."
+
+    // Ann and Bo have had their turns.
+    kin.deal_to(kin.write(), [kin.al, kin.cy])
+  })
+}
+
+test "if a team answers just as its story is opened, the book credits whichever went through" {
+  play(() => {
+    simulate(only: [], () => {
+      kin = gather()
+      number = kin.deal_first()
+      kin.ann.open(number)
+      replies = tasks.map_index(2, i => {
+        if i == 0 {
+          return kin.ann.client.post_call(Server.playing.answer(number, "goat"))
+        }
+
+        kin.organizer.post_call(Server.helping.open_story(number))
+      })
+
+      expect replies.count(reply => reply.status() < 300) == 1
+      expect kin.cy.client.send(Server.book.story(number)).chapter.is_solved_by_team
+        == (replies[0].status() < 300)
+    })
+  })
+}
+
 // ## Through the page
 
 test "an organizer passes an envelope on, sends a hint, and accepts a near miss" with test_tabs {
@@ -200,6 +244,57 @@ test "an organizer opens the story of a team that opened its envelopes and went 
 
     desk.click("Open it")
     expect kin.cy.client.send(Server.book.story(number)).text == "Nobody had shut the gate."
+  })
+}
+
+test "a story that the organizers opened counts as solved, but no screen credits its team"
+    with test_tabs {
+  play(() => {
+    kin = gather()
+    number = kin.deal_first()
+    kin.ann.open(number)
+    wait(48h)
+    open_story_of(kin, number)
+
+    reader = kin.cy.client.open_tab("/")
+    expect reader.is_visible("1 of 1 memory opened") and reader.count(css(".candle.solved")) == 1
+    for address in ["/book/{number}", "/book/all"] {
+      reader.visit(address)
+      expect reader.is_visible("Opened by the organizers on March 3, 2027.")
+      expect reader.is_visible("Nobody had shut the gate.")
+        and reader.is_visible("The answer: A goat")
+      expect reader.has_text(css(".clues li:first-child"), "It had a beard.")
+      expect reader.has_text(css(".clues li:last-child"), "It ate the veil.")
+      expect not reader.screen().lower_ascii().contains("solved")
+    }
+
+    room = kin.bo.client.open_tab("/riddles/{number}")
+    expect room.is_visible("The organizers have opened this story")
+    expect not room.screen().lower_ascii().contains("solved")
+  })
+}
+
+test "a team that answers while the organizer is being asked to confirm keeps the credit"
+    with test_tabs {
+  play(() => {
+    kin = gather()
+    number = kin.deal_first()
+    kin.ann.open(number)
+    desk = kin.organizer.open_tab("/desk/{number}")
+    desk.click("Open the story")
+    expect kin.ann.answer(number, "goat") == :right
+
+    // If the page hears of that before the press, it withdraws the question.
+    if each(true, false) {
+      desk.click("Open it")
+      expect desk.has_text(css("body"), "That riddle has already been solved.")
+    } else {
+      wait(15s)
+      expect desk.has_text(css("body"), "This page changed before you could answer")
+    }
+
+    desk.click("See it in the book")
+    expect desk.is_visible("Solved by ann and bo on March 1, 2027.")
   })
 }
 

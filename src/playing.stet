@@ -40,7 +40,7 @@ export mutation answer(
   // A right answer solves the riddle, and a wrong one uses up a try unless it's a repeat.
   claim if succeeds {
     (result == :right) == access.is_answer_to(old db, number, text) and match result {
-      :right => db.riddles.row(number)?.solving is not none
+      :right => db.riddles.row(number)?.is_solved_by_team() == true
       :wrong => db.guesses.size() == (old db).guesses.size() + 1 and any id: Text {
         (old db).guesses.row((number, id)) is none
           and db.guesses.row((number, id))?.author_id == user.id
@@ -52,7 +52,7 @@ export mutation answer(
   viewer = access.viewer_for(db, user)
   if access.is_right_answer(db, viewer, number, text, tx.now) {
     var riddle = access.riddle(db, viewer, number)
-    riddle.solving = Solving { solver_id: viewer.id, answer: text, at: tx.now }
+    riddle.solving = Solving { solver: :team(viewer.id, text), at: tx.now }
     db.riddles.put(number, riddle)
     return :right
   }

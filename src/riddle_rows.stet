@@ -1,5 +1,6 @@
 // What's saved about riddles. A form shows the message that follows each `where`.
 import server/backend_uploads { SavedFile }
+import server/store
 
 pub type Title = Text
   where not it.is_blank() and it.char_count() <= 100, "Enter a title of up to 100 characters."
@@ -42,7 +43,24 @@ pub data Secret { manuscript: Manuscript, photo: Photo? = none }
 // A place on a team. Its holder can read its clue once they've opened the envelope.
 pub data Seat { holder_id: Text, is_opened: Bool = false }
 
-pub data Solving { solver_id: Text, answer: Answer, at: Moment }
+// The team's answer is a right one, or one that an organizer accepted. The organizers solve a
+// riddle by opening its story.
+pub type Solver = team(member_id: Text, answer: Answer) | organizers
+
+pub data Solving { solver: Solver, at: Moment }
+
+pub Solving is store.Row {
+  version = 2
+
+  fn upgrade(take old: SolvingV1) -> Solving {
+    Solving { solver: :team(old.solver_id, old.answer), at: old.at }
+  }
+}
+
+// As it was saved when only a team could solve a riddle.
+data SolvingV1 { solver_id: Text, answer: Answer, at: Moment }
+
+pub SolvingV1 is store.Row
 
 // The rest of a riddle, which has none of its words. The first seat holds the first clue, and so
 // on.
@@ -59,6 +77,8 @@ pub type Stage = draft | in_play | solved
 pub fn Riddle.stage(self) -> Stage {
   if @solving is not none { :solved } else if @team.is_empty() { :draft } else { :in_play }
 }
+
+pub fn Riddle.is_solved_by_team(self) -> Bool { @solving?.solver is some(:team(_, _)) }
 
 pub fn Riddle.holder_ids(self) -> List<Text> { @team.map(seat => seat.holder_id) }
 

@@ -2,7 +2,7 @@
 // row that's being added, and `now` is none for one that's being removed.
 import server/private_rows { Reader }
 import ./answers
-import ./riddle_rows { Manuscript, Riddle, Solving }
+import ./riddle_rows { Manuscript, Riddle }
 import ./state { State }
 
 // A player can open an envelope and solve a riddle, which have rules of their own.
@@ -83,16 +83,27 @@ pub fn has_try(db: State, number: Int, id: Str, time: Moment) -> Bool {
   guesses.count(guess => guess.author_id == id and time < guess.at + 24h) < 3
 }
 
-pub fn was_guessed(db: State, number: Int, solving: Solving) -> Bool {
-  db.guesses.all().under(number).values().any(guess => {
-    guess.author_id == solving.solver_id and guess.text == solving.answer
-  })
+pub fn was_guessed(db: State, number: Int, member_id: Str, answer: Str) -> Bool {
+  db.guesses.all()
+    .under(number)
+    .values()
+    .any(guess => { guess.author_id == member_id and guess.text == answer })
 }
 
-pub fn is_rightly_answered(db: State, number: Int, solving: Solving, reader: Reader) -> Bool {
-  db.riddles.get(number)?.is_opened_by(solving.solver_id) == true
+pub fn is_rightly_answered(
+  db: State,
+  number: Int,
+  member_id: Str,
+  answer: Str,
+  reader: Reader,
+) -> Bool {
+  db.riddles.get(number)?.is_opened_by(member_id) == true
     and manuscript_of(db, number, reader) is some(written)
-    and answers.is_right(written, solving.answer)
+    and answers.is_right(written, answer)
+}
+
+pub fn has_opened_envelope(db: State, number: Int) -> Bool {
+  db.riddles.get(number) is some(riddle) and riddle.team.any(seat => seat.is_opened)
 }
 
 pub fn unsolves_nothing(before: State, after: State) -> Bool {

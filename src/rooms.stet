@@ -18,11 +18,13 @@ pub data Room {
   hints: List<Text>,
   tries_left: Int,
   is_solved: Bool,
+  is_solved_by_team: Bool,
 }
 
 export query room(user: User, db: State, now: Now, number: Int) -> Room {
   viewer = access.viewer_for(db, user)
   hand = access.hand(db, viewer, number)
+  riddle = access.riddle(db, viewer, number)
   Room {
     number,
     question: hand.question,
@@ -31,7 +33,8 @@ export query room(user: User, db: State, now: Now, number: Int) -> Room {
     wrong_answers: wrong_answers(db, viewer, number),
     hints: access.hints(db, viewer, number),
     tries_left: tries.left(access.guesses(db, viewer, number).values(), viewer.id, now),
-    is_solved: access.riddle(db, viewer, number).stage() == :solved,
+    is_solved: riddle.stage() == :solved,
+    is_solved_by_team: riddle.is_solved_by_team(),
   }
 }
 

@@ -34,6 +34,7 @@ fn pose_as_organizer(kin: Family, outsiders: [TestClient], number: Int = 1) {
     _ = outsider.post_call(Server.helping.take_back(number))
     _ = outsider.post_call(Server.helping.hint(number, "Think of farms."))
     _ = outsider.post_call(Server.helping.accept(number, "goat"))
+    _ = outsider.post_call(Server.helping.open_story(number))
   }
 }
 

@@ -284,12 +284,18 @@ test "only its team answers a riddle, each in their own name" {
 
 fn solve(edit db: State, solver_id: Str, answer: Str) {
   change_riddle(edit db, 1, it => {
-    it.solving = Solving { solver_id, answer, at: Moment.epoch() }
+    it.solving = Solving { solver: :team(solver_id, answer), at: Moment.epoch() }
   })
 }
 
-test "a riddle is only solved by its team's right or accepted answer" {
-  rule = "a riddle is only solved by its team's right or accepted answer"
+fn open_story(edit db: State, number: Int) {
+  change_riddle(edit db, number, it => {
+    it.solving = Solving { solver: :organizers, at: Moment.epoch() }
+  })
+}
+
+test "a riddle is only solved by its team's right or accepted answer, or opened by an organizer" {
+  rule = "a riddle is only solved by its team's right or accepted answer, or opened by an organizer"
   expect broken_by("ann", db => solve(edit db, "ann", "goat")) == ""
   expect broken_by(each("ann", "olga"), db => solve(edit db, "ann", "cat")) == rule
   expect broken_by("cy", db => solve(edit db, each("ann", "cy"), "goat")) == rule
@@ -298,6 +304,11 @@ test "a riddle is only solved by its team's right or accepted answer" {
   guess(edit guessed, "ann")
   expect broken_from(guessed, "olga", db => solve(edit db, "ann", "cat")) == ""
   expect broken_from(guessed, "ann", db => solve(edit db, "ann", "cat")) == rule
+
+  expect broken_by("olga", db => open_story(edit db, 1)) == ""
+  expect broken_by("ann", db => open_story(edit db, 1)) == rule
+  expect broken_by("olga", db => open_story(edit db, 2)) == rule
+  expect broken_from(with_passed_envelope(), "olga", db => open_story(edit db, 2)) == rule
 }
 
 // Ann has given three wrong answers, and the first was `ago`.
@@ -328,7 +339,7 @@ test "nobody gives more than three wrong answers to a riddle in a day" {
 test "a right answer takes a try too" {
   expect broken_from(out_of_tries(24h), "ann", db => solve(edit db, "ann", "goat")) == ""
   expect broken_from(out_of_tries(2h), "ann", db => solve(edit db, "ann", "goat"))
-    == "a riddle is only solved by its team's right or accepted answer"
+    == "a riddle is only solved by its team's right or accepted answer, or opened by an organizer"
 }
 
 test "a solved riddle stays solved" {
@@ -336,6 +347,7 @@ test "a solved riddle stays solved" {
   solve(edit solved, "ann", "goat")
   expect broken_from(solved, "olga", db => change_riddle(edit db, 1, it => { it.solving = none }))
     == "a solved riddle stays solved"
+  expect broken_from(solved, "olga", db => open_story(edit db, 1)) == "a solved riddle stays solved"
 }
 
 test "nobody writes in the margins under someone else's name" {

@@ -33,6 +33,7 @@ type Kind =
   | open
   | answer
   | accept
+  | open_story
   | reorder_clues
   | resize_clues
   | change_answer
@@ -113,6 +114,8 @@ fn Game.make(edit self, move: Move) -> Bool {
       client.post_call(Server.playing.answer(number, animal.name)),
     )
     :accept => @accept(at)
+    :open_story =>
+      agree(@model.puzzles[at].open_story(), organizer.post_call(Server.helping.open_story(number)))
     :reorder_clues => @reword(at, puzzle.clues.reversed(), puzzle.answer)
     :resize_clues => @reword(at, resized(puzzle.clues, number), puzzle.answer)
     :change_answer => @reword(at, puzzle.clues, animal.name)
@@ -237,6 +240,9 @@ fn Game.watch_as(edit self, who: Int) {
     story = book.first_where(it => it.chapter.number == at + 1)
     expect story.map(it => it.clues.map(clue => clue.text))
       == if puzzle.is_solved { some(puzzle.clues) } else { none }
+    if story is some(told) {
+      expect told.chapter.is_solved_by_team != puzzle.is_given_away
+    }
 
     is_theirs = board.own.any(own => own.team.number == at + 1)
     expect is_theirs == (puzzle.is_in_play() and puzzle.team.has(who))

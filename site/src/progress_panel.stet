@@ -30,8 +30,12 @@ pub view ProgressPanel(number: Int, progress: Progress, is_solved: Bool) {
         </TeammateRow>
       }
     </ul>
-    if not is_solved and progress.team.all(teammate => not teammate.has_opened) {
-      <button on.click={take_back(number)}>"Take this deal back"</button>
+    if not is_solved {
+      if progress.team.any(teammate => teammate.has_opened) {
+        <button on.click={open_story(number)}>"Open the story"</button>
+      } else {
+        <button on.click={take_back(number)}>"Take this deal back"</button>
+      }
     }
   </div>
   if not is_solved {
@@ -97,5 +101,14 @@ action accept(number: Int, answer: WrongAnswer) {
   detail = "That solves the riddle, and opens its story to the whole family for good."
   if await dialog.confirm("Accept “{answer.text}”?", detail, accept: "Accept it") {
     await Server.helping.accept(number, answer.id)
+  }
+}
+
+action open_story(number: Int) {
+  skip if running
+
+  detail = "The whole family can then read it, with its clues and its answer, and that's for good. The book will say that the organizers opened it."
+  if await dialog.confirm("Open this story without an answer?", detail, accept: "Open it") {
+    await Server.helping.open_story(number)
   }
 }

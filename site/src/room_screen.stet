@@ -14,7 +14,7 @@ view RoomScreen(number: Int) at "/riddles/{number}" in Shell {
     <h1>{@room.question}</h1>
   </div>
   if @room.is_solved {
-    <Solved number={number}/>
+    <Solved number={number} is_by_team={@room.is_solved_by_team}/>
   } else {
     <div class="columns top">
       <div class="stack">
@@ -94,10 +94,15 @@ fn tries_hint(tries_left: Int) -> Text {
   "You have {tries_left.with_noun("try", "tries")} left. Each one comes back after a day."
 }
 
-view Solved(number: Int) {
+view Solved(number: Int, is_by_team: Bool) {
   <div class="banner" role="status">
-    <Icon name={icons.party_popper}/>
-    <h2>"Your team solved it!"</h2>
+    if is_by_team {
+      <Icon name={icons.party_popper}/>
+      <h2>"Your team solved it!"</h2>
+    } else {
+      <Icon name={icons.book_open}/>
+      <h2>"The organizers have opened this story"</h2>
+    }
     <p>"Another of her stories is open, for the whole family to read."</p>
     <a class="button gold" href="/book/{number}">"Read the story"</a>
   </div>

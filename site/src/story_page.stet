@@ -30,7 +30,9 @@ pub view StoryPage(story: Story, can_write: Bool = false) {
       }
     </div>
     <div class="stack afterword">
-      <p class="eyebrow">"The riddle that opened it"</p>
+      <p class="eyebrow">
+        if @chapter.is_solved_by_team { "The riddle that opened it" } else { "Its riddle" }
+      </p>
       <p class="question">{story.question}</p>
       <ol class="clues">
         for clue in story.clues key clue.holder.id {
@@ -38,12 +40,15 @@ pub view StoryPage(story: Story, can_write: Bool = false) {
         }
       </ol>
       <p>"The answer: " <strong>{story.answer}</strong></p>
-      <p class="muted">
-        "Solved by {locale.list(story.clues.map(clue => clue.holder.name))} on {locale.moment_date(@chapter.solved_at, :long)}."
-      </p>
+      <p class="muted">"{credit(story)} on {locale.moment_date(@chapter.solved_at, :long)}."</p>
     </div>
     <MarginNotes number={@chapter.number} notes={story.notes} can_write={can_write}/>
   </article>
+}
+
+fn credit(story: Story) -> Text {
+  if not story.chapter.is_solved_by_team { return "Opened by the organizers" }
+  "Solved by {locale.list(story.clues.map(clue => clue.holder.name))}"
 }
 
 pub fn age_text(age: Int) -> Text {

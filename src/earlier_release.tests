@@ -1,0 +1,70 @@
+// These start the server on what an earlier release saved.
+import test_tabs
+import server/private_rows { Private }
+import server/rules
+import server/saved_state
+import server/scenarios
+import server/store
+import ./account { signed_in }
+import ./family_rows { Relative }
+import ./main { scene_settings }
+import ./riddle_rows { Answer, Seat, Secret }
+import ./riddles { goat_riddle }
+import ./state
+
+// These are the tables and fields that the scenes need, as that release had them.
+data OldSolving { solver_id: Text, answer: Answer, at: Moment }
+data OldRiddle { team: List<Seat> = [], dealt_at: Moment? = none, solving: OldSolving? = none }
+
+type OldState {
+  relatives: store.Table<Text, Relative> = store.Table(),
+  last_riddle_number: Int = 0,
+  riddles: store.Table<Int, OldRiddle> = store.Table(),
+  secrets: store.Table<Int, Private<Secret>> = store.Table(),
+}
+
+OldState is store.Tables
+
+OldState is saved_state.Stored {
+  keeps_members = true
+
+  fn rules(_before: OldState, _after: OldState, edit _tx: saved_state.Tx) {}
+}
+
+const old_database = saved_state.Database<OldState>.new()
+
+// Una and Vic solved riddle 1.
+fn save_old_rows(edit db: OldState, now: Moment) {
+  for name in ["Una", "Vic"] { db.relatives.put(name, Relative(name, "", :joined)) }
+  db.last_riddle_number = 1
+  db.secrets.put(1, Private("1", Secret { manuscript: goat_riddle() }))
+  db.riddles.put(1, OldRiddle {
+    team: [Seat { holder_id: "Una", is_opened: true }, Seat { holder_id: "Vic" }],
+    dealt_at: now,
+    solving: OldSolving { solver_id: "Una", answer: "goat", at: now - 24h },
+  })
+}
+
+fn run_old_release() {
+  with saved_state.Store = old_database.open(state.store_options) {
+    old_database.change(rules.no_caller(), (db, tx) => save_old_rows(edit db, tx.now))
+  }
+}
+
+fn upgrade() -> u8 {
+  run_old_release() catch _ { panic("the disk is new") }
+  main.main()
+}
+
+fn play_after_upgrade(scene: fn()) {
+  scenarios.run(upgrade, settings: scene_settings().map(it => it[..]), scene)
+}
+
+test "a story that was solved before organizers could open one is still the team's"
+    with scenarios, test_tabs {
+  play_after_upgrade(() => {
+    expect signed_in("admin")
+      .open_tab("/book/1")
+      .is_visible("Solved by Una and Vic on February 28, 2027.")
+  })
+}
