@@ -1,6 +1,6 @@
 import tasks
 import test_tabs { css, role }
-import server/scenarios { becomes_true, wait }
+import server/scenarios { becomes_true, checkpoint, wait }
 import ./game { Family, Player, gather }
 import ./main { play }
 import ./people { Placement }
@@ -97,6 +97,31 @@ test "a deal that's taken back leaves no turns or hints behind" {
 
     kin.deal_to(number, [kin.ann, kin.bo])
     expect kin.bo.room(number).hints.is_empty()
+  })
+}
+
+test "a hint that quotes one of its riddle's clues is refused, and nobody is mailed" {
+  play(() => {
+    kin = gather()
+    (number, other) = (kin.deal_first(), kin.write(["It was white.", "It wore a bell."]))
+    kin.deal_to(other, [kin.al, kin.cy])
+    wait(1m)
+    since = checkpoint()
+    for text in ["Remember: it had a BEARD", "It  had, a beard!"] {
+      expect kin.organizer.send(Server.helping.hint(number, text)) fails e
+        and e.message.contains("clue 1, “It had a beard.”")
+    }
+
+    wait(1m)
+    expect since.outgoing_calls("MAIL").is_empty()
+    for text in ["Think of a beard", "It had a bearded look"] {
+      kin.organizer.send(Server.helping.hint(number, text))
+    }
+
+    kin.organizer.send(Server.helping.hint(other, "It had a beard."))
+    expect kin.bo.room(number).hints == ["Think of a beard", "It had a bearded look"]
+    expect kin.cy.room(other).hints == ["It had a beard."]
+    expect becomes_true(1m, () => since.outgoing_calls("MAIL").size == 6)
   })
 }
 

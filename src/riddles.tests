@@ -96,6 +96,36 @@ test "clues are refused just when two of them read the same" (sentences: Sentenc
     == (readings.size < sentences.size)
 }
 
+test "a question can't quote a clue until its riddle is solved" with scenarios {
+  play(() => {
+    kin = gather()
+    quoting = Manuscript { ..goat_riddle(), question: "It had a beard. Who came?" }
+    expect kin.organizer.send(Server.riddles.write(quoting)) fails e
+      and e.message.contains("clue 1, “It had a beard.”")
+
+    (number, question) = (kin.deal_first(), "It ate the veil. Who was it?")
+    expect rewrite_as(kin.organizer, number, it => { it.question = question }) fails e
+      and e.message.contains("clue 2, “It ate the veil.”")
+    kin.ann.solve(number)
+    rewrite_as(kin.organizer, number, it => { it.question = question })
+    expect kin.bo.room(number).question == question
+  })
+}
+
+test "a clue can't be changed to words from the question, unless it's only one or two"
+    with scenarios {
+  play(() => {
+    organizer = signed_in("admin")
+    number = organizer.send(Server.riddles.write(Manuscript {
+      ..goat_riddle(["In Paris", "It was made of silk"]),
+      question: "What did she lose in Paris?",
+    }))
+
+    expect rewrite_as(organizer, number, it => { it.clues[0].text = "Lose in Paris" }) fails e
+      and e.message.contains("clue 1, “Lose in Paris”")
+  })
+}
+
 test "a relative can't read a riddle as it was written" with scenarios {
   play(() => {
     number = signed_in("admin").send(Server.riddles.write(goat_riddle()))
