@@ -4,6 +4,7 @@ import server/private_rows { Reader }
 import ./answers
 import ./riddle_rows { Manuscript, Riddle }
 import ./state { State }
+import ./wording
 
 // A player can open an envelope and solve a riddle, which have rules of their own.
 pub fn only_plays(before: State, after: State) -> Bool {
@@ -19,6 +20,26 @@ pub fn only_plays(before: State, after: State) -> Bool {
 pub fn keeps_clues(before: State, after: State, number: Int, reader: Reader) -> Bool {
   after.riddles.get(number)?.stage() != :in_play
     or manuscript_of(before, number, reader)?.clues == manuscript_of(after, number, reader)?.clues
+}
+
+// What was saved before isn't judged again, until the question or the clues change.
+pub fn keeps_clues_out_of_question(
+  before: State,
+  after: State,
+  number: Int,
+  reader: Reader,
+) -> Bool {
+  later = manuscript_of(after, number, reader) else return true
+  is_untouched = manuscript_of(before, number, reader) is some(earlier)
+    and earlier.question == later.question
+    and earlier.clues == later.clues
+  is_untouched or not gives_away_clue(after, number, later.question, reader)
+}
+
+pub fn gives_away_clue(db: State, number: Int, text: Str, reader: Reader) -> Bool {
+  db.riddles.get(number)?.solving is none
+    and manuscript_of(db, number, reader) is some(written)
+    and written.clues.any(clue => wording.quotes(text, clue.text))
 }
 
 // As in dealing_rules.stet, this lets off a row that was already wrong, and there's no such row.

@@ -2,7 +2,7 @@
 // would notice if a rule were weakened or removed.
 import time
 import ./family_rows { Standing }
-import ./riddle_rows { Seat, Solving }
+import ./riddle_rows { Manuscript, Seat, Solving }
 import ./riddles { goat_riddle }
 
 // Olga is the organizer. Ann and Al are from the north, and Bo and Cy from the south. Ivy is
@@ -256,6 +256,33 @@ test "the clues don't change while a team holds them" {
   expect broken_by("olga", db => db.put_secret(2, swapped)) == ""
   expect broken_by("olga", db => db.put_secret(1, swapped))
     == "the clues don't change while a team holds them"
+}
+
+fn ask(edit db: State, number: Int, question: Str, second_clue: Str = "It ate the veil.") {
+  manuscript = Manuscript { ..goat_riddle(["It had a beard.", second_clue]), question }
+  db.put_secret(number, Secret { manuscript })
+}
+
+test "no new question quotes a clue of its unsolved riddle" {
+  (rule, quoting) = ("no new question quotes a clue of its unsolved riddle", "It had a beard. Who?")
+  expect broken_by("olga", db => ask(edit db, each(1, 2), "Who had a beard?")) == ""
+  expect broken_by("olga", db => ask(edit db, each(1, 2, 9), quoting)) == rule
+  expect broken_by(
+    "olga",
+    db => ask(edit db, 2, "Who came uninvited?", second_clue: "Who came uninvited"),
+  ) == rule
+
+  var earlier = sample_state()
+  solve(edit earlier, "ann", "goat")
+  expect broken_from(earlier, "olga", db => ask(edit db, 1, quoting)) == ""
+  ask(edit earlier, 2, quoting)
+  expect broken_from(earlier, "olga", db => ask(edit db, 2, quoting, second_clue: "Horns")) == rule
+}
+
+test "no new hint quotes a clue of its unsolved riddle" {
+  (text, expected) =
+    each(("It ate.", ""), ("It ate the veil!", "no new hint quotes a clue of its unsolved riddle"))
+  expect broken_by("olga", db => db.hints.put((1, "a"), Hint { text })) == expected
 }
 
 fn open_seat(edit db: State, position: Int) {

@@ -18,7 +18,7 @@ pub State is saved_state.Stored {
       riddles,
       secrets,
       guesses: _,
-      hints: _,
+      hints,
       margin_notes: _,
     } = after
 
@@ -82,6 +82,27 @@ pub State is saved_state.Stored {
 
     kept_clues = tx.keeps_rule("the clues don't change while a team holds them", clues_stay)
     proved require kept_clues
+
+    questions_are_safe = secrets.all_changes(before.secrets, (number, _, _) => {
+      riddle_rules.keeps_clues_out_of_question(
+        before,
+        after,
+        number,
+        private_rows.read_as("{number}"),
+      )
+    })
+
+    kept_questions =
+      tx.keeps_rule("no new question quotes a clue of its unsolved riddle", questions_are_safe)
+    proved require kept_questions
+
+    hints_are_safe = hints.all_changes(before.hints, ((number, _), _, now) => {
+      hint = now else return true
+      not riddle_rules.gives_away_clue(after, number, hint.text, private_rows.read_as("{number}"))
+    })
+
+    kept_hints = tx.keeps_rule("no new hint quotes a clue of its unsolved riddle", hints_are_safe)
+    proved require kept_hints
 
     // ## Playing
 
