@@ -1,7 +1,6 @@
 # Notes
 
 ## Open questions
-- **May a hint give away a clue?** Nothing stops an organizer from pasting one in, and the whole team then reads it, though the spec shows each clue to just one member. It's the only way to rescue a team whose member opened an envelope and went quiet. The alternative is to refuse a hint that quotes a clue.
 - **May two relatives go by one name?** Yes, since names repeat in a family, and each chooses their own. So Bo can call himself Ann, and the book then signs his notes "Ann". No organizer can change that back, though they can erase the notes. The alternatives are to refuse a name that's taken, or to have organizers approve a new one.
 
 ## Rules that always hold
@@ -15,7 +14,7 @@ There are visitors, newcomers, relatives and organizers.
 | An organizer | Everything | Set the birthday, let people in, note their branches, write and deal riddles, help teams, and open stories |
 
 Clues and stories
-1. Until a riddle is solved, each clue is shown to just one team member, and no other relative.
+1. Until a riddle is solved, each clue is shown to just one team member, and no other relative. No hint or question that quotes it is newly saved.
 2. Nobody holds two clues to one riddle.
 3. An opened envelope never changes hands, and a riddle's clues don't change while it's being played.
 4. Until a riddle is solved, only organizers see its answers, its story and its photo.
@@ -44,6 +43,9 @@ The record
 
 ## Other rules that people will notice
 - A riddle has two to five clues, and no two are the same. Spacing and invisible characters don't make two differ, but a capital or an accent does.
+- To quote a clue is to have all of its words, whole, together and in order, whatever the capitals, spacing, punctuation and invisible characters. Accents count, and a symbol or an emoji is taken as punctuation. The refusal gives the first clue that's quoted.
+- A clue of one or two words isn't looked for. "Rosa's", "well-known", "U.S.A." and "1,000" each count as one. A quote may end at any punctuation, though, so "It was Rosa's goat" quotes "It was Rosa".
+- An edit is only judged for quoting if it changes the question or the clues. What's already saved stays, and can be dealt.
 - Among those who have been on equally few teams, a branch that the team lacks comes first, then the branch with the most people waiting, and then those who haven't played together.
 - An organizer sees the team before dealing. If it has changed by the time they press, nothing is dealt.
 - A riddle isn't dealt if too few can play it, or they're all from one branch.
@@ -57,7 +59,7 @@ The record
 - An organizer can pass a sealed envelope to the next in line. That's refused unless the team is then from two branches, even if it already isn't. A member whose branch has been cleared counts toward neither.
 - A deal can be taken back until someone opens an envelope. It then counts as nobody's turn, and its hints go.
 - Once someone has opened an envelope, an organizer can open an unsolved riddle's story, after confirming that it's for good. It then counts as solved, and the team keep their turns. The story says "Opened by the organizers on" and the date, and no screen says that the team solved it.
-- Only a riddle that isn't dealt can be deleted. Its story, question and answers can always be edited, and so can the wording of its clues once it's solved.
+- Only a riddle that isn't dealt can be deleted. Its story, question and answers can be edited at any stage, and so can the wording of its clues once it's solved.
 - Only the team and the organizers see an unsolved riddle's question, hints and wrong answers. The book shows every clue, and who held it.
 - An answer is matched without regard to capitals, accents, spaces, punctuation or a leading "a", "an" or "the". The one exception is a lone mark between two digits, other than a comma, which isn't the same as nothing there: 3.5 matches 3-5 and 3 5, but not 35. Symbols and emoji only count in an answer that has no other words.
 - Each member has three wrong answers to a riddle in any 24 hours. Repeating one that the team has tried costs nothing.

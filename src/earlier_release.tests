@@ -7,9 +7,10 @@ import server/scenarios
 import server/store
 import ./account { signed_in }
 import ./family_rows { Relative }
+import ./game { gather }
 import ./main { scene_settings }
-import ./riddle_rows { Answer, Seat, Secret }
-import ./riddles { goat_riddle }
+import ./riddle_rows { Answer, Manuscript, Seat, Secret }
+import ./riddles { goat_riddle, rewrite_as }
 import ./state
 
 // These are the tables and fields that the scenes need, as that release had them.
@@ -33,16 +34,20 @@ OldState is saved_state.Stored {
 
 const old_database = saved_state.Database<OldState>.new()
 
-// Una and Vic solved riddle 1.
+// Una and Vic solved riddle 1. Riddle 2 is a draft, whose question quotes a clue.
 fn save_old_rows(edit db: OldState, now: Moment) {
   for name in ["Una", "Vic"] { db.relatives.put(name, Relative(name, "", :joined)) }
-  db.last_riddle_number = 1
+  db.last_riddle_number = 2
   db.secrets.put(1, Private("1", Secret { manuscript: goat_riddle() }))
   db.riddles.put(1, OldRiddle {
     team: [Seat { holder_id: "Una", is_opened: true }, Seat { holder_id: "Vic" }],
     dealt_at: now,
     solving: OldSolving { solver_id: "Una", answer: "goat", at: now - 24h },
   })
+
+  quoting = Manuscript { ..goat_riddle(), question: "It had a beard. Who came?" }
+  db.secrets.put(2, Private("2", Secret { manuscript: quoting }))
+  db.riddles.put(2, OldRiddle {})
 }
 
 fn run_old_release() {
@@ -66,5 +71,17 @@ test "a story that was solved before organizers could open one is still the team
     expect signed_in("admin")
       .open_tab("/book/1")
       .is_visible("Solved by Una and Vic on February 28, 2027.")
+  })
+}
+
+test "a riddle that was saved with a clue in its question can be dealt, and its story edited"
+    with scenarios {
+  play_after_upgrade(() => {
+    kin = gather()
+    expect rewrite_as(kin.organizer, 2, it => { it.clues[1].text = "It wore a bell." }) fails e
+      and e.message.starts_with("That quotes clue 1")
+    kin.deal_to(2, [kin.ann, kin.bo])
+    rewrite_as(kin.organizer, 2, it => { it.story = "The gate was open." })
+    expect kin.bo.room(2).question == "It had a beard. Who came?"
   })
 }

@@ -13,7 +13,9 @@ pub data Miss { author: Int, text: Text, hour: Int }
 // `turns` has everyone who has been on its team.
 pub data Puzzle {
   clues: List<Text>,
+  question: Text = "Who came?",
   answer: Text = "goat",
+  hints: List<Text> = [],
   knowers: Set<Int> = Set(),
   team: List<Int> = [],
   turns: Set<Int> = Set(),
@@ -85,6 +87,7 @@ pub fn Puzzle.take_back(edit self) -> Bool {
   if not @is_in_play() or @openers.size > 0 { return false }
   @team.clear()
   @turns.clear()
+  @hints.clear()
   true
 }
 
@@ -94,11 +97,19 @@ pub fn Puzzle.mark(edit self, who: Int, knows: Bool) -> Bool {
   true
 }
 
-pub fn Puzzle.reword(edit self, clues: [Text], answer: Str) -> Bool {
+pub fn Puzzle.reword(edit self, question: Str, clues: [Text], answer: Str) -> Bool {
   if @is_in_play() and clues != @clues { return false }
   if @is_solved and clues.size != @clues.size { return false }
+  if not @is_solved and clues.any(clue => question.contains(clue)) { return false }
+  @question = question
   @clues = clues
   @answer = answer
+  true
+}
+
+pub fn Puzzle.hint(edit self, text: Str) -> Bool {
+  if not @is_in_play() or @clues.any(clue => text.contains(clue)) { return false }
+  @hints.push(text)
   true
 }
 

@@ -6,6 +6,7 @@ import ./access { Viewer }
 import ./dealing
 import ./game_mail
 import ./riddle_rows { Hint, Passage, Riddle, Seat, Solving }
+import ./riddles
 import ./state { State }
 
 fn riddle_in_play(db: State, organizer: Viewer, number: Int) -> Riddle {
@@ -66,7 +67,9 @@ export mutation take_back(user: User, edit db: State, number: Int) {
 }
 
 export mutation hint(user: User, edit db: State, edit tx: Tx, number: Int, text: Passage) {
-  riddle = riddle_in_play(db, access.organizer_for(db, user), number)
+  organizer = access.organizer_for(db, user)
+  riddle = riddle_in_play(db, organizer, number)
+  riddles.check_quotes_no_clue(access.secret(db, organizer, number).manuscript, text, "text")
   db.hints.insert((number, tx.new_id()), Hint { text })
   game_mail.tell(edit tx, riddle.holder_ids(), number, :hint)
 }

@@ -356,3 +356,28 @@ test "however a team goes quiet, an organizer alone can get its riddle back or i
       == if is_untouched { :draft } else { :solved }
   })
 }
+
+test "an organizer is told which clue a hint or a question quotes, and keeps what they typed"
+    with test_tabs {
+  play(() => {
+    kin = gather()
+    number = kin.deal_first()
+    (address, field, button) = each(
+      ("/desk/{number}", "A hint for the whole team", "Send hint"),
+      ("/desk/{number}/edit", "Question", "Save riddle"),
+    )
+
+    desk = kin.organizer.open_tab(address)
+    desk.type(field, "Well, it ate the veil")
+    desk.click(button)
+    expect desk.is_visible(
+      "That quotes clue 2, “It ate the veil.”, which only one of the team may see."
+    )
+    expect desk.value(field) == "Well, it ate the veil"
+      and desk.attribute(field, "aria-invalid") == "true"
+
+    desk.type(field, "Well, it ate")
+    desk.click(button)
+    expect kin.bo.client.open_tab("/riddles/{number}").has_text(css("main"), "Well, it ate")
+  })
+}

@@ -5,6 +5,7 @@ import server/backend { Staff, User }
 import ./access
 import ./riddle_rows { Riddle, Secret }
 import ./state { State }
+import ./wording
 
 pub type Manuscript = riddle_rows.Manuscript
 
@@ -15,6 +16,7 @@ export query manuscript(user: User, db: State, number: Int) -> Manuscript {
 // Returns the new riddle's number.
 export mutation write(_: Staff, edit db: State, manuscript: Manuscript) -> Int {
   check_clues_differ(manuscript)
+  check_quotes_no_clue(manuscript, manuscript.question, "question")
   db.last_riddle_number += 1
   number = db.last_riddle_number
   db.riddles.insert(number, Riddle {})
@@ -31,7 +33,9 @@ export mutation rewrite(
   organizer = access.organizer_for(db, user)
   saved = access.secret(db, organizer, number)
   rewritten = change.over(saved.manuscript)
-  check_clues_may_change(access.riddle(db, organizer, number), saved.manuscript, rewritten)
+  riddle = access.riddle(db, organizer, number)
+  check_clues_may_change(riddle, saved.manuscript, rewritten)
+  check_question_may_stand(riddle, saved.manuscript, rewritten)
   db.put_secret(number, Secret { ..saved, manuscript: rewritten })
   rewritten
 }
@@ -105,4 +109,22 @@ fn check_clues_may_change(riddle: Riddle, saved: Manuscript, rewritten: Manuscri
   if riddle.stage() == :solved and rewritten.clues.size != saved.clues.size {
     fail calls.invalid("It has been solved, so it keeps one clue for each of its team.")
   }
+}
+
+// A question that was saved with a clue in it can stay, until it or the clues are changed.
+fn check_question_may_stand(riddle: Riddle, saved: Manuscript, rewritten: Manuscript) {
+  if riddle.stage() == :solved { return }
+  if rewritten.question == saved.question and rewritten.clues == saved.clues { return }
+  check_quotes_no_clue(rewritten, rewritten.question, "question")
+}
+
+// This is for text that the whole team will read. The refusal is shown at the form's `field`.
+pub fn check_quotes_no_clue(written: Manuscript, text: Str, field: Str) {
+  claim fails == any clue in written.clues { wording.quotes(text, clue.text) }
+
+  at = written.clues.find_where(clue => wording.quotes(text, clue.text)) else return
+  fail calls.invalid(
+    "That quotes clue {at + 1}, “{written.clues[at].text}”, which only one of the team may see.",
+    field: field,
+  )
 }

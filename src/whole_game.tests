@@ -34,6 +34,8 @@ type Kind =
   | answer
   | accept
   | open_story
+  | hint
+  | change_question
   | reorder_clues
   | resize_clues
   | change_answer
@@ -81,7 +83,11 @@ fn start_game() -> Game {
 }
 
 fn manuscript_of(puzzle: Puzzle) -> Manuscript {
-  Manuscript { ..goat_riddle(puzzle.clues.map(clue => clue[..])), answer: "{puzzle.answer}" }
+  Manuscript {
+    ..goat_riddle(puzzle.clues.map(clue => clue[..])),
+    question: "{puzzle.question}",
+    answer: "{puzzle.answer}",
+  }
 }
 
 // ## Moves
@@ -98,6 +104,7 @@ fn Game.make(edit self, move: Move) -> Bool {
   is_seat = not move.is_anyone and not puzzle.team.is_empty()
   who = if is_seat { puzzle.team[move.pick % puzzle.team.size] } else { move.pick }
   (Player { client, id }, person) = (copy @players[who], copy @model.people[who])
+  quotation = "Think of clue {move.pick} of riddle {number}."  // which it may not have
 
   match kind {
     :deal => @deal(at)
@@ -116,9 +123,14 @@ fn Game.make(edit self, move: Move) -> Bool {
     :accept => @accept(at)
     :open_story =>
       agree(@model.puzzles[at].open_story(), organizer.post_call(Server.helping.open_story(number)))
-    :reorder_clues => @reword(at, puzzle.clues.reversed(), puzzle.answer)
-    :resize_clues => @reword(at, resized(puzzle.clues, number), puzzle.answer)
-    :change_answer => @reword(at, puzzle.clues, animal.name)
+    :hint => agree(
+      @model.puzzles[at].hint(quotation),
+      organizer.post_call(Server.helping.hint(number, quotation)),
+    )
+    :change_question => @reword(at, Puzzle { ..puzzle, question: quotation })
+    :reorder_clues => @reword(at, Puzzle { ..puzzle, clues: puzzle.clues.reversed() })
+    :resize_clues => @reword(at, Puzzle { ..puzzle, clues: resized(puzzle.clues, number) })
+    :change_answer => @reword(at, Puzzle { ..puzzle, answer: animal.name })
     :move_branch =>
       @place(who, Person { ..person, branch: if Int(animal) < 5 { Int(animal) % 3 } else { none } })
     :sit_out => @place(who, Person { ..person, is_sitting_out: is_on })
@@ -183,10 +195,10 @@ fn resized(clues: [Text], number: Int) -> List<Text> {
   List.filled_by(if clues.size == 2 { 3 } else { 2 }, i => "clue {i} of riddle {number}")
 }
 
-fn Game.reword(edit self, at: Int, clues: List<Text>, answer: Str) -> Bool {
-  change = Edit.of(manuscript_of(@model.puzzles[at]), manuscript_of(Puzzle { clues, answer }))
+fn Game.reword(edit self, at: Int, edited: Puzzle) -> Bool {
+  change = Edit.of(manuscript_of(@model.puzzles[at]), manuscript_of(edited))
   reply = @kin.organizer.post_call(Server.riddles.rewrite(at + 1, change))
-  agree(@model.puzzles[at].reword(clues, answer), reply)
+  agree(@model.puzzles[at].reword(edited.question, edited.clues, edited.answer), reply)
 }
 
 fn Game.place(edit self, who: Int, person: Person) -> Bool {
@@ -252,6 +264,7 @@ fn Game.watch_as(edit self, who: Int) {
     own_clue = puzzle.team.find(who).map(seat => puzzle.clues[seat])
     expect room.clue == if puzzle.openers.has(who) { own_clue } else { none }
     expect room.tries_left == @model.tries_left(at, who)
+    expect room.question == puzzle.question and room.hints == puzzle.hints
 
     // These don't go by the model.
     knowers = @kin.organizer.send(Server.desk.overview(at + 1)).knowers
