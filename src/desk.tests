@@ -163,8 +163,7 @@ test "marks count from when they're made, whatever is pressed next and however s
 
 test "an organizer can tell a father from his son when marking who knows a story" with test_tabs {
   play(() => {
-    kin = gather()
-    for player in [kin.ann, kin.al] { player.rename("John") }
+    kin = gather(["John", "John", "bo", "cy"])
     number = kin.write()
     tab = kin.organizer.open_tab("/desk/{number}")
     tab.type("Who already knows this story?", "john")
@@ -192,9 +191,8 @@ test "whatever relatives call themselves, the one who is picked by address is ma
 ) with test_tabs {
   set_time_limit(3m)
   play(() => {
-    kin = gather()
+    kin = gather(aliases.map(alias => alias.text))
     players = [kin.ann, kin.al, kin.bo, kin.cy]
-    for i, player in players { player.rename(aliases[i].text) }
     kin.place(kin.cy, Placement { branch_id: none })
     address = "{["ann", "al", "bo", "cy"][at]}@example.com"
 

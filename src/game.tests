@@ -15,20 +15,20 @@ pub data Player { client: TestClient, id: Text }
 // with two clues is dealt to Ann and Bo, in that order.
 pub data Family { organizer: TestClient, ann: Player, al: Player, bo: Player, cy: Player }
 
-pub fn gather() -> Family {
+pub fn gather(names: [Str] = ["ann", "al", "bo", "cy"]) -> Family {
   organizer = signed_in("admin")
   branch_ids = ["North", "South", "West"].map(name => organizer.send(Server.branches.add(name)))
   Family {
     organizer,
-    ann: player("ann", branch_ids[0]),
-    al: player("al", branch_ids[0]),
-    bo: player("bo", branch_ids[1]),
-    cy: player("cy", branch_ids[2]),
+    ann: player("ann", names[0], branch_ids[0]),
+    al: player("al", names[1], branch_ids[0]),
+    bo: player("bo", names[2], branch_ids[1]),
+    cy: player("cy", names[3], branch_ids[2]),
   }
 }
 
-fn player(name: Str, branch_id: Text) -> Player {
-  (client, id) = invited(name, branch_id: branch_id)
+fn player(name: Str, called: Str, branch_id: Text) -> Player {
+  (client, id) = invited(name, branch_id: branch_id, called: called)
   Player { client, id }
 }
 

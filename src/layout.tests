@@ -63,13 +63,12 @@ fn too_wide(client: TestClient, addresses: [Str]) -> List<Text> {
 test "every screen fits a phone, with each text as one word of the greatest length" {
   set_time_limit(5m)
   play(() => {
-    kin = gather()
     (name, line, passage) = ("W".repeat(60), "W".repeat(100), "W".repeat(500))
+    kin = gather([name, name, name, name])
     party = Party { honoree: name, birthday: time.Date { year: 2027, month: 4, day: 10 } }
     _ = kin.organizer.send(Server.party.set(Edit.of(none, some(party))))
     north = kin.organizer.send(Server.family.branches())[0]
     _ = kin.organizer.send(Server.branches.rename(north.id, Edit.of(north.name, name)))
-    for player in [kin.ann, kin.al, kin.bo, kin.cy] { player.rename(name) }
     _ = joined(name.lower_ascii())
 
     for _ in 0..4 {
