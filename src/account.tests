@@ -4,6 +4,7 @@ import test_tabs { BrowserTab, open_tab }
 import server/scenarios {
   Checkpoint, Reply, TestClient, anonymous, as_user, becomes_true, checkpoint, last_as_reply,
 }
+import ./game { gather }
 import ./main { play }
 import ./people { invited }
 
@@ -79,5 +80,28 @@ test "nobody joins without the code that was mailed to their address" with scena
     refusal = if anyone_may_join { "That code is wrong" } else { "You need an invitation" }
     expect post_join("bo", code).contains(refusal)
     expect anonymous().send(Server.account.sign_in("bo@example.com", "a-password")) fails _
+  })
+}
+
+// ## Names
+
+const name_is_taken =
+  "Someone else in the family goes by that name. Try adding a surname or an initial."
+
+test "a relative can't change their name to another's, even an organizer's or a removed one's"
+    with scenarios {
+  play(() => {
+    kin = gather(["Ann", "Di", "Bo", "Cy"])
+    (bo, di) = (kin.bo, kin.al)
+    for name in ["Ann", " aNN ", "Organizer"] {
+      expect bo.rename(name) fails e and e.message == name_is_taken
+    }
+
+    bo.rename("Ann B.")
+    kin.organizer.send(Server.people.set_removed(kin.cy.id, true))
+    expect di.rename("Cy") fails e and e.message == name_is_taken
+    di.rename("DI")
+    expect kin.organizer.send(Server.people.list()).map(person => person.name).sorted()
+      == ["Ann", "Ann B.", "Cy", "DI", "Organizer"]
   })
 }
