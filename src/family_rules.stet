@@ -5,6 +5,7 @@ import ./family_rows { Relative }
 import ./riddle_rows { Riddle, Seat }
 import ./roles
 import ./state { State }
+import ./wording
 
 pub fn changes_only_themselves(before: State, after: State, user_id: Str) -> Bool {
   after.branches.all_changes(before.branches, (_, _, _) => false)
@@ -29,6 +30,24 @@ pub fn changes_only_own_profile(before: State, after: State, user_id: Str) -> Bo
     (some(earlier), some(later)) = (was, now) else return true
     id == user_id or later.profile == earlier.profile
   })
+}
+
+// Notes and answers are signed with a name. Namesakes can be added, and can keep the name they
+// have.
+pub fn borrows_no_name(before: State, after: State) -> Bool {
+  after.relatives.all_changes(before.relatives, (id, was, now) => {
+    (some(earlier), some(later)) = (was, now) else return true
+    if later.profile.name == earlier.profile.name { return true }
+    key = wording.name_key(later.profile.name)
+    key == wording.name_key(earlier.profile.name)
+      or after.relatives.all().keys().all(other => other == id or not goes_by(after, other, key))
+  })
+}
+
+fn goes_by(db: State, id: Str, key: Str) -> Bool {
+  db.relatives.get(id) is some(relative)
+    and relative.standing != :waiting
+    and wording.name_key(relative.profile.name) == key
 }
 
 // Turns, envelopes and the book go by a relative's id, so their row has to last. One who was sent

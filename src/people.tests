@@ -11,7 +11,12 @@ import ./riddles
 
 // Returns someone whom the organizer has invited and who has accepted, and their account's id.
 // Their address goes by `name`, whatever they're `called`.
-pub fn invited(name: Str, role: Role = :relative, branch_id: Text? = none, called: Text? = none) -> (TestClient, Text) {
+pub fn invited(
+  name: Str,
+  role: Role = :relative,
+  branch_id: Text? = none,
+  called: Text? = none,
+) -> (TestClient, Text) {
   (organizer, since) = (signed_in("admin"), checkpoint())
   organizer.send(Server.people.invite(called else name, "{name}@example.com", branch_id))
   anonymous().send(Server.reset.set_password(mailed_code(name, since), "a-password"))

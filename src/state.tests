@@ -81,6 +81,23 @@ test "nobody changes someone else's name or details" {
   })) == "nobody changes someone else's name or details"
 }
 
+fn set_name(edit db: State, id: Str, name: Str) {
+  change_relative(edit db, id, it => { it.profile.name = name })
+}
+
+test "nobody takes another relative's name by changing their own" {
+  rule = "nobody takes another relative's name by changing their own"
+  standing = each(Standing.all)
+  var named = sample_state()
+  named.relatives.put("jon", Relative("Jon", "", standing))
+  expect broken_from(named, "bo", db => set_name(edit db, "bo", " jON"))
+    == if standing == :waiting { "" } else { rule }
+  expect broken_by("bo", db => set_name(edit db, "bo", "Olga")) == rule
+
+  // Bo already has namesakes.
+  expect broken_by("bo", db => set_name(edit db, "bo", "SOMEONE")) == ""
+}
+
 test "nobody who has joined is ever deleted" {
   rule = "nobody who has joined is ever deleted"
   expect broken_by("olga", db => db.relatives.remove(each("ivy", "walt"))) == ""

@@ -42,6 +42,12 @@ pub State is saved_state.Stored {
     )
     proved require kept_profiles
 
+    kept_names = tx.keeps_rule(
+      "nobody takes another relative's name by changing their own",
+      family_rules.borrows_no_name(before, after),
+    )
+    proved require kept_names
+
     // A proof can't tell which roles a change has set. None rests on this, since access.stet only
     // shows a riddle's words to an organizer who has the mark.
     tx.guard_rule("an organizer is marked as one", family_rules.marks_organizers(after, tx.members))

@@ -1,6 +1,14 @@
 // Whether two texts say the same to a reader, however they were typed. Accents count here.
 import unicode
 
+// Two names have the same key if they differ only in capitals, spacing and invisible characters.
+pub fn name_key(name: Str) -> Text {
+  unicode.split_where(as_seen(name), c => c.is_space() or c == blank_braille).join("")
+}
+
+// Unicode calls this a symbol, but it's drawn as a space.
+const blank_braille = '\u{2800}'
+
 // Whether the text has all of the clue's words, whole, together and in order. A clue of one or two
 // words isn't looked for.
 pub fn quotes(text: Str, clue: Str) -> Bool {

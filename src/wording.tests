@@ -70,3 +70,34 @@ test "a clue's words are counted as a reader would count them" {
   long = each("Red,white,blue", "Old—very old", "1, 2, 3", "It's a go")
   expect not quotes(short, short) and quotes(long, long)
 }
+
+table Spacing | text: Str {
+  nothing     | ""
+  space       | " "
+  several     | "\t\u{a0}\n"
+  wide        | "\u{3000}"
+  braille     | "\u{2800}"
+  filler      | "\u{3164}"
+}
+
+data Part { word: Word, is_twin: Bool, before: Spacing }
+
+fn as_name(parts: [Part]) -> Text {
+  parts.map(it => "{it.before.text}{if it.is_twin { it.word.twin } else { it.word.text }}").join("")
+}
+
+test "two names have one key just when they have the same words" (
+  pairs: List<(Part, Part)>,
+  has_same_words: Bool,
+) {
+  one = pairs.map(((first, _)) => first)
+  other = pairs.map(((first, second)) => Part {
+    ..second,
+    word: if has_same_words { first.word } else { second.word },
+  })
+
+  expect (name_key(as_name(one)) == name_key(as_name(other)))
+    == (one.map(part => part.word) == other.map(part => part.word))
+}
+
+expect name_key("Ann") != name_key(each("Ann B.", "Anne", "Ánn", "Ann."))
