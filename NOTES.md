@@ -1,7 +1,7 @@
 # Notes
 
 ## Open questions
-- **May two relatives go by one name?** Yes, since names repeat in a family, and each chooses their own. So Bo can call himself Ann, and the book then signs his notes "Ann". No organizer can change that back, though they can erase the notes. The alternatives are to refuse a name that's taken, or to have organizers approve a new one.
+There are none.
 
 ## Rules that always hold
 There are visitors, newcomers, relatives and organizers.
@@ -33,7 +33,7 @@ Who may change what
 11. Only its holder opens an envelope.
 12. Only a team member who has opened their envelope can answer, and only from their own account.
 13. A riddle is solved only by a right answer from its team, by one of the team's answers that an organizer accepts, or by an organizer opening its story. The book always says truly whether it was the team.
-14. A note in the margins belongs to the account that wrote it, and nobody changes someone else's name or details.
+14. A note in the margins belongs to the account that wrote it, and nobody changes someone else's name or details. Nobody takes another relative's name by changing their own.
 15. Someone who hasn't been let in, or has been removed, sees nothing of the family.
 
 The record
@@ -49,6 +49,9 @@ The record
 - Among those who have been on equally few teams, a branch that the team lacks comes first, then the branch with the most people waiting, and then those who haven't played together.
 - An organizer sees the team before dealing. If it has changed by the time they press, nothing is dealt.
 - A riddle isn't dealt if too few can play it, or they're all from one branch.
+- A change of name is refused if anyone else who has been invited or let in goes by it, organizers and removed people included. The refusal suggests adding a surname or an initial. Capitals, spacing and invisible characters don't make two names differ, but an accent or punctuation does.
+- A name is free while its bearer is only waiting, and once they've changed it or their invitation is withdrawn.
+- Namesakes can be invited and let in. Each can save their other details, and change the capitals or spacing of the name that they have.
 - Each relative needs their own email address, and inviting one that's already invited is refused. "Send a new link" ends the old link, and changes nothing else.
 - Spotting one person's two accounts is up to the organizers. The app treats them as two relatives.
 - Any organizer may demote or remove any other, even the first. Whoever is let back in has the role that they had.

@@ -6,6 +6,7 @@ import ./access
 import ./account_mail
 import ./family_rows { Relative }
 import ./state { database, State }
+import ./wording
 
 pub type Name = family_rows.Name
 
@@ -21,9 +22,27 @@ export query me(user: User, db: State) -> Me {
 
 export mutation set_profile(user: User, edit db: State, change: Edit<Profile>) -> Profile {
   var mine = access.own_row(db, access.viewer_for(db, user))
-  mine.profile = change.over(mine.profile)
+  profile = change.over(mine.profile)
+  check_may_rename(db, mine.profile.name, profile.name)
+  mine.profile = profile
   db.relatives.put(user.id, mine)
   mine.profile
+}
+
+// A namesake can keep the name that they have. Someone who is only waiting has no hold on theirs.
+fn check_may_rename(db: State, old_name: Str, new_name: Str) {
+  key = wording.name_key(new_name)
+  if key == wording.name_key(old_name) { return }
+  is_taken = db.relatives.all().values().any(other => {
+    other.standing != :waiting and wording.name_key(other.profile.name) == key
+  })
+
+  if is_taken {
+    fail calls.invalid(
+      "Someone else in the family goes by that name. Try adding a surname or an initial.",
+      field: "name",
+    )
+  }
 }
 
 // The page calls this twice: the first call mails a code, and the second brings it. Without that, a

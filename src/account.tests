@@ -1,12 +1,13 @@
 // Scenes get a newcomer from `joined`, the organizer from `signed_in`, and relatives from
 // people.tests.
+import tasks
 import test_tabs { BrowserTab, open_tab }
 import server/scenarios {
   Checkpoint, Reply, TestClient, anonymous, as_user, becomes_true, checkpoint, last_as_reply,
 }
 import ./game { gather }
 import ./main { play }
-import ./people { invited }
+import ./people { id_of, invited }
 
 // `Server.FILE.NAME(…)` makes the call that the page would. A client's `send` sends it and returns
 // the result, or fails as it would on the page. `post_call` returns the whole reply.
@@ -103,5 +104,53 @@ test "a relative can't change their name to another's, even an organizer's or a 
     di.rename("DI")
     expect kin.organizer.send(Server.people.list()).map(person => person.name).sorted()
       == ["Ann", "Ann B.", "Cy", "DI", "Organizer"]
+  })
+}
+
+test "a name is taken once someone is invited or let in under it, and until they change it"
+    with scenarios {
+  play(() => {
+    (kin, _) = (gather(), joined("walt"))
+    kin.organizer.send(Server.people.invite("Ivy", "ivy@example.com", none))
+    expect kin.bo.rename("I v\u{200b}y") fails e and e.message == name_is_taken
+
+    kin.bo.rename("Walt")
+    kin.organizer.send(Server.people.let_in(id_of(kin.organizer, "walt"), none))
+    kin.cy.rename("Bo")
+    kin.bo.rename("Bob")
+    expect kin.bo.rename("Walt") fails e and e.message == name_is_taken
+  })
+}
+
+test "of two relatives who ask for one name at once, one gets it" with scenarios {
+  play(() => {
+    simulate(only: [], () => {
+      kin = gather()
+      refused = tasks.map_index(2, i => {
+        [kin.ann, kin.bo][i].rename("Jo") catch _ { return true }
+        false
+      })
+
+      expect refused.count(it => it) == 1
+      expect kin.organizer.send(Server.people.list()).count(person => person.name == "Jo") == 1
+    })
+  })
+}
+
+test "namesakes can each save their other details, and are told what to do about a taken name"
+    with scenarios, test_tabs {
+  play(() => {
+    kin = gather(["Ann", "Ann", "Bo", "Cy"])
+    ann = each(kin.ann, kin.al).client
+    tab = ann.open_tab("/account")
+    tab.type("Your name", "Bo")
+    tab.type("How to reach you", "555 0100")
+    tab.click("Save")
+    expect tab.is_visible(name_is_taken) and tab.attribute("Your name", "aria-invalid") == "true"
+
+    name = each("Ann", "ANN")
+    tab.type("Your name", name)
+    tab.click("Save")
+    expect ann.send(Server.account.me()).profile == Profile { name, contact: "555 0100" }
   })
 }

@@ -2,6 +2,7 @@
 // and branches are numbers here, and each move returns whether the server should allow it.
 
 pub data Person {
+  name: Text,
   branch: Int?,
   is_sitting_out: Bool = false,
   is_removed: Bool = false,
@@ -117,6 +118,16 @@ pub fn Model.set_role(edit self, who: Int, is_organizer: Bool) -> Bool {
   holds_clue = @puzzles.any(puzzle => puzzle.is_in_play() and puzzle.team.has(who))
   if @people[who].is_removed or (is_organizer and holds_clue) { return false }
   if is_organizer { @people[who].has_organized = true }
+  true
+}
+
+pub fn Model.rename(edit self, who: Int, name: Str) -> Bool {
+  if @people[who].is_removed { return false }
+  for other, person in @people {
+    if other != who and person.name.lower_ascii() == name.lower_ascii() { return false }
+  }
+
+  @people[who].name = name
   true
 }
 

@@ -3,7 +3,7 @@
 import calls { Edit, Seen }
 import random
 import server/scenarios { Reply, wait }
-import ./account { signed_in }
+import ./account { Profile, signed_in }
 import ./board
 import ./book
 import ./dealing
@@ -39,6 +39,7 @@ type Kind =
   | reorder_clues
   | resize_clues
   | change_answer
+  | rename
   | move_branch
   | sit_out
   | set_role
@@ -76,7 +77,9 @@ fn start_game() -> Game {
     _ = kin.organizer.send(Server.riddles.write(manuscript_of(puzzles[at])))
   }
 
-  model = Model { people: [0, 0, 1, 2, 1, 2].map(branch => Person { branch }), puzzles }
+  branches = [0, 0, 1, 2, 1, 2]
+  people = List.filled_by(names.size, who => Person { name: names[who], branch: branches[who] })
+  model = Model { people, puzzles }
   var game = Game { kin, players, branch_ids, model }
   expect game.deal(0)
   game
@@ -131,6 +134,7 @@ fn Game.make(edit self, move: Move) -> Bool {
     :reorder_clues => @reword(at, Puzzle { ..puzzle, clues: puzzle.clues.reversed() })
     :resize_clues => @reword(at, Puzzle { ..puzzle, clues: resized(puzzle.clues, number) })
     :change_answer => @reword(at, Puzzle { ..puzzle, answer: animal.name })
+    :rename => @rename(who, if is_on { animal.name } else { names[Int(animal)].upper_ascii() })
     :move_branch =>
       @place(who, Person { ..person, branch: if Int(animal) < 5 { Int(animal) % 3 } else { none } })
     :sit_out => @place(who, Person { ..person, is_sitting_out: is_on })
@@ -201,6 +205,15 @@ fn Game.reword(edit self, at: Int, edited: Puzzle) -> Bool {
   agree(@model.puzzles[at].reword(edited.question, edited.clues, edited.answer), reply)
 }
 
+fn Game.rename(edit self, who: Int, name: Str) -> Bool {
+  saved = Profile { name: "{@model.people[who].name}", contact: "{names[who]}@example.com" }
+  change = Edit.of(saved, Profile { ..saved, name })
+  agree(
+    @model.rename(who, name),
+    @players[who].client.post_call(Server.account.set_profile(change)),
+  )
+}
+
 fn Game.place(edit self, who: Int, person: Person) -> Bool {
   branch_id = person.branch.map(branch => @branch_ids[branch])
   @kin.place(@players[who], Placement { branch_id, is_sitting_out: person.is_sitting_out })
@@ -238,7 +251,7 @@ fn Game.watch(edit self) {
     if @model.people[who].is_removed {
       expect listed is none and @players[who].client.post_call(Server.book.whole()).status() == 401
     } else {
-      expect listed?.team_count == @model.turns(who)
+      expect listed?.team_count == @model.turns(who) and listed?.tag.name == @model.people[who].name
       @watch_as(who)
     }
   }
@@ -299,7 +312,7 @@ test "and in one that goes on for longer than a session lasts" {
 // Generated games are short, and seldom get as far as a second turn or a last try. So these moves
 // mostly deal and play, and mostly at the first riddle that isn't solved.
 fn random_move(edit rng: random.Rng, model: Model) -> Move {
-  kinds = Kind.all[..] + [:deal, :deal, :pass_on, :open] + List.filled(8, Kind.answer)
+  kinds = Kind.all[..] + [:deal, :deal, :pass_on, :open] + List.filled(12, Kind.answer)
   current = model.puzzles.find_where(puzzle => not puzzle.is_solved) else 0
   Move {
     kind: kinds[rng.below(kinds.size)],
