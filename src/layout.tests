@@ -95,3 +95,17 @@ test "every screen fits a phone, with each text as one word of the greatest leng
     expect too_wide(kin.ann.client, for_all) + too_wide(kin.organizer, for_organizers) == []
   })
 }
+
+test "so does the refusal of a hint, which repeats the clue" {
+  set_time_limit(3m)
+  play(() => {
+    (kin, clue) = (gather(), "It was {"W".repeat(493)}")
+    number = kin.write([clue, "It ate the veil."])
+    kin.deal_to(number, [kin.ann, kin.bo])
+    tab = kin.organizer.open_tab("/desk/{number}")
+    tab.resize(390, 800)
+    tab.type("A hint for the whole team", clue)
+    tab.click("Send hint")
+    expect tab.has_text(css(".field-error"), clue) and not tab.overflows_horizontally(css("html"))
+  })
+}
