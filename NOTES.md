@@ -10,8 +10,8 @@ There are visitors, newcomers, relatives and organizers.
 |-|-|-|
 | A visitor | The sign-in form | Ask to join |
 | A newcomer | That they're waiting | Reset their password |
-| A relative | The countdown, the family, the book, who is on each team, and their own teams' riddles | Open their own envelope, answer for their team, say how to reach them, and write in the book's margins |
-| An organizer | Everything | Set the birthday, let people in, note their branches, write and deal riddles, help teams, and open stories |
+| A relative | The countdown, the next day that has a riddle, the family, the book, who is on each team, and their own teams' riddles | Open their own envelope, answer for their team, say how to reach them, and write in the book's margins |
+| An organizer | Everything | Set the birthday, let people in, note their branches, write and deal riddles, give them days, help teams, and open stories |
 
 Clues and stories
 1. Until a riddle is solved, each clue is shown to just one team member, and no other relative. No hint or question that quotes it is newly saved.
@@ -29,7 +29,7 @@ Dealing
 
 Who may change what
 
-10. Only an organizer sets the birthday, lets people in, notes branches, or writes, deals and hints at riddles.
+10. Only an organizer sets the birthday and the time zone, lets people in, notes branches, writes and hints at riddles, gives them days, passes envelopes on or takes them back. Nobody else deals, apart from the app under rule 18.
 11. Only its holder opens an envelope.
 12. Only a team member who has opened their envelope can answer, and only from their own account.
 13. A riddle is solved only by a right answer from its team, by one of the team's answers that an organizer accepts, or by an organizer opening its story. The book always says truly whether it was the team.
@@ -40,6 +40,12 @@ The record
 
 16. A turn is never made up, and is only forgotten when its deal is taken back before anyone has opened an envelope.
 17. Nobody who has joined is ever deleted, and whoever has been an organizer stays marked as one.
+
+The schedule
+
+18. The app deals a riddle by itself only if an organizer gave it a day, never before 9:00 on that day in the family's zone, and only once for that day. Any deal uses up the day.
+19. A scheduled deal keeps every rule above that a deal by hand does.
+20. No mail carries any of an unsolved riddle's words.
 
 ## Other rules that people will notice
 - A riddle has two to five clues, and no two are the same. Spacing and invisible characters don't make two differ, but a capital or an accent does.
@@ -69,6 +75,19 @@ The record
 - How to reach someone starts as their email address. Only organizers and those who have shared a team with them see it.
 - Everyone has to sign in again 30 days after they last did.
 - Members are mailed a link when they get an envelope or a hint.
+- Whoever has held a sealed envelope for 72 hours is mailed one reminder, unless it has been opened, taken back or solved by the time that the mail goes. Passing it on starts the count anew. One that was passed on before the app had reminders counts from its deal.
+- Someone who is removed when their 72 hours are up gets no reminder, even if they're let back in.
+- The birthday's form suggests the organizer's own time zone. No day can be given until a zone is saved, and it can then be changed but not removed.
+- A riddle that isn't dealt can be given any day whose 9:00 is still to come, even one after the birthday. The day stands if whoever gave it stops being an organizer, and if the birthday changes.
+- Changing the zone keeps each riddle's day, and moves its 9:00. If that has already passed in the new zone, the riddle is dealt at once. A held riddle is tried at the new zone's next 9:00, but never before its own day's.
+- A riddle that's due is dealt within a minute, or as the server starts, to the team that Deal would offer then. Several go by day and then by number, held ones included, each counting the turns of those before it.
+- A due riddle that can't have a team is held, and delays no other. It's tried at each later 9:00, until it's dealt or deleted, or its day is changed or cleared. The organizers are mailed once, and again only if it's held on a new day that it was given.
+- Spreading gives a day to each riddle that isn't dealt and has none, in order of number. Of n riddles over d days, the kth from 0 comes k × d / n days after the first, rounded down. It suggests tomorrow, in the family's zone, and a week before the birthday.
+- An organizer sees a spread before saving it. If it has changed by the time they press, nothing is saved.
+- "Clear all days" clears held riddles' days too. Reminders carry on.
+- The list of riddles starts with those being played, longest first, and then has those with a day, soonest first. The rest follow, newest first. A solved riddle shows no count of days.
+- "Needs you" lists held riddles by day and number, and then those still unsolved 168 hours after their deal, oldest first. It's left out when it's empty. A held riddle's reason is the one that holds now, so once that's mended it says when the riddle will be dealt.
+- The first screen gives the earliest day of a riddle that isn't held. Relatives see nothing else of the schedule.
 - The countdown goes by the reader's own date, and the game carries on after the birthday.
 - The book is in order of year, with undated stories last. A story has at most one photo, of up to 10 MB.
 - A photo is kept as it's uploaded, so any place and date saved in it go to the family too.
