@@ -30,7 +30,7 @@ const only_for_the_family = """
 
 const only_for_organizers: List<Text> = [
   "/_calls/branches/*", "/_calls/dealing/*", "/_calls/desk/*", "/_calls/helping/*",
-  "/_calls/party/set", "/_calls/people/*", "/_calls/photos/*", "/_calls/riddles/*",
+  "/_calls/party/set", "/_calls/party/zones", "/_calls/people/*", "/_calls/photos/*", "/_calls/riddles/*",
 ]
 
 // This is called for each of two names, on one server.

@@ -6,7 +6,8 @@ pub type Name = Text
 
 pub type Line = Text where it.char_count() <= 300, "Keep this to 300 characters."
 
-pub data Party { honoree: Name, birthday: time.Date }
+// `zone` is the name of the family's time zone, such as America/New_York.
+pub data Party { honoree: Name, birthday: time.Date, zone: Text? = none }
 
 pub data Branch { name: Name }
 

@@ -1,15 +1,17 @@
-// Whose hundredth birthday it is, and when.
+// Whose hundredth birthday it is, and when, and the family's time zone.
 import calls { Edit }
 import time
+import tzdata
 import server/backend { Staff, User }
 import ./access
 import ./family_rows { Name }
+import ./mornings
 import ./state { State }
 
-pub data Party { honoree: Name, birthday: time.Date }
+pub data Party { honoree: Name, birthday: time.Date, zone: Text? = none }
 
 fn shown(saved: family_rows.Party) -> Party {
-  Party { honoree: saved.honoree, birthday: saved.birthday }
+  Party { honoree: saved.honoree, birthday: saved.birthday, zone: saved.zone }
 }
 
 // It's none until an organizer has set it.
@@ -17,9 +19,23 @@ export query details(user: User, db: State) -> Party? {
   access.party(db, access.viewer_for(db, user)).map(shown)
 }
 
+export query zones(_: Staff) -> List<Text> { tzdata.names() }
+
 export mutation set(_: Staff, edit db: State, change: Edit<Party?>) -> Party? {
   party =
     change.over(db.party.map(shown)) else fail calls.invalid("Enter her name and her birthday.")
-  db.party = family_rows.Party { honoree: party.honoree, birthday: party.birthday }
+
+  // Riddles' days are in the zone, so once there is one, there always is.
+  is_usable = if party.zone is some(name) { mornings.is_zone(name) } else { db.party?.zone is none }
+  if not is_usable {
+    fail calls.invalid("Choose the family's time zone.", field: "zone")
+  }
+
+  db.party = family_rows.Party {
+    honoree: party.honoree,
+    birthday: party.birthday,
+    zone: party.zone,
+  }
+
   party
 }

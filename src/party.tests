@@ -1,4 +1,4 @@
-import test_tabs { css, open_blank_tab }
+import test_tabs { css, open_blank_tab, role }
 import time
 import server/scenarios { wait }
 import ./account { sign_in_by_form, signed_in }
@@ -42,5 +42,43 @@ test "the countdown goes by the reader's own midnight" with scenarios, test_tabs
     expect tab.texts(css("h1")) == ["Rosa turns 100 tomorrow"]
     wait(1h)
     expect tab.texts(css("h1")) == ["Rosa is 100 today!"]
+  })
+}
+
+test "the birthday's form suggests the organizer's own zone, until the family has one"
+    with scenarios, test_tabs {
+  play(() => {
+    organizer = signed_in("admin")
+    tab = open_blank_tab()
+    tab.set_time_zone("America/Los_Angeles")
+    tab.visit("/")
+    sign_in_by_form(tab, "admin", "a-password")
+    tab.click("Set the birthday")
+    expect tab.value("The family's time zone") == "America/Los Angeles"
+    tab.type("What the family calls her", "Rosa")
+    tab.type("The day she turns 100", "2027-04-10")
+    tab.click("Save")
+    expect organizer.send(Server.party.details())?.zone == "America/Los_Angeles"
+
+    tab.click("Change the birthday")
+    tab.type("The family's time zone", "new york")
+    tab.click(role(:option, "America/New York"))
+    tab.click("Save")
+    expect organizer.send(Server.party.details())?.zone == "America/New_York"
+    tab.click("Change the birthday")
+    expect tab.value("The family's time zone") == "America/New York"
+  })
+}
+
+test "a zone has to be a real one, and can't be removed" with scenarios {
+  play(() => {
+    organizer = signed_in("admin")
+    birthday = time.Date { year: 2027, month: 4, day: 10 }
+    saved = Party { honoree: "Rosa", birthday, zone: "Europe/Rome" }
+    _ = organizer.send(Server.party.set(Edit.of(none, some(saved))))
+    zone: Text? = each(none, some(""), some("Europe/Atlantis"))
+    expect organizer.send(
+      Server.party.set(Edit.of(some(saved), some(Party { ..saved, zone })))
+    ) fails e and e.message == "Choose the family's time zone."
   })
 }

@@ -21,7 +21,7 @@ fn local_today() -> time.Date {
 // `children` goes under the date.
 pub view Countdown(party: Party?, children: view()) {
   <div class="banner">
-    if party is some(Party { honoree, birthday }) {
+    if party is some(Party { honoree, birthday, zone: _ }) {
       <h1>{headline(honoree, time.days_between(@today, birthday))}</h1>
       <p>{locale.date(birthday, :full)}</p>
     } else {
