@@ -7,7 +7,7 @@ import server/backend { User }
 import server/private_rows
 import ./answers
 import ./family_rows { Branch, Party, Profile, Relative }
-import ./riddle_rows { Answer, Guess, MarginNote, Riddle, Seat, Secret, Solving }
+import ./riddle_rows { Answer, Booking, Guess, MarginNote, Riddle, Seat, Secret, Solving }
 import ./roles
 import ./state { State }
 import ./tries
@@ -181,6 +181,19 @@ pub spec fn saved_secret(db: State, number: Int) -> Secret? {
 fn unseal(db: State, number: Int) -> Secret {
   stored = db.secrets.get(number) else panic("every riddle has a secret")
   stored.read(private_rows.read_as("{number}")) else panic("a secret's owner is its riddle")
+}
+
+// ## The schedule
+
+// By riddle number.
+pub fn bookings(db: State, viewer: Viewer) -> Map<Int, Booking> {
+  claim succeeds == viewer.is_organizer
+
+  if not viewer.is_organizer {
+    fail calls.forbidden("Only an organizer can see the schedule.")
+  }
+
+  db.bookings.all().to_map()
 }
 
 // ## What a team shares

@@ -1,4 +1,4 @@
-import calls { Seen }
+import calls { Edit, Seen }
 import server/access_test { Customer }
 import server/scenarios { TestClient }
 import ./account { joined, signed_in }
@@ -14,6 +14,7 @@ import ./margins
 import ./desk
 import ./dealing
 import ./board
+import ./schedule { april, set_zone }
 
 // This finds each export by itself, and fails if someone can use one that isn't for them. The whole
 // family plays one game, so what relatives hide from each other is tested in secrets.tests.
@@ -30,7 +31,8 @@ const only_for_the_family = """
 
 const only_for_organizers: List<Text> = [
   "/_calls/branches/*", "/_calls/dealing/*", "/_calls/desk/*", "/_calls/helping/*",
-  "/_calls/party/set", "/_calls/party/zones", "/_calls/people/*", "/_calls/photos/*", "/_calls/riddles/*",
+  "/_calls/party/set", "/_calls/party/zones", "/_calls/people/*", "/_calls/photos/*",
+  "/_calls/riddles/*", "/_calls/schedule/*",
 ]
 
 // This is called for each of two names, on one server.
@@ -79,7 +81,11 @@ fn play_every_move(organizer: TestClient, relative: TestClient, name: Str) {
   holder = organizer.send(Server.board.today()).other_teams.last()?.members[0].id
     else panic("it was dealt")
   _ = organizer.send(Server.helping.pass_on(in_play, holder))
-  _ = organizer.send(Server.riddles.write(goat_riddle()))
+
+  draft = organizer.send(Server.riddles.write(goat_riddle()))
+  set_zone(organizer, "America/New_York")
+  day = organizer.send(Server.schedule.set_day(draft, Edit.of(none, some(april(1)))))
+  organizer.send(Server.schedule.clear_day(draft, Seen.of(day)))
 }
 
 // The newest relatives have been on the fewest teams, so it goes to them.

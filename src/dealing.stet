@@ -162,5 +162,6 @@ export mutation deal(user: User, edit db: State, edit tx: Tx, seen: Seen<Plan>) 
   riddle.team = current.member_ids.map(holder_id => Seat { holder_id })
   riddle.dealt_at = tx.now
   db.riddles.put(number, riddle)
+  db.bookings.remove(number)
   game_mail.tell(edit tx, current.member_ids, number, :envelope)
 }

@@ -1,4 +1,5 @@
 // What organizers are shown of the riddles.
+import time { Date }
 import server/backend { User }
 import ./access { Viewer }
 import ./dealing { Plan }
@@ -10,16 +11,25 @@ import ./state { State }
 
 pub type Stage = riddle_rows.Stage
 
-pub data Entry { key number: Int, title: Text, stage: Stage, team: List<Text>, sealed_count: Int }
+pub data Entry {
+  key number: Int,
+  title: Text,
+  stage: Stage,
+  team: List<Text>,
+  sealed_count: Int,
+  day: Date?,
+}
 
 export query list(user: User, db: State) -> List<Entry> {
   organizer = access.organizer_for(db, user)
+  bookings = access.bookings(db, organizer)
   access.riddles(db, organizer).map((number, riddle) => Entry {
     number,
     title: access.secret(db, organizer, number).manuscript.title,
     stage: riddle.stage(),
     team: riddle.holder_ids().map(id => access.name_of(db, organizer, id)),
     sealed_count: riddle.team.count(seat => not seat.is_opened),
+    day: bookings.get(number)?.day,
   })
 }
 
@@ -47,6 +57,7 @@ pub data Overview {
   stage: Stage,
   knowers: List<NameTag>,
   outlook: Outlook,
+  day: Date?,
 }
 
 export query overview(user: User, db: State, number: Int) -> Overview {
@@ -61,6 +72,7 @@ export query overview(user: User, db: State, number: Int) -> Overview {
       .filter(id => db.relatives.has(id))
       .map(id => name_tag(db, organizer, id)),
     outlook: outlook(db, organizer, number),
+    day: access.bookings(db, organizer).get(number)?.day,
   }
 }
 

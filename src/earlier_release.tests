@@ -1,23 +1,29 @@
 // These start the server on what an earlier release saved.
+import calls { Edit }
 import test_tabs
+import time { Date }
 import server/private_rows { Private }
 import server/rules
 import server/saved_state
 import server/scenarios
 import server/store
 import ./account { signed_in }
-import ./family_rows { Relative }
+import ./family_rows { Name, Relative }
 import ./game { gather }
 import ./main { scene_settings }
 import ./riddle_rows { Answer, Manuscript, Seat, Secret }
 import ./riddles { goat_riddle, rewrite_as }
+import ./schedule { april, march, set_zone }
 import ./state
+import ./desk
 
 // These are the tables and fields that the scenes need, as that release had them.
+data OldParty { honoree: Name, birthday: Date }
 data OldSolving { solver_id: Text, answer: Answer, at: Moment }
 data OldRiddle { team: List<Seat> = [], dealt_at: Moment? = none, solving: OldSolving? = none }
 
 type OldState {
+  party: OldParty? = none,
   relatives: store.Table<Text, Relative> = store.Table(),
   last_riddle_number: Int = 0,
   riddles: store.Table<Int, OldRiddle> = store.Table(),
@@ -37,6 +43,7 @@ const old_database = saved_state.Database<OldState>.new()
 // Una and Vic solved riddle 1. Riddle 2 is a draft, whose question quotes a clue.
 fn save_old_rows(edit db: OldState, now: Moment) {
   for name in ["Una", "Vic"] { db.relatives.put(name, Relative(name, "", :joined)) }
+  db.party = OldParty { honoree: "Rosa", birthday: april(10) }
   db.last_riddle_number = 2
   db.secrets.put(1, Private("1", Secret { manuscript: goat_riddle() }))
   db.riddles.put(1, OldRiddle {
@@ -83,5 +90,16 @@ test "a riddle that was saved with a clue in its question can be dealt, and its 
     kin.deal_to(2, [kin.ann, kin.bo])
     rewrite_as(kin.organizer, 2, it => { it.story = "The gate was open." })
     expect kin.bo.room(2).question == "It had a beard. Who came?"
+  })
+}
+
+test "a saved game has no days, and none can be given until a zone is saved" with scenarios {
+  play_after_upgrade(() => {
+    (organizer, change) = (signed_in("admin"), Edit.of(none, some(march(5))))
+    expect organizer.send(Server.desk.list()).all(entry => entry.day is none)
+    expect organizer.send(Server.schedule.set_day(2, change)) fails e
+      and e.message.starts_with("Save the family's time zone first.")
+    set_zone(organizer, "America/New_York")
+    expect organizer.send(Server.schedule.set_day(2, change)) == march(5)
   })
 }

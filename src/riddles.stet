@@ -49,6 +49,7 @@ export mutation delete(user: User, edit db: State, number: Int, seen: Seen<Manus
   seen.check_unchanged(access.secret(db, organizer, number).manuscript)
   db.riddles.remove(number)
   db.secrets.remove(number)
+  db.bookings.remove(number)
 }
 
 // Marks a relative as knowing a riddle's story, or takes the mark off.

@@ -20,6 +20,7 @@ import ./playing
 import ./reset
 import ./riddles
 import ./rooms
+import ./schedule
 import ./state { database }
 
 pub fn config() -> http.Config {
@@ -46,6 +47,7 @@ pub fn add(edit router: backend.Router) {
   reset.add_routes(edit router)
   riddles.add_routes(edit router)
   rooms.add_routes(edit router)
+  schedule.add_routes(edit router)
   router.stream("GET /photos/:number", photos.send)
   backend.add_sign_out(edit router, database)
   router.background(() => account_mail.send_codes(database))

@@ -10,9 +10,10 @@ import server/store
 import ./dealing_rules
 import ./family_rows { Branch, Party, Relative }
 import ./family_rules
-import ./riddle_rows { Guess, Hint, MarginNote, Riddle, Secret }
+import ./riddle_rows { Booking, Guess, Hint, MarginNote, Riddle, Secret }
 import ./riddle_rules
 import ./roles { Role }
+import ./schedule_rules
 
 pub type State {
   pub party: Party? = none,
@@ -20,10 +21,11 @@ pub type State {
   // By account id.
   pub relatives: store.Table<Text, Relative, store.InMemory, RelativeIndexes> = store.Table(),
 
-  // A riddle and its secret are both saved under its number.
+  // A riddle, its secret and its day are all saved under its number.
   pub last_riddle_number: Int = 0,
   pub riddles: store.Table<Int, Riddle, store.InMemory, RiddleIndexes> = store.Table(),
   pub secrets: store.Table<Int, Private<Secret>> = store.Table(),
+  pub bookings: store.Table<Int, Booking> = store.Table(),
 
   // By riddle number and id.
   pub guesses: store.Table<(Int, Text), Guess> = store.Table(),

@@ -415,3 +415,50 @@ test "a team has one member for each clue" {
   expect broken_from(solved, "olga", db => db.put_secret(1, longer)) == rule
   expect broken_from(solved, "olga", db => db.secrets.remove(1)) == rule
 }
+
+// ## The schedule
+// These changes are made at midnight UTC as 1970 begins, which is 9:00 on 1 January in Tokyo.
+
+fn january(day: Int) -> time.Date {
+  time.Date.of(1970, 1, day) else panic("January has that day")
+}
+
+fn book(edit db: State, number: Int, day: Int) {
+  db.bookings.put(number, Booking { day: january(day) })
+}
+
+// Riddle 2 has that day.
+fn booked_for(day: Int, zone: Text = "Asia/Tokyo") -> State {
+  var booked = sample_state()
+  booked.party = Party { honoree: "Rosa", birthday: january(31), zone }
+  book(edit booked, 2, day)
+  booked
+}
+
+test "only an organizer gives, changes or clears a day" {
+  (user_id, expected) = each(
+    ("olga", ""),
+    ("ann", "only an organizer gives, changes or clears a day"),
+    ("", "only an organizer gives, changes or clears a day"),
+  )
+
+  var booked = booked_for(each(1, 2))
+  expect broken_from(booked, user_id, db => book(edit db, 2, 3)) == expected
+  expect broken_from(booked, user_id, db => db.bookings.remove(2)) == expected
+  booked.bookings.remove(2)
+  expect broken_from(booked, user_id, db => book(edit db, 2, 3)) == expected
+}
+
+test "a day is only given before its 9:00" {
+  rule = "a day is only given before its 9:00"
+  expect broken_from(booked_for(5), "olga", db => book(edit db, 2, 1)) == rule
+  expect broken_from(booked_for(5, zone: "Asia/Shanghai"), "olga", db => book(edit db, 2, 1)) == ""
+  expect broken_by("olga", db => book(edit db, 2, 5)) == rule
+}
+
+test "only a riddle that isn't dealt has a day" {
+  (rule, booked) = ("only a riddle that isn't dealt has a day", booked_for(5))
+  expect broken_from(booked, "olga", db => book(edit db, each(1, 9), 5)) == rule
+  expect broken_from(booked, "olga", db => seat(edit db, 2, ["al", "cy"])) == rule
+  expect broken_from(booked, "olga", db => db.riddles.remove(2)) == rule
+}

@@ -17,6 +17,7 @@ pub State is saved_state.Stored {
       last_riddle_number: _,
       riddles,
       secrets,
+      bookings: _,
       guesses: _,
       hints,
       margin_notes: _,
@@ -109,6 +110,20 @@ pub State is saved_state.Stored {
 
     kept_hints = tx.keeps_rule("no new hint quotes a clue of its unsolved riddle", hints_are_safe)
     proved require kept_hints
+
+    // ## The schedule
+
+    kept_days = tx.keeps_rule(
+      "only an organizer gives, changes or clears a day",
+      is_organizer or schedule_rules.changes_no_day(before, after),
+    )
+    proved require kept_days
+
+    kept_days_ahead = tx.keeps_rule(
+      "a day is only given before its 9:00",
+      schedule_rules.gives_only_days_to_come(before, after, tx.now),
+    )
+    proved require kept_days_ahead
 
     // ## Playing
 
@@ -204,6 +219,12 @@ pub State is saved_state.Stored {
       dealing_rules.counts_no_turn_at_a_draft(before, after),
     )
     proved require kept_drafts
+
+    kept_bookings = checks.keeps_rule(
+      "only a riddle that isn't dealt has a day",
+      schedule_rules.books_only_drafts(before, after),
+    )
+    proved require kept_bookings
 
     fits_clues = after.riddles.all_changes(before.riddles, (number, _, _) => {
       riddle_rules.keeps_seat_for_each_clue(before, after, number, private_rows.read_as("{number}"))

@@ -3,7 +3,9 @@ import fields
 import icons { Icon }
 import locale
 import extra/data_table
+import widgets/dialog
 import ../../src/desk { Entry, Stage }
+import ../../src/schedule
 import ./layout { Shell }
 
 view DeskScreen() at "/desk" in Shell {
@@ -13,7 +15,7 @@ view DeskScreen() at "/desk" in Shell {
   <header>
     <hgroup>
       <h1>"Riddles"</h1>
-      <p>"Write them from her stories, and deal a few each week until the birthday."</p>
+      <p>"Write them from her stories, and deal them yourself or give them days."</p>
     </hgroup>
     <a class="button primary" href="/write"><Icon name={icons.feather}/>"Write a riddle"</a>
   </header>
@@ -24,7 +26,26 @@ view DeskScreen() at "/desk" in Shell {
       </div>
     }
   </dl>
+  if @entries.any(entry => entry.day is not none) {
+    <div class="row">
+      <button class="ghost" on.click={clear_all_days()}>"Clear all days"</button>
+    </div>
+  }
   <RiddleTable entries={@entries}/>
+}
+
+action clear_all_days() {
+  skip if running
+
+  detail = "The countdown then deals nothing until you give new days. Riddles that are being played carry on."
+  if await dialog.confirm(
+    "Clear every riddle's day?",
+    detail,
+    accept: "Clear them",
+    is_destructive: true,
+  ) {
+    await Server.schedule.clear_all()
+  }
 }
 
 table stage_label(stage: Stage) -> Str {

@@ -4,7 +4,9 @@ import icons { Icon }
 import router
 import widgets/dialog
 import ../../src/desk { Overview }
+import ../../src/party
 import ../../src/riddles { Manuscript }
+import ./day_form { DayCard }
 import ./deal_panel { DealPanel, KnowerPicker }
 import ./desk_screen { StageBadge }
 import ./layout { Shell }
@@ -13,6 +15,7 @@ import ./progress_panel { ProgressPanel }
 
 view RiddleScreen(number: Int) at "/desk/{number}" in Shell {
   live overview = await Server.desk.overview(number)
+  live details = await Server.party.details()
 
   <title>{@overview.manuscript.title}</title>
   <header>
@@ -39,6 +42,7 @@ view RiddleScreen(number: Int) at "/desk/{number}" in Shell {
         }
       } else {
         <DealPanel number={number} overview={@overview}/>
+        <DayCard number={number} day={@overview.day} zone={@details?.zone}/>
       }
     </div>
     <div class="stack"><Words number={number} overview={@overview}/></div>
