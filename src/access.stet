@@ -6,8 +6,9 @@ import calls
 import server/backend { User }
 import server/private_rows
 import ./answers
+import ./bookings { Booking }
 import ./family_rows { Branch, Party, Profile, Relative }
-import ./riddle_rows { Answer, Booking, Guess, MarginNote, Riddle, Seat, Secret, Solving }
+import ./riddle_rows { Answer, Guess, MarginNote, Riddle, Seat, Secret, Solving }
 import ./roles
 import ./state { State }
 import ./tries
@@ -170,6 +171,13 @@ pub fn is_right_answer(db: State, viewer: Viewer, number: Int, guess: Answer, no
   if not saved.team[position].is_opened { fail calls.invalid("Open your envelope first.") }
   tries.check_has_one(db.guesses_at(number), viewer.id, now)
   answers.is_right(unseal(db, number).manuscript, guess)
+}
+
+// All that dealing needs of what was written. The countdown deals too, so there's no viewer.
+pub fn clue_count(db: State, number: Int) -> Size {
+  claim saved_secret(db, number)?.manuscript.clues.size == result
+
+  unseal(db, number).manuscript.clues.size
 }
 
 pub spec fn saved_secret(db: State, number: Int) -> Secret? {

@@ -72,10 +72,24 @@ pub fn plan(db: State, organizer: Viewer, number: Int) -> Plan {
 
   claim succeeds == (organizer.is_organizer and can_have_team(db, number))
 
-  riddle = access.riddle(db, organizer, number)
+  if not organizer.is_organizer { fail calls.forbidden("Only an organizer can do that.") }
+  offer(db, number, access.riddle(db, organizer, number))
+}
+
+// The same, whether it's for an organizer or for the countdown.
+pub fn offer(db: State, number: Int, riddle: Riddle) -> Plan {
+  proved require db.riddles.row(number) == riddle
+  claim if succeeds {
+    result.number == number
+      and riddle.team.is_empty()
+      and dealing_rules.is_fair_team(db, riddle, result.member_ids)
+  }
+
+  claim succeeds == can_have_team(db, number)
+
   if riddle.stage() != :draft { fail calls.invalid("That riddle has already been dealt.") }
 
-  size = access.secret(db, organizer, number).manuscript.clues.size
+  size = access.clue_count(db, number)
   pool = candidates(db, riddle)
   team = teams.pick(pool, size) else fail calls.invalid(why_no_team(pool.size, size))
   member_ids = team.map(member => member.id)
@@ -157,11 +171,13 @@ export mutation deal(user: User, edit db: State, edit tx: Tx, seen: Seen<Plan>) 
   number = seen.value.number
   current = plan(db, organizer, number)
   seen.check_unchanged(current, "The team has changed since you looked. Check it, and deal again.")
+  hand_out(edit db, edit tx, access.riddle(db, organizer, number), current)
+}
 
-  var riddle = access.riddle(db, organizer, number)
-  riddle.team = current.member_ids.map(holder_id => Seat { holder_id })
-  riddle.dealt_at = tx.now
-  db.riddles.put(number, riddle)
-  db.bookings.remove(number)
-  game_mail.tell(edit tx, current.member_ids, number, :envelope)
+// Any deal uses up the riddle's day.
+pub fn hand_out(edit db: State, edit tx: Tx, draft: Riddle, chosen: Plan) {
+  team = chosen.member_ids.map(holder_id => Seat { holder_id })
+  db.riddles.put(chosen.number, Riddle { ..draft, team, dealt_at: tx.now })
+  db.bookings.remove(chosen.number)
+  game_mail.tell(edit tx, chosen.member_ids, chosen.number, :envelope)
 }

@@ -6,7 +6,11 @@ import ./helping
 // How many mails Ann, Al, Bo and Cy have each been sent.
 fn mail_counts(since: Checkpoint) -> List<Int> {
   wait(1m)
-  ["ann", "al", "bo", "cy"].map(name => Int(since.outgoing_calls("MAIL {name}@example.com").size))
+  mail_counts_of(["ann", "al", "bo", "cy"], since)
+}
+
+pub fn mail_counts_of(names: [Str], since: Checkpoint) -> List<Int> {
+  names.map(name => Int(since.outgoing_calls("MAIL {name}@example.com").size))
 }
 
 test "whoever gets an envelope or a hint is mailed a link, and none of the riddle's words"

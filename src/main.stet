@@ -18,12 +18,13 @@ import ./playing
 import ./routes
 import ./state { database }
 
-// Only these can look inside a riddle's secret. Each of access.stet's has a claim about whom it
-// shows what, and the rules show nothing to anyone.
+// Only these can look inside a riddle's secret. Each of access.stet's has a claim about what it
+// shows, and the rules show nothing to anyone.
 claim never uses private_rows.read_as except [
   access.secret,
   access.hand,
   access.is_right_answer,
+  access.clue_count,
   state.State.rules,
   state.State.invariants,
 ]

@@ -18,3 +18,11 @@ pub fn nine_on(day: Date, zone_name: Str) -> Moment {
     :unique(moment) | :ambiguous(moment, _) | :skipped(_, moment) => moment
   }
 }
+
+pub fn day_after(day: Date) -> Date { day.plus_days(1) else panic("the year 9999 is far off") }
+
+// The first day whose 9:00 is still to come.
+pub fn day_of_next_nine(now: Moment, zone_name: Str) -> Date {
+  today = date_at(now, zone_name)
+  if now < nine_on(today, zone_name) { today } else { day_after(today) }
+}

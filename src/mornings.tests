@@ -27,3 +27,9 @@ test "in every zone, each day of a year has a 9:00 of its own" {
 test "the first date of all has passed, in every zone" {
   for zone_name in tzdata.names() { expect nine_on(on("0000-01-01"), zone_name) < Moment.epoch() }
 }
+
+test "the next 9:00 is today's until that has struck" {
+  nine = nine_on(on("2027-03-02"), "Asia/Tokyo")
+  expect [-9h, -1ms, 0s, 15h].map(since => "{day_of_next_nine(nine + since, "Asia/Tokyo")}")
+    == ["2027-03-02", "2027-03-02", "2027-03-03", "2027-03-03"]
+}

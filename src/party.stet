@@ -2,7 +2,7 @@
 import calls { Edit }
 import time
 import tzdata
-import server/backend { Staff, User }
+import server/backend { Now, Staff, User }
 import ./access
 import ./family_rows { Name }
 import ./mornings
@@ -21,7 +21,7 @@ export query details(user: User, db: State) -> Party? {
 
 export query zones(_: Staff) -> List<Text> { tzdata.names() }
 
-export mutation set(_: Staff, edit db: State, change: Edit<Party?>) -> Party? {
+export mutation set(_: Staff, edit db: State, now: Now, change: Edit<Party?>) -> Party? {
   party =
     change.over(db.party.map(shown)) else fail calls.invalid("Enter her name and her birthday.")
 
@@ -31,6 +31,7 @@ export mutation set(_: Staff, edit db: State, change: Edit<Party?>) -> Party? {
     fail calls.invalid("Choose the family's time zone.", field: "zone")
   }
 
+  if party.zone is some(name) and party.zone != db.party?.zone { move_deals(edit db, name, now) }
   db.party = family_rows.Party {
     honoree: party.honoree,
     birthday: party.birthday,
@@ -38,4 +39,10 @@ export mutation set(_: Staff, edit db: State, change: Edit<Party?>) -> Party? {
   }
 
   party
+}
+
+fn move_deals(edit db: State, zone: Str, now: Moment) {
+  for number in db.bookings.all().keys() {
+    _ = db.bookings.update(number, booking => { booking = booking.moved_to(zone, now) })
+  }
 }

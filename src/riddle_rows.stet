@@ -1,5 +1,4 @@
 // What's saved about riddles. A form shows the message that follows each `where`.
-import time { Date }
 import server/backend_uploads { SavedFile }
 import server/store
 
@@ -91,9 +90,6 @@ pub fn Riddle.is_opened_by(self, id: Str) -> Bool {
 
 // Whether they've been on its team.
 pub fn Riddle.has_had(self, id: Str) -> Bool { @is_held_by(id) or @former_ids.has(id) }
-
-// The day that an organizer has given a draft. It's due at 9:00 then, in the family's zone.
-pub data Booking { day: Date }
 
 // A wrong answer.
 pub data Guess { author_id: Text, text: Answer, at: Moment }

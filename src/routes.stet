@@ -9,6 +9,7 @@ import ./book
 import ./branches
 import ./dealing
 import ./desk
+import ./due_deals
 import ./family
 import ./game_mail
 import ./helping
@@ -53,6 +54,7 @@ pub fn add(edit router: backend.Router) {
   router.background(() => account_mail.send_codes(database))
   router.background(() => account_mail.send_links(database))
   router.background(() => game_mail.send_notices())
+  router.background(() => due_deals.run())
 }
 
 // Says who sent each request.

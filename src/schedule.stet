@@ -3,8 +3,8 @@ import calls { Edit, Seen }
 import time { Date }
 import server/backend { Staff, Tx, User }
 import ./access { Viewer }
+import ./bookings { Booking }
 import ./mornings
-import ./riddle_rows { Booking }
 import ./state { State }
 
 fn family_zone(db: State) -> Text {
@@ -34,7 +34,7 @@ export mutation set_day(
     fail calls.invalid("It's already past 9:00 on that day, in the family's time zone.")
   }
 
-  db.bookings.put(number, Booking { day })
+  db.bookings.put(number, Booking(day, zone))
   day
 }
 

@@ -67,6 +67,15 @@ pub fn Cousins.deal_by_hand(self, number: Int) {
   @organizer.send(Server.dealing.deal(Seen.of(proposal.plan)))
 }
 
+pub fn Cousins.set_knows(self, number: Int, knower: Player, knows: Bool) {
+  @organizer.send(Server.riddles.set_knows(number, knower.id, knows))
+}
+
+// Who holds each riddle, in order of number.
+pub fn Cousins.teams(self) -> List<Text> {
+  @organizer.send(Server.desk.list()).map(entry => entry.team.join(" "))
+}
+
 const too_late = "It's already past 9:00 on that day, in the family's time zone."
 
 test "a day is refused once its 9:00 has passed, and so is any day for a riddle that's dealt" {
@@ -76,7 +85,6 @@ test "a day is refused once its 9:00 has passed, and so is any day for a riddle 
     wait_until(1, 13, 59)
     kin.give_day(1, march(1))
     expect kin.day_of(1) == march(1)
-    kin.deal_by_hand(1)
 
     wait_until(1, 14, 1)
     expect kin.give_day(2, march(1)) fails e and e.message == too_late

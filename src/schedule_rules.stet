@@ -1,10 +1,37 @@
 // The tests that `State.rules` makes of the schedule. In each, `was` is none for a row that's being
 // added, and `now` is none for one that's being removed.
 import ./mornings
+import ./riddle_rows { Riddle }
 import ./state { State }
 
-pub fn changes_no_day(before: State, after: State) -> Bool {
-  after.bookings.all_changes(before.bookings, (_, _, _) => false)
+// Each riddle that changes was a draft whose 9:00 had come. It gets a team, and loses its day.
+pub fn only_deals_due_riddles(before: State, after: State, time: Moment) -> Bool {
+  after.secrets.all_changes(before.secrets, (_, _, _) => false)
+    and after.hints.all_changes(before.hints, (_, _, _) => false)
+    and after.riddles.all_changes(before.riddles, (number, was, now) => {
+      (some(earlier), some(later)) = (was, now) else return false
+      is_dealt(before, after, number)
+        and later == Riddle { ..earlier, team: later.team, dealt_at: time }
+        and has_day_come(before, number, time)
+        and not after.bookings.has(number)
+    })
+}
+
+fn is_dealt(before: State, after: State, number: Int) -> Bool {
+  before.riddles.get(number)?.stage() == :draft and after.riddles.get(number)?.stage() == :in_play
+}
+
+fn has_day_come(db: State, number: Int, time: Moment) -> Bool {
+  (some(booking), some(zone)) = (db.bookings.get(number), db.party?.zone) else return false
+  mornings.nine_on(booking.day, zone) <= time
+}
+
+// The app may use up a day by dealing its riddle, or note when to try again.
+pub fn changes_no_day(before: State, after: State, is_app: Bool) -> Bool {
+  after.bookings.all_changes(before.bookings, (number, was, now) => {
+    is_app
+      and if now is some(later) { was?.day == later.day } else { is_dealt(before, after, number) }
+  })
 }
 
 // So a day that has been used can't be given again.

@@ -7,10 +7,11 @@ import server/members
 import server/private_rows { Private }
 import server/saved_state
 import server/store
+import ./bookings { Booking }
 import ./dealing_rules
 import ./family_rows { Branch, Party, Relative }
 import ./family_rules
-import ./riddle_rows { Booking, Guess, Hint, MarginNote, Riddle, Secret }
+import ./riddle_rows { Guess, Hint, MarginNote, Riddle, Secret }
 import ./riddle_rules
 import ./roles { Role }
 import ./schedule_rules
@@ -25,7 +26,7 @@ pub type State {
   pub last_riddle_number: Int = 0,
   pub riddles: store.Table<Int, Riddle, store.InMemory, RiddleIndexes> = store.Table(),
   pub secrets: store.Table<Int, Private<Secret>> = store.Table(),
-  pub bookings: store.Table<Int, Booking> = store.Table(),
+  pub bookings: store.Table<Int, Booking, store.InMemory, BookingIndexes> = store.Table(),
 
   // By riddle number and id.
   pub guesses: store.Table<(Int, Text), Guess> = store.Table(),
@@ -58,6 +59,12 @@ pub RiddleIndexes is store.Indexes<Int, Riddle> {
     for seat in riddle.team { @dealt_to.add(seat.holder_id) }
     for id in riddle.former_ids { @dealt_to.add(id) }
   }
+}
+
+pub data BookingIndexes { wakes: store.Due }
+
+pub BookingIndexes is store.Indexes<Int, Booking> {
+  fn add_keys(edit self, _number: Int, booking: Booking) { @wakes.add(booking.wakes_at) }
 }
 
 // The riddles whose teams a relative has been on, by number.

@@ -117,14 +117,16 @@ fn write_riddle(edit db: State, number: Int) {
   db.put_secret(number, Secret { manuscript: goat_riddle() })
 }
 
+const dealing_rule =
+  "only an organizer writes and deals riddles, unless the app deals one that's due"
+
 test "only an organizer writes and deals riddles" {
-  expect broken_by("ann", db => db.hints.put((1, "a"), Hint { text: "It bleats." }))
-    == "only an organizer writes and deals riddles"
+  outsider = each("al", "ann", "")
+  expect broken_by(outsider, db => db.hints.put((1, "a"), Hint { text: "It bleats." }))
+    == dealing_rule
   expect broken_by("olga", db => write_riddle(edit db, 9)) == ""
-  expect broken_by("ann", db => write_riddle(edit db, 9))
-    == "only an organizer writes and deals riddles"
-  expect broken_by("al", db => seat(edit db, 2, ["al", "cy"]))
-    == "only an organizer writes and deals riddles"
+  expect broken_by(outsider, db => write_riddle(edit db, 9)) == dealing_rule
+  expect broken_by(outsider, db => seat(edit db, 2, ["al", "cy"])) == dealing_rule
 }
 
 fn change_riddle(edit db: State, number: Int, make_edit: fn(edit Riddle)) {
@@ -424,7 +426,7 @@ fn january(day: Int) -> time.Date {
 }
 
 fn book(edit db: State, number: Int, day: Int) {
-  db.bookings.put(number, Booking { day: january(day) })
+  db.bookings.put(number, Booking { day: january(day), wakes_at: Moment.epoch() })
 }
 
 // Riddle 2 has that day.
@@ -461,4 +463,44 @@ test "only a riddle that isn't dealt has a day" {
   expect broken_from(booked, "olga", db => book(edit db, each(1, 9), 5)) == rule
   expect broken_from(booked, "olga", db => seat(edit db, 2, ["al", "cy"])) == rule
   expect broken_from(booked, "olga", db => db.riddles.remove(2)) == rule
+}
+
+fn deal_second(edit db: State, ids: [Str] = ["al", "cy"]) {
+  seat(edit db, 2, ids)
+  change_riddle(edit db, 2, it => { it.dealt_at = Moment.epoch() })
+  db.bookings.remove(2)
+}
+
+test "the app only deals a riddle whose 9:00 has come, and that uses up its day" {
+  due = booked_for(1)
+  expect broken_from(due, "", db => deal_second(edit db)) == ""
+  expect broken_from(due, "al", db => deal_second(edit db)) == dealing_rule
+  for early in [sample_state(), booked_for(2), booked_for(1, zone: "Asia/Shanghai")] {
+    expect broken_from(early, "", db => deal_second(edit db)) == dealing_rule
+  }
+
+  expect broken_from(due, "", db => {
+    deal_second(edit db)
+    book(edit db, 2, 1)
+  }) == dealing_rule
+}
+
+test "the app deals as fairly as an organizer, and does nothing else to a riddle" {
+  due = booked_for(1)
+  expect broken_from(due, "", db => deal_second(edit db, ["al", "bo"]))
+    == "a team is dealt across branches, fewest teams first"
+
+  extra = each(0..4)
+  expect broken_from(due, "", db => {
+    deal_second(edit db)
+    match extra {
+      0 => db.hints.put((2, "a"), Hint { text: "It bleats." })
+      1 => ask(edit db, 2, "Who was it?")
+      2 => change_riddle(edit db, 2, it => it.knower_ids.push("bo"))
+      else => change_riddle(edit db, 1, it => {
+        it.team[1] = Seat { holder_id: "cy" }
+        it.former_ids.push("bo")
+      })
+    }
+  }) == dealing_rule
 }

@@ -25,6 +25,9 @@ pub State is saved_state.Stored {
 
     is_organizer = roles.is_organizer(tx.role)
 
+    // A job has no caller, but nor has a visitor's request, so this alone allows nothing.
+    is_app = tx.user_id == ""
+
     // ## The family
 
     kept_party =
@@ -66,8 +69,10 @@ pub State is saved_state.Stored {
     // ## Writing and dealing
 
     kept_writing = tx.keeps_rule(
-      "only an organizer writes and deals riddles",
-      is_organizer or riddle_rules.only_plays(before, after),
+      "only an organizer writes and deals riddles, unless the app deals one that's due",
+      is_organizer
+        or riddle_rules.only_plays(before, after)
+        or (is_app and schedule_rules.only_deals_due_riddles(before, after, tx.now)),
     )
     proved require kept_writing
 
@@ -115,7 +120,7 @@ pub State is saved_state.Stored {
 
     kept_days = tx.keeps_rule(
       "only an organizer gives, changes or clears a day",
-      is_organizer or schedule_rules.changes_no_day(before, after),
+      is_organizer or schedule_rules.changes_no_day(before, after, is_app),
     )
     proved require kept_days
 
