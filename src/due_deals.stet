@@ -3,6 +3,7 @@ import server/backend { Tx }
 import server/jobs
 import ./bookings { Booking }
 import ./dealing
+import ./game_mail
 import ./state { database, State }
 
 // This runs until the server stops.
@@ -35,6 +36,7 @@ fn deal_or_hold(edit db: State, edit tx: Tx, number: Int, zone: Str) {
   riddle = db.riddles.get(number) else panic("a day goes with its riddle")
   plan = dealing.offer(db, number, riddle) catch _ {
     db.bookings.put(number, Booking.held(booking.day, zone, tx.now))
+    if not booking.is_held() { game_mail.tell_organizers(db, edit tx, number, :held) }
     return
   }
 

@@ -1,5 +1,5 @@
-// The mail that tells a team member to come and look. It never has any of the riddle's words, since
-// families share mailboxes and forward mail.
+// The mail that tells a team member or an organizer to come and look. It never has any of the
+// riddle's words, since families share mailboxes and forward mail.
 import error
 import json { Json }
 import smtp
@@ -7,9 +7,10 @@ import server/backend { Tx }
 import server/jobs
 import server/mail
 import ./mail_settings { Mailer }
+import ./roles
 import ./state { database, State }
 
-pub type News = envelope | hint
+pub type News = envelope | hint | held
 
 News is Json { is_saved = true }
 
@@ -31,6 +32,14 @@ pub fn tell(edit tx: Tx, relative_ids: [Text], number: Int, news: News) {
   }
 }
 
+pub fn tell_organizers(db: State, edit tx: Tx, number: Int, news: News) {
+  organizer_ids = db.relatives.all().keys().filter(id => {
+    tx.members.get(id) is some(account) and roles.is_organizer(account.role)
+  })
+
+  tell(edit tx, organizer_ids, number, news)
+}
+
 // This runs until the server stops. account_mail.stet logs what's wrong with the settings.
 pub fn send_notices() {
   (mailer, site_url) = (mail_settings.mailer(), mail_settings.site_url()) catch _ { return }
@@ -39,36 +48,45 @@ pub fn send_notices() {
 
 // If this fails, it's called again later.
 fn send(mailer: Mailer, site_url: Href, notice: Notice) {
-  if not is_still_news(database.state(), notice) { return }
   account = database.members().get(notice.relative_id) else return
+  if not is_still_news(database.state(), notice, account.role) { return }
   address = smtp.Address.parse_international(account.name)
     else fail jobs.give_up(error.other("bad address"))
 
-  link: Href = "{site_url}/riddles/{notice.number}"
   message = smtp.Mail {
     sender: smtp.Mailbox { name: "A Hundred Family Memories", address: mailer.sender },
     to: [smtp.Mailbox { name: "", address }],
     subject: subject_of(notice.news),
-    text: "{body_of(notice.news)}\n\n{link}\n",
+    text: "{body_of(notice.news, notice.number)}\n\n{link_to(site_url, notice.news, notice.number)}\n",
   }
 
   with mail.Transport = mailer.relay { jobs.require_sent(mail.try_send("", message)) }
 }
 
-// While a mail waits, its envelope may be passed on, or its riddle solved.
-fn is_still_news(db: State, notice: Notice) -> Bool {
-  riddle = db.riddles.get(notice.number) else return false
-  riddle.stage() == :in_play
-    and riddle.is_held_by(notice.relative_id)
-    and db.relatives.get(notice.relative_id)?.standing == :joined
+// While a mail waits, its envelope may be passed on, its riddle solved, or its reader removed.
+fn is_still_news(db: State, notice: Notice, role: Int) -> Bool {
+  Notice { number, relative_id, news } = notice
+  riddle = db.riddles.get(number) else return false
+  db.relatives.get(relative_id)?.standing == :joined and match news {
+    :envelope | :hint => riddle.stage() == :in_play and riddle.is_held_by(relative_id)
+    :held => roles.is_organizer(role) and db.bookings.get(number)?.is_held() == true
+  }
+}
+
+fn link_to(site_url: Href, news: News, number: Int) -> Href {
+  if news == :held { "{site_url}/desk/{number}" } else { "{site_url}/riddles/{number}" }
 }
 
 table subject_of(news: News) -> Str {
   :envelope => "There's an envelope for you"
   :hint     => "Your team has a hint"
+  :held     => "A riddle needs you"
 }
 
-table body_of(news: News) -> Str {
-  :envelope => "You've been dealt a clue to a family riddle. Open it, and meet your team:"
-  :hint     => "An organizer has sent your team a hint. Read it here:"
+fn body_of(news: News, number: Int) -> Text {
+  match news {
+    :envelope => "You've been dealt a clue to a family riddle. Open it, and meet your team:"
+    :hint => "An organizer has sent your team a hint. Read it here:"
+    :held => "Riddle {number} is held, since it can't have a team. It's tried again at 9:00 each day. See why:"
+  }
 }

@@ -2,6 +2,8 @@ import server/scenarios { Checkpoint, checkpoint, last_as_reply, set_peer, wait 
 import ./game { gather }
 import ./main { play }
 import ./helping
+import ./people { invited }
+import ./schedule { gather_in_new_york, march, wait_until }
 
 // How many mails Ann, Al, Bo and Cy have each been sent.
 fn mail_counts(since: Checkpoint) -> List<Int> {
@@ -45,5 +47,58 @@ test "mail that's held up is sent later, unless its envelope has been passed on"
     set_peer("smtp", :ok)
     wait(15m)
     expect mail_counts(since) == [1, 0, 0, 1]
+  })
+}
+
+fn last_mail_to(name: Str, since: Checkpoint) -> List<Text> {
+  mail = last_as_reply(since.outgoing_calls("MAIL {name}@example.com"))
+  mail.body.lines().filter(line => not line.is_blank()).map(line => Text(line))
+}
+
+test "each organizer is mailed once about a held riddle, until it's held on a new day"
+    with scenarios {
+  play(() => {
+    kin = gather_in_new_york(2)
+    names = ["admin", "olga", "demoted", "removed", "cy"]
+    ids = names[1..4].map(name => invited(name, :organizer).1)
+    kin.organizer.send(Server.people.set_role(ids[1], :relative))
+    kin.organizer.send(Server.people.set_removed(ids[2], true))
+    for number in [1, 2] { kin.give_day(number, march(2)) }
+    for knower in [kin.bo, kin.di] { kin.set_knows(1, knower, true) }
+
+    since = checkpoint()
+    wait_until(2, 14, 1)
+    expect mail_counts_of(names, since) == [1, 1, 0, 0, 0]
+    expect last_mail_to("olga", since) == [
+      "Riddle 1 is held, since it can't have a team. It's tried again at 9:00 each day. See why:",
+      "https://app.example/desk/1",
+    ]
+
+    wait_until(3, 17)
+    expect mail_counts_of(names, since) == [1, 1, 0, 0, 0]
+    kin.give_day(1, march(4))
+    wait_until(4, 14, 1)
+    expect mail_counts_of(names, since) == [2, 2, 0, 0, 0]
+  })
+}
+
+test "mail about a held riddle isn't sent late, to a former organizer or once its day is cleared"
+    with scenarios {
+  play(() => {
+    kin = gather_in_new_york(2)
+    olga_id = invited("olga", :organizer).1
+    for number in [1, 2] {
+      kin.give_day(number, march(1))
+      for knower in [kin.bo, kin.di] { kin.set_knows(number, knower, true) }
+    }
+
+    set_peer("smtp", :down)
+    wait_until(1, 14, 1)
+    kin.organizer.send(Server.people.set_role(olga_id, :relative))
+    kin.give_day(2, march(5))
+    since = checkpoint()
+    set_peer("smtp", :ok)
+    wait(15m)
+    expect mail_counts_of(["admin", "olga"], since) == [1, 0]
   })
 }
