@@ -2,16 +2,18 @@
 import calls { Edit }
 import test_tabs
 import time { Date }
+import server/members
 import server/private_rows { Private }
 import server/rules
 import server/saved_state
-import server/scenarios
+import server/scenarios { checkpoint, wait }
 import server/store
 import ./account { signed_in }
 import ./family_rows { Name, Relative }
 import ./game { gather }
+import ./game_mail { mail_counts_of }
 import ./main { scene_settings }
-import ./riddle_rows { Answer, Manuscript, Seat, Secret }
+import ./riddle_rows { Answer, Manuscript, Secret }
 import ./riddles { goat_riddle, rewrite_as }
 import ./schedule { april, march, set_zone }
 import ./state
@@ -20,7 +22,8 @@ import ./desk
 // These are the tables and fields that the scenes need, as that release had them.
 data OldParty { honoree: Name, birthday: Date }
 data OldSolving { solver_id: Text, answer: Answer, at: Moment }
-data OldRiddle { team: List<Seat> = [], dealt_at: Moment? = none, solving: OldSolving? = none }
+data OldSeat { holder_id: Text, is_opened: Bool = false }
+data OldRiddle { team: List<OldSeat> = [], dealt_at: Moment? = none, solving: OldSolving? = none }
 
 type OldState {
   party: OldParty? = none,
@@ -47,7 +50,7 @@ fn save_old_rows(edit db: OldState, now: Moment) {
   db.last_riddle_number = 2
   db.secrets.put(1, Private("1", Secret { manuscript: goat_riddle() }))
   db.riddles.put(1, OldRiddle {
-    team: [Seat { holder_id: "Una", is_opened: true }, Seat { holder_id: "Vic" }],
+    team: [OldSeat { holder_id: "Una", is_opened: true }, OldSeat { holder_id: "Vic" }],
     dealt_at: now,
     solving: OldSolving { solver_id: "Una", answer: "goat", at: now - 24h },
   })
@@ -57,9 +60,31 @@ fn save_old_rows(edit db: OldState, now: Moment) {
   db.riddles.put(2, OldRiddle {})
 }
 
+// Riddle 3 went to Wyn and Xia two days ago, and riddle 4 went to Yan and Zed ten days ago. Xia and
+// Zed have opened their envelopes.
+fn save_old_deals(edit db: OldState, edit tx: saved_state.Tx) {
+  for (names, age) in [(["wyn", "xia"], 48h), (["yan", "zed"], 240h)] {
+    var team = List<OldSeat>()
+    for name in names {
+      account =
+        members.add_account(edit tx, "{name}@example.com", members.no_password(), old_database)
+      db.relatives.put(account.id, Relative(name, "", :joined))
+      team.push(OldSeat { holder_id: account.id, is_opened: team.size == 1 })
+    }
+
+    db.last_riddle_number += 1
+    number = db.last_riddle_number
+    db.secrets.put(number, Private("{number}", Secret { manuscript: goat_riddle() }))
+    db.riddles.put(number, OldRiddle { team, dealt_at: tx.now - age })
+  }
+}
+
 fn run_old_release() {
   with saved_state.Store = old_database.open(state.store_options) {
-    old_database.change(rules.no_caller(), (db, tx) => save_old_rows(edit db, tx.now))
+    old_database.change(rules.no_caller(), (db, tx) => {
+      save_old_rows(edit db, tx.now)
+      save_old_deals(edit db, edit tx)
+    })
   }
 }
 
@@ -101,5 +126,15 @@ test "a saved game has no days, and none can be given until a zone is saved" wit
       and e.message.starts_with("Save the family's time zone first.")
     set_zone(organizer, "America/New_York")
     expect organizer.send(Server.schedule.set_day(2, change)) == march(5)
+  })
+}
+
+test "envelopes that were already out count from their deal" with scenarios {
+  play_after_upgrade(() => {
+    (names, since) = (["wyn", "xia", "yan", "zed"], scenarios.Checkpoint {})
+    wait(24h - 2m)
+    expect mail_counts_of(names, since) == [0, 0, 1, 0]
+    wait(3m)
+    expect mail_counts_of(names, since) == [1, 0, 1, 0]
   })
 }

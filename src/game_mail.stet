@@ -10,7 +10,7 @@ import ./mail_settings { Mailer }
 import ./roles
 import ./state { database, State }
 
-pub type News = envelope | hint | held
+pub type News = envelope | hint | reminder | held
 
 News is Json { is_saved = true }
 
@@ -63,12 +63,17 @@ fn send(mailer: Mailer, site_url: Href, notice: Notice) {
   with mail.Transport = mailer.relay { jobs.require_sent(mail.try_send("", message)) }
 }
 
-// While a mail waits, its envelope may be passed on, its riddle solved, or its reader removed.
+// While a mail waits, its envelope may be opened or passed on, its riddle solved, or its reader
+// removed.
 fn is_still_news(db: State, notice: Notice, role: Int) -> Bool {
   Notice { number, relative_id, news } = notice
   riddle = db.riddles.get(number) else return false
   db.relatives.get(relative_id)?.standing == :joined and match news {
     :envelope | :hint => riddle.stage() == :in_play and riddle.is_held_by(relative_id)
+    :reminder => riddle.stage() == :in_play
+      and riddle.team.any(
+        seat => seat.holder_id == relative_id and seat.is_reminded and not seat.is_opened
+      )
     :held => roles.is_organizer(role) and db.bookings.get(number)?.is_held() == true
   }
 }
@@ -80,6 +85,7 @@ fn link_to(site_url: Href, news: News, number: Int) -> Href {
 table subject_of(news: News) -> Str {
   :envelope => "There's an envelope for you"
   :hint     => "Your team has a hint"
+  :reminder => "Your envelope is still sealed"
   :held     => "A riddle needs you"
 }
 
@@ -87,6 +93,7 @@ fn body_of(news: News, number: Int) -> Text {
   match news {
     :envelope => "You've been dealt a clue to a family riddle. Open it, and meet your team:"
     :hint => "An organizer has sent your team a hint. Read it here:"
+    :reminder => "Your envelope is still sealed, and your team needs its clue. Open it here:"
     :held => "Riddle {number} is held, since it can't have a team. It's tried again at 9:00 each day. See why:"
   }
 }

@@ -50,7 +50,7 @@ test "mail that's held up is sent later, unless its envelope has been passed on"
   })
 }
 
-fn last_mail_to(name: Str, since: Checkpoint) -> List<Text> {
+pub fn last_mail_to(name: Str, since: Checkpoint) -> List<Text> {
   mail = last_as_reply(since.outgoing_calls("MAIL {name}@example.com"))
   mail.body.lines().filter(line => not line.is_blank()).map(line => Text(line))
 }

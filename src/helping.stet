@@ -48,7 +48,7 @@ export mutation pass_on(
   next_id = dealing.successor(db, riddle, position)
     else fail calls.invalid("Nobody who would keep this team across branches can be dealt it.")
 
-  riddle.team[position] = Seat { holder_id: next_id }
+  riddle.team[position] = Seat { holder_id: next_id, passed_at: tx.now }
   riddle.former_ids.push(holder_id)
   db.riddles.put(number, riddle)
   game_mail.tell(edit tx, [next_id], number, :envelope)

@@ -41,7 +41,12 @@ pub data Photo { id: Text, file: SavedFile }
 pub data Secret { manuscript: Manuscript, photo: Photo? = none }
 
 // A place on a team. Its holder can read its clue once they've opened the envelope.
-pub data Seat { holder_id: Text, is_opened: Bool = false }
+pub data Seat {
+  holder_id: Text,
+  is_opened: Bool = false,
+  passed_at: Moment? = none,  // if it came to them after the deal
+  is_reminded: Bool = false,
+}
 
 // The team's answer is a right one, or one that an organizer accepted. The organizers solve a
 // riddle by opening its story.
@@ -90,6 +95,13 @@ pub fn Riddle.is_opened_by(self, id: Str) -> Bool {
 
 // Whether they've been on its team.
 pub fn Riddle.has_had(self, id: Str) -> Bool { @is_held_by(id) or @former_ids.has(id) }
+
+// When a seat's holder is to be reminded of their envelope, if they still are to be.
+pub fn Riddle.reminder_at(self, seat: Seat) -> Moment? {
+  if seat.is_opened or seat.is_reminded or @solving is not none { return none }
+  held_since = seat.passed_at else try @dealt_at
+  held_since + 72h
+}
 
 // A wrong answer.
 pub data Guess { author_id: Text, text: Answer, at: Moment }

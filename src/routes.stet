@@ -18,6 +18,7 @@ import ./party
 import ./people
 import ./photos
 import ./playing
+import ./reminders
 import ./reset
 import ./riddles
 import ./rooms
@@ -55,6 +56,7 @@ pub fn add(edit router: backend.Router) {
   router.background(() => account_mail.send_links(database))
   router.background(() => game_mail.send_notices())
   router.background(() => due_deals.run())
+  router.background(() => reminders.run())
 }
 
 // Says who sent each request.

@@ -48,7 +48,7 @@ pub fn State.has_anyone_in(self, branch_id: Str) -> Bool {
   @relatives.count_by(it => it.branch, branch_id) > 0
 }
 
-pub data RiddleIndexes { dealt_to: store.Index<Text> }
+pub data RiddleIndexes { dealt_to: store.Index<Text>, reminders: store.Due }
 
 pub RiddleIndexes is store.Indexes<Int, Riddle> {
   fn add_keys(edit self, _number: Int, riddle: Riddle) {
@@ -56,6 +56,7 @@ pub RiddleIndexes is store.Indexes<Int, Riddle> {
       @dealt_to.has(id) == ((old @dealt_to).has(id) or riddle.has_had(id))
     }
 
+    @reminders.add(riddle.team.filter_map(seat => riddle.reminder_at(seat)).min())
     for seat in riddle.team { @dealt_to.add(seat.holder_id) }
     for id in riddle.former_ids { @dealt_to.add(id) }
   }
