@@ -15,6 +15,7 @@ import ./desk
 import ./dealing
 import ./board
 import ./schedule { april, set_zone }
+import ./spreading { Span }
 
 // This finds each export by itself, and fails if someone can use one that isn't for them. The whole
 // family plays one game, so what relatives hide from each other is tested in secrets.tests.
@@ -32,7 +33,7 @@ const only_for_the_family = """
 const only_for_organizers: List<Text> = [
   "/_calls/branches/*", "/_calls/dealing/*", "/_calls/desk/*", "/_calls/helping/*",
   "/_calls/party/set", "/_calls/party/zones", "/_calls/people/*", "/_calls/photos/*",
-  "/_calls/riddles/*", "/_calls/schedule/*",
+  "/_calls/riddles/*", "/_calls/schedule/*", "/_calls/spreading/*",
 ]
 
 // This is called for each of two names, on one server.
@@ -86,6 +87,12 @@ fn play_every_move(organizer: TestClient, relative: TestClient, name: Str) {
   set_zone(organizer, "America/New_York")
   day = organizer.send(Server.schedule.set_day(draft, Edit.of(none, some(april(1)))))
   organizer.send(Server.schedule.clear_day(draft, Seen.of(day)))
+  :ready(spread) = organizer.send(Server.spreading.preview(Span {
+    first: april(1),
+    last: april(2),
+  })) else panic("there's a draft")
+
+  organizer.send(Server.spreading.save(Seen.of(spread)))
 }
 
 // The newest relatives have been on the fewest teams, so it goes to them.

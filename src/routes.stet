@@ -23,6 +23,7 @@ import ./reset
 import ./riddles
 import ./rooms
 import ./schedule
+import ./spreading
 import ./state { database }
 
 pub fn config() -> http.Config {
@@ -50,6 +51,7 @@ pub fn add(edit router: backend.Router) {
   riddles.add_routes(edit router)
   rooms.add_routes(edit router)
   schedule.add_routes(edit router)
+  spreading.add_routes(edit router)
   router.stream("GET /photos/:number", photos.send)
   backend.add_sign_out(edit router, database)
   router.background(() => account_mail.send_codes(database))

@@ -7,9 +7,17 @@ import ./bookings { Booking }
 import ./mornings
 import ./state { State }
 
-fn family_zone(db: State) -> Text {
+pub fn family_zone(db: State) -> Text {
   db.party?.zone
     else fail calls.invalid("Save the family's time zone first. It's in the birthday's form.")
+}
+
+pub fn check_is_to_come(day: Date, zone: Str, now: Moment) {
+  if mornings.nine_on(day, zone) <= now {
+    fail calls.invalid(
+      "It's already past 9:00 on {day.day} {time.month_names[day.month - 1]} {day.year}, in the family's time zone."
+    )
+  }
 }
 
 fn check_is_draft(db: State, organizer: Viewer, number: Int) {
@@ -30,10 +38,7 @@ export mutation set_day(
   zone = family_zone(db)
   day = change.over(access.bookings(db, organizer).get(number)?.day)
     else fail calls.invalid("Choose a day.")
-  if mornings.nine_on(day, zone) <= tx.now {
-    fail calls.invalid("It's already past 9:00 on that day, in the family's time zone.")
-  }
-
+  check_is_to_come(day, zone, tx.now)
   db.bookings.put(number, Booking(day, zone))
   day
 }

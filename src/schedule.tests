@@ -76,18 +76,21 @@ pub fn Cousins.teams(self) -> List<Text> {
   @organizer.send(Server.desk.list()).map(entry => entry.team.join(" "))
 }
 
-const too_late = "It's already past 9:00 on that day, in the family's time zone."
+pub fn too_late(day: Str) -> Text {
+  "It's already past 9:00 on {day} 2027, in the family's time zone."
+}
 
 test "a day is refused once its 9:00 has passed, and so is any day for a riddle that's dealt" {
   play(() => {
     kin = gather_in_new_york(2)
-    expect kin.give_day(1, Date { year: 2027, month: 2, day: 28 }) fails e and e.message == too_late
+    expect kin.give_day(1, Date { year: 2027, month: 2, day: 28 }) fails e
+      and e.message == too_late("28 February")
     wait_until(1, 13, 59)
     kin.give_day(1, march(1))
     expect kin.day_of(1) == march(1)
 
     wait_until(1, 14, 1)
-    expect kin.give_day(2, march(1)) fails e and e.message == too_late
+    expect kin.give_day(2, march(1)) fails e and e.message == too_late("1 March")
     expect kin.give_day(1, march(each(1, 2))) fails e
       and e.message == "That riddle has already been dealt."
     expect kin.day_of(1) is none and kin.day_of(2) is none
@@ -145,7 +148,8 @@ test "once there's a zone, an organizer gives a riddle a day, changes it and cle
     tab.reload()
     tab.type("Its day", "2027-02-28")
     tab.click("Save the day")
-    expect tab.has_text(css(".day"), too_late) and tab.is_visible("It has no day yet.")
+    expect tab.has_text(css(".day"), too_late("28 February"))
+      and tab.is_visible("It has no day yet.")
     for (typed, shown) in [
       ("2027-03-13", "Saturday, March 13"), ("2027-03-02", "Tuesday, March 2"),
     ] {

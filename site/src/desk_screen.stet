@@ -6,7 +6,9 @@ import extra/data_table
 import widgets/dialog
 import ../../src/desk { Entry, Stage }
 import ../../src/schedule
+import ../../src/spreading
 import ./layout { Shell }
+import ./spread_form { SpreadDialog }
 
 view DeskScreen() at "/desk" in Shell {
   live entries = await Server.desk.list()
@@ -26,12 +28,25 @@ view DeskScreen() at "/desk" in Shell {
       </div>
     }
   </dl>
-  if @entries.any(entry => entry.day is not none) {
-    <div class="row">
-      <button class="ghost" on.click={clear_all_days()}>"Clear all days"</button>
-    </div>
-  }
+  <ScheduleButtons entries={@entries}/>
   <RiddleTable entries={@entries}/>
+}
+
+view ScheduleButtons(entries: List<Entry>) {
+  // The dialog is open while there is one.
+  var suggested: spreading.Span? = none
+
+  <div class="row">
+    <button on.click={@suggested = await Server.spreading.suggestion()}>
+      <Icon name={icons.calendar_range}/>"Spread over the countdown"
+    </button>
+    if entries.any(entry => entry.day is not none) {
+      <button class="ghost" on.click={clear_all_days()}>"Clear all days"</button>
+    }
+  </div>
+  if @suggested is some(span) {
+    <SpreadDialog suggested={span} entries={entries} on.close={@suggested = none}/>
+  }
 }
 
 action clear_all_days() {
