@@ -3,6 +3,7 @@
 part access_proofs
 
 import calls
+import time { Date }
 import server/backend { User }
 import server/private_rows
 import ./answers
@@ -202,6 +203,11 @@ pub fn bookings(db: State, viewer: Viewer) -> Map<Int, Booking> {
   }
 
   db.bookings.all().to_map()
+}
+
+// All that a relative may know of it. A held riddle's day has passed.
+pub fn next_day(db: State, _viewer: Viewer) -> Date? {
+  db.bookings.all().values().filter(booking => not booking.is_held()).map(booking => booking.day).min()
 }
 
 // ## What a team shares

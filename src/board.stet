@@ -1,4 +1,5 @@
 // How the game stands, for the first screen.
+import time { Date }
 import server/backend { User }
 import ./access { Viewer }
 import ./family { NameTag, name_tag }
@@ -16,11 +17,12 @@ pub data Board {
   candles: List<Candle> = [],
   own: List<OwnRiddle> = [],
   other_teams: List<Team> = [],
+  next_day: Date?,
 }
 
 export query today(user: User, db: State) -> Board {
   viewer = access.viewer_for(db, user)
-  var board = Board {}
+  var board = Board { next_day: access.next_day(db, viewer) }
   for number, riddle in access.riddles(db, viewer) {
     board.candles.push(Candle { number, stage: riddle.stage() })
     if riddle.stage() != :in_play { continue }

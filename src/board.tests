@@ -4,6 +4,7 @@ import ./account { joined }
 import ./game { gather }
 import ./main { play }
 import ./riddles { rewrite_as }
+import ./schedule { gather_in_new_york, march, wait_until }
 
 with scenarios
 
@@ -50,5 +51,24 @@ test "an organizer sees what's left to set up, and who is waiting" with test_tab
       == ["Invite relatives from at least two branches", "Write a riddle from one of her stories"]
     kin.deal_to(number, [kin.ann, kin.bo])
     expect becomes_true(15s, () => not tab.is_visible("Getting started"))
+  })
+}
+
+test "a relative is told the earliest day that's still to come, if there is one" with test_tabs {
+  play(() => {
+    kin = gather_in_new_york(3)
+    tab = kin.ann.client.open_tab("/")
+    expect tab.texts(css(".next-day")) == []
+    for (number, day) in [(2, 14), (1, 13), (3, 2)] { kin.give_day(number, march(day)) }
+    for knower in [kin.bo, kin.di] { kin.set_knows(3, knower, true) }  // So it's held.
+    tab.close()
+
+    wait_until(13, 13, 59)
+    later = kin.ann.client.open_tab("/")
+    expect later.texts(css(".next-day")) == ["The next riddle is due on Saturday, March 13, 2027."]
+    wait_until(13, 14, 1)
+    expect later.texts(css(".next-day")) == ["The next riddle is due on Sunday, March 14, 2027."]
+    wait_until(14, 13, 1)
+    expect later.texts(css(".next-day")) == []
   })
 }

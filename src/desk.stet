@@ -1,12 +1,12 @@
 // What organizers are shown of the riddles.
 import time { Date }
-import server/backend { User }
+import server/backend { Now, User }
 import ./access { Viewer }
 import ./dealing { Plan }
 import ./family { NameTag, name_tag }
 import ./riddles { Manuscript }
 import ./rooms { Teammate, WrongAnswer }
-import ./riddle_rows
+import ./riddle_rows { Riddle }
 import ./state { State }
 
 pub type Stage = riddle_rows.Stage
@@ -18,9 +18,10 @@ pub data Entry {
   team: List<Text>,
   sealed_count: Int,
   day: Date?,
+  days_played: Int?,  // while it's being played
 }
 
-export query list(user: User, db: State) -> List<Entry> {
+export query list(user: User, db: State, now: Now) -> List<Entry> {
   organizer = access.organizer_for(db, user)
   bookings = access.bookings(db, organizer)
   access.riddles(db, organizer).map((number, riddle) => Entry {
@@ -30,7 +31,14 @@ export query list(user: User, db: State) -> List<Entry> {
     team: riddle.holder_ids().map(id => access.name_of(db, organizer, id)),
     sealed_count: riddle.team.count(seat => not seat.is_opened),
     day: bookings.get(number)?.day,
+    days_played: days_played(riddle, now),
   })
+}
+
+// A query's `now` is read before its rows, so a deal may be a moment later. That rounds to 0.
+fn days_played(riddle: Riddle, now: Moment) -> Int? {
+  if riddle.stage() != :in_play { return none }
+  (now - try riddle.dealt_at).ms() / 24h.ms()
 }
 
 export query stage(user: User, db: State, number: Int) -> Stage {

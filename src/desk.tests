@@ -3,6 +3,7 @@ import server/scenarios { wait }
 import ./game { gather }
 import ./main { play }
 import ./people { Placement }
+import ./schedule { april, gather_in_new_york, march, wait_until }
 
 with scenarios
 
@@ -19,13 +20,40 @@ test "the list shows each riddle's stage and team, and how many are at each stag
     tab = kin.organizer.open_tab("/desk")
     expect tab.texts(css(".stats dt")) == ["Not dealt yet", "Being played", "Solved"]
     expect tab.texts(css(".stats dd")) == ["2", "1", "1"]
-    expect tab.texts(css("tbody tr:nth-child(3) td"))[1..]
-      == ["2", "Being played", "al and cy", "1 envelope"]
-    expect tab.texts(css("tbody tr:nth-child(4) td"))[1..] == ["1", "Solved", "ann and bo", ""]
+    expect tab.texts(css("tbody tr:nth-child(1) td"))[1..]
+      == ["2", "Being played", "Played for 0 days", "al and cy", "1 envelope"]
+    expect tab.texts(css("tbody tr:nth-child(4) td"))[1..] == ["1", "Solved", "", "ann and bo", ""]
 
     kin.al.open(in_play)
     tab.reload()
-    expect tab.texts(css("tbody tr:nth-child(3) td")).last() == ""
+    expect tab.texts(css("tbody tr:nth-child(1) td")).last() == ""
+  })
+}
+
+test "the list shows each riddle's day, or how many whole days it has been played, and sorts by that"
+    with test_tabs {
+  play(() => {
+    kin = gather_in_new_york(8)
+    wait_until(1, 10)
+    kin.deal_by_hand(6)
+    wait_until(10, 9)
+    kin.deal_by_hand(2)
+    for (number, day) in [(1, april(2)), (7, march(20)), (4, march(20)), (8, march(13))] {
+      kin.give_day(number, day)
+    }
+
+    wait_until(12, 9, 59)
+    tab = kin.organizer.open_tab("/desk")
+    expect tab.texts(css("td:nth-child(2)")) == ["6", "2", "8", "4", "7", "1", "5", "3"]
+    expect tab.texts(css("td:nth-child(4)")) == [
+      "Played for 10 days", "Played for 2 days", "Mar 13, 2027", "Mar 20, 2027", "Mar 20, 2027",
+      "Apr 2, 2027", "", "",
+    ]
+
+    wait(2m)
+    expect tab.texts(css("td:nth-child(4)"))[0] == "Played for 11 days"
+    tab.click("When")
+    expect tab.texts(css("td:nth-child(2)")) == ["1", "4", "7", "8", "2", "6", "5", "3"]
   })
 }
 

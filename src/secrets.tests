@@ -1,6 +1,7 @@
 // Each test plays a scene twice, changing only a secret, and fails if any route then sends an
 // outsider something different. That includes routes that are added later.
 import calls { Edit, Seen }
+import time
 import server/scenarios { Reply, TestClient, anonymous }
 import server/two_worlds
 import ./account { Profile, joined }
@@ -15,6 +16,8 @@ import ./helping
 import ./margins
 import ./playing
 import ./people
+import ./schedule { april, march, set_zone }
+import ./spreading { Slot, Span, Spread }
 
 with scenarios
 
@@ -25,6 +28,11 @@ fn submit(kin: Family, written: Manuscript) -> Reply {
 // The test can't make up these calls. A refusal that depended on whether the riddle is as the
 // caller says would let them check a guess at it.
 fn pose_as_organizer(kin: Family, outsiders: [TestClient], number: Int = 1) {
+  spread = Spread {
+    span: Span { first: april(1), last: april(2) },
+    slots: [Slot { number: 3, day: april(1) }],
+  }
+
   for outsider in outsiders {
     _ = outsider.post_call(Server.riddles.write(goat_riddle()))
     _ = outsider.post_call(Server.riddles.rewrite(number, Edit.of(goat_riddle(), goat_riddle())))
@@ -35,6 +43,10 @@ fn pose_as_organizer(kin: Family, outsiders: [TestClient], number: Int = 1) {
     _ = outsider.post_call(Server.helping.hint(number, "Think of farms."))
     _ = outsider.post_call(Server.helping.accept(number, "goat"))
     _ = outsider.post_call(Server.helping.open_story(number))
+    _ = outsider.post_call(Server.schedule.set_day(number, Edit.of(some(april(1)), some(april(2)))))
+    _ = outsider.post_call(Server.schedule.clear_day(number, Seen.of(some(april(1)))))
+    _ = outsider.post_call(Server.spreading.preview(spread.span))
+    _ = outsider.post_call(Server.spreading.save(Seen.of(spread)))
   }
 }
 
@@ -142,6 +154,32 @@ test "a relative can't tell the email address of someone who is invited" {
 
     pose_as_organizer(kin, [kin.bo.client, anonymous()])
   })
+}
+
+test "a relative can't tell which riddle has the next day, or what days the others have" {
+  set_time_limit(5m)
+  two_worlds.run(play, worlds => {
+    kin = gather()
+    set_zone(kin.organizer, "America/New_York")
+    for _ in 0..3 { _ = kin.write() }
+    _ = worlds.secretly_either(
+      owner: kin.organizer,
+      outsiders: [kin.ann.client],
+      () => give_days(kin, [(2, march(20)), (1, april(1))]),
+      () => give_days(kin, [(3, march(20)), (2, april(5)), (1, april(6))]),
+    )
+
+    expect kin.ann.client.send(Server.board.today()).next_day == march(20)
+    pose_as_organizer(kin, [kin.ann.client])
+  })
+}
+
+fn give_days(kin: Family, days: [(Int, time.Date)]) -> Reply {
+  replies = days.map(((number, day)) => {
+    kin.organizer.post_call(Server.schedule.set_day(number, Edit.of(none, some(day))))
+  })
+
+  replies[0]
 }
 
 // ## Beside a book that has stories in it

@@ -79,33 +79,46 @@ pub view StageBadge(stage: Stage) {
   <span class="badge {stage_tone(stage)}">{stage_label(stage)}</span>
 }
 
-data RiddleRow { number: Int, title: Text, stage: Stage, team: Text, waiting_on: Text }
+// The column "When" shows `when`, and sorts by `position`.
+data RiddleRow { number: Int, title: Text, stage: Stage, when: Text, position: Int?, team: Text, waiting_on: Text }
 
 RiddleRow is fields.Fields
 
 fn RiddleRow.new(entry: Entry) -> RiddleRow {
   is_waiting = entry.stage == :in_play and entry.sealed_count > 0
+  (when, position) = place_in_time(entry)
   RiddleRow {
     number: entry.number,
     title: entry.title,
     stage: entry.stage,
+    when,
+    position,
     team: locale.list(entry.team),
     waiting_on: if is_waiting { entry.sealed_count.with_noun("envelope", "envelopes") } else { "" },
   }
 }
 
+// Those that have been played longest come first, and then the days in order.
+fn place_in_time(entry: Entry) -> (Text, Int?) {
+  if entry.days_played is some(days) { return ("Played for {days.with_noun("day", "days")}", -days) }
+  day = entry.day else return ("", none)
+  (locale.date(day), day.day_number())
+}
+
 view RiddleTable(entries: List<Entry>) {
-  live rows = entries.map(entry => RiddleRow(entry))
+  // Those on one day are in the order that they're dealt, and those with no place are newest first.
+  live rows = entries.map(entry => RiddleRow(entry)).sorted_by(row => if row.position is none { -row.number } else { row.number })
   live stages =
     Stage.all.map(stage => data_table.FilterOption { value: stage.name, label: stage_label(stage) })
   live columns = [
     data_table.column("title", "Story", cell_class: "wrap"),
     data_table.column("number", "Riddle"),
     data_table.column("stage", "Stage", options: @stages),
+    data_table.column("position", "When", searchable: false, also_shows: ["when"]),
     data_table.column("team", "Team", cell_class: "wrap"),
     data_table.column("waiting_on", "Unopened"),
   ]
-  live table = data_table.table(@rows, row => "{row.number}", @columns, default_sort: "-number")
+  live table = data_table.table(@rows, row => "{row.number}", @columns, default_sort: "position")
 
   <data_table.DataTable
     table={@table}
@@ -116,6 +129,7 @@ view RiddleTable(entries: List<Entry>) {
       match field {
         "title" => <a class="row-link" href="/desk/{row.number}">{row.title}</a>
         "stage" => <StageBadge stage={row.stage}/>
+        "position" => "{row.when}"
         else => "{@table.cell_text(row, field)}"
       }
     }

@@ -22,6 +22,9 @@ view HomeScreen() at "/" in Shell {
 
   <Countdown party={@details}>
     <Candles candles={@game.candles}/>
+    if @game.next_day is some(day) {
+      <p class="next-day">"The next riddle is due on {locale.date(day, :full)}."</p>
+    }
     if @me.is_organizer {
       <button class="small" on.click={@is_setting_party = true}>
         <Icon name={icons.calendar_heart}/>
