@@ -93,7 +93,7 @@ img.thumbnail { flex: none; width: clamp(3.5rem, 12vw, 5.5rem); aspect-ratio: 1;
 .checklist .done, .checklist .done a { color: var(--muted-foreground); text-decoration: none }
 .checklist .done svg { color: var(--primary-text) }
 
-.at-work small, .newcomer small { white-space: normal }
+.at-work small, .needs-you :is(a, small), .newcomer small { white-space: normal }
 
 .welcome { display: flex; flex-wrap: wrap; gap: 1.5rem; margin-top: min(8vh, 5vw) }
 .welcome .banner { flex: 3 1 18rem; align-content: center }

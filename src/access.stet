@@ -207,7 +207,11 @@ pub fn bookings(db: State, viewer: Viewer) -> Map<Int, Booking> {
 
 // All that a relative may know of it. A held riddle's day has passed.
 pub fn next_day(db: State, _viewer: Viewer) -> Date? {
-  db.bookings.all().values().filter(booking => not booking.is_held()).map(booking => booking.day).min()
+  db.bookings.all()
+    .values()
+    .filter(booking => not booking.is_held())
+    .map(booking => booking.day)
+    .min()
 }
 
 // ## What a team shares

@@ -32,8 +32,8 @@ const only_for_the_family = """
 
 const only_for_organizers: List<Text> = [
   "/_calls/branches/*", "/_calls/dealing/*", "/_calls/desk/*", "/_calls/helping/*",
-  "/_calls/party/set", "/_calls/party/zones", "/_calls/people/*", "/_calls/photos/*",
-  "/_calls/riddles/*", "/_calls/schedule/*", "/_calls/spreading/*",
+  "/_calls/needs/*", "/_calls/party/set", "/_calls/party/zones", "/_calls/people/*",
+  "/_calls/photos/*", "/_calls/riddles/*", "/_calls/schedule/*", "/_calls/spreading/*",
 ]
 
 // This is called for each of two names, on one server.

@@ -66,12 +66,14 @@ pub data Overview {
   knowers: List<NameTag>,
   outlook: Outlook,
   day: Date?,
+  is_held: Bool,
 }
 
 export query overview(user: User, db: State, number: Int) -> Overview {
   organizer = access.organizer_for(db, user)
   riddle = access.riddle(db, organizer, number)
   secret = access.secret(db, organizer, number)
+  booking = access.bookings(db, organizer).get(number)
   Overview {
     manuscript: secret.manuscript,
     photo_id: secret.photo?.id,
@@ -80,7 +82,8 @@ export query overview(user: User, db: State, number: Int) -> Overview {
       .filter(id => db.relatives.has(id))
       .map(id => name_tag(db, organizer, id)),
     outlook: outlook(db, organizer, number),
-    day: access.bookings(db, organizer).get(number)?.day,
+    day: booking?.day,
+    is_held: booking?.is_held() == true,
   }
 }
 

@@ -14,6 +14,7 @@ import ./family
 import ./game_mail
 import ./helping
 import ./margins
+import ./needs
 import ./party
 import ./people
 import ./photos
@@ -43,6 +44,7 @@ pub fn add(edit router: backend.Router) {
   family.add_routes(edit router)
   helping.add_routes(edit router)
   margins.add_routes(edit router)
+  needs.add_routes(edit router)
   party.add_routes(edit router)
   people.add_routes(edit router)
   photos.add_routes(edit router)

@@ -7,10 +7,11 @@ import ../../src/schedule
 import ./layout { Field }
 
 // `zone` is the family's, if they have one.
-pub view DayCard(number: Int, day: Date?, zone: Text?) {
+pub view DayCard(number: Int, day: Date?, is_held: Bool, zone: Text?) {
   <div class="card stack day">
     <h2>"Let the countdown deal it"</h2>
     if zone is some(name) {
+      <p role="status" class.alert={is_held} class.warning={is_held}>{about_day(day, is_held)}</p>
       <DayForm number={number} day={day} zone={name.replace("_", " ")}/>
     } else {
       <p>
@@ -21,17 +22,16 @@ pub view DayCard(number: Int, day: Date?, zone: Text?) {
   </div>
 }
 
+fn about_day(day: Date?, is_held: Bool) -> Text {
+  shown = locale.date(day else return "It has no day yet.", :full)
+  if is_held { return "It was due on {shown}, and is held. It's tried again at 9:00 each day." }
+  "It's due at 9:00 on {shown}."
+}
+
 view DayForm(number: Int, day: Date?, zone: Text) {
   var draft = Draft.of(day)
   live decision = calls.deciding_on(day)
 
-  <p role="status">
-    if day is some(chosen) {
-      "It's due at 9:00 on {locale.date(chosen, :full)}."
-    } else {
-      "It has no day yet."
-    }
-  </p>
   <form edits={edit @draft} key={number} on.submit={await Server.schedule.set_day(number, form)}>
     <Field
       label="Its day"

@@ -10,6 +10,7 @@ import ./candles { Candles }
 import ./checklist { Checklist }
 import ./countdown { Countdown }
 import ./layout { Shell }
+import ./needs_you { NeedsYou }
 import ./party_form { PartyDialog }
 import ./tags { Faces }
 
@@ -37,6 +38,7 @@ view HomeScreen() at "/" in Shell {
   }
 
   if @me.is_organizer {
+    <NeedsYou/>
     <Checklist has_party={@details is not none} candles={@game.candles}/>
   } else if @game.own.is_empty() {
     <p class="empty">
