@@ -2,7 +2,7 @@
 import calls { Edit }
 import test_tabs { BrowserTab, css }
 import time
-import server/scenarios { TestClient }
+import server/scenarios { TestClient, wait }
 import ./account { joined }
 import ./branches
 import ./family
@@ -12,6 +12,7 @@ import ./main { play }
 import ./margins
 import ./party { Party }
 import ./riddles { rewrite_as }
+import ./schedule { march }
 
 with scenarios, test_tabs
 
@@ -47,6 +48,27 @@ test "a question, a clue, a hint or a note that's written in verse is read in ve
   })
 }
 
+test "on a phone a riddle's team is between the clue and the answer, and otherwise it's beside them" {
+  set_time_limit(3m)
+  play(() => {
+    kin = gather()
+    number = kin.deal_first()
+    kin.ann.open(number)
+    tab = kin.ann.client.open_tab("/riddles/{number}")
+    for width in [390, 1280] {
+      tab.resize(width, 800)
+      [clue, team, answer] = [".letter", ".whom-to-call", "form"].map(
+        part => tab.bounding_box(css(part))
+      ) else panic("there are three")
+      if width == 390 {
+        expect clue.y + clue.height < team.y and team.y + team.height < answer.y
+      } else {
+        expect clue.y + clue.height < answer.y and answer.x + answer.width < team.x
+      }
+    }
+  })
+}
+
 // Returns the screens that are too wide for a phone.
 fn too_wide(client: TestClient, addresses: [Str]) -> List<Text> {
   tab = client.open_tab("/")
@@ -65,7 +87,12 @@ test "every screen fits a phone, with each text as one word of the greatest leng
   play(() => {
     (name, line, passage) = ("W".repeat(60), "W".repeat(100), "W".repeat(500))
     kin = gather([name, name, name, name])
-    party = Party { honoree: name, birthday: time.Date { year: 2027, month: 4, day: 10 } }
+    party = Party {
+      honoree: name,
+      birthday: time.Date { year: 2027, month: 4, day: 10 },
+      zone: "America/Argentina/ComodRivadavia",
+    }
+
     _ = kin.organizer.send(Server.party.set(Edit.of(none, some(party))))
     north = kin.organizer.send(Server.family.branches())[0]
     _ = kin.organizer.send(Server.branches.rename(north.id, Edit.of(north.name, name)))
@@ -89,6 +116,14 @@ test "every screen fits a phone, with each text as one word of the greatest leng
     _ = kin.ann.answer(3, "M".repeat(100))
     kin.organizer.send(Server.helping.hint(3, passage))
     kin.mark_knows(4, kin.ann)
+
+    // A week on, the third needs an organizer, and so does the fourth, which is held.
+    for knower in [kin.bo, kin.cy] { kin.mark_knows(4, knower) }
+    for (number, day) in [(4, 2), (kin.write(), 31)] {
+      _ = kin.organizer.send(Server.schedule.set_day(number, Edit.of(none, some(march(day)))))
+    }
+
+    wait(169h)
 
     for_all = ["/", "/riddles/3", "/book", "/book/1", "/book/all", "/family", "/account"]
     for_organizers = ["/", "/desk", "/desk/1", "/desk/3", "/desk/4", "/desk/4/edit", "/people"]

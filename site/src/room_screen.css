@@ -1,6 +1,13 @@
 .riddle-heading { display: grid; gap: .25rem; padding-bottom: .5rem }
 .riddle-heading h1 { font-size: clamp(1.6rem, 4vw, 2.3rem); font-weight: 500; overflow-wrap: anywhere; white-space: pre-line }
 
+/* On a phone the team comes between the clue and the answer. With more room, it's beside them. */
+.room { display: grid; grid-template-columns: minmax(0, 1fr); gap: 1.35rem; align-items: start }
+@media (min-width: 48rem) {
+  .room { grid-template: auto 1fr / repeat(2, minmax(0, 1fr)) }
+  .whom-to-call { grid-area: 1 / 2 / span 2 }
+}
+
 /* The envelope is a paper thing, so it keeps its colors in the dark. */
 .envelope {
   position: relative;

@@ -16,13 +16,12 @@ view RoomScreen(number: Int) at "/riddles/{number}" in Shell {
   if @room.is_solved {
     <Solved number={number} is_by_team={@room.is_solved_by_team}/>
   } else {
-    <div class="columns top">
+    <div class="room">
       <div class="stack">
         <Envelope room={@room}/>
         <Hints hints={@room.hints}/>
-        if @room.clue is not none { <AnswerForm room={@room}/> }
       </div>
-      <div class="card stack">
+      <div class="card stack whom-to-call">
         <hgroup>
           <h2>"Your team"</h2>
           <p>"Each of you holds a different clue. Call or write, say hello, and compare."</p>
@@ -32,6 +31,7 @@ view RoomScreen(number: Int) at "/riddles/{number}" in Shell {
         </ul>
         <a href="/account">"Change how they can reach you"</a>
       </div>
+      if @room.clue is not none { <AnswerForm room={@room}/> }
     </div>
   }
 }
