@@ -62,6 +62,9 @@ p.alert, p.empty { max-width: none }
 .banner .gold { border-color: transparent; background: var(--gold); color: #3a0e1e }
 .banner :focus-visible { outline-color: var(--gold) }
 
+.next-day { text-wrap: balance }
+.zone-field input { width: 100% }
+
 .manuscript { max-width: none }
 .story-field { min-height: 19rem }
 .clue-field { display: flex; gap: .25rem; align-items: end }

@@ -128,6 +128,12 @@ test "every screen fits a phone, with each text as one word of the greatest leng
     for_all = ["/", "/riddles/3", "/book", "/book/1", "/book/all", "/family", "/account"]
     for_organizers = ["/", "/desk", "/desk/1", "/desk/3", "/desk/4", "/desk/4/edit", "/people"]
     expect too_wide(kin.ann.client, for_all) + too_wide(kin.organizer, for_organizers) == []
+
+    rewrite_as(kin.organizer, kin.write(), it => { it.title = line })
+    tab = kin.organizer.open_tab("/desk")
+    tab.resize(390, 800)
+    tab.click("Spread over the countdown")
+    expect tab.is_visible("Save these days") and not tab.overflows_horizontally(css("dialog"))
   })
 }
 

@@ -45,7 +45,7 @@ view ZoneField(edit zone: Draft<Text?>) {
     all.map(as_option).filter(option => text_search.contains(option.label, @typed))
   })
 
-  <div>
+  <div class="zone-field">
     <label for="zone">"The family's time zone"</label>
     <combobox.SelectField
       id="zone"

@@ -15,7 +15,7 @@ pub view SpreadDialog(suggested: Span, entries: List<Entry>, on.close) {
   var last: Date? = suggested.last
 
   <dialog.Dialog class="spread" aria-label="Spread over the countdown" on.close={on.close()}>
-    <div class="stack">
+    <div class="spread-parts">
       <hgroup>
         <h2>"Spread over the countdown"</h2>
         <p>"Each riddle that isn't dealt and has no day gets one, in order of number."</p>
@@ -57,8 +57,8 @@ view ProposedDays(spread: Spread, entries: List<Entry>, on.save) {
 
   live columns = [
     data_table.column("title", "Story", sortable: false, cell_class: "wrap"),
-    data_table.column("number", "Riddle", sortable: false),
-    data_table.column("day", "Day", sortable: false),
+    data_table.column("number", "Riddle", sortable: false, width: 90),
+    data_table.column("day", "Day", sortable: false, width: 170),
   ]
   live table = data_table.table(@rows, row => "{row.number}", @columns, is_paged: false)
 
