@@ -7,6 +7,7 @@ pub data Person {
   is_sitting_out: Bool = false,
   is_removed: Bool = false,
   has_organized: Bool = false,
+  reminder_count: Int = 0,
 }
 
 pub data Miss { author: Int, text: Text, hour: Int }
@@ -24,12 +25,17 @@ pub data Puzzle {
   misses: List<Miss> = [],
   is_solved: Bool = false,
   is_given_away: Bool = false,  // by an organizer who opened its story
+  day: Int? = none,
+  held_at: Int? = none,  // when it last couldn't have a team, or the zone has changed since
+  dealt_at: Int = 0,
+  unreminded: Map<Int, Int> = Map(),  // when each member got their envelope
 }
 
 pub fn Puzzle.is_in_play(self) -> Bool { not @team.is_empty() and not @is_solved }
 
-// Riddle 1 is `puzzles[0]`.
-pub data Model { people: List<Person>, puzzles: List<Puzzle>, hour: Int = 0 }
+// Riddle 1 is `puzzles[0]`. Hours and days count from the start, and `first_nine` is the hour at
+// which it's 9:00 on day 0 for the family.
+pub data Model { people: List<Person>, puzzles: List<Puzzle>, first_nine: Int, hour: Int = 0 }
 
 // ## Dealing
 
@@ -79,7 +85,12 @@ pub fn Model.can_pass_on(self, at: Int, who: Int) -> Bool {
     and @free(at).any(other => @is_mixed(puzzle.team.filter(member => member != who) + [other]))
 }
 
-pub fn Puzzle.seat(edit self, team: [Int]) {
+pub fn Puzzle.seat(edit self, team: [Int], hour: Int) {
+  if @team.is_empty() { (@dealt_at, @day, @held_at) = (hour, none, none) }
+  for who in team {
+    if not @team.has(who) { @unreminded[who] = hour }
+  }
+
   @team = team
   for who in team { @turns.add(who) }
 }
@@ -129,6 +140,61 @@ pub fn Model.rename(edit self, who: Int, name: Str) -> Bool {
 
   @people[who].name = name
   true
+}
+
+// ## The schedule
+
+fn Model.nine_on(self, day: Int) -> Int { @first_nine + 24 * day }
+
+pub fn Model.set_day(edit self, at: Int, day: Int?) -> Bool {
+  if not @puzzles[at].team.is_empty() { return false }
+  if day is some(given) and @nine_on(given) <= @hour { return false }
+  (@puzzles[at].day, @puzzles[at].held_at) = (day, none)
+  true
+}
+
+pub fn Model.spread(edit self, first: Int, last: Int) -> Bool {
+  var waiting = List<Int>()
+  for at, puzzle in @puzzles {
+    if puzzle.team.is_empty() and puzzle.day is none { waiting.push(at) }
+  }
+
+  if @nine_on(first) <= @hour or last < first or waiting.is_empty() { return false }
+  for k, at in waiting { @puzzles[at].day = first + k * (last - first + 1) / waiting.size }
+  true
+}
+
+pub fn Model.change_zone(edit self, first_nine: Int) {
+  hour = @hour
+  @first_nine = first_nine
+  for edit puzzle in @puzzles {
+    if puzzle.held_at is not none { puzzle.held_at = hour }
+  }
+}
+
+// The riddles that should have been tried by now and haven't been, in order.
+pub fn Model.due(self) -> List<Int> {
+  latest_nine = @nine_on((@hour - @first_nine).floor_div(24))
+  var due = List<Int>()
+  for at, puzzle in @puzzles {
+    day = puzzle.day else continue
+    is_tried = puzzle.held_at is some(hour) and hour >= latest_nine
+    if @nine_on(day) <= @hour and not is_tried { due.push(at) }
+  }
+
+  due.sorted_by(at => @puzzles[at].day else 0)
+}
+
+pub fn Model.remind(edit self) {
+  for at in 0..@puzzles.size {
+    puzzle = copy @puzzles[at]
+    for who, since in puzzle.unreminded {
+      if @hour - since < 72 { continue }
+      _ = @puzzles[at].unreminded.swap_remove(who)
+      is_sealed = puzzle.is_in_play() and puzzle.team.has(who) and not puzzle.openers.has(who)
+      if is_sealed and not @people[who].is_removed { @people[who].reminder_count += 1 }
+    }
+  }
 }
 
 // ## Playing

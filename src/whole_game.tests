@@ -2,7 +2,8 @@
 // server as a relative would: only by what each is shown.
 import calls { Edit, Seen }
 import random
-import server/scenarios { Reply, wait }
+import time { Date }
+import server/scenarios { Checkpoint, Reply, checkpoint, wait }
 import ./account { Profile, signed_in }
 import ./board
 import ./book
@@ -13,10 +14,13 @@ import ./game { Family, Player, gather }
 import ./game_model { Model, Person, Puzzle }
 import ./helping
 import ./main { play }
+import ./needs
 import ./people { Placement, invited }
 import ./playing
 import ./riddle_rows { Manuscript }
 import ./riddles { goat_riddle }
+import ./schedule { march, set_zone }
+import ./spreading { Span, Spread }
 
 with scenarios
 
@@ -44,6 +48,11 @@ type Kind =
   | sit_out
   | set_role
   | set_removed
+  | give_day
+  | clear_day
+  | clear_all_days
+  | spread
+  | change_zone
   | wait_eight_hours
 
 type Animal = cat | dog | pig | hen | mule | goat
@@ -58,8 +67,18 @@ data Game {
   players: List<Player>,
   branch_ids: List<Text>,
   model: Model,
+  started: Checkpoint,
   readers: Map<Text, Int> = Map(),
 }
+
+// Neither changes its clocks. A scene starts at 09:00 UTC, so no wait of eight hours ends near
+// 9:00.
+table Home | zone: Str        | first_nine: Int {
+  panama   | "America/Panama" | 5
+  karachi  | "Asia/Karachi"   | -5
+}
+
+fn date_of(day: Int) -> Date { march(1).plus_days(day) else panic("a game is short") }
 
 // There are two relatives in each of three branches, and the first riddle has been dealt.
 fn start_game() -> Game {
@@ -79,8 +98,9 @@ fn start_game() -> Game {
 
   branches = [0, 0, 1, 2, 1, 2]
   people = List.filled_by(names.size, who => Person { name: names[who], branch: branches[who] })
-  model = Model { people, puzzles }
-  var game = Game { kin, players, branch_ids, model }
+  set_zone(kin.organizer, Home.panama.zone)
+  model = Model { people, puzzles, first_nine: Home.panama.first_nine }
+  var game = Game { kin, players, branch_ids, model, started: checkpoint() }
   expect game.deal(0)
   game
 }
@@ -108,6 +128,7 @@ fn Game.make(edit self, move: Move) -> Bool {
   who = if is_seat { puzzle.team[move.pick % puzzle.team.size] } else { move.pick }
   (Player { client, id }, person) = (copy @players[who], copy @model.people[who])
   quotation = "Think of clue {move.pick} of riddle {number}."  // which it may not have
+  (day, saved_day) = (@model.hour / 24 + move.pick % 3, puzzle.day.map(date_of))
 
   match kind {
     :deal => @deal(at)
@@ -143,6 +164,20 @@ fn Game.make(edit self, move: Move) -> Bool {
       organizer.post_call(Server.people.set_role(id, if is_on { :organizer } else { :relative })),
     )
     :set_removed => @set_removed(who, is_on)
+    :give_day => agree(
+      @model.set_day(at, day),
+      organizer.post_call(Server.schedule.set_day(number, Edit.of(saved_day, some(date_of(day))))),
+    )
+    :clear_day => agree(
+      @model.set_day(at, none),
+      organizer.post_call(Server.schedule.clear_day(number, Seen.of(saved_day))),
+    )
+    :clear_all_days => {
+      for other in 0..@model.puzzles.size { _ = @model.set_day(other, none) }
+      agree(true, organizer.post_call(Server.schedule.clear_all()))
+    }
+    :spread => @spread(day, day + Int(animal) - 1)
+    :change_zone => @change_zone(Home.all[move.pick % 2])
     :wait_eight_hours => {
       @wait_eight_hours()
       true
@@ -184,7 +219,7 @@ fn Game.follow_team(edit self, at: Int) {
     .filter_map(member => @players.find_where(player => player.id == member.tag.id))
     .map(who => Int(who))
   expect @model.is_fair(at, team)
-  @model.puzzles[at].seat(team)
+  @model.puzzles[at].seat(team, @model.hour)
 }
 
 fn Game.accept(edit self, at: Int) -> Bool {
@@ -231,10 +266,34 @@ fn Game.set_removed(edit self, who: Int, is_removed: Bool) -> Bool {
   true
 }
 
+fn Game.spread(edit self, first: Int, last: Int) -> Bool {
+  span = Span { first: date_of(first), last: date_of(last) }
+  preview = @kin.organizer.send(Server.spreading.preview(span))
+  shown = if preview is :ready(spread) { spread } else { Spread { span, slots: [] } }
+  agree(@model.spread(first, last), @kin.organizer.post_call(Server.spreading.save(Seen.of(shown))))
+}
+
+fn Game.change_zone(edit self, home: Home) -> Bool {
+  set_zone(@kin.organizer, home.zone)
+  @model.change_zone(home.first_nine)
+  @follow_countdown()
+  true
+}
+
+// Catches the model up with what the server has done by itself.
+fn Game.follow_countdown(edit self) {
+  wait(5s)
+  @model.remind()
+  for at in @model.due() {
+    if @model.can_deal(at) { @follow_team(at) } else { @model.puzzles[at].held_at = @model.hour }
+  }
+}
+
 // A session lasts 30 days, so everyone who can signs in again after every 20.
 fn Game.wait_eight_hours(edit self) {
   wait(8h)
   @model.hour += 8
+  @follow_countdown()
   if @model.hour % (20 * 24) != 0 { return }
   @kin.organizer = signed_in("admin")
   for who, person in @model.people {
@@ -245,6 +304,7 @@ fn Game.wait_eight_hours(edit self) {
 // ## Watching
 
 fn Game.watch(edit self) {
+  @watch_schedule()
   everyone = @kin.organizer.send(Server.family.everyone())
   for who in 0..@players.size {
     listed = everyone.first_where(member => member.tag.id == @players[who].id)
@@ -254,6 +314,23 @@ fn Game.watch(edit self) {
       expect listed?.team_count == @model.turns(who) and listed?.tag.name == @model.people[who].name
       @watch_as(who)
     }
+  }
+}
+
+fn Game.watch_schedule(self) {
+  entries = @kin.organizer.send(Server.desk.list())
+  held = @kin.organizer.send(Server.needs.held())
+  stalled = @kin.organizer.send(Server.needs.stalled())
+  for at, puzzle in @model.puzzles {
+    expect entries[at].day == puzzle.day.map(date_of) and entries[at].team.size == puzzle.team.size
+    expect held.any(it => it.number == at + 1) == (puzzle.held_at is not none)
+    expect stalled.any(it => it.number == at + 1)
+      == (puzzle.is_in_play() and @model.hour - puzzle.dealt_at >= 168)
+  }
+
+  for who, person in @model.people {
+    mails = @started.outgoing_calls("MAIL {names[who]}@example.com")
+    expect mails.count(mail => mail.contains("still sealed")) == person.reminder_count
   }
 }
 
@@ -340,4 +417,39 @@ test "so do long games, in which every kind of move goes through and someone run
   }
 
   expect Kind.all.filter(kind => not allowed.has(kind)) == [] and has_run_out
+}
+
+// These mostly let time pass, so that the countdown deals, holds and reminds.
+fn random_slow_move(edit rng: random.Rng, model: Model) -> Move {
+  kinds: List<Kind> = [
+    :give_day, :give_day, :spread, :clear_day, :change_zone, :take_back, :take_back, :pass_on,
+    :open, :mark, :sit_out, :set_removed,
+  ]
+
+  kind = if rng.below(3) == 0 { Kind.wait_eight_hours } else { kinds[rng.below(kinds.size)] }
+  Move { ..random_move(edit rng, model), kind, at: rng.below(6), is_on: rng.below(2) == 0 }
+}
+
+test "and so do slow games, in which the countdown deals a riddle that it had held" {
+  set_time_limit(5m)
+  var has_dealt_held = false, has_reminded = false
+  for seed in 0..4 {
+    play(() => {
+      var game = start_game(), rng = random.new(seed)
+      for _ in 0..120 {
+        earlier = copy game.model
+        _ = game.make(random_slow_move(edit rng, earlier))
+        game.watch()
+        for at, puzzle in game.model.puzzles {
+          if earlier.puzzles[at].held_at is not none and puzzle.is_in_play() {
+            has_dealt_held = true
+          }
+        }
+      }
+
+      if game.model.people.any(person => person.reminder_count > 0) { has_reminded = true }
+    })
+  }
+
+  expect has_dealt_held and has_reminded
 }
