@@ -8,6 +8,7 @@ import server/jobs
 import server/mail
 import server/members
 import server/password_reset
+import server/private_rows
 import ./mail_settings { Mailer }
 
 // Keeps someone from waiting for a mail that can't come.
@@ -19,6 +20,8 @@ fn read_settings() -> (Mailer, Href) { (mail_settings.mailer(), mail_settings.si
 
 // Sends the codes to join until the server stops. `send_links` logs what's wrong with the settings.
 pub fn send_codes<D: email_codes.Database>(database: D) {
+  claim never uses private_rows.read_as except [database]  // whose rules show nothing to anyone
+
   (mailer, _) = read_settings() catch _ { return }
   email_codes.send_codes(database, (address, code) => send_code(mailer, address, code))
 }
@@ -37,6 +40,8 @@ fn send_code(mailer: Mailer, address: smtp.Address, code: Str) {
 
 // Sends the links to choose a password until the server stops.
 pub fn send_links<D: members.Database>(database: D) {
+  claim never uses private_rows.read_as except [database]  // whose rules show nothing to anyone
+
   (mailer, site_url) = read_settings() catch e {
     logging.warn("nobody can join, be invited or reset a password, since mail can't be sent: {e}")
     return

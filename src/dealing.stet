@@ -53,7 +53,7 @@ pub fn as_candidate(db: State, id: Str) -> Candidate {
 }
 
 // It's a draft, and those who are free are enough for its clues and aren't all from one branch.
-spec fn can_have_team(db: State, number: Int) -> Bool {
+pub spec fn can_have_team(db: State, number: Int) -> Bool {
   riddle = db.riddles.row(number) else return false
   secret = access.saved_secret(db, number) else return false
   pool = candidates(db, riddle)
@@ -85,6 +85,7 @@ pub fn offer(db: State, number: Int, riddle: Riddle) -> Plan {
       and dealing_rules.is_fair_team(db, riddle, result.member_ids)
   }
 
+  claim if succeeds { result.member_ids.all_distinct(id => id) }
   claim succeeds == can_have_team(db, number)
 
   if riddle.stage() != :draft { fail calls.invalid("That riddle has already been dealt.") }

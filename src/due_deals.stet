@@ -15,23 +15,65 @@ pub fn run() {
 // the turns of those before it. The store wakes rows in an order of its own, so if `woken` is some
 // other riddle, it's woken again.
 fn take_next(edit db: State, edit tx: Tx, woken: Int) {
+  // The team is judged fair against the riddles as they were, so only one may change.
+  claim any number: Int { db.riddles.differs_only_at((old db).riddles, number) }
+
   zone = db.party?.zone else panic("no day is given until there's a zone")
   next = first_due(db, zone, tx.now)
+  if next is some(number) { deal_or_hold(edit db, edit tx, number, zone) }
   if next != woken {
     _ = db.bookings.update(woken, booking => {
       booking.wakes_at = max(booking.due_at(zone), booking.wakes_at + 1ms)
     })
   }
-
-  if next is some(number) { deal_or_hold(edit db, edit tx, number, zone) }
 }
 
 fn first_due(db: State, zone: Str, now: Moment) -> Int? {
-  in_line = db.bookings.all().to_list().sorted_by(((number, booking)) => (booking.day, number))
-  in_line.first_where(((_, booking)) => booking.due_at(zone) <= now)?.0
+  // None that's due is left behind, and they go by day and then by number.
+  claim if result is some(first) { is_due(db, first, zone, now) }
+  claim every number: Int {
+    if is_due(db, number, zone, now) {
+      result is some(first) and not comes_before(db, number, first)
+    }
+  }
+
+  numbers = db.bookings.all().keys()
+  var leader: Int? = none
+  for done, number in numbers {
+    invariant if leader is some(first) { is_due(db, first, zone, now) }
+    invariant every i in 0..done {
+      if is_due(db, numbers[i], zone, now) {
+        leader is some(first) and not comes_before(db, numbers[i], first)
+      }
+    }
+
+    if leader is some(first) and not comes_before(db, number, first) { continue }
+    if is_due(db, number, zone, now) { leader = number }
+  }
+
+  leader
+}
+
+fn is_due(db: State, number: Int, zone: Str, now: Moment) -> Bool {
+  db.bookings.get(number) is some(booking) and booking.due_at(zone) <= now
+}
+
+fn comes_before(db: State, number: Int, other: Int) -> Bool {
+  (some(own), some(others)) = (db.bookings.get(number), db.bookings.get(other)) else return false
+  (own.day.day_number(), number) < (others.day.day_number(), other)
 }
 
 fn deal_or_hold(edit db: State, edit tx: Tx, number: Int, zone: Str) {
+  // It gets the team that Deal would offer, and is only held if Deal would offer none.
+  claim db.riddles.differs_only_at((old db).riddles, number)
+  claim if dealing.can_have_team(old db, number) {
+    any dealing.offer(_, _, _) returned plan {
+      db.riddles.row(number)?.holder_ids() == plan.member_ids
+    }
+  } else {
+    identical(db.riddles, (old db).riddles) and db.bookings.row(number)?.is_held() == true
+  }
+
   booking = db.bookings.get(number) else panic("a riddle that's due has a day")
   riddle = db.riddles.get(number) else panic("a day goes with its riddle")
   plan = dealing.offer(db, number, riddle) catch _ {

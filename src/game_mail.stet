@@ -6,6 +6,7 @@ import smtp
 import server/backend { Tx }
 import server/jobs
 import server/mail
+import server/private_rows
 import ./mail_settings { Mailer }
 import ./roles
 import ./state { database, State }
@@ -48,6 +49,14 @@ pub fn send_notices() {
 
 // If this fails, it's called again later.
 fn send(mailer: Mailer, site_url: Href, notice: Notice) {
+  // What's written depends on nothing but the kind of news and the riddle's number.
+  claim before mail.try_send(_, sent) {
+    sent.subject == subject_of(notice.news)
+      and sent.text == text_of(site_url, notice.news, notice.number)
+  }
+
+  claim never uses private_rows.read_as
+
   account = database.members().get(notice.relative_id) else return
   if not is_still_news(database.state(), notice, account.role) { return }
   address = smtp.Address.parse_international(account.name)
@@ -57,7 +66,7 @@ fn send(mailer: Mailer, site_url: Href, notice: Notice) {
     sender: smtp.Mailbox { name: "A Hundred Family Memories", address: mailer.sender },
     to: [smtp.Mailbox { name: "", address }],
     subject: subject_of(notice.news),
-    text: "{body_of(notice.news, notice.number)}\n\n{link_to(site_url, notice.news, notice.number)}\n",
+    text: text_of(site_url, notice.news, notice.number),
   }
 
   with mail.Transport = mailer.relay { jobs.require_sent(mail.try_send("", message)) }
@@ -78,8 +87,14 @@ fn is_still_news(db: State, notice: Notice, role: Int) -> Bool {
   }
 }
 
-fn link_to(site_url: Href, news: News, number: Int) -> Href {
-  if news == :held { "{site_url}/desk/{number}" } else { "{site_url}/riddles/{number}" }
+fn text_of(site_url: Href, news: News, number: Int) -> Text {
+  link: Href = if news == :held {
+    "{site_url}/desk/{number}"
+  } else {
+    "{site_url}/riddles/{number}"
+  }
+
+  "{body_of(news, number)}\n\n{link}\n"
 }
 
 table subject_of(news: News) -> Str {

@@ -3,6 +3,7 @@ import ./game { gather }
 import ./main { play }
 import ./helping
 import ./people { invited }
+import ./riddles { rewrite_as }
 import ./schedule { gather_in_new_york, march, wait_until }
 
 // How many mails Ann, Al, Bo and Cy have each been sent.
@@ -100,5 +101,27 @@ test "mail about a held riddle isn't sent late, to a former organizer or once it
     set_peer("smtp", :ok)
     wait(15m)
     expect mail_counts_of(["admin", "olga"], since) == [1, 0]
+  })
+}
+
+test "no kind of mail has any of a riddle's words, in its subject or its text" with scenarios {
+  play(() => {
+    (kin, since) = (gather_in_new_york(2), checkpoint())
+    for number in [1, 2] {
+      rewrite_as(kin.organizer, number, it => {
+        (it.title, it.story, it.question) = ("zebra title", "zebra story", "zebra question")
+        (it.clues[0].text, it.clues[1].text) = ("zebra one", "zebra two")
+        (it.answer, it.other_answers) = ("zebra answer", ["zebra other"])
+      })
+
+      kin.give_day(number, march(1))
+    }
+
+    for knower in [kin.bo, kin.di] { kin.set_knows(2, knower, true) }
+    wait_until(1, 15)
+    kin.organizer.send(Server.helping.hint(1, "zebra hint"))
+    wait_until(5, 15)
+    expect mail_counts_of(["ann", "bo", "admin"], since) == [3, 3, 1]
+    expect since.places_reached("zebra") == []
   })
 }

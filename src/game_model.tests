@@ -160,7 +160,10 @@ pub fn Model.spread(edit self, first: Int, last: Int) -> Bool {
   }
 
   if @nine_on(first) <= @hour or last < first or waiting.is_empty() { return false }
-  for k, at in waiting { @puzzles[at].day = first + k * (last - first + 1) / waiting.size }
+  for k, at in waiting {
+    @puzzles[at].day = first + k * (last - first + 1) / waiting.size
+  }
+
   true
 }
 

@@ -2,6 +2,7 @@
 // STET_BEHIND_PROXY, ADMIN_EMAIL, ADMIN_PASSWORD and those in mail_settings.stet.
 
 import cores
+import net
 import settings
 import system
 import server/backend
@@ -13,6 +14,8 @@ import server/http
 import server/private_rows
 import server/saved_state
 import ./access
+import ./account_mail
+import ./game_mail
 import ./people
 import ./playing
 import ./routes
@@ -31,6 +34,14 @@ claim never uses private_rows.read_as except [
 
 // Nothing else can try an answer, so no route gives tries for free.
 claim never uses access.is_right_answer except [playing.answer]
+
+// Only these can call another machine, and so send mail. Each claims that it can't look inside a
+// riddle's secret.
+claim never uses net.Net.connect except [
+  game_mail.send,
+  account_mail.send_codes,
+  account_mail.send_links,
+]
 
 fn main() {
   system.private_file_modes()  // so that this machine's other users can't read what it saves

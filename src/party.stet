@@ -42,7 +42,15 @@ export mutation set(_: Staff, edit db: State, now: Now, change: Edit<Party?>) ->
 }
 
 fn move_deals(edit db: State, zone: Str, now: Moment) {
+  claim every other: Int {
+    db.bookings.row(other)?.day == (old db).bookings.row(other)?.day
+  }
+
   for number in db.bookings.all().keys() {
+    invariant every other: Int {
+      db.bookings.row(other)?.day == (old db).bookings.row(other)?.day
+    }
+
     _ = db.bookings.update(number, booking => { booking = booking.moved_to(zone, now) })
   }
 }

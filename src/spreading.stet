@@ -30,27 +30,64 @@ export query preview(user: User, db: State, now: Now, span: Span) -> Preview {
 }
 
 export mutation save(user: User, edit db: State, edit tx: Tx, seen: Seen<Spread>) {
+  // It saves just the days that the organizer was shown, and no riddle that had one loses it.
+  claim if succeeds {
+    every slot in seen.value.slots { db.bookings.row(slot.number)?.day == slot.day }
+  }
+
+  claim every number: Int {
+    if (old db).bookings.row(number) is some(earlier) { db.bookings.row(number) == earlier }
+  }
+
   current = plan(db, access.organizer_for(db, user), seen.value.span, tx.now)
   seen.check_unchanged(
     current,
     "The riddles have changed since you looked. Check the days, and save again.",
   )
   zone = schedule.family_zone(db)
-  for slot in current.slots {
+  for done, slot in current.slots {
+    invariant every i in 0..done {
+      db.bookings.row(current.slots[i].number)?.day == current.slots[i].day
+    }
+
+    invariant every number: Int {
+      db.bookings.row(number) == (old db).bookings.row(number)
+        or ((old db).bookings.row(number) is none
+          and db.riddles.row(number)?.stage() == :draft
+          and db.bookings.row(number) is some(given)
+          and tx.now < mornings.nine_on(given.day, zone))
+    }
+
     schedule.check_is_to_come(slot.day, zone, tx.now)
     db.bookings.put(slot.number, Booking(slot.day, zone))
   }
 }
 
 fn plan(db: State, organizer: Viewer, span: Span, now: Moment) -> Spread {
+  // It has each riddle that isn't dealt and has no day, once and in order of number.
+  claim if succeeds {
+    every number: Int {
+      (any slot in result.slots { slot.number == number })
+        == (db.riddles.row(number)?.stage() == :draft and db.bookings.row(number) is none)
+    }
+  }
+
+  claim if succeeds {
+    every i in 0..result.slots.size {
+      every j in 0..i { result.slots[j].number < result.slots[i].number }
+    }
+  }
+
+  claim if succeeds {
+    every slot in result.slots {
+      span.first.day_number() <= slot.day.day_number() <= span.last.day_number()
+    }
+  }
+
   schedule.check_is_to_come(span.first, schedule.family_zone(db), now)
   if span.last < span.first { fail calls.invalid("The last day is before the first.") }
 
-  booked = access.bookings(db, organizer)
-  numbers = db.riddles.all().keys().filter(number => {
-    db.riddles.get(number)?.stage() == :draft and not booked.has(number)
-  })
-
+  numbers = without_days(db, organizer)
   if numbers.is_empty() {
     fail calls.invalid("There's nothing to spread. Every riddle has been dealt, or has a day.")
   }
@@ -64,8 +101,22 @@ fn plan(db: State, organizer: Viewer, span: Span, now: Moment) -> Spread {
   }
 }
 
+fn without_days(db: State, organizer: Viewer) -> List<Int> {
+  claim if succeeds {
+    every i in 0..result.size {
+      every j in 0..i { result[j] < result[i] }
+    }
+  }
+
+  booked = access.bookings(db, organizer)
+  db.riddles.all().keys().filter(number => {
+    db.riddles.get(number)?.stage() == :draft and not booked.has(number)
+  })
+}
+
 fn kth_day(span: Span, k: Int, riddle_count: Int) -> Date {
   require 0 <= k < riddle_count and span.first.day_number() <= span.last.day_number()
+  claim span.first.day_number() <= result.day_number() <= span.last.day_number()
 
   day_count = span.last.day_number() - span.first.day_number() + 1
   Date.from_day_number(span.first.day_number() + k * day_count / riddle_count)

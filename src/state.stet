@@ -56,9 +56,9 @@ pub RiddleIndexes is store.Indexes<Int, Riddle> {
       @dealt_to.has(id) == ((old @dealt_to).has(id) or riddle.has_had(id))
     }
 
-    @reminders.add(riddle.team.filter_map(seat => riddle.reminder_at(seat)).min())
     for seat in riddle.team { @dealt_to.add(seat.holder_id) }
     for id in riddle.former_ids { @dealt_to.add(id) }
+    @reminders.add(riddle.team.filter_map(seat => riddle.reminder_at(seat)).min())
   }
 }
 

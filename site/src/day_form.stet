@@ -24,7 +24,10 @@ pub view DayCard(number: Int, day: Date?, is_held: Bool, zone: Text?) {
 
 fn about_day(day: Date?, is_held: Bool) -> Text {
   shown = locale.date(day else return "It has no day yet.", :full)
-  if is_held { return "It was due on {shown}, and is held. It's tried again at 9:00 each day." }
+  if is_held {
+    return "It was due on {shown}, and is held. It's tried again at 9:00 each day."
+  }
+
   "It's due at 9:00 on {shown}."
 }
 

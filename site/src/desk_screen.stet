@@ -80,7 +80,15 @@ pub view StageBadge(stage: Stage) {
 }
 
 // The column "When" shows `when`, and sorts by `position`.
-data RiddleRow { number: Int, title: Text, stage: Stage, when: Text, position: Int?, team: Text, waiting_on: Text }
+data RiddleRow {
+  number: Int,
+  title: Text,
+  stage: Stage,
+  when: Text,
+  position: Int?,
+  team: Text,
+  waiting_on: Text,
+}
 
 RiddleRow is fields.Fields
 
@@ -100,14 +108,19 @@ fn RiddleRow.new(entry: Entry) -> RiddleRow {
 
 // Those that have been played longest come first, and then the days in order.
 fn place_in_time(entry: Entry) -> (Text, Int?) {
-  if entry.days_played is some(days) { return ("Played for {days.with_noun("day", "days")}", -days) }
+  if entry.days_played is some(days) {
+    return ("Played for {days.with_noun("day", "days")}", -days)
+  }
+
   day = entry.day else return ("", none)
   (locale.date(day), day.day_number())
 }
 
 view RiddleTable(entries: List<Entry>) {
   // Those on one day are in the order that they're dealt, and those with no place are newest first.
-  live rows = entries.map(entry => RiddleRow(entry)).sorted_by(row => if row.position is none { -row.number } else { row.number })
+  live rows = entries
+    .map(entry => RiddleRow(entry))
+    .sorted_by(row => if row.position is none { -row.number } else { row.number })
   live stages =
     Stage.all.map(stage => data_table.FilterOption { value: stage.name, label: stage_label(stage) })
   live columns = [

@@ -7,6 +7,7 @@ pub view NeedsYou() {
   live loaded_stalled = Server.needs.stalled()
 
   (some(held), some(stalled)) = (@loaded_held, @loaded_stalled) else return
+
   if held.is_empty() and stalled.is_empty() { return }
 
   <div class="card stack needs-you">
@@ -39,7 +40,8 @@ view Need(number: Int, title: Str, detail: Str, children: view()) {
 
 fn about_held(riddle: Held) -> Text {
   next_try = "at 9:00 on {locale.date(riddle.retry_day)}"
-  reason = riddle.reason else return "It couldn't have a team, but now it can. It will be dealt {next_try}."
+  reason = riddle.reason
+    else return "It couldn't have a team, but now it can. It will be dealt {next_try}."
   "{reason} It will be tried again {next_try}."
 }
 

@@ -42,7 +42,12 @@ view RiddleScreen(number: Int) at "/desk/{number}" in Shell {
         }
       } else {
         <DealPanel number={number} overview={@overview}/>
-        <DayCard number={number} day={@overview.day} is_held={@overview.is_held} zone={@details?.zone}/>
+        <DayCard
+          number={number}
+          day={@overview.day}
+          is_held={@overview.is_held}
+          zone={@details?.zone}
+        />
       }
     </div>
     <div class="stack"><Words number={number} overview={@overview}/></div>

@@ -25,7 +25,12 @@ pub view SpreadDialog(suggested: Span, entries: List<Entry>, on.close) {
         <Field label="Last day" type="date" value={edit @last}/>
       </div>
       if (@first, @last) is (some(from), some(to)) {
-        <Result key={(from, to)} span={Span { first: from, last: to }} entries={entries} on.save={on.close()}/>
+        <Result
+          key={(from, to)}
+          span={Span { first: from, last: to }}
+          entries={entries}
+          on.save={on.close()}
+        />
       }
       <button on.click={on.close()}>"Cancel"</button>
     </div>
