@@ -219,3 +219,17 @@ test "if the disk is full at 9:00, the riddles are dealt in order once it isn't"
     expect kin.teams() == ["ann bo", "cy di"]
   })
 }
+
+test "if the power is cut while a morning's riddles are being dealt, each is still dealt once" {
+  delay = each(0ms, 10ms, 20ms, 50ms, 1s)
+  play(() => {
+    kin = gather_in_new_york(4)
+    for number in 1..=4 { kin.give_day(number, march(1)) }
+    wait_until(1, 14)
+    wait(delay)
+    scenarios.power_loss()
+    start([])
+    wait(1m)
+    expect kin.teams() == ["ann bo", "cy di", "ann di", "bo cy"]
+  })
+}

@@ -8,7 +8,7 @@ import server/rules
 import server/saved_state
 import server/scenarios { checkpoint, wait }
 import server/store
-import ./account { signed_in }
+import ./account { sign_in_by_form, signed_in }
 import ./family_rows { Name, Relative }
 import ./game { gather }
 import ./game_mail { mail_counts_of }
@@ -18,6 +18,7 @@ import ./riddles { goat_riddle, rewrite_as }
 import ./schedule { april, march, set_zone }
 import ./state
 import ./desk
+import ./party
 
 // These are the tables and fields that the scenes need, as that release had them.
 data OldParty { honoree: Name, birthday: Date }
@@ -136,5 +137,20 @@ test "envelopes that were already out count from their deal" with scenarios {
     expect mail_counts_of(names, since) == [0, 0, 1, 0]
     wait(3m)
     expect mail_counts_of(names, since) == [1, 0, 1, 0]
+  })
+}
+
+test "its birthday's form only has to be saved again, with the zone that it suggests"
+    with scenarios, test_tabs {
+  play_after_upgrade(() => {
+    organizer = signed_in("admin")
+    tab = test_tabs.open_blank_tab()
+    tab.set_time_zone("Europe/Rome")
+    tab.visit("/")
+    sign_in_by_form(tab, "admin", "a-password")
+    tab.click("Change the birthday")
+    tab.click("Save")
+    expect organizer.send(Server.party.details())
+      == party.Party { honoree: "Rosa", birthday: april(10), zone: "Europe/Rome" }
   })
 }
