@@ -68,7 +68,7 @@ fn deal_or_hold(edit db: State, edit tx: Tx, number: Int, zone: Str) {
   claim db.riddles.differs_only_at((old db).riddles, number)
   claim if dealing.can_have_team(old db, number) {
     any dealing.offer(_, _, _) returned plan {
-      db.riddles.row(number)?.holder_ids() == plan.member_ids
+      plan.number == number and db.riddles.row(number)?.holder_ids() == plan.member_ids
     }
   } else {
     identical(db.riddles, (old db).riddles) and db.bookings.row(number)?.is_held() == true

@@ -35,8 +35,8 @@ claim never uses private_rows.read_as except [
 // Nothing else can try an answer, so no route gives tries for free.
 claim never uses access.is_right_answer except [playing.answer]
 
-// Only these can call another machine, and so send mail. Each claims that it can't look inside a
-// riddle's secret.
+// Only these can connect to another machine, and so send mail. Each claims that it can't look
+// inside a riddle's secret.
 claim never uses net.Net.connect except [
   game_mail.send,
   account_mail.send_codes,
