@@ -1,7 +1,7 @@
 # Notes
 
 ## Open questions
-There are none.
+- Should a member who has opened their envelope be able to say "I already know this story"? The ticket gives the button to any member of an unsolved riddle, but moving an opened envelope would show its clue to a second person, against rules 1 and 3. Those rules are kept, so that press is refused. Allowing it means loosening both.
 
 ## Rules that always hold
 There are visitors, newcomers, relatives and organizers.
@@ -10,7 +10,7 @@ There are visitors, newcomers, relatives and organizers.
 |-|-|-|
 | A visitor | The sign-in form | Ask to join |
 | A newcomer | That they're waiting | Reset their password |
-| A relative | The countdown, the next day that has a riddle, the family, the book, who is on each team, and their own teams' riddles | Open their own envelope, answer for their team, say how to reach them, and write in the book's margins |
+| A relative | The countdown, the next day that has a riddle, the family, the book, who is on each team, and their own teams' riddles | Open their own envelope or give it up sealed, answer for their team, say how to reach them, and write in the book's margins |
 | An organizer | Everything | Set the birthday, let people in, note their branches, write and deal riddles, give them days, help teams, and open stories |
 
 Clues and stories
@@ -29,7 +29,7 @@ Dealing
 
 Who may change what
 
-10. Only an organizer sets the birthday and the time zone, lets people in, notes branches, writes and hints at riddles, gives them days, passes envelopes on or takes them back. Nobody else deals, apart from the app under rule 18.
+10. Only an organizer sets the birthday and the time zone, lets people in, notes branches, writes and hints at riddles, gives them days, marks who knows them, passes envelopes on or takes them back. The exceptions are the app's deals under rule 18, and a member's own place under rules 21 and 22.
 11. Only its holder opens an envelope.
 12. Only a team member who has opened their envelope can answer, and only from their own account.
 13. A riddle is solved only by a right answer from its team, by one of the team's answers that an organizer accepts, or by an organizer opening its story. The book always says truly whether it was the team.
@@ -46,6 +46,11 @@ The schedule
 18. The app deals a riddle by itself only if an organizer gave it a day, never before 9:00 on that day in the family's zone, and only once for that day. Any deal uses up the day.
 19. A scheduled deal keeps every rule above that a deal by hand does.
 20. No mail carries any of an unsolved riddle's words.
+
+"I already know this story"
+
+21. A relative can mark only themselves as knowing a riddle, and give up only their own place on its team.
+22. A press both marks the member and replaces them, or does neither.
 
 ## Other rules that people will notice
 - A riddle has two to five clues, and no two are the same. Spacing and invisible characters don't make two differ, but a capital or an accent does.
@@ -66,6 +71,8 @@ The schedule
 - Someone on a riddle's team can't be marked as knowing it, or be made an organizer before it's solved.
 - Someone whose envelope was passed on has still had a turn, and isn't given another envelope in that deal.
 - An organizer can pass a sealed envelope to the next in line. That's refused unless the team is then from two branches, even if it already isn't. A member whose branch has been cleared counts toward neither.
+- A member who presses "I already know this story" and confirms is marked as knowing it, and their envelope goes on as if an organizer had passed it. They're taken to their first screen, and thanked with the new holder's name. The organizers aren't mailed, and can take the mark off like any other.
+- That press is refused, with why and what to do instead, if the member isn't on the team, the riddle is solved, their envelope is open or nobody can take it. Someone whose envelope is open is told at once, without being asked to confirm.
 - A deal can be taken back until someone opens an envelope. It then counts as nobody's turn, and its hints go.
 - Once someone has opened an envelope, an organizer can open an unsolved riddle's story, after confirming that it's for good. It then counts as solved, and the team keep their turns. The story says "Opened by the organizers on" and the date, and no screen says that the team solved it.
 - Only a riddle that isn't dealt can be deleted. Its story, question and answers can be edited at any stage, and so can the wording of its clues once it's solved.
@@ -85,7 +92,7 @@ The schedule
 - Spreading gives a day to each riddle that isn't dealt and has none, in order of number. Of n riddles over d days, the kth from 0 comes k × d / n days after the first, rounded down. It suggests tomorrow, in the family's zone, and a week before the birthday.
 - An organizer sees a spread before saving it. If it has changed by the time they press, nothing is saved.
 - "Clear all days" clears held riddles' days too. Reminders carry on.
-- The list of riddles starts with those being played, longest first, and then has those with a day, soonest first. The rest follow, newest first. A solved riddle shows no count of days.
+- The list of riddles starts with those being played, longest first, and then has those with a day, soonest first. The rest follow, newest first. A solved riddle shows no count of days, and a held one has "Held" beside its day.
 - "Needs you" lists held riddles by day and number, and then those still unsolved 168 hours after their deal, oldest first. It's left out when it's empty. A held riddle's reason is the one that holds now, so once that's mended it says when the riddle will be dealt.
 - The first screen gives the earliest day of a riddle that isn't held. Relatives see nothing else of the schedule.
 - The countdown goes by the reader's own date, and the game carries on after the birthday.
