@@ -18,6 +18,7 @@ pub data Entry {
   team: List<Text>,
   sealed_count: Int,
   day: Date?,
+  is_held: Bool,
   days_played: Int?,  // while it's being played
 }
 
@@ -31,6 +32,7 @@ export query list(user: User, db: State, now: Now) -> List<Entry> {
     team: riddle.holder_ids().map(id => access.name_of(db, organizer, id)),
     sealed_count: riddle.team.count(seat => not seat.is_opened),
     day: bookings.get(number)?.day,
+    is_held: bookings.get(number)?.is_held() == true,
     days_played: days_played(riddle, now),
   })
 }

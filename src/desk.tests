@@ -57,6 +57,27 @@ test "the list shows each riddle's day, or how many whole days it has been playe
   })
 }
 
+test "the list shows Held beside a held riddle's day, until it's given another" with test_tabs {
+  play(() => {
+    kin = gather_in_new_york(3)
+    wait_until(1, 10)
+    kin.deal_by_hand(1)
+    for (number, day) in [(2, 2), (3, 9)] { kin.give_day(number, march(day)) }
+    for knower in [kin.bo, kin.di] { kin.set_knows(2, knower, true) }
+    wait_until(2, 13, 59)
+    tab = kin.organizer.open_tab("/desk")
+    expect tab.texts(css("td:nth-child(4)")) == ["Played for 1 day", "Mar 2, 2027", "Mar 9, 2027"]
+
+    wait_until(2, 14, 1)
+    expect tab.texts(css("td:nth-child(4)"))
+      == ["Played for 1 day", "Mar 2, 2027 Held", "Mar 9, 2027"]
+
+    kin.give_day(2, march(5))
+    wait(15s)
+    expect tab.texts(css("td:nth-child(4)")) == ["Played for 1 day", "Mar 5, 2027", "Mar 9, 2027"]
+  })
+}
+
 test "an organizer marks who knows a story, sees the team change, and deals it" with test_tabs {
   play(() => {
     kin = gather()

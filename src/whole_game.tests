@@ -323,6 +323,7 @@ fn Game.watch_schedule(self) {
   stalled = @kin.organizer.send(Server.needs.stalled())
   for at, puzzle in @model.puzzles {
     expect entries[at].day == puzzle.day.map(date_of) and entries[at].team.size == puzzle.team.size
+    expect entries[at].is_held == (puzzle.held_at is not none)
     expect held.any(it => it.number == at + 1) == (puzzle.held_at is not none)
     expect stalled.any(it => it.number == at + 1)
       == (puzzle.is_in_play() and @model.hour - puzzle.dealt_at >= 168)

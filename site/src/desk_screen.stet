@@ -79,12 +79,13 @@ pub view StageBadge(stage: Stage) {
   <span class="badge {stage_tone(stage)}">{stage_label(stage)}</span>
 }
 
-// The column "When" shows `when`, and sorts by `position`.
+// The column "When" shows `when` and `is_held`, and sorts by `position`.
 data RiddleRow {
   number: Int,
   title: Text,
   stage: Stage,
   when: Text,
+  is_held: Bool,
   position: Int?,
   team: Text,
   waiting_on: Text,
@@ -100,6 +101,7 @@ fn RiddleRow.new(entry: Entry) -> RiddleRow {
     title: entry.title,
     stage: entry.stage,
     when,
+    is_held: entry.is_held,
     position,
     team: locale.list(entry.team),
     waiting_on: if is_waiting { entry.sealed_count.with_noun("envelope", "envelopes") } else { "" },
@@ -127,7 +129,7 @@ view RiddleTable(entries: List<Entry>) {
     data_table.column("title", "Story", cell_class: "wrap"),
     data_table.column("number", "Riddle"),
     data_table.column("stage", "Stage", options: @stages),
-    data_table.column("position", "When", searchable: false, also_shows: ["when"]),
+    data_table.column("position", "When", searchable: false, also_shows: ["when", "is_held"]),
     data_table.column("team", "Team", cell_class: "wrap"),
     data_table.column("waiting_on", "Unopened"),
   ]
@@ -142,7 +144,10 @@ view RiddleTable(entries: List<Entry>) {
       match field {
         "title" => <a class="row-link" href="/desk/{row.number}">{row.title}</a>
         "stage" => <StageBadge stage={row.stage}/>
-        "position" => "{row.when}"
+        "position" => {
+          "{row.when}"
+          if row.is_held { " " <span class="badge danger">"Held"</span> }
+        }
         else => "{@table.cell_text(row, field)}"
       }
     }
