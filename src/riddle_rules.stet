@@ -2,7 +2,7 @@
 // row that's being added, and `now` is none for one that's being removed.
 import server/private_rows { Reader }
 import ./answers
-import ./riddle_rows { Manuscript, Riddle }
+import ./riddle_rows { Manuscript, Riddle, Seat }
 import ./state { State }
 import ./wording
 
@@ -14,6 +14,26 @@ pub fn only_plays(before: State, after: State) -> Bool {
       (some(earlier), some(later)) = (was, now) else return false
       later.holder_ids() == earlier.holder_ids()
         and later == Riddle { ..earlier, team: later.team, solving: later.solving }
+    })
+}
+
+// Rules 21 and 22 in NOTES.md: the member is marked, their own seat goes to someone else, and
+// that's all. Other rules say who may get the seat, and that its envelope has to be sealed.
+pub fn only_steps_aside(before: State, after: State, user_id: Text, time: Moment) -> Bool {
+  after.secrets.all_changes(before.secrets, (_, _, _) => false)
+    and after.hints.all_changes(before.hints, (_, _, _) => false)
+    and after.riddles.all_changes(before.riddles, (_, was, now) => {
+      (some(earlier), some(later)) = (was, now) else return false
+      position = earlier.team.find_where(seat => seat.holder_id == user_id) else return false
+      next_id = later.team.get(position)?.holder_id else return false
+      var team = copy earlier.team
+      team[position] = Seat { holder_id: next_id, passed_at: time }
+      earlier.solving is none and next_id != user_id and later == Riddle {
+        ..earlier,
+        team,
+        knower_ids: earlier.knower_ids + [user_id],
+        former_ids: earlier.former_ids + [user_id],
+      }
     })
 }
 

@@ -118,7 +118,7 @@ fn write_riddle(edit db: State, number: Int) {
 }
 
 const dealing_rule =
-  "only an organizer writes and deals riddles, unless the app deals one that's due"
+  "only an organizer writes and deals riddles, unless one is due or a member steps aside"
 
 test "only an organizer writes and deals riddles" {
   outsider = each("al", "ann", "")
@@ -503,4 +503,59 @@ test "the app deals as fairly as an organizer, and does nothing else to a riddle
       })
     }
   }) == dealing_rule
+}
+
+// ## Stepping aside
+
+fn replace_holder(edit db: State, position: Int, next_id: Str) {
+  change_riddle(edit db, 1, it => {
+    it.former_ids.push(copy it.team[position].holder_id)
+    it.team[position] = Seat { holder_id: next_id, passed_at: Moment.epoch() }
+  })
+}
+
+fn mark_knower(edit db: State, id: Str, number: Int = 1) {
+  change_riddle(edit db, number, it => it.knower_ids.push(id))
+}
+
+fn step_bo_aside(edit db: State, next_id: Str = "cy") {
+  mark_knower(edit db, "bo")
+  replace_holder(edit db, 1, next_id)
+}
+
+test "a relative marks only themselves, and gives up only their own place" {
+  expect broken_by("bo", db => step_bo_aside(edit db)) == ""
+  expect broken_by(each("ann", "al", "cy", ""), db => step_bo_aside(edit db)) == dealing_rule
+
+  extra = each(0..7)
+  expect broken_by("bo", db => {
+    step_bo_aside(edit db)
+    match extra {
+      0 => mark_knower(edit db, "al")
+      1 => mark_knower(edit db, "bo", number: 2)
+      2 => replace_holder(edit db, 0, "al")
+      3 => change_riddle(edit db, 1, it => { it.dealt_at = Moment.epoch() })
+      4 => change_riddle(edit db, 1, it => { it.team[1].passed_at = none })
+      5 => db.hints.put((1, "a"), Hint { text: "It bleats." })
+      else => ask(edit db, 1, "Who was it?")
+    }
+  }) == dealing_rule
+}
+
+test "a member is both marked and replaced, or neither" {
+  expect broken_by("bo", db => mark_knower(edit db, "bo", number: each(1, 2))) == dealing_rule
+  expect broken_by("bo", db => replace_holder(edit db, 1, "cy")) == dealing_rule
+  expect broken_by("bo", db => step_bo_aside(edit db, "bo")) == dealing_rule
+}
+
+test "a member only gives up a sealed envelope of an unsolved riddle, to the next in line" {
+  expect broken_by("bo", db => step_bo_aside(edit db, each("al", "olga")))
+    == "a team is dealt across branches, fewest teams first"
+
+  var opened = sample_state(), solved = sample_state()
+  open_seat(edit opened, 1)
+  expect broken_from(opened, "bo", db => step_bo_aside(edit db))
+    == "only its holder opens an envelope, and it then never changes hands"
+  solve(edit solved, "ann", "goat")
+  expect broken_from(solved, "bo", db => step_bo_aside(edit db)) == dealing_rule
 }

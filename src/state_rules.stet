@@ -69,9 +69,10 @@ pub State is saved_state.Stored {
     // ## Writing and dealing
 
     kept_writing = tx.keeps_rule(
-      "only an organizer writes and deals riddles, unless the app deals one that's due",
+      "only an organizer writes and deals riddles, unless one is due or a member steps aside",
       is_organizer
         or riddle_rules.only_plays(before, after)
+        or riddle_rules.only_steps_aside(before, after, tx.user_id, tx.now)
         or (is_app and schedule_rules.only_deals_due_riddles(before, after, tx.now)),
     )
     proved require kept_writing
