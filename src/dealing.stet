@@ -182,3 +182,18 @@ pub fn hand_out(edit db: State, edit tx: Tx, draft: Riddle, chosen: Plan) {
   db.bookings.remove(chosen.number)
   game_mail.tell(edit tx, chosen.member_ids, chosen.number, :envelope)
 }
+
+// The holder at `position` has still had their turn, and the new holder's 72 hours start now.
+pub fn hand_on(
+  edit db: State,
+  edit tx: Tx,
+  number: Int,
+  take riddle: Riddle,
+  position: Size,
+  next_id: Text,
+) {
+  riddle.former_ids.push(copy riddle.team[position].holder_id)
+  riddle.team[position] = Seat { holder_id: next_id, passed_at: tx.now }
+  db.riddles.put(number, riddle)
+  game_mail.tell(edit tx, [next_id], number, :envelope)
+}

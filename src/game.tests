@@ -68,6 +68,10 @@ pub fn Player.room(self, number: Int) -> rooms.Room { @client.send(Server.rooms.
 
 pub fn Player.open(self, number: Int) { @client.send(Server.playing.open_envelope(number)) }
 
+pub fn Player.step_aside(self, number: Int) -> Text {
+  @client.send(Server.playing.step_aside(number))
+}
+
 pub fn Player.answer(self, number: Int, text: Str) -> playing.Verdict {
   @client.send(Server.playing.answer(number, text))
 }

@@ -5,7 +5,7 @@ import server/backend { Tx, User }
 import ./access { Viewer }
 import ./dealing
 import ./game_mail
-import ./riddle_rows { Hint, Passage, Riddle, Seat, Solving }
+import ./riddle_rows { Hint, Passage, Riddle, Solving }
 import ./riddles
 import ./state { State }
 
@@ -38,7 +38,7 @@ export mutation pass_on(
   }
 
   organizer = access.organizer_for(db, user)
-  var riddle = riddle_in_play(db, organizer, number)
+  riddle = riddle_in_play(db, organizer, number)
   position = riddle.team.find_where(seat => seat.holder_id == holder_id)
     else fail calls.invalid("They're no longer on this team.")
   if riddle.team[position].is_opened {
@@ -48,10 +48,7 @@ export mutation pass_on(
   next_id = dealing.successor(db, riddle, position)
     else fail calls.invalid("Nobody who would keep this team across branches can be dealt it.")
 
-  riddle.team[position] = Seat { holder_id: next_id, passed_at: tx.now }
-  riddle.former_ids.push(holder_id)
-  db.riddles.put(number, riddle)
-  game_mail.tell(edit tx, [next_id], number, :envelope)
+  dealing.hand_on(edit db, edit tx, number, riddle, position, next_id)
   access.name_of(db, organizer, next_id)
 }
 

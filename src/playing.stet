@@ -1,9 +1,10 @@
-// What a team member does: opening their envelope, and answering.
+// What a team member does: opening their envelope or giving it up, and answering.
 import calls
 import server/backend { Tx, User }
 import ./access
 import ./answers
-import ./riddle_rows { Answer, Guess, Solving }
+import ./dealing
+import ./riddle_rows { Answer, Guess, Riddle, Solving }
 import ./state { State }
 
 export mutation open_envelope(user: User, edit db: State, number: Int) {
@@ -20,6 +21,44 @@ export mutation open_envelope(user: User, edit db: State, number: Int) {
   if riddle.stage() == :solved { return }
   riddle.team[position].is_opened = true
   db.riddles.put(number, riddle)
+}
+
+// "I already know this story". It marks the caller as knowing it, gives their envelope to whoever
+// is next in line, and returns that relative's name.
+export mutation step_aside(user: User, edit db: State, edit tx: Tx, number: Int) -> Text {
+  viewer = access.viewer_for(db, user)
+  position = access.own_seat(db, viewer, number) catch _ {
+    fail calls.forbidden(
+      "You aren't on this riddle's team, so you have no envelope to give up. If you know its story, you can tell an organizer."
+    )
+  }
+
+  var riddle = access.riddle(db, viewer, number)
+  check_envelope_may_move(riddle, position)
+  next_id = dealing.successor(db, riddle, position) else fail calls.invalid(
+    "Nobody can take your envelope: a team needs two branches, and nobody who would give yours two is free to play this riddle. Leave it sealed and tell an organizer, or play along and let the others find the answer."
+  )
+
+  riddle.knower_ids.push(viewer.id)
+  dealing.hand_on(edit db, edit tx, number, riddle, position, next_id)
+  access.name_of(db, viewer, next_id)
+}
+
+fn check_envelope_may_move(riddle: Riddle, position: Size) {
+  if riddle.is_solved_by_team() {
+    fail calls.invalid("Your team has already solved this one. You can read its story in the book.")
+  }
+
+  if riddle.stage() == :solved {
+    fail calls.invalid("The organizers have opened this story. You can read it in the book.")
+  }
+
+  // Its clue would have a second reader, against rules 1 and 3 in NOTES.md.
+  if riddle.team[position].is_opened {
+    fail calls.invalid(
+      "You've opened your envelope, so it stays with you: each clue is shown to just one person. Tell your team your clue, and let them find the answer."
+    )
+  }
 }
 
 // An answer that's `repeated` is one that the team has already tried. It doesn't use up a try.

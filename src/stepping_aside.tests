@@ -1,0 +1,242 @@
+// "I already know this story", which is `playing.step_aside`.
+import tasks
+import server/scenarios { Checkpoint, checkpoint, kill, start, wait }
+import ./branches
+import ./desk
+import ./family
+import ./game { Player }
+import ./game_mail { last_mail_to, mail_counts_of }
+import ./helping
+import ./main { play }
+import ./needs
+import ./people { invited }
+import ./playing
+import ./schedule { Cousins, gather_in_new_york, wait_until }
+
+with scenarios
+
+// Riddle 1 is dealt to Ann and Bo at 10:00 UTC on 1 March, and riddle 2 isn't dealt.
+fn dealt_at_ten() -> Cousins {
+  kin = gather_in_new_york(2)
+  wait_until(1, 10)
+  kin.deal_by_hand(1)
+  wait(1m)
+  expect kin.teams() == ["ann bo", ""]
+  kin
+}
+
+// Who is marked as knowing each riddle.
+fn knowers(kin: Cousins) -> List<Text> {
+  [1, 2].map(number => {
+    kin.organizer.send(Server.desk.overview(number)).knowers.map(tag => Text(tag.name)).join(" ")
+  })
+}
+
+fn turn_counts(kin: Cousins) -> List<Int> {
+  everyone = kin.organizer.send(Server.family.everyone())
+  [kin.ann, kin.bo, kin.cy, kin.di].filter_map(player => {
+    everyone.first_where(member => member.tag.id == player.id)?.team_count
+  })
+}
+
+fn mail_counts(since: Checkpoint) -> List<Int> {
+  mail_counts_of(["ann", "bo", "cy", "di", "admin"], since)
+}
+
+test "a member is marked and keeps their turn, and only the new holder of their clue is mailed" {
+  play(() => {
+    (kin, since) = (dealt_at_ten(), checkpoint())
+    expect kin.bo.step_aside(1) == "di"
+    expect kin.teams() == ["ann di", ""] and knowers(kin) == ["bo", ""]
+    expect turn_counts(kin) == [1, 1, 0, 1]
+    expect kin.bo.room(1) fails e and e.kind is :forbidden
+
+    wait(1m)
+    expect mail_counts(since) == [0, 0, 0, 1, 0]
+    expect last_mail_to("di", since) == [
+      "You've been dealt a clue to a family riddle. Open it, and meet your team:",
+      "https://app.example/riddles/1",
+    ]
+
+    expect kin.di.room(1).clue is none
+    kin.di.open(1)
+    expect kin.di.room(1).clue == "It ate the veil."
+  })
+}
+
+test "the rest of the team keep their clues and tries, and the hints and wrong answers stay" {
+  play(() => {
+    kin = dealt_at_ten()
+    kin.ann.open(1)
+    expect kin.ann.answer(1, "cat") == :wrong
+    kin.organizer.send(Server.helping.hint(1, "Think of farms."))
+    _ = kin.bo.step_aside(1)
+
+    (anns, dis) = (kin.ann.room(1), kin.di.room(1))
+    expect anns.clue == "It had a beard." and anns.tries_left == 2
+    expect anns.team.map(member => member.tag.name) == ["ann", "di"]
+    expect dis.hints == ["Think of farms."] and dis.wrong_answers.map(it => it.text) == ["cat"]
+    expect dis.tries_left == 3
+  })
+}
+
+test "the envelope goes to whoever has been on the fewest teams" {
+  play(() => {
+    kin = dealt_at_ten()
+    kin.deal_by_hand(2)
+    _ = invited("ed", branch_id: kin.organizer.send(Server.branches.add("West")))
+    expect kin.bo.step_aside(1) == "ed"
+    expect kin.teams() == ["ann ed", "cy di"]
+  })
+}
+
+test "a member whose envelope nobody can take keeps it, and isn't marked" {
+  play(() => {
+    kin = dealt_at_ten()
+    _ = kin.bo.step_aside(1)
+    expect kin.di.step_aside(1) fails e and e.message.contains("a team needs two branches")
+    expect kin.teams() == ["ann di", ""] and knowers(kin) == ["bo", ""]
+  })
+}
+
+test "so does one who has opened it, since its clue would have a second reader" {
+  play(() => {
+    kin = dealt_at_ten()
+    kin.bo.open(1)
+    expect kin.bo.step_aside(1) fails e and e.message.starts_with("You've opened your envelope")
+    expect kin.teams() == ["ann bo", ""] and knowers(kin) == ["", ""]
+  })
+}
+
+test "the mark outlasts a deal that's taken back" {
+  play(() => {
+    kin = dealt_at_ten()
+    _ = kin.bo.step_aside(1)
+    kin.organizer.send(Server.helping.take_back(1))
+    expect knowers(kin) == ["bo", ""]
+    kin.deal_by_hand(1)
+    expect kin.teams() == ["ann di", ""]
+  })
+}
+
+test "an organizer can take the mark off, but the member gets no other envelope in that deal" {
+  play(() => {
+    kin = dealt_at_ten()
+    _ = kin.bo.step_aside(1)
+    kin.set_knows(1, kin.bo, false)
+    expect knowers(kin) == ["", ""] and turn_counts(kin) == [1, 1, 0, 1]
+    expect kin.di.step_aside(1) fails e and e.message.starts_with("Nobody can take your envelope")
+  })
+}
+
+test "a request that arrives twice moves the envelope once, and only its 72 hours start anew" {
+  play(() => {
+    kin = dealt_at_ten()
+    wait_until(3, 10)
+    same_call = kin.bo.client.with_header("idempotency-key", "one-press")
+    for _ in 0..2 { expect same_call.send(Server.playing.step_aside(1)) == "di" }
+    expect kin.bo.step_aside(1) fails e and e.kind is :forbidden
+    expect kin.teams() == ["ann di", ""] and knowers(kin) == ["bo", ""]
+
+    wait(1m)
+    since = checkpoint()
+    wait_until(6, 9, 59)
+    expect mail_counts(since) == [1, 0, 0, 0, 0]  // Ann's reminder, on the 4th
+    wait_until(6, 10, 1)
+    expect mail_counts(since) == [1, 0, 0, 1, 0]
+
+    wait_until(8, 9, 59)
+    expect kin.organizer.send(Server.needs.stalled()).is_empty()
+    wait_until(8, 10, 1)
+    expect kin.organizer.send(Server.needs.stalled()).map(riddle => riddle.number) == [1]
+  })
+}
+
+test "it's refused to anyone who isn't on the team, and once the riddle is solved" {
+  play(() => {
+    kin = dealt_at_ten()
+    for (client, number) in [
+      (kin.cy.client, 1),
+      (kin.organizer, 1),
+      (kin.bo.client, 2),
+      (kin.bo.client, 9),
+    ] {
+      expect client.send(Server.playing.step_aside(number)) fails e
+        and e.message.starts_with("You aren't on this riddle's team, so")
+    }
+
+    if each(true, false) {
+      kin.ann.solve(1)
+      expect kin.bo.step_aside(1) fails e
+        and e.message
+          == "Your team has already solved this one. You can read its story in the book."
+    } else {
+      kin.ann.open(1)
+      kin.organizer.send(Server.helping.open_story(1))
+      expect kin.bo.step_aside(1) fails e
+        and e.message == "The organizers have opened this story. You can read it in the book."
+    }
+
+    expect kin.teams() == ["ann bo", ""] and knowers(kin) == ["", ""]
+  })
+}
+
+type Rival = presses_again | opens | is_passed_on
+
+test "if a member presses just as their envelope is opened or passed on, only one of those happens" {
+  set_time_limit(3m)
+  play(() => {
+    rival = each(Rival.all)
+    simulate(only: [], () => {
+      kin = dealt_at_ten()
+      replies = tasks.map_index(2, i => {
+        if i == 0 or rival == :presses_again {
+          return kin.bo.client.post_call(Server.playing.step_aside(1))
+        }
+
+        if rival == :opens {
+          return kin.bo.client.post_call(Server.playing.open_envelope(1))
+        }
+
+        kin.organizer.post_call(Server.helping.pass_on(1, kin.bo.id))
+      })
+
+      expect replies.count(reply => reply.status() < 300) == 1
+        and replies.all(reply => reply.status() < 500)
+      is_marked = replies[0].status() < 300 or rival == :presses_again
+      expect knowers(kin)[0] == if is_marked { "bo" } else { "" }
+      expect kin.teams()[0] == if is_marked or rival == :is_passed_on { "ann di" } else { "ann bo" }
+    })
+  })
+}
+
+test "if two members press at once and only one relative is free, only one is marked" {
+  set_time_limit(3m)
+  play(() => {
+    simulate(only: [], () => {
+      kin = dealt_at_ten()
+      for knower in [kin.cy, kin.di] { kin.set_knows(1, knower, true) }
+      _ = invited("ed", branch_id: kin.organizer.send(Server.branches.add("West")))
+      team = [kin.ann, kin.bo]
+      replies = tasks.map_index(2, i => team[i].client.post_call(Server.playing.step_aside(1)))
+      expect replies.count(reply => reply.contains("Nobody can take your envelope")) == 1
+      expect (kin.teams()[0], knowers(kin)[0])
+        == if replies[0].status() < 300 { ("ed bo", "cy di ann") } else { ("ann ed", "cy di bo") }
+    })
+  })
+}
+
+test "a press does both or neither, even if the server crashes or its disk fails" {
+  set_time_limit(3m)
+  play(() => {
+    kin = dealt_at_ten()
+    same_call = kin.bo.client.with_header("idempotency-key", "one-press")
+    _ = simulate(() => same_call.post_call(Server.playing.step_aside(1)))
+    expect (kin.teams()[0], knowers(kin)[0]) is ("ann bo", "") | ("ann di", "bo")
+    expect same_call.send(Server.playing.step_aside(1)) == "di"
+
+    kill()
+    start([])
+    expect kin.teams() == ["ann di", ""] and knowers(kin) == ["bo", ""]
+  })
+}
