@@ -36,7 +36,7 @@ export mutation step_aside(user: User, edit db: State, edit tx: Tx, number: Int)
   var riddle = access.riddle(db, viewer, number)
   check_envelope_may_move(riddle, position)
   next_id = dealing.successor(db, riddle, position) else fail calls.invalid(
-    "Nobody can take your envelope: a team needs two branches, and nobody who would give yours two is free to play this riddle. Leave it sealed and tell an organizer, or play along and let the others find the answer."
+    "Nobody can take your envelope: a team needs two branches, and nobody who is free to play this riddle would keep it that way. Leave it sealed and tell an organizer, or play along and let the others find the answer."
   )
 
   riddle.knower_ids.push(viewer.id)

@@ -1,6 +1,7 @@
 // "I already know this story", which is `playing.step_aside`.
 import tasks
-import server/scenarios { Checkpoint, checkpoint, kill, start, wait }
+import test_tabs { css }
+import server/scenarios { Checkpoint, becomes_true, checkpoint, kill, start, wait }
 import ./branches
 import ./desk
 import ./family
@@ -238,5 +239,117 @@ test "a press does both or neither, even if the server crashes or its disk fails
     kill()
     start([])
     expect kin.teams() == ["ann di", ""] and knowers(kin) == ["bo", ""]
+  })
+}
+
+// ## Through the page
+
+const button = "I already know this story"
+const thanks = "Thank you for saying so. di has your envelope now."
+
+test "a member cancels, and then confirms, and is thanked on their first screen" with test_tabs {
+  play(() => {
+    kin = dealt_at_ten()
+    (bo, ann) = (kin.bo.client.open_tab("/"), kin.ann.client.open_tab("/riddles/1"))
+    bo.click("Go to riddle 1")
+    bo.click(button)
+    bo.click("Cancel")
+    expect bo.address() == "/riddles/1" and kin.teams()[0] == "ann bo" and knowers(kin)[0] == ""
+
+    bo.click(button)
+    bo.click("Give it up")
+    expect bo.address() == "/" and bo.is_visible(thanks) and bo.count(css(".own-riddle")) == 0
+    wait(15s)
+    expect ann.texts(css(".team strong")) == ["ann (you)", "di"]
+
+    desk = kin.organizer.open_tab("/desk/1")
+    expect desk.has_text(css(".chip"), "bo (South, bo@example.com)")
+    desk.click("Remove: bo (South, bo@example.com)")
+    expect knowers(kin)[0] == ""
+  })
+}
+
+test "they're thanked whatever the network does" with test_tabs {
+  play(() => {
+    kin = dealt_at_ten()
+    tab = kin.bo.client.open_tab("/riddles/1")
+    tab.click(button)
+    tab.set_network(
+      each(:lost_request(1), :lost_reply(1), :lost_reply(3), :late_reply(5s), :repeat(5s))
+    )
+    tab.click("Give it up")
+    expect becomes_true(45s, () => tab.is_visible(thanks))
+    wait(45s)
+    expect tab.address() == "/" and kin.teams()[0] == "ann di" and knowers(kin)[0] == "bo"
+  })
+}
+
+test "they aren't shown a refusal while their first screen is loading" with test_tabs {
+  play(() => {
+    kin = dealt_at_ten()
+    tab = kin.bo.client.open_tab("/riddles/1")
+    tab.click(button)
+    tab.set_network(:late_reply(1s), only: "/_calls/board/today")
+    tab.click("Give it up")
+    expect not tab.screen().contains("You aren't on")
+    wait(2s)
+    expect tab.is_visible(thanks) and tab.address() == "/"
+  })
+}
+
+type Obstacle = nobody_is_free | solved | opened_elsewhere | taken_back
+
+test "a member whose press can't go through is told why, and what to do instead" with test_tabs {
+  play(() => {
+    kin = dealt_at_ten()
+    tab = kin.bo.client.open_tab("/riddles/1")
+    tab.click(button)
+    (why, instead) = match each(Obstacle.all) {
+      :nobody_is_free => {
+        kin.set_knows(1, kin.di, true)
+        ("a team needs two branches", "Leave it sealed and tell an organizer")
+      }
+      :solved => {
+        kin.ann.solve(1)
+        ("Your team has already solved this one.", "You can read its story in the book.")
+      }
+      :opened_elsewhere => {
+        kin.bo.open(1)
+        ("You've opened your envelope", "let them find the answer")
+      }
+      :taken_back => {
+        kin.organizer.send(Server.helping.take_back(1))
+        ("you have no envelope to give up", "you can tell an organizer")
+      }
+    }
+
+    tab.click("Give it up")
+    wait(30s)
+    expect tab.has_text(css("body"), why) and tab.has_text(css("body"), instead)
+    expect tab.address() == "/riddles/1" and not knowers(kin)[0].contains("bo")
+  })
+}
+
+test "if the riddle is solved while they're being asked, the question goes and they see why"
+    with test_tabs {
+  play(() => {
+    kin = dealt_at_ten()
+    tab = kin.bo.client.open_tab("/riddles/1")
+    tab.click(button)
+    kin.ann.solve(1)
+    wait(15s)
+    expect tab.is_visible("Your team solved it!") and tab.is_visible("Read the story")
+    expect not tab.is_visible("Give it up") and not tab.is_visible(button)
+  })
+}
+
+test "one whose envelope is open is told at once" with test_tabs {
+  play(() => {
+    kin = dealt_at_ten()
+    tab = kin.bo.client.open_tab("/riddles/1")
+    tab.click("Open your envelope")
+    tab.click(button)
+    expect tab.has_text(css("body"), "You've opened your envelope, so it stays with you")
+    expect tab.is_visible("It ate the veil.") and knowers(kin)[0] == ""
   })
 }

@@ -57,6 +57,8 @@
 }
 .letter .question { font-style: italic }
 
+.step-aside { place-self: start }
+
 .tried > * { margin: 0 }
 
 /* An empty status would leave a gap in the form. */

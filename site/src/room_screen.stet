@@ -1,5 +1,8 @@
 // A riddle, as a member of its team sees it.
 import icons { Icon }
+import router
+import widgets/dialog
+import widgets/toasts
 import ../../src/playing { Verdict }
 import ../../src/rooms { Room }
 import ./layout { Field, Shell }
@@ -19,6 +22,9 @@ view RoomScreen(number: Int) at "/riddles/{number}" in Shell {
     <div class="room">
       <div class="stack">
         <Envelope room={@room}/>
+        <button class="small step-aside" on.click={step_aside(number, @room.clue is none)}>
+          "I already know this story"
+        </button>
         <Hints hints={@room.hints}/>
       </div>
       <div class="card stack whom-to-call">
@@ -48,9 +54,23 @@ view Envelope(room: Room) {
       <span>"Open your envelope"</span>
     </button>
     <p class="muted">
-      "If you can't play this one, leave it sealed and tell an organizer, who can pass it on."
+      "If you can't play this one, leave it sealed and tell an organizer, who can pass it on. If you know the story, say so before you open it."
     </p>
   }
+}
+
+// An opened envelope can't be given up. So there's nothing to confirm, and the server says why.
+action step_aside(number: Int, is_sealed: Bool) {
+  skip if running
+
+  detail = "You'll be marked as knowing it, and your envelope goes to the next in line. It still counts as your turn."
+  if is_sealed and not await dialog.confirm("Give up your envelope?", detail, accept: "Give it up") {
+    return
+  }
+
+  name = await Server.playing.step_aside(number)
+  router.replace("/")
+  toasts.show("Thank you for saying so. {name} has your envelope now.", kind: :success, duration: 10s)
 }
 
 view AnswerForm(room: Room) {
