@@ -144,10 +144,10 @@ view RiddleTable(entries: List<Entry>) {
       match field {
         "title" => <a class="row-link" href="/desk/{row.number}">{row.title}</a>
         "stage" => <StageBadge stage={row.stage}/>
-        "position" => {
-          "{row.when}"
-          if row.is_held { " " <span class="badge danger">"Held"</span> }
+        "position" if row.is_held => {
+          <span>{row.when}</span> " " <span class="badge danger">"Held"</span>
         }
+        "position" => "{row.when}"
         else => "{@table.cell_text(row, field)}"
       }
     }
