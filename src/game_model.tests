@@ -85,6 +85,13 @@ pub fn Model.can_pass_on(self, at: Int, who: Int) -> Bool {
     and @free(at).any(other => @is_mixed(puzzle.team.filter(member => member != who) + [other]))
 }
 
+// Whoever says that they know the story is marked, provided that their envelope can be passed on.
+pub fn Model.step_aside(edit self, at: Int, who: Int) -> Bool {
+  if @people[who].is_removed or not @can_pass_on(at, who) { return false }
+  @puzzles[at].knowers.add(who)
+  true
+}
+
 pub fn Puzzle.seat(edit self, team: [Int], hour: Int) {
   if @team.is_empty() { (@dealt_at, @day, @held_at) = (hour, none, none) }
   for who in team {

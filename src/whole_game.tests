@@ -33,6 +33,7 @@ type Kind =
   | deal
   | mark
   | pass_on
+  | step_aside
   | take_back
   | open
   | answer
@@ -133,6 +134,7 @@ fn Game.make(edit self, move: Move) -> Bool {
   match kind {
     :deal => @deal(at)
     :pass_on => @pass_on(at, who)
+    :step_aside => @step_aside(at, who)
     :mark => agree(
       @model.puzzles[at].mark(who, is_on),
       organizer.post_call(Server.riddles.set_knows(number, id, is_on)),
@@ -202,13 +204,27 @@ fn Game.deal(edit self, at: Int) -> Bool {
 fn Game.pass_on(edit self, at: Int, who: Int) -> Bool {
   reply = @kin.organizer.post_call(Server.helping.pass_on(at + 1, @players[who].id))
   if not agree(@model.can_pass_on(at, who), reply) { return false }
+  @follow_envelope(at, who)
+  true
+}
+
+fn Game.step_aside(edit self, at: Int, who: Int) -> Bool {
+  reply = @players[who].client.post_call(Server.playing.step_aside(at + 1))
+  is_allowed = agree(@model.step_aside(at, who), reply)
+  if is_allowed { @follow_envelope(at, who) }
+  knowers = @kin.organizer.send(Server.desk.overview(at + 1)).knowers
+  expect knowers.map(knower => knower.id).sorted()
+    == @model.puzzles[at].knowers.map(knower => @players[knower].id).sorted()
+  is_allowed
+}
+
+// Only `who` has left the team.
+fn Game.follow_envelope(edit self, at: Int, who: Int) {
   earlier = copy @model.puzzles[at].team
   @follow_team(at)
   for seat, member in @model.puzzles[at].team {
     expect (member == earlier[seat]) == (earlier[seat] != who)
   }
-
-  true
 }
 
 // The model leaves ties to the server, and takes its team if that's a fair one.
@@ -434,12 +450,16 @@ fn random_slow_move(edit rng: random.Rng, model: Model) -> Move {
 test "and so do slow games, in which the countdown deals a riddle that it had held" {
   set_time_limit(5m)
   var has_dealt_held = false, has_reminded = false
-  for seed in 0..4 {
+  for seed in 0..6 {
     play(() => {
       var game = start_game(), rng = random.new(seed)
       for _ in 0..120 {
         earlier = copy game.model
-        _ = game.make(random_slow_move(edit rng, earlier))
+        var move = random_slow_move(edit rng, earlier)
+
+        // In the last two games, it's the members who pass envelopes on.
+        if seed >= 4 and move.kind == :pass_on { move.kind = :step_aside }
+        _ = game.make(move)
         game.watch()
         for at, puzzle in game.model.puzzles {
           if earlier.puzzles[at].held_at is not none and puzzle.is_in_play() {
