@@ -55,7 +55,7 @@ fn check_envelope_may_move(riddle: Riddle, position: Size) {
 
   // Its clue would have a second reader, against rules 1 and 3 in NOTES.md.
   if riddle.team[position].is_opened {
-    fail calls.invalid(
+    fail calls.forbidden(
       "You've opened your envelope, so it stays with you: each clue is shown to just one person. Tell your team your clue, and let them find the answer."
     )
   }

@@ -70,8 +70,9 @@ test "nobody can tell what a clue says but its holder, not even their teammate" 
   })
 }
 
-test "someone whose envelope was passed on can't tell what was in it" {
+test "someone whose envelope was passed on, or who gave it up, can't tell what was in it" {
   set_time_limit(5m)
+  gives_it_up = each(false, true)
   two_worlds.run(play, worlds => {
     kin = gather()
     _ = worlds.secretly_either(
@@ -83,7 +84,12 @@ test "someone whose envelope was passed on can't tell what was in it" {
 
     kin.deal_to(1, [kin.ann, kin.bo])
     _ = (kin.bo.room(1), kin.bo.client.send(Server.board.today()))
-    _ = kin.organizer.send(Server.helping.pass_on(1, kin.bo.id))
+    _ = if gives_it_up {
+      kin.bo.step_aside(1)
+    } else {
+      kin.organizer.send(Server.helping.pass_on(1, kin.bo.id))
+    }
+
     kin.cy.open(1)
     pose_as_organizer(kin, [kin.bo.client])
   })
@@ -265,6 +271,7 @@ test "someone who has solved one riddle learns nothing of another, as a draft or
     }
 
     _ = kin.ann.client.post_call(Server.playing.answer(2, "goat"))
+    _ = kin.ann.client.post_call(Server.playing.step_aside(2))
     worlds.also_get(["/photos/2"])
     pose_as_organizer(kin, [kin.ann.client], number: 2)
   })
