@@ -4,7 +4,8 @@ import server/backend { Tx, User }
 import ./access
 import ./answers
 import ./dealing
-import ./riddle_rows { Answer, Guess, Riddle, Solving }
+import ./dealing_rules
+import ./riddle_rows { Answer, Guess, Riddle, Seat, Solving }
 import ./state { State }
 
 export mutation open_envelope(user: User, edit db: State, number: Int) {
@@ -26,6 +27,23 @@ export mutation open_envelope(user: User, edit db: State, number: Int) {
 // "I already know this story". It marks the caller as knowing it, gives their envelope to whoever
 // is next in line, and returns that relative's name.
 export mutation step_aside(user: User, edit db: State, edit tx: Tx, number: Int) -> Text {
+  // It's only refused for one of the reasons in NOTES.md, and then nothing has changed.
+  claim succeeds == may_step_aside(old db, user.id, number)
+  claim if fails { identical(db, old db) }
+
+  // The caller is marked and keeps their turn, and their seat goes to whom "Pass on" would choose.
+  claim db.riddles.differs_only_at((old db).riddles, number)
+  claim if succeeds {
+    (old db).riddles.row(number) is some(earlier)
+      and db.riddles.row(number) is some(later)
+      and earlier.team.find_where(seat => seat.holder_id == user.id) is some(at)
+      and dealing.successor(old db, earlier, at) is some(next_id)
+      and later.team.get(at) == Seat { holder_id: next_id, passed_at: old tx.now }
+      and later.knower_ids.has(user.id)
+      and later.has_had(user.id)
+      and result == db.relatives.row(next_id)?.profile.name
+  }
+
   viewer = access.viewer_for(db, user)
   position = access.own_seat(db, viewer, number) catch _ {
     fail calls.forbidden(
@@ -39,9 +57,24 @@ export mutation step_aside(user: User, edit db: State, edit tx: Tx, number: Int)
     "Nobody can take your envelope: a team needs two branches, and nobody who is free to play this riddle would keep it that way. Leave it sealed and tell an organizer, or play along and let the others find the answer."
   )
 
+  if riddle.team[position + 1..].any(seat => seat.holder_id == viewer.id) {
+    panic("nobody holds two clues to a riddle")
+  }
+
+  // The mark makes no difference to who is next in line, since they've already had this riddle.
   riddle.knower_ids.push(viewer.id)
+  prove dealing_rules.is_fair_team(db, riddle, riddle.holder_ids().with_item_at(position, next_id))
   dealing.hand_on(edit db, edit tx, number, riddle, position, next_id)
   access.name_of(db, viewer, next_id)
+}
+
+spec fn may_step_aside(db: State, id: Str, number: Int) -> Bool {
+  db.relatives.row(id)?.standing == :joined
+    and db.riddles.row(number) is some(saved)
+    and saved.solving is none
+    and saved.team.find_where(seat => seat.holder_id == id) is some(at)
+    and not saved.team[at].is_opened
+    and dealing.successor(db, saved, at) is not none
 }
 
 fn check_envelope_may_move(riddle: Riddle, position: Size) {

@@ -28,12 +28,14 @@ pub fn only_steps_aside(before: State, after: State, user_id: Text, time: Moment
       next_id = later.team.get(position)?.holder_id else return false
       var team = copy earlier.team
       team[position] = Seat { holder_id: next_id, passed_at: time }
-      earlier.solving is none and next_id != user_id and later == Riddle {
-        ..earlier,
-        team,
-        knower_ids: earlier.knower_ids + [user_id],
-        former_ids: earlier.former_ids + [user_id],
-      }
+      earlier.solving is none
+        and next_id != user_id
+        and later == Riddle {
+          ..earlier,
+          team,
+          knower_ids: earlier.knower_ids + [user_id],
+          former_ids: earlier.former_ids + [user_id],
+        }
     })
 }
 

@@ -5,7 +5,6 @@ import server/scenarios { Checkpoint, becomes_true, checkpoint, kill, start, wai
 import ./branches
 import ./desk
 import ./family
-import ./game { Player }
 import ./game_mail { last_mail_to, mail_counts_of }
 import ./helping
 import ./main { play }

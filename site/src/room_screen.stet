@@ -64,13 +64,18 @@ action step_aside(number: Int, is_sealed: Bool) {
   skip if running
 
   detail = "You'll be marked as knowing it, and your envelope goes to the next in line. It still counts as your turn."
-  if is_sealed and not await dialog.confirm("Give up your envelope?", detail, accept: "Give it up") {
+  if is_sealed
+      and not await dialog.confirm("Give up your envelope?", detail, accept: "Give it up") {
     return
   }
 
   name = await Server.playing.step_aside(number)
   router.replace("/")
-  toasts.show("Thank you for saying so. {name} has your envelope now.", kind: :success, duration: 10s)
+  toasts.show(
+    "Thank you for saying so. {name} has your envelope now.",
+    kind: :success,
+    duration: 10s,
+  )
 }
 
 view AnswerForm(room: Room) {
