@@ -22,7 +22,7 @@ h2, h2 label { font: 600 1.35rem/1.25 var(--font-heading) }
 :is(.banner, .own-riddle > div, .relative > div, .prose, .letter, .riddle-heading, .page, .cover, .chapter > div, form.card) > * { margin-block: 0 }
 
 /* Any name, title or answer may be one long word. */
-:is(h1, h2, h3, p, li, figcaption), .page-turns a, .field-error { overflow-wrap: anywhere }
+:is(h1, h2, h3, p, li, figcaption), .page-turns a, .field-error, .toast-list { overflow-wrap: anywhere }
 .badge { max-width: 100%; white-space: normal; overflow-wrap: anywhere }
 button:has(> .badge) { max-width: 100% }
 

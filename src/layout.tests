@@ -150,3 +150,17 @@ test "so does the refusal of a hint, which repeats the clue" {
     expect tab.has_text(css(".field-error"), clue) and not tab.overflows_horizontally(css("html"))
   })
 }
+
+test "and the thanks for giving up an envelope, which names its new holder" {
+  set_time_limit(3m)
+  play(() => {
+    name = "W".repeat(60)
+    kin = gather(["ann", "al", "bo", name])
+    tab = kin.bo.client.open_tab("/riddles/{kin.deal_first()}")
+    tab.resize(390, 800)
+    tab.click("I already know this story")
+    tab.click("Give it up")
+    expect tab.has_text(css(".toast-list"), name)
+      and not tab.overflows_horizontally(css(".toast-list [data-kind]"))
+  })
+}

@@ -63,7 +63,7 @@ view Envelope(room: Room) {
 action step_aside(number: Int, is_sealed: Bool) {
   skip if running
 
-  detail = "You'll be marked as knowing it, and your envelope goes to the next in line. It still counts as your turn."
+  detail = "You'll be marked as knowing the story, and your envelope goes to the next in line. It still counts as your turn."
   if is_sealed
       and not await dialog.confirm("Give up your envelope?", detail, accept: "Give it up") {
     return
