@@ -25,3 +25,34 @@ None breaks a rule in README.md or NOTES.md, but each could hurt someone, and I 
 - **Races and repeats there:** 40 rounds of five members stepping aside at once, against an opening and a Pass on; one request sent again after a kill; twelve wrong answers at once, of which three counted; and a stranger and an outsider asking for a riddle.
 - **The page, in scenes:** stepping aside with double clicks, a slow or dead network, and a Pass on or a new deal under the question; held riddles across a change of zone; the years 1 and 9999; two organizers editing at once; reloads; text over the limits; expired and repeated invitations; and a 10 MB photo across a restart.
 - **Matching,** on about 50 pairs of answers, in many scripts.
+
+## 2027-01-09, a second review, of 8d0a877
+Two bugs, both on a poor connection. The code is the same as in the review above, so its bug is still there.
+
+### Bug 1: a riddle is dealt to someone who was just marked as knowing it, if the connection drops for over 30 seconds
+- **Input:** Deal offers riddle 1 to Ann and Bo. The organizer's connection drops, and they mark Bo under "Who already knows this story?", where his name appears at once. After 15 seconds, with it still there, they press "Deal this riddle". The connection comes back 20 seconds later.
+- **Right answer:** Bo isn't dealt it. NOTES.md says that "a mark counts from when it's made, even if Deal is pressed before it has been saved", and rule 6 that nobody is dealt a riddle that they're marked as knowing. After an outage of 25 seconds, the mark is saved and the deal is refused.
+- **What it did:** the mark was lost and the deal went through. Bo got an envelope and its mail, and isn't marked. The page says "The server can't be reached. Please try again.", which doesn't say that it's about the mark. Marking him again is refused, since he's on the team, and once he opens his envelope it can't be undone.
+- **The same happens** if the server is down for those 35 seconds, and with "Pass on", which gave the envelope to the relative who had just been marked. I saw Deal do it in scenes and in Chromium on the built server, and Pass on in a scene.
+
+### Bug 2: a photo is overwritten by one that was chosen before it
+- **Input:** on an uplink of 2 Mbit/s, an organizer chooses a 4 MB photo for a riddle. Two seconds later, they press "Replace the photo" again and choose a small one.
+- **Right answer:** the story keeps the photo that was chosen last.
+- **What it did:** the second photo was saved and shown. Some 15 seconds later the first finished uploading and took its place, with no message, so the book would get the one that they had replaced. Until then the first is listed with a Cancel button, but nothing says that it will win. I saw this in Chromium on the built server.
+
+### For the owner to decide
+These are besides the eight above. None breaks a rule in README.md or NOTES.md, and I saw each happen.
+1. **"Print the book" doesn't wait for its photos.** With 100 stories, each with a 4 MB photo, on a 10 Mbit/s line, I pressed it after 30 seconds. Printing began with 9 of them loaded, and no warning. Thumbnails are the whole photo too, so the first screen took 13 MB, and the book's contents 50 MB before any scrolling.
+2. **A reload can empty a new riddle's form.** That's if a clue was removed, as it is for any riddle of two, or an other answer was typed. All the text is then quoted in one notice, to be copied back field by field. Otherwise it's put back.
+3. **One Backspace too many takes a mark off.** In the empty field under "Who already knows this story?", it unmarks the last person and saves that at once, without asking.
+4. **A newcomer who is waiting can't be marked as knowing a story.** They can be dealt in as soon as they're let in, and have had no turns. "Let in" also starts with the first branch chosen, so one press puts them in it.
+5. **One clue can contain another.** "It had a beard." was saved beside "It had a beard. It ate the veil.", so two members would read it. A question or a hint with those words is refused.
+6. **A relative who is given the address /write gets the whole form,** and is only refused when they save.
+7. **A photo that's cut short is accepted,** and replaces a good one. I sent the first 40 bytes of a PNG.
+
+### What I tried
+I looked mostly at a real browser, long outages, photos and running the server, which the review above did less of.
+- **Chromium on the built server:** a book of 100 stories with photos, on a fast line and a slow one; printing it in dark mode, with a story that runs over five pages; leaving or reloading during an upload; Back after signing out; and the old zone name Asia/Calcutta.
+- **Scenes:** outages of 10 to 55 seconds between a mark and a deal; a new riddle and an answer sent again after their replies were lost; a relative signing in after an organizer who had a riddle half written; a riddle deleted or edited under an open form; an invited relative who asks to join or to reset a password; one address in other capitals; and addresses of screens that don't exist.
+- **Running it:** a second server on one data folder, and a data file cut short, both of which it refused; a folder reached through a link; ADMIN_EMAIL changed to a new address and to a relative's; and empty, oversized and disguised photos.
+- **Not tried:** backing up and restoring. `stet release` passed, but this toolchain lacks the extra tools that `stet deploy` and `--verify` need.
