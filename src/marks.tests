@@ -1,0 +1,99 @@
+// Marking who knows a story, through the page.
+import test_tabs { BrowserTab, css, role }
+import server/scenarios { checkpoint, wait }
+import ./desk
+import ./family
+import ./game { Family, gather }
+import ./game_mail { mail_counts_of }
+import ./main { play }
+
+with scenarios, test_tabs
+
+const field = "Who already knows this story?"
+
+table Cousin | label: Str {
+  al         | "al (North, al@example.com)"
+  bo         | "bo (South, bo@example.com)"
+  cy         | "cy (West, cy@example.com)"
+}
+
+fn mark(tab: BrowserTab, cousin: Cousin) {
+  tab.type(field, cousin.name)
+  tab.click(role(:option, cousin.label))
+}
+
+fn is_shown_marked(tab: BrowserTab, cousin: Cousin) -> Bool {
+  tab.count(css(".chip"), showing: cousin.label) == 1
+}
+
+fn marked_names(kin: Family, number: Int) -> List<Text> {
+  kin.organizer.send(Server.desk.overview(number)).knowers.map(knower => knower.name)
+}
+
+fn team_names(kin: Family, number: Int) -> List<Text> {
+  :dealt(progress) = kin.organizer.send(Server.desk.overview(number)).outlook else return []
+  progress.team.map(member => member.tag.name)
+}
+
+fn turns_so_far(kin: Family) -> Int {
+  kin.organizer.send(Server.family.everyone()).sum(member => member.team_count)
+}
+
+fn says(tab: BrowserTab, words: Str) -> Bool { tab.has_text(css("body"), words) }
+
+fn says_is_lost(tab: BrowserTab, cousin: Cousin) -> Bool {
+  says(tab, "The mark for {cousin.label} wasn't saved.")
+}
+
+// ## A mark that's lost
+
+test "a deal that's pressed in an outage doesn't outlive the mark before it" {
+  outage_after_press = each(10s, 20s, 40s)
+  play(() => {
+    kin = gather()
+    tab = kin.organizer.open_tab("/desk/{kin.write()}")
+    since = checkpoint()
+    tab.set_network(:offline)
+    mark(tab, :bo)
+    wait(15s)
+    tab.click("Deal this riddle")
+    wait(outage_after_press)
+    tab.set_network(:ok)
+    wait(1m)
+    expect team_names(kin, 1) == [] and turns_so_far(kin) == 0
+    expect mail_counts_of(["ann", "al", "bo", "cy"], since) == [0, 0, 0, 0]
+
+    if outage_after_press != 10s {
+      expect says_is_lost(tab, :bo) and says(tab, "Nothing was dealt.")
+      expect marked_names(kin, 1) == [] and not is_shown_marked(tab, :bo)
+      mark(tab, :bo)
+    }
+
+    expect marked_names(kin, 1) == ["bo"] and not says_is_lost(tab, :bo)
+    tab.click("Deal this riddle")
+    expect team_names(kin, 1) == ["ann", "cy"] and not says(tab, "Nothing was dealt.")
+  })
+}
+
+test "nor does passing an envelope on" {
+  play(() => {
+    kin = gather()
+    tab = kin.organizer.open_tab("/desk/{kin.deal_first()}")
+    tab.set_network(:offline)
+    for cousin in [Cousin.al, Cousin.cy] { mark(tab, cousin) }
+    wait(15s)
+    tab.click("Pass on ann's envelope")
+    tab.click("Pass it on")
+    wait(20s)
+    tab.set_network(:ok)
+    wait(1m)
+    expect team_names(kin, 1) == ["ann", "bo"] and turns_so_far(kin) == 2
+    expect says_is_lost(tab, :al) and says_is_lost(tab, :cy) and says(tab, "Nothing was passed on.")
+    expect tab.count(css(".chip")) == 0
+
+    mark(tab, :al)
+    tab.click("Pass on ann's envelope")
+    tab.click("Pass it on")
+    expect team_names(kin, 1) == ["cy", "bo"]
+  })
+}
