@@ -1,6 +1,7 @@
 // Marking who knows a story, through the page.
+import test_server
 import test_tabs { BrowserTab, css, role }
-import server/scenarios { checkpoint, wait }
+import server/scenarios { checkpoint, kill, start, wait }
 import ./desk
 import ./family
 import ./game { Family, gather }
@@ -95,5 +96,90 @@ test "nor does passing an envelope on" {
     tab.click("Pass on ann's envelope")
     tab.click("Pass it on")
     expect team_names(kin, 1) == ["cy", "bo"]
+  })
+}
+
+type Outage = offline | server_down | writes_lost | replies_lost | marks_lost
+
+fn begin(outage: Outage, tab: BrowserTab) {
+  always = test_server.every_time
+  match outage {
+    :offline => tab.set_network(:offline, optional: true)
+    :server_down => kill()
+    :writes_lost => tab.set_network(:lost_request(always), optional: true)
+    :replies_lost => tab.set_network(:lost_reply(always), optional: true)
+    :marks_lost => tab.set_network(:lost_request(always), only: "set_knows", optional: true)
+  }
+}
+
+fn end(outage: Outage, tab: BrowserTab) {
+  if outage == :server_down { start([]) } else { tab.set_network(:ok) }
+}
+
+// A call gives up after 30 seconds, so these add up to either side of that.
+table Pause | time: Duration {
+  brief     | 1s
+  short     | 12s
+  medium    | 22s
+  long      | 45s
+}
+
+data Toggle { cousin: Cousin, then: Pause }
+
+type Toggles = List<Toggle> where 1 <= it.size <= 3
+type Press = deal | pass_on(before_confirming: Pause)
+
+test "a press only goes through with every mark that the screen showed, whatever the outage" (
+  outage: Outage,
+  toggles: Toggles,
+  press: Press,
+  after_press: Pause,
+) {
+  set_time_limit(5m)
+  play(() => {
+    kin = gather()
+    number = if press is :deal { kin.write() } else { kin.deal_first() }
+    team = team_names(kin, number)
+    tab = kin.organizer.open_tab("/desk/{number}")
+    begin(outage, tab)
+    for Toggle { cousin, then } in toggles {
+      if is_shown_marked(tab, cousin) {
+        tab.click("Remove: {cousin.label}")
+      } else {
+        mark(tab, cousin)
+      }
+
+      wait(then.time)
+    }
+
+    // The marks that did arrive may have left it without a team.
+    if press is :deal and not tab.is_visible("Deal this riddle") { return }
+    shown = Cousin.all.filter(cousin => is_shown_marked(tab, cousin))
+    match press {
+      :deal => tab.click("Deal this riddle")
+      :pass_on(pause) => {
+        tab.click("Pass on ann's envelope")
+        wait(pause.time)
+        tab.click("Pass it on")
+      }
+    }
+
+    wait(after_press.time)
+    end(outage, tab)
+    wait(1m)
+    (later_team, marked) = (team_names(kin, number), marked_names(kin, number))
+    for cousin in shown {
+      expect team.has(cousin.name) or not later_team.has(cousin.name)
+      if not marked.has(cousin.name) {
+        expect later_team == team
+        expect says(tab, "The mark for {cousin.label} ")
+        expect says(
+          tab,
+          if press is :deal { "Nothing was dealt." } else { "Nothing was passed on." },
+        )
+      }
+    }
+
+    expect Cousin.all.all(cousin => is_shown_marked(tab, cousin) == marked.has(cousin.name))
   })
 }
