@@ -52,6 +52,10 @@ The schedule
 21. A relative can mark only themselves as knowing a riddle, and give up only their own place on its team.
 22. A press both marks the member and replaces them, or does neither.
 
+An organizer's work
+
+23. Nobody gets an envelope from an organizer's press if that organizer's screen showed them as knowing the story when they pressed.
+
 ## Other rules that people will notice
 - A riddle has two to five clues, and no two are the same. Spacing and invisible characters don't make two differ, but a capital or an accent does.
 - To quote a clue is to have all of its words, whole, together and in order, whatever the capitals, spacing, punctuation and invisible characters. Accents count, and a symbol or an emoji is taken as punctuation. The refusal gives the first clue that's quoted.
@@ -67,7 +71,8 @@ The schedule
 - Spotting one person's two accounts is up to the organizers. The app treats them as two relatives.
 - Any organizer may demote or remove any other, even the first. Whoever is let back in has the role that they had.
 - Someone who is invited can be marked as knowing a riddle, but isn't dealt in until they've accepted. Withdrawing their invitation forgets those marks, and the organizer is told which riddles they're for.
-- An organizer marks who knows a riddle by name, branch and address. A mark counts from when it's made, even if Deal is pressed before it has been saved.
+- An organizer marks who knows a riddle by name, branch and address. A mark shows at once, and counts from when it's made. If it can't be saved, the page says whose it was and stops showing it.
+- Deal and Pass on are refused unless everyone whom the screen showed as marked is marked when the press arrives, so a mark that another organizer has just taken off stops them too. The page then says that nothing was dealt or passed on. Pass on counts the marks shown at the first press and at the confirmation.
 - Someone on a riddle's team can't be marked as knowing it, or be made an organizer before it's solved.
 - Someone whose envelope was passed on has still had a turn, and isn't given another envelope in that deal.
 - An organizer can pass a sealed envelope to the next in line. That's refused unless the team is then from two branches, even if it already isn't. A member whose branch has been cleared counts toward neither.

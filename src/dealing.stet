@@ -162,17 +162,42 @@ pub fn successor(db: State, riddle: Riddle, position: Size) -> Text? {
   waiting[next].id
 }
 
-export mutation deal(user: User, edit db: State, edit tx: Tx, seen: Seen<Plan>) {
+// `marked_ids` are those whom an organizer's screen showed as knowing the riddle when they pressed.
+// It shows a mark before that's saved, and the mark may then be lost.
+pub fn check_are_marked(db: State, organizer: Viewer, riddle: Riddle, marked_ids: [Text]) {
+  claim succeeds == every id in marked_ids { riddle.knower_ids.has(id) }
+
+  missing_id = marked_ids.first_where(id => not riddle.knower_ids.has(id)) else return
+  name = access.name_of(db, organizer, missing_id)
+  fail calls.invalid("Your screen showed {name} as knowing this story, but they aren't marked.")
+    .with_code("not_marked")
+}
+
+export mutation deal(
+  user: User,
+  edit db: State,
+  edit tx: Tx,
+  seen: Seen<Plan>,
+  marked_ids: List<Text> = [],
+) {
   // It goes to just the team that the organizer was shown.
   claim if succeeds {
     db.riddles.row(seen.value.number)?.holder_ids() == seen.value.member_ids
   }
 
+  // Whoever they were shown as knowing it is marked, and gets no envelope.
+  claim if succeeds {
+    db.riddles.row(seen.value.number) is some(dealt)
+      and every id in marked_ids { dealt.knower_ids.has(id) and not dealt.is_held_by(id) }
+  }
+
   organizer = access.organizer_for(db, user)
   number = seen.value.number
+  riddle = access.riddle(db, organizer, number)
+  check_are_marked(db, organizer, riddle, marked_ids)
   current = plan(db, organizer, number)
   seen.check_unchanged(current, "The team has changed since you looked. Check it, and deal again.")
-  hand_out(edit db, edit tx, access.riddle(db, organizer, number), current)
+  hand_out(edit db, edit tx, riddle, current)
 }
 
 // Any deal uses up the riddle's day.

@@ -23,6 +23,7 @@ export mutation pass_on(
   edit tx: Tx,
   number: Int,
   holder_id: Text,
+  marked_ids: List<Text> = [],
 ) -> Text {
   // It's this holder's envelope that moves, and nobody else's.
   claim db.riddles.differs_only_at((old db).riddles, number)
@@ -37,7 +38,17 @@ export mutation pass_on(
       }
   }
 
+  // Whoever the organizer was shown as knowing it is marked, and isn't passed an envelope.
+  claim if succeeds {
+    (old db).riddles.row(number) is some(earlier)
+      and db.riddles.row(number) is some(later)
+      and every id in marked_ids {
+        later.knower_ids.has(id) and if later.is_held_by(id) { earlier.is_held_by(id) }
+      }
+  }
+
   organizer = access.organizer_for(db, user)
+  dealing.check_are_marked(db, organizer, access.riddle(db, organizer, number), marked_ids)
   riddle = riddle_in_play(db, organizer, number)
   position = riddle.team.find_where(seat => seat.holder_id == holder_id)
     else fail calls.invalid("They're no longer on this team.")

@@ -7,6 +7,8 @@ import ./family
 import ./game { Family, gather }
 import ./game_mail { mail_counts_of }
 import ./main { play }
+import ./people { invited }
+import ./riddles
 
 with scenarios, test_tabs
 
@@ -96,6 +98,37 @@ test "nor does passing an envelope on" {
     tab.click("Pass on ann's envelope")
     tab.click("Pass it on")
     expect team_names(kin, 1) == ["cy", "bo"]
+  })
+}
+
+test "a mark that's lost while Pass on waits to be confirmed still stops it" {
+  play(() => {
+    kin = gather()
+    tab = kin.organizer.open_tab("/desk/{kin.deal_first()}")
+    tab.set_network(:offline)
+    mark(tab, :al)
+    tab.click("Pass on ann's envelope")
+    wait(45s)
+    tab.set_network(:ok)
+    tab.click("Pass it on")
+    expect team_names(kin, 1) == ["ann", "bo"]
+    expect says_is_lost(tab, :al) and says(tab, "Nothing was passed on.")
+  })
+}
+
+test "so does one that another organizer takes off, unseen" {
+  play(() => {
+    kin = gather()
+    kin.mark_knows(kin.deal_first(), kin.al)
+    tab = kin.organizer.open_tab("/desk/1")
+    tab.set_network(:offline)
+    invited("di", :organizer).0.send(Server.riddles.set_knows(1, kin.al.id, false))
+    tab.click("Pass on ann's envelope")
+    tab.click("Pass it on")
+    tab.set_network(:ok)
+    wait(15s)
+    expect team_names(kin, 1) == ["ann", "bo"] and not is_shown_marked(tab, :al)
+    expect says(tab, "Nothing was passed on. Your screen showed al as knowing this story")
   })
 }
 

@@ -8,15 +8,15 @@ import ../../src/dealing
 import ../../src/desk { Overview, Proposal }
 import ../../src/family { NameTag }
 import ../../src/people
+import ./knower_marks { knower_marks }
 import ./tags { Relative }
-import ../../src/riddles
 
-pub view DealPanel(number: Int, overview: Overview) {
-  <div class="card stack"><KnowerPicker number={number} knowers={overview.knowers}/></div>
+pub view DealPanel(overview: Overview, marks: knower_marks) {
+  <div class="card stack"><KnowerPicker marks={marks}/></div>
   <div class="card stack">
     <h2>"If you deal it now"</h2>
     match overview.outlook {
-      :ready(proposal) => <ProposedTeam proposal={proposal}/>
+      :ready(proposal) => <ProposedTeam proposal={proposal} marks={marks}/>
       :blocked(reason) => {
         <p class="alert warning">{reason}</p>
         <a href="/people">"Invite more relatives, or check their branches"</a>
@@ -26,7 +26,7 @@ pub view DealPanel(number: Int, overview: Overview) {
   </div>
 }
 
-pub view KnowerPicker(number: Int, knowers: List<NameTag>) {
+pub view KnowerPicker(marks: knower_marks) {
   var typed = ""
   live everyone = Server.family.everyone()
   live accounts = Server.people.list()
@@ -36,28 +36,17 @@ pub view KnowerPicker(number: Int, knowers: List<NameTag>) {
     tags.filter(tag => text_search.contains(tag.name, @typed)).map(tag => as_option(tag, @emails))
   })
 
-  // The saved marks, as they'll be once those that are on their way have arrived.
   live chosen = {
-    var tags = knowers
-    for call in Server.riddles.set_knows.pending {
-      if call.args.number != number { continue }
-      tags.retain(tag => tag.id != call.args.relative_id)
-      if call.args.knows {
-        tags += (@choices else []).filter(tag => tag.id == call.args.relative_id)
-      }
-    }
-
-    tags.map(tag => as_option(tag, @emails))
+    known = marks.saved + (@choices else [])
+    marks.shown_ids
+      .filter_map(id => known.first_where(tag => tag.id == id))
+      .map(tag => as_option(tag, @emails))
   }
 
-  // This sends only what the person changed, so that it can't undo another organizer's marks. It
-  // doesn't wait: a tab's calls are saved in order, and a mark that waited here could be overtaken
-  // by a deal.
+  // This sends only what the person changed, so that it can't undo another organizer's marks.
   fn save(shown: List<Option>, wanted: List<Option>) {
     for option in shown + wanted {
-      if shown.has(option) != wanted.has(option) {
-        Server.riddles.set_knows(number, option.value, wanted.has(option))
-      }
+      if shown.has(option) != wanted.has(option) { marks.set(option, wanted.has(option)) }
     }
   }
 
@@ -84,7 +73,7 @@ fn as_option(tag: NameTag, emails: Map<Text, Text>) -> Option {
   Option { value: tag.id, label }
 }
 
-view ProposedTeam(proposal: Proposal) {
+view ProposedTeam(proposal: Proposal, marks: knower_marks) {
   live decision = calls.deciding_on(proposal.plan)
 
   <ul class="list team">
@@ -102,7 +91,11 @@ view ProposedTeam(proposal: Proposal) {
   <button
     class="primary"
     on.click={
-      await Server.dealing.deal(@decision.seen)
+      marked_ids = marks.shown_ids
+      await Server.dealing.deal(@decision.seen, marked_ids: marked_ids) catch error {
+        fail marks.explain(error, marked_ids, "Nothing was dealt.")
+      }
+
       toasts.show("The envelopes are on their way.", kind: :success)
     }
   >

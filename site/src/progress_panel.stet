@@ -6,10 +6,11 @@ import ../../src/desk { Progress }
 import ../../src/family { NameTag }
 import ../../src/helping
 import ../../src/rooms { WrongAnswer }
+import ./knower_marks { knower_marks }
 import ./layout { LongField }
 import ./team_list { Hints, TeammateRow, WrongAnswerRow }
 
-pub view ProgressPanel(number: Int, progress: Progress, is_solved: Bool) {
+pub view ProgressPanel(number: Int, progress: Progress, marks: knower_marks, is_solved: Bool) {
   <div class="card stack">
     <hgroup>
       <h2>"The team"</h2>
@@ -22,7 +23,7 @@ pub view ProgressPanel(number: Int, progress: Progress, is_solved: Bool) {
             <button
               class="small"
               aria-label="Pass on {teammate.tag.name}'s envelope"
-              on.click={pass_on(number, teammate.tag)}
+              on.click={pass_on(number, teammate.tag, marks)}
             >
               "Pass on"
             </button>
@@ -76,12 +77,18 @@ view HintForm(number: Int, hints: List<Text>) {
   </form>
 }
 
-action pass_on(number: Int, holder: NameTag) {
+action pass_on(number: Int, holder: NameTag, marks: knower_marks) {
   skip if running
 
+  // A mark can be lost while they read the question, so those from before it count too.
+  var marked_ids = copy marks.shown_ids
   detail = "{holder.name} leaves this team without seeing the clue, and the next in line takes their place."
   if await dialog.confirm("Pass this envelope on?", detail, accept: "Pass it on") {
-    name = await Server.helping.pass_on(number, holder.id)
+    marked_ids += marks.shown_ids
+    name = await Server.helping.pass_on(number, holder.id, marked_ids: marked_ids) catch error {
+      fail marks.explain(error, marked_ids, "Nothing was passed on.")
+    }
+
     toasts.show("{name} has the envelope now.", kind: :success)
   }
 }

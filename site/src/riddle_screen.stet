@@ -9,6 +9,7 @@ import ../../src/riddles { Manuscript }
 import ./day_form { DayCard }
 import ./deal_panel { DealPanel, KnowerPicker }
 import ./desk_screen { StageBadge }
+import ./knower_marks { knower_marks }
 import ./layout { Shell }
 import ./photo { PhotoPicker }
 import ./progress_panel { ProgressPanel }
@@ -16,6 +17,7 @@ import ./progress_panel { ProgressPanel }
 view RiddleScreen(number: Int) at "/desk/{number}" in Shell {
   live overview = await Server.desk.overview(number)
   live details = await Server.party.details()
+  live marks = knower_marks(number, @overview.knowers)
 
   <title>{@overview.manuscript.title}</title>
   <header>
@@ -34,14 +36,19 @@ view RiddleScreen(number: Int) at "/desk/{number}" in Shell {
   <div class="columns top">
     <div class="stack">
       if @overview.outlook is :dealt(progress) {
-        <ProgressPanel number={number} progress={progress} is_solved={@overview.stage == :solved}/>
+        <ProgressPanel
+          number={number}
+          progress={progress}
+          marks={@marks}
+          is_solved={@overview.stage == :solved}
+        />
 
         // A mark still matters, since an envelope may be passed on.
         if @overview.stage == :in_play {
-          <div class="card stack"><KnowerPicker number={number} knowers={@overview.knowers}/></div>
+          <div class="card stack"><KnowerPicker marks={@marks}/></div>
         }
       } else {
-        <DealPanel number={number} overview={@overview}/>
+        <DealPanel overview={@overview} marks={@marks}/>
         <DayCard
           number={number}
           day={@overview.day}
