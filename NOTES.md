@@ -81,6 +81,7 @@ An organizer's work
 - A deal can be taken back until someone opens an envelope. It then counts as nobody's turn, and its hints go.
 - Once someone has opened an envelope, an organizer can open an unsolved riddle's story, after confirming that it's for good. It then counts as solved, and the team keep their turns. The story says "Opened by the organizers on" and the date, and no screen says that the team solved it.
 - Only a riddle that isn't dealt can be deleted. Its story, question and answers can be edited at any stage, and so can the wording of its clues once it's solved.
+- If a riddle is dealt while its Edit form has changes to the clues, the form puts back the clues as they were dealt, says why, and keeps the rest. If it's already solved when the form hears of that, a new wording stays, unless a clue was also added or removed.
 - Only the team and the organizers see an unsolved riddle's question, hints and wrong answers. The book shows every clue, and who held it.
 - An answer is matched without regard to capitals, accents, spaces, punctuation or a leading "a", "an" or "the". The one exception is a lone mark between two digits, other than a comma, which isn't the same as nothing there: 3.5 matches 3-5 and 3 5, but not 35. Symbols and emoji only count in an answer that has no other words.
 - Each member has three wrong answers to a riddle in any 24 hours. Repeating one that the team has tried costs nothing.

@@ -64,6 +64,41 @@ test "so is a clue that was added, even if the riddle has been solved too" {
   })
 }
 
+test "the question is then checked against the clues that are held, and not the ones that were dropped" {
+  play(() => {
+    kin = gather()
+    tab = begin_rewriting(kin, kin.write())
+    tab.type("Clue 1", "It wore a bell.")
+    tab.type("Question", "It had a beard. Who?")
+    kin.deal_to(1, [kin.ann, kin.bo])
+    wait(5s)
+    tab.click("Save riddle")
+    expect tab.has_text(css(".field-error"), "That quotes clue 1, “It had a beard.”")
+
+    tab.type("Question", "It wore a bell. Who?")
+    tab.click("Save riddle")
+    expect saved(kin)
+      == Manuscript { ..goat_riddle(), story: new_story, question: "It wore a bell. Who?" }
+  })
+}
+
+test "once the riddle is solved, the same form can reword a clue" {
+  play(() => {
+    kin = gather()
+    tab = begin_rewriting(kin, kin.write())
+    tab.click("Add a clue")
+    kin.deal_to(1, [kin.ann, kin.bo])
+    kin.ann.solve(1)
+    wait(5s)
+    tab.type("Clue 1", "It had a long beard.")
+    tab.click("Save riddle")
+    expect saved(kin) == Manuscript {
+      ..goat_riddle(["It had a long beard.", "It ate the veil."]),
+      story: new_story,
+    }
+  })
+}
+
 type ClueEdit = reword | add_blank | add | remove_first
 type ClueEdits = List<ClueEdit> where it.size <= 3
 

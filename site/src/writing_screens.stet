@@ -38,6 +38,17 @@ view RewriteScreen(number: Int) at "/desk/{number}/edit" in Shell {
   live saved = await Server.riddles.manuscript(number)
   live stage = await Server.desk.stage(number)
   var draft = Draft.of(@saved)
+  var has_dropped_changes = false
+
+  // Locking the clues doesn't take back what was typed in them, which would stop every save.
+  task drop_changes_to_dealt_clues {
+    restart on @stage, @draft.clues
+
+    await next_draw()  // Another organizer's change to the clues is in the draft by then.
+    if can_save_clues(@draft, @saved, @stage) { return }
+    @draft.clues.set(@saved.clues)
+    @has_dropped_changes = true
+  }
 
   <title>"Edit riddle {number}"</title>
   <h1>"Edit riddle {number}"</h1>
@@ -51,11 +62,24 @@ view RewriteScreen(number: Int) at "/desk/{number}/edit" in Shell {
     }
   >
     <ManuscriptFields draft={edit @draft} stage={@stage}/>
+    if @has_dropped_changes {
+      <p class="alert warning" role="alert">
+        "Your changes to the clues were dropped, because this riddle was dealt while you were editing it. Everything else that you typed is still here."
+      </p>
+    }
     <footer>
       <button type="button" on.click={router.push("/desk/{number}")}>"Cancel"</button>
       <button class="primary">"Save riddle"</button>
     </footer>
   </form>
+}
+
+fn can_save_clues(draft: Draft<Manuscript>, saved: Manuscript, stage: Stage) -> Bool {
+  match stage {
+    :draft => true
+    :in_play => draft.clues.value() == saved.clues
+    :solved => draft.clues.map(clue => clue.id.value()) == saved.clues.map(clue => some(clue.id))
+  }
 }
 
 view ManuscriptFields(edit draft: Draft<Manuscript>, stage: Stage) {
