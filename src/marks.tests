@@ -216,3 +216,33 @@ test "a press only goes through with every mark that the screen showed, whatever
     expect Cousin.all.all(cousin => is_shown_marked(tab, cousin) == marked.has(cousin.name))
   })
 }
+
+// ## Taking a mark off
+
+// Bo and Al are marked, in that order.
+fn open_with_two_marks(kin: Family) -> BrowserTab {
+  number = kin.write()
+  for knower in [kin.bo, kin.al] { kin.mark_knows(number, knower) }
+  kin.organizer.open_tab("/desk/{number}")
+}
+
+test "Backspace only erases what was typed, and a name's × takes off its mark alone" {
+  play(() => {
+    kin = gather()
+    tab = open_with_two_marks(kin)
+    tab.type(field, "cx")
+    for _ in 0..5 { tab.press("backspace") }
+    expect tab.value(field) == ""
+    tab.reload()
+    expect is_shown_marked(tab, :bo) and is_shown_marked(tab, :al)
+
+    cross = "Remove: {Cousin.al.label}"
+    match each("mouse", "touch", "enter", "space") {
+      "mouse" => tab.click(cross)
+      "touch" => tab.tap(cross)
+      key => tab.press_in(cross, key)
+    }
+
+    expect marked_names(kin, 1) == ["bo"]
+  })
+}
