@@ -246,3 +246,24 @@ test "Backspace only erases what was typed, and a name's × takes off its mark a
     expect marked_names(kin, 1) == ["bo"]
   })
 }
+
+// Left moves from the empty field to the names.
+const keys_before = ["x", "backspace", "left", "right", "up", "down", "home", "escape"]
+
+test "no kind of Backspace changes a mark, whichever two keys came before it" {
+  set_time_limit(3m)
+  backspace = each("backspace", "shift+backspace", "ctrl+backspace")
+  play(() => {
+    kin = gather()
+    tab = open_with_two_marks(kin)
+    for first in keys_before {
+      for second in keys_before {
+        tab.type(field, "")
+        for key in [first, second, backspace] { tab.press(key) }
+        expect tab.count(css(".chip")) == 2
+      }
+    }
+
+    expect marked_names(kin, 1) == ["bo", "al"]
+  })
+}
