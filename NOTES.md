@@ -72,6 +72,7 @@ An organizer's work
 - Any organizer may demote or remove any other, even the first. Whoever is let back in has the role that they had.
 - Someone who is invited can be marked as knowing a riddle, but isn't dealt in until they've accepted. Withdrawing their invitation forgets those marks, and the organizer is told which riddles they're for.
 - An organizer marks who knows a riddle by name, branch and address. A mark shows at once, and counts from when it's made. If it can't be saved, the page says whose it was and stops showing it.
+- Backspace changes no mark, in the field or on one of its names. A name's × takes its mark off at once, without asking.
 - Deal and Pass on are refused unless everyone whom the screen showed as marked is marked when the press arrives, so a mark that another organizer has just taken off stops them too. The page then says that nothing was dealt or passed on. Pass on counts the marks shown at the first press and at the confirmation.
 - Someone on a riddle's team can't be marked as knowing it, or be made an organizer before it's solved.
 - Someone whose envelope was passed on has still had a turn, and isn't given another envelope in that deal.

@@ -1,4 +1,5 @@
 // Where an organizer marks who knows a riddle, and deals it.
+import browser
 import calls
 import icons { Icon }
 import text_search
@@ -54,15 +55,23 @@ pub view KnowerPicker(marks: knower_marks) {
     <h2><label for="knowers">"Who already knows this story?"</label></h2>
     <p>"They're never dealt this riddle."</p>
   </hgroup>
-  <combobox.MultiSelect
-    id="knowers"
-    placeholder="Type a name"
-    chosen={@chosen}
-    options={@options}
-    no_options="Nobody else has that name."
-    on.search={@typed = value}
-    on.change={save(@chosen, value)}
-  />
+  <div on.mount={keep_backspace_for_text(element)}>
+    <combobox.MultiSelect
+      id="knowers"
+      placeholder="Type a name"
+      chosen={@chosen}
+      options={@options}
+      no_options="Nobody else has that name."
+      on.search={@typed = value}
+      on.change={save(@chosen, value)}
+    />
+  </div>
+}
+
+// MultiSelect removes a name at Backspace, and here that would be saved at once. So it isn't told of
+// that key, which the browser still uses to erase what was typed.
+fn keep_backspace_for_text(picker: HTMLElement) {
+  picker.on_keydown(event => if event.key == "Backspace" { event.stop_propagation() }, capture: true)
 }
 
 // Names repeat, even within a branch, and marking the wrong person would spoil a riddle. No two
