@@ -9,11 +9,14 @@ import ./desk_screen
 import ./family_screen
 import ./home_screen
 import ./people_screen
+import ./printer { BrowserPrinter, Printer }
 import ./reset_screens
 import ./riddle_screen
 import ./room_screen
 import ./sign_in { SignInForm }
 import ./writing_screens
+
+with Printer = BrowserPrinter {}
 
 const config = site.Config {}
 

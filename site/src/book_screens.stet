@@ -4,6 +4,7 @@ import ../../src/book { Chapter }
 import ../../src/party { Party }
 import ./layout { Shell }
 import ./photo { Photo }
+import ./printer { Printer }
 import ./story_page { StoryPage, age_text }
 
 view ContentsScreen() at "/book" in Shell {
@@ -80,7 +81,7 @@ view WholeBookScreen() at "/book/all" in Shell {
     <p>
       "{@stories.size.with_noun("story", "stories")} for her hundredth birthday, pieced together by her family"
     </p>
-    <button on.click={Window.print()}><Icon name={icons.printer}/>"Print the book"</button>
+    <button on.click={Printer.print()}><Icon name={icons.printer}/>"Print the book"</button>
   </div>
   for story in @stories key story.chapter.number { <StoryPage story={story}/> }
 }
