@@ -1,0 +1,112 @@
+// Printing the whole book.
+import test_server
+import test_tabs { BrowserTab, css }
+import server/scenarios { wait }
+import /site/src/printer { Loading, Printer }
+import ./game { gather }
+import ./main { play }
+import ./photos { tiny_photo }
+import ./riddles { rewrite_as }
+
+with scenarios, test_tabs
+
+// What becomes of a photo, and how long after the test began.
+table Fate | end: Loading | time: Duration {
+  loaded   | :ready       | 0s
+  slow     | :ready       | 20s
+  slower   | :ready       | 40s
+  broken   | :failed      | 0s
+  cut_off  | :failed      | 20s
+}
+
+fn Fate.after(self, elapsed: Duration) -> Loading {
+  if elapsed < @time { :loading } else { @end }
+}
+
+// `fates` are in the book's order.
+shared type FakePrinter { fates: List<Fate>, began_at: Moment }
+
+fn FakePrinter.new(fates: List<Fate>) -> FakePrinter {
+  FakePrinter { fates, began_at: Clock.now() }
+}
+
+FakePrinter is Printer {
+  fn look_at(self, _photo_ids: List<Text>) -> List<Loading> {
+    @fates.map(fate => fate.after(Clock.now() - @began_at))
+  }
+
+  fn print(self) {}
+}
+
+fn times_printed() -> Int { Printer.print.calls.size }
+
+const titles = ["School", "Wedding", "Moon"]
+
+// Cy reads a book of three stories, of which the first few have photos.
+fn open_book(photo_count: Int) -> BrowserTab {
+  kin = gather()
+  for i, team in [[kin.ann, kin.bo], [kin.al, kin.cy], [kin.ann, kin.cy]] {
+    number = kin.write()
+    rewrite_as(kin.organizer, number, it => { it.title = titles[i] })
+    kin.deal_to(number, team)
+    team[0].solve(number)
+    if i < photo_count { kin.organizer.send(Server.photos.add(number, tiny_photo())) }
+  }
+
+  kin.cy.client.open_tab("/book/all")
+}
+
+fn says(tab: BrowserTab, words: Str) -> Bool { tab.has_text(css("main"), words) }
+
+fn says_failed(tab: BrowserTab, title: Str) -> Bool {
+  says(tab, "The photo for “{title}” couldn't be loaded.")
+}
+
+test "printing waits for the last photo, and starts once"
+    with Printer = FakePrinter([:loaded, :slow]) {
+  play(() => {
+    tab = open_book(2)
+    for _ in 0..2 {
+      tab.click("Print the book")
+      wait(5s)
+      expect times_printed() == 0 and says(tab, "1 of 2 is ready")
+    }
+
+    wait(1m)
+    expect times_printed() == 1 and not says(tab, "1 of 2 is ready")
+  })
+}
+
+test "leaving the screen ends the wait, even if the next one is slow to come"
+    with Printer = FakePrinter([:loaded, :slow]) {
+  is_slow = each(false, true)
+  play(() => {
+    tab = open_book(2)
+    tab.click("Print the book")
+    if is_slow {
+      tab.set_network(:lost_request(test_server.every_time), only: "board/today")
+    }
+
+    wait(16s)
+    tab.click("Home")
+    wait(1m)
+    tab.set_network(:ok)
+    tab.back()
+    wait(1m)
+    expect times_printed() == 0
+  })
+}
+
+test "a photo that can't be loaded is named by its story, and the book can be printed without it"
+    with Printer = FakePrinter([:loaded, :cut_off]) {
+  play(() => {
+    tab = open_book(2)
+    tab.click("Print the book")
+    wait(1m)
+    expect times_printed() == 0 and says_failed(tab, "Wedding") and not says_failed(tab, "School")
+
+    tab.click("Print without it")
+    expect times_printed() == 1 and not says_failed(tab, "Wedding")
+    expect tab.count(css(".page img")) == 1 and tab.texts(css(".page h2")).size == 3
+  })
+}
