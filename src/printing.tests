@@ -110,3 +110,40 @@ test "a photo that can't be loaded is named by its story, and the book can be pr
     expect tab.count(css(".page img")) == 1 and tab.texts(css(".page h2")).size == 3
   })
 }
+
+type Fates = List<Fate> where it.size <= 3
+
+// When Cy presses, in steps of 15 seconds, which fall between the photos' times.
+type Step = Int where 0 <= it <= 3
+
+test "the book is printed once, as soon as each photo has loaded or been given up" (
+  fates: Fates,
+  pressed_at: Step,
+  gives_up: Bool,
+) with Printer = FakePrinter(fates) {
+  set_time_limit(3m)
+  play(() => {
+    tab = open_book(fates.size)
+    wait(15s * pressed_at)
+    tab.click("Print the book")
+    for step in pressed_at..=4 {
+      loadings = fates.map(fate => fate.after(15s * step))
+      if gives_up {
+        for button in ["Print without it", "Print without them"] {
+          if tab.is_visible(button) { tab.click(button) }
+        }
+      }
+
+      is_due = loadings.all(it => it == :ready or (it == :failed and gives_up))
+      expect times_printed() == if is_due { 1 } else { 0 }
+      if not is_due {
+        expect says(tab, "{loadings.count(it => it == :ready)} of {fates.size} ")
+        for i, it in loadings {
+          expect says_failed(tab, titles[i]) == (it == :failed and not gives_up)
+        }
+      }
+
+      wait(15s)
+    }
+  })
+}

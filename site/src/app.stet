@@ -18,6 +18,9 @@ import ./writing_screens
 
 with Printer = BrowserPrinter {}
 
+// All printing goes through the port, where the tests can see it.
+claim never uses Window.print except [BrowserPrinter.print]
+
 const config = site.Config {}
 
 // This takes a screen's place if there's no such address, or if a query that the screen awaits is
