@@ -104,6 +104,8 @@ An organizer's work
 - The first screen gives the earliest day of a riddle that isn't held. Relatives see nothing else of the schedule.
 - The countdown goes by the reader's own date, and the game carries on after the birthday.
 - The book is in order of year, with undated stories last. A story has at most one photo, of up to 10 MB.
+- "Print the book" prints once, when every photo has loaded, and until then says how many are ready. Leaving the screen ends the wait.
+- If a photo can't be loaded, the screen names its story, and prints only once it's told to do without that photo. It still waits for the others. Pressing "Print the book" again tries the photo again.
 - A photo is kept as it's uploaded, so any place and date saved in it go to the family too.
 - Each person can have five notes in a story's margins. They can erase their own, and organizers can erase any.
 - Someone who is removed keeps their name in the book, and their envelopes until those are passed on.

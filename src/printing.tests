@@ -77,20 +77,28 @@ test "printing waits for the last photo, and starts once"
   })
 }
 
-test "leaving the screen ends the wait, even if the next one is slow to come"
-    with Printer = FakePrinter([:loaded, :slow]) {
-  is_slow = each(false, true)
+test "leaving the screen ends the wait" with Printer = FakePrinter([:loaded, :slow]) {
   play(() => {
     tab = open_book(2)
     tab.click("Print the book")
-    if is_slow {
-      tab.set_network(:lost_request(test_server.every_time), only: "board/today")
-    }
-
-    wait(16s)
     tab.click("Home")
     wait(1m)
-    tab.set_network(:ok)
+    tab.back()
+    wait(1m)
+    expect times_printed() == 0
+  })
+}
+
+test "so does leaving for a screen that's slow to come, and going back before it has"
+    with Printer = FakePrinter([:loaded, :slow]) {
+  play(() => {
+    tab = open_book(2)
+    tab.click("Print the book")
+    tab.set_network(:lost_request(test_server.every_time), only: "board/today")
+    wait(18s)
+    tab.click("Home")
+    wait(1500ms)
+    expect tab.is_visible("Print the book")
     tab.back()
     wait(1m)
     expect times_printed() == 0
@@ -108,6 +116,26 @@ test "a photo that can't be loaded is named by its story, and the book can be pr
     tab.click("Print without it")
     expect times_printed() == 1 and not says_failed(tab, "Wedding")
     expect tab.count(css(".page img")) == 1 and tab.texts(css(".page h2")).size == 3
+  })
+}
+
+test "none of the notices is printed, and they fit a phone"
+    with Printer = FakePrinter([:broken, :slower]) {
+  set_time_limit(3m)
+  play(() => {
+    tab = open_book(2)
+    tab.resize(390, 800)
+    tab.click("Print the book")
+    notices = [
+      "Waiting for the photos: 0 of 2 are ready.",
+      css(".alert"),
+      "Print without it",
+      "Print the book",
+    ]
+    expect notices.all(notice => tab.is_visible(notice))
+    expect not tab.overflows_horizontally(css("html"))
+    tab.set_printing(true)
+    expect not notices.any(notice => tab.is_visible(notice)) and tab.is_visible("School")
   })
 }
 

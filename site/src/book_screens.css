@@ -20,5 +20,4 @@
 
 @media print {
   .cover { padding-top: 30vh }
-  .cover button { display: none }
 }

@@ -4,7 +4,7 @@ import ../../src/book { Chapter }
 import ../../src/party { Party }
 import ./layout { Shell }
 import ./photo { Photo }
-import ./printer { Printer }
+import ./print_button { PrintButton }
 import ./story_page { StoryPage, age_text }
 
 view ContentsScreen() at "/book" in Shell {
@@ -73,6 +73,7 @@ view StoryScreen(number: Int) at "/book/{number}" in Shell {
 view WholeBookScreen() at "/book/all" in Shell {
   live stories = await Server.book.whole()
   live details = await Server.party.details()
+  var failed_ids = Set<Text>()
 
   <title>{book_title(@details)}</title>
   <div class="cover">
@@ -81,9 +82,12 @@ view WholeBookScreen() at "/book/all" in Shell {
     <p>
       "{@stories.size.with_noun("story", "stories")} for her hundredth birthday, pieced together by her family"
     </p>
-    <button on.click={Printer.print()}><Icon name={icons.printer}/>"Print the book"</button>
+    <PrintButton chapters={@stories.map(story => story.chapter)} failed_ids={edit @failed_ids}/>
   </div>
-  for story in @stories key story.chapter.number { <StoryPage story={story}/> }
+  for story in @stories key story.chapter.number {
+    has_failed = story.chapter.photo_id is some(id) and @failed_ids.has(id)
+    <StoryPage story={story} shows_photo={not has_failed}/>
+  }
 }
 
 fn book_title(details: Party?) -> Text {

@@ -5,7 +5,9 @@ import widgets/dialog
 import ../../src/photos
 
 // The id is in the address so that a new photo is fetched at once.
-pub view Photo(number: Int, photo_id: Str, ...img) {<img src="/photos/{number}?id={photo_id}" data-photo={photo_id} .../>}
+pub view Photo(number: Int, photo_id: Str, ...img) {
+  <img src="/photos/{number}?id={photo_id}" data-photo={photo_id} .../>
+}
 
 pub view PhotoPicker(number: Int, photo_id: Text?) {
   live group = "{number}"

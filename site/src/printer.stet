@@ -1,4 +1,5 @@
-// What printing needs of the browser. It's a port, since a test's browser has neither photos nor paper.
+// What printing needs of the browser. It's a port, since a test's browser has neither photos nor
+// paper.
 import browser
 
 pub type Loading = loading | ready | failed

@@ -4,7 +4,7 @@ import ../../src/book { Story }
 import ./margin_notes { MarginNotes }
 import ./photo { Photo }
 
-pub view StoryPage(story: Story, can_write: Bool = false) {
+pub view StoryPage(story: Story, can_write: Bool = false, shows_photo: Bool = true) {
   live chapter = story.chapter
 
   <article class="page">
@@ -16,7 +16,7 @@ pub view StoryPage(story: Story, can_write: Bool = false) {
       }
       <h2>{@chapter.title}</h2>
     </hgroup>
-    if @chapter.photo_id is some(id) {
+    if shows_photo and @chapter.photo_id is some(id) {
       <Photo
         number={@chapter.number}
         photo_id={id}
