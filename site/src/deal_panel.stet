@@ -68,10 +68,13 @@ pub view KnowerPicker(marks: knower_marks) {
   </div>
 }
 
-// MultiSelect removes a name at Backspace, and here that would be saved at once. So it isn't told of
-// that key, which the browser still uses to erase what was typed.
+// MultiSelect removes a name at Backspace, and here that would be saved at once. So it isn't told
+// of that key, which the browser still uses to erase what was typed.
 fn keep_backspace_for_text(picker: HTMLElement) {
-  picker.on_keydown(event => if event.key == "Backspace" { event.stop_propagation() }, capture: true)
+  picker.on_keydown(
+    event => if event.key == "Backspace" { event.stop_propagation() },
+    capture: true,
+  )
 }
 
 // Names repeat, even within a branch, and marking the wrong person would spoil a riddle. No two
