@@ -1,6 +1,6 @@
 import codec
-import test_tabs { css }
-import server/scenarios { anonymous }
+import test_tabs { BrowserTab, css }
+import server/scenarios { TestClient, anonymous, wait }
 import ./game { gather }
 import ./main { play }
 import ./riddles { rewrite_as }
@@ -72,5 +72,36 @@ test "a photo of ten megabytes is kept whole" {
     large.bytes.grow_by(10_000_000 - large.bytes.size, 0)
     kin.organizer.send(Server.photos.add(kin.write(), large))
     expect kin.organizer.get("/photos/1").header("content-length") == "10000000"
+  })
+}
+
+// ## Several photos on their way at once
+
+// The photos are told apart by how much they're padded.
+fn choose(tab: BrowserTab, padding: Size) {
+  var bytes = tiny_photo().bytes
+  bytes.grow_by(padding, 0)
+  tab.add_file("{padding}.png", "image/png", bytes)
+  tab.drop_files(css(".drop-zone"), ["{padding}.png"])
+}
+
+fn saved_padding(reader: TestClient, number: Int) -> Int? {
+  reply = reader.get("/photos/{number}")
+  if reply.status() != 200 { return none }
+  (try reply.header("content-length").to_int()) - tiny_photo().bytes.size
+}
+
+test "a photo that's slow to arrive doesn't replace one that was chosen after it" with test_tabs {
+  play(() => {
+    kin = gather()
+    tab = kin.organizer.open_tab("/desk/{kin.write()}")
+    tab.set_network(:late_request(15s))
+    choose(tab, 1)
+    wait(2s)
+    choose(tab, 2)
+    expect saved_padding(kin.organizer, 1) == 2
+    wait(1m)
+    tab.reload()
+    expect saved_padding(kin.organizer, 1) == 2
   })
 }
