@@ -82,7 +82,7 @@ fn choose(tab: BrowserTab, padding: Size) {
   var bytes = tiny_photo().bytes
   bytes.grow_by(padding, 0)
   tab.add_file("{padding}.png", "image/png", bytes)
-  tab.drop_files(css(".drop-zone"), ["{padding}.png"])
+  tab.type(css("input[type=file]"), "{padding}.png")
 }
 
 fn saved_padding(reader: TestClient, number: Int) -> Int? {
@@ -103,5 +103,42 @@ test "a photo that's slow to arrive doesn't replace one that was chosen after it
     wait(1m)
     tab.reload()
     expect saved_padding(kin.organizer, 1) == 2
+  })
+}
+
+// The page gives up on one that's very late, but it still arrives.
+table Journey | delay: Duration {
+  prompt      | 0s
+  late        | 15s
+  later       | 25s
+  very_late   | 3m
+}
+
+data Chosen { is_for_second: Bool, journey: Journey, reloads_first: Bool }
+
+type Choices = List<Chosen> where 2 <= it.size <= 3
+
+test "each riddle ends with the photo that was chosen last, in whatever order they arrive" (
+  choices: Choices,
+) with test_tabs {
+  set_time_limit(5m)
+  play(() => {
+    kin = gather()
+    _ = (kin.write(), kin.write())
+    tab = kin.organizer.open_tab("/desk/1")
+    var last = Map<Int, Int>()
+    for padding, chosen in choices {
+      number = if chosen.is_for_second { 2 } else { 1 }
+      if chosen.reloads_first or tab.address() != "/desk/{number}" { tab.visit("/desk/{number}") }
+      if chosen.journey != :prompt { tab.set_network(:late_request(chosen.journey.delay)) }
+      choose(tab, padding)
+      last[number] = padding
+      wait(2s)
+    }
+
+    wait(4m)
+    for number in 1..=2 {
+      expect saved_padding(kin.organizer, number) == last.get(number)
+    }
   })
 }
