@@ -55,6 +55,7 @@ The schedule
 An organizer's work
 
 23. Nobody gets an envelope from an organizer's press if that organizer's screen showed them as knowing the story when they pressed.
+24. Of the photos chosen for a riddle in one tab, an earlier one never replaces a later one.
 
 ## Other rules that people will notice
 - A riddle has two to five clues, and no two are the same. Spacing and invisible characters don't make two differ, but a capital or an accent does.
@@ -106,6 +107,7 @@ An organizer's work
 - The book is in order of year, with undated stories last. A story has at most one photo, of up to 10 MB.
 - "Print the book" prints once, when every photo has loaded, and until then says how many are ready. Leaving the screen ends the wait.
 - If a photo can't be loaded, the screen names its story, and prints only once it's told to do without that photo. It still waits for the others. Pressing "Print the book" again tries the photo again.
+- Once a photo is saved, any that was chosen before it for that riddle in that tab is refused, with why. That holds after a reload, and even if the later one has since been removed or replaced. Between two tabs or two organizers, the last to arrive is otherwise kept.
 - A photo is kept as it's uploaded, so any place and date saved in it go to the family too.
 - Each person can have five notes in a story's margins. They can erase their own, and organizers can erase any.
 - Someone who is removed keeps their name in the book, and their envelopes until those are passed on.

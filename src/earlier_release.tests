@@ -13,7 +13,7 @@ import ./family_rows { Name, Relative }
 import ./game { gather }
 import ./game_mail { mail_counts_of }
 import ./main { scene_settings }
-import ./riddle_rows { Answer, Manuscript, Secret }
+import ./riddle_rows { Answer, Manuscript }
 import ./riddles { goat_riddle, rewrite_as }
 import ./schedule { april, march, set_zone }
 import ./state
@@ -23,6 +23,7 @@ import ./party
 // These are the tables and fields that the scenes need, as that release had them.
 data OldParty { honoree: Name, birthday: Date }
 data OldSolving { solver_id: Text, answer: Answer, at: Moment }
+data OldSecret { manuscript: Manuscript }
 data OldSeat { holder_id: Text, is_opened: Bool = false }
 data OldRiddle { team: List<OldSeat> = [], dealt_at: Moment? = none, solving: OldSolving? = none }
 
@@ -31,7 +32,7 @@ type OldState {
   relatives: store.Table<Text, Relative> = store.Table(),
   last_riddle_number: Int = 0,
   riddles: store.Table<Int, OldRiddle> = store.Table(),
-  secrets: store.Table<Int, Private<Secret>> = store.Table(),
+  secrets: store.Table<Int, Private<OldSecret>> = store.Table(),
 }
 
 OldState is store.Tables
@@ -49,7 +50,7 @@ fn save_old_rows(edit db: OldState, now: Moment) {
   for name in ["Una", "Vic"] { db.relatives.put(name, Relative(name, "", :joined)) }
   db.party = OldParty { honoree: "Rosa", birthday: april(10) }
   db.last_riddle_number = 2
-  db.secrets.put(1, Private("1", Secret { manuscript: goat_riddle() }))
+  db.secrets.put(1, Private("1", OldSecret { manuscript: goat_riddle() }))
   db.riddles.put(1, OldRiddle {
     team: [OldSeat { holder_id: "Una", is_opened: true }, OldSeat { holder_id: "Vic" }],
     dealt_at: now,
@@ -57,7 +58,7 @@ fn save_old_rows(edit db: OldState, now: Moment) {
   })
 
   quoting = Manuscript { ..goat_riddle(), question: "It had a beard. Who came?" }
-  db.secrets.put(2, Private("2", Secret { manuscript: quoting }))
+  db.secrets.put(2, Private("2", OldSecret { manuscript: quoting }))
   db.riddles.put(2, OldRiddle {})
 }
 
@@ -75,7 +76,7 @@ fn save_old_deals(edit db: OldState, edit tx: saved_state.Tx) {
 
     db.last_riddle_number += 1
     number = db.last_riddle_number
-    db.secrets.put(number, Private("{number}", Secret { manuscript: goat_riddle() }))
+    db.secrets.put(number, Private("{number}", OldSecret { manuscript: goat_riddle() }))
     db.riddles.put(number, OldRiddle { team, dealt_at: tx.now - age })
   }
 }

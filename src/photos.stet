@@ -1,5 +1,6 @@
 // The photo that goes with a story. It's part of the riddle's secret, so it opens with the story.
 import calls
+import json { Json }
 import server/backend { After, Request, Staff, Tx, User }
 import server/backend_uploads { SavedFile }
 import server/http
@@ -7,22 +8,42 @@ import ./access
 import ./riddle_rows { Photo, Secret }
 import ./state { database, State }
 
-export mutation add(_: Staff, number: Int, photo: calls.Upload<10_000_000>) -> After<NewPhoto, ()> {
+// Photos can arrive in any order, so each says which tab it was chosen in. One that's chosen later
+// there has a greater `order`.
+pub data Choice { tab_id: Int, order: Int }
+
+pub Choice is Json
+
+export mutation add(
+  _: Staff,
+  number: Int,
+  photo: calls.Upload<10_000_000>,
+  choice: Choice? = none,
+) -> After<NewPhoto, ()> {
   run in background
 
-  After(NewPhoto { number, photo })
+  After(NewPhoto { number, photo, choice })
 }
 
-data NewPhoto { number: Int, photo: calls.Upload<10_000_000> }
+data NewPhoto { number: Int, photo: calls.Upload<10_000_000>, choice: Choice? }
 
 NewPhoto is backend_uploads.Change {
   fn save(self, staff: Staff, edit db: State, edit tx: Tx, file: SavedFile) {
-    saved = access.secret(db, access.organizer_for(db, User.of_staff(staff)), @number)
+    var secret = access.secret(db, access.organizer_for(db, User.of_staff(staff)), @number)
     if not file.is_picture() {
       fail calls.invalid("Choose a JPEG, PNG, GIF or WebP picture.")
     }
 
-    db.put_secret(@number, Secret { ..saved, photo: Photo { id: tx.new_id(), file } })
+    if @choice is some(Choice { tab_id, order }) {
+      if secret.photo_orders.get(tab_id) is some(latest) and latest > order {
+        fail calls.invalid("You chose another photo after this one, so this one wasn't kept.")
+      }
+
+      secret.photo_orders[tab_id] = order
+    }
+
+    secret.photo = Photo { id: tx.new_id(), file }
+    db.put_secret(@number, secret)
   }
 }
 

@@ -3,6 +3,7 @@ import test_tabs { BrowserTab, css }
 import server/scenarios { TestClient, anonymous, wait }
 import ./game { gather }
 import ./main { play }
+import ./people { invited }
 import ./riddles { rewrite_as }
 import ./desk
 
@@ -103,6 +104,58 @@ test "a photo that's slow to arrive doesn't replace one that was chosen after it
     wait(1m)
     tab.reload()
     expect saved_padding(kin.organizer, 1) == 2
+  })
+}
+
+test "nor does one that failed and is tried again, and the page says why" with test_tabs {
+  play(() => {
+    kin = gather()
+    tab = kin.organizer.open_tab("/desk/{kin.write()}")
+    tab.set_network(:offline)
+    choose(tab, 1)
+    wait(1m)
+    tab.set_network(:ok)
+    choose(tab, 2)
+    tab.click(css(".uploads button", text: "Try again"))
+    expect tab.has_text(css(".uploads"), "You chose another photo after this one")
+    expect saved_padding(kin.organizer, 1) == 2
+  })
+}
+
+test "a slow photo stays out once the later one is removed, but is kept if that was refused"
+    with test_tabs {
+  is_refused = each(false, true)
+  play(() => {
+    kin = gather()
+    tab = kin.organizer.open_tab("/desk/{kin.write()}")
+    tab.set_network(:late_request(15s))
+    choose(tab, 1)
+    if is_refused {
+      tab.add_file("notes.txt", "text/plain", "Not a picture")
+      tab.type(css("input[type=file]"), "notes.txt")
+    } else {
+      choose(tab, 2)
+      tab.click("Remove the photo")
+      tab.click("Remove it")
+    }
+
+    wait(1m)
+    expect saved_padding(kin.organizer, 1) == if is_refused { some(1) } else { none }
+  })
+}
+
+test "between two organizers, the last photo to arrive is kept" with test_tabs {
+  play(() => {
+    kin = gather()
+    first = kin.organizer.open_tab("/desk/{kin.write()}")
+    second = invited("di", :organizer).0.open_tab("/desk/1")
+    first.set_network(:late_request(15s))
+    choose(first, 1)
+    wait(2s)
+    for padding in [2, 3] { choose(second, padding) }
+    expect saved_padding(kin.organizer, 1) == 3
+    wait(1m)
+    expect saved_padding(kin.organizer, 1) == 1
   })
 }
 

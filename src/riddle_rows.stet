@@ -38,7 +38,13 @@ pub data Photo { id: Text, file: SavedFile }
 
 // The part of a riddle that would spoil it. It's saved as a private row, which only access.stet can
 // look inside.
-pub data Secret { manuscript: Manuscript, photo: Photo? = none }
+pub data Secret {
+  manuscript: Manuscript,
+  photo: Photo? = none,
+
+  // For each tab that has saved a photo here, the order of its latest (see photos.Choice).
+  photo_orders: Map<Int, Int> = Map(),
+}
 
 // A place on a team. Its holder can read its clue once they've opened the envelope.
 pub data Seat {

@@ -1,8 +1,9 @@
 // A story's photo, and the organizers' control for it.
 import icons { Icon }
+import json
 import uploads
 import widgets/dialog
-import ../../src/photos
+import ../../src/photos { Choice }
 
 // The id is in the address so that a new photo is fetched at once.
 pub view Photo(number: Int, photo_id: Str, ...img) {
@@ -30,11 +31,32 @@ pub view PhotoPicker(number: Int, photo_id: Text?) {
   </uploads.DropZone>
 }
 
+const choice_key = "last photo choice"
+
+var last_choice: Choice? = none
+
+// It's stored too, since a photo that has been sent can outlast a reload. A duplicated tab starts
+// with a copy of what's stored, and the clock keeps the two in order.
+fn next_choice() -> Choice {
+  last = @last_choice
+    else json.try_decode<Choice>(Storage.get(:session, choice_key) else "")
+    else Choice { tab_id: Random.below(1 << 50), order: 0 }
+  next = Choice { ..last, order: max(last.order + 1, Clock.now().ms()) }
+  @last_choice = next
+  _ = Storage.set(:session, choice_key, json.encode(next))
+  next
+}
+
 action upload(number: Int, files: List<File>) {
   overlap if running
 
   file = files.first() else return
-  _ = await uploads.send(file, () => await Server.photos.add(number, file), group: "{number}")
+  choice = next_choice()
+  _ = await uploads.send(
+    file,
+    () => await Server.photos.add(number, file, choice: choice),
+    group: "{number}",
+  )
 }
 
 action remove(number: Int, photo_id: Text) {
