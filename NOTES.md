@@ -1,8 +1,5 @@
 # Notes
 
-## Open questions
-- Should a member who has opened their envelope be able to say "I already know this story"? The ticket gives the button to any member of an unsolved riddle, but moving an opened envelope would show its clue to a second person, against rules 1 and 3. Those rules are kept, so that press is refused. Allowing it means loosening both.
-
 ## Rules that always hold
 There are visitors, newcomers, relatives and organizers.
 
