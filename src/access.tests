@@ -4,7 +4,7 @@ import server/scenarios { TestClient }
 import ./account { joined, signed_in }
 import ./main { play }
 import ./people { id_of, invited }
-import ./photos { tiny_photo }
+import ./photos { Choice, tiny_photo }
 import ./riddles { goat_riddle, rewrite_as }
 import ./branches
 import ./playing
@@ -66,6 +66,7 @@ fn play_every_move(organizer: TestClient, relative: TestClient, name: Str) {
   solved = deal_another(organizer)
   rewrite_as(organizer, solved, it => { it.year = 1950 })
   organizer.send(Server.photos.add(solved, tiny_photo()))
+  organizer.send(Server.photos.add(solved, tiny_photo(), choice: Choice { tab_id: 1, order: 1 }))
   relative.send(Server.playing.open_envelope(solved))
   _ = relative.send(Server.playing.answer(solved, "cat"))
   guess_id = relative.send(Server.rooms.room(solved)).wrong_answers[0].id
