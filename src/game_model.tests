@@ -1,5 +1,6 @@
-// A plain model of the game, written from NOTES.md. It shares no code with the server. Relatives
-// and branches are numbers here, and each move returns whether the server should allow it.
+// A plain model of the game, written from NOTES.md and README.md. It shares no code with the
+// server. Relatives and branches are numbers here, and each move returns whether the server should
+// allow it.
 
 pub data Person {
   name: Text,

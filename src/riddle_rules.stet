@@ -17,7 +17,7 @@ pub fn only_plays(before: State, after: State) -> Bool {
     })
 }
 
-// Rules 21 and 22 in NOTES.md: the member is marked, their own seat goes to someone else, and
+// Rule 13 in NOTES.md: the member is marked, their own seat goes to someone else, and
 // that's all. Other rules say who may get the seat, and that its envelope has to be sealed.
 pub fn only_steps_aside(before: State, after: State, user_id: Text, time: Moment) -> Bool {
   after.secrets.all_changes(before.secrets, (_, _, _) => false)
