@@ -2,6 +2,7 @@ import calls { Edit, Seen }
 import server/access_test { Customer }
 import server/scenarios { TestClient }
 import ./account { joined, signed_in }
+import ./game { april, set_zone }
 import ./main { play }
 import ./people { id_of, invited }
 import ./photos { Choice, tiny_photo }
@@ -14,7 +15,7 @@ import ./margins
 import ./desk
 import ./dealing
 import ./board
-import ./schedule { april, set_zone }
+import ./schedule
 import ./spreading { Span }
 
 // This finds each export by itself, and fails if someone can use one that isn't for them. The whole

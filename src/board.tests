@@ -1,10 +1,9 @@
 import test_tabs { css }
 import server/scenarios { becomes_true, wait }
 import ./account { joined }
-import ./game { gather }
+import ./game { gather, gather_in_new_york, march, wait_until }
 import ./main { play }
 import ./riddles { rewrite_as }
-import ./schedule { gather_in_new_york, march, wait_until }
 
 with scenarios
 
@@ -60,7 +59,7 @@ test "a relative is told the earliest day that's still to come, if there is one"
     tab = kin.ann.client.open_tab("/")
     expect tab.texts(css(".next-day")) == []
     for (number, day) in [(2, 14), (1, 13), (3, 2)] { kin.give_day(number, march(day)) }
-    for knower in [kin.bo, kin.di] { kin.set_knows(3, knower, true) }  // So it's held.
+    kin.mark(3, [kin.bo, kin.cy])  // So it's held.
     tab.close()
 
     wait_until(13, 13, 59)

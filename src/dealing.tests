@@ -25,11 +25,11 @@ test "nobody is dealt a riddle that they know, even from a screen that's behind"
   play(() => {
     kin = gather()
     number = kin.write()
-    kin.mark_knows(number, kin.bo)
+    kin.mark(number, [kin.bo])
     expect kin.deal_to(number, [kin.ann, kin.bo]) fails e
       and e.message.starts_with("The team has changed since you looked.")
     kin.deal_to(number, [kin.ann, kin.cy])
-    expect kin.mark_knows(number, kin.cy) fails e
+    expect kin.mark(number, [kin.cy]) fails e
       and e.message == "They're already on this riddle's team."
   })
 }
@@ -38,11 +38,7 @@ test "a riddle that can't have a team says why" {
   play(() => {
     kin = gather()
     (pair, trio) = (kin.write(), kin.write(["One", "Two", "Three"]))
-    for knower in [kin.bo, kin.cy] {
-      kin.mark_knows(pair, knower)
-      kin.mark_knows(trio, knower)
-    }
-
+    for number in [pair, trio] { kin.mark(number, [kin.bo, kin.cy]) }
     expect kin.deal_to(pair, [kin.ann, kin.al]) fails e and e.message.contains("from one branch")
     expect kin.deal_to(trio, []) fails e
       and e.message == "This riddle has 3 clues, but only 2 of the family can be dealt it."

@@ -1,9 +1,8 @@
 import test_tabs { css, role }
 import server/scenarios { wait }
-import ./game { gather }
+import ./game { april, gather, gather_in_new_york, march, wait_until }
 import ./main { play }
 import ./people { Placement }
-import ./schedule { april, gather_in_new_york, march, wait_until }
 
 with scenarios
 
@@ -63,7 +62,7 @@ test "the list shows Held beside a held riddle's day, until it's given another" 
     wait_until(1, 10)
     kin.deal_by_hand(1)
     for (number, day) in [(2, 2), (3, 9)] { kin.give_day(number, march(day)) }
-    for knower in [kin.bo, kin.di] { kin.set_knows(2, knower, true) }
+    kin.mark(2, [kin.bo, kin.cy])
     wait_until(2, 13, 59)
     tab = kin.organizer.open_tab("/desk")
     expect tab.texts(css("td:nth-child(4)")) == ["Played for 1 day", "Mar 2, 2027", "Mar 9, 2027"]
@@ -107,13 +106,13 @@ test "an organizer is told when someone is dealt in early, or there can't be a t
   play(() => {
     kin = gather()
     for_others = kin.write()
-    for knower in [kin.ann, kin.al] { kin.mark_knows(for_others, knower) }
+    kin.mark(for_others, [kin.ann, kin.al])
     kin.deal_to(for_others, [kin.bo, kin.cy])
 
     number = kin.write()
     tab = kin.organizer.open_tab("/desk/{number}")
     expect tab.texts(css(".team strong")) == ["ann", "bo"] and tab.has_text(css("main"), "ahead of")
-    for knower in [kin.bo, kin.cy] { kin.mark_knows(number, knower) }
+    kin.mark(number, [kin.bo, kin.cy])
     tab.reload()
     expect tab.has_text(css(".alert"), "from one branch") and not tab.is_visible("Deal this riddle")
 

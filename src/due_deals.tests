@@ -1,11 +1,12 @@
 import calls { Edit, Seen }
 import tasks
 import server/scenarios { checkpoint, kill, start, wait }
+import ./game { Family, april, gather_in_new_york, march, set_zone, wait_until }
 import ./game_mail { mail_counts_of }
 import ./helping
 import ./main { play }
 import ./people { id_of, invited }
-import ./schedule { Cousins, april, gather_in_new_york, march, set_zone, wait_until }
+import ./schedule
 
 with scenarios
 
@@ -19,12 +20,12 @@ test "each riddle is dealt at 9:00 on its day, on either side of the clocks goin
     expect kin.teams() == ["", ""]
     wait_until(13, 14, 1)
     expect kin.teams() == ["ann bo", ""] and kin.day_of(1) is none
-    expect mail_counts_of(["ann", "bo", "cy", "di"], since) == [1, 1, 0, 0]
+    expect mail_counts_of(["ann", "bo", "al", "cy"], since) == [1, 1, 0, 0]
 
     wait_until(14, 12, 59)
     expect kin.teams() == ["ann bo", ""]
     wait_until(14, 13, 1)
-    expect kin.teams() == ["ann bo", "cy di"]
+    expect kin.teams() == ["ann bo", "al cy"]
   })
 }
 
@@ -32,11 +33,11 @@ test "a day stands when whoever gave it is removed, and the team goes by the mar
   play(() => {
     first = gather_in_new_york(1)
     first.give_day(1, march(2))
-    kin = Cousins { ..first, organizer: invited("olga", :organizer).0 }
-    for knower in [kin.ann, kin.bo] { kin.set_knows(1, knower, true) }
+    kin = Family { ..first, organizer: invited("olga", :organizer).0 }
+    kin.mark(1, [kin.ann, kin.bo])
     kin.organizer.send(Server.people.set_removed(id_of(kin.organizer, "admin"), true))
     wait_until(2, 14, 1)
-    expect kin.teams() == ["cy di"]
+    expect kin.teams() == ["al cy"]
   })
 }
 
@@ -44,25 +45,25 @@ test "a riddle that can't have a team delays no other, and is tried at each late
   play(() => {
     kin = gather_in_new_york(2)
     for number in [1, 2] { kin.give_day(number, march(2)) }
-    for knower in [kin.bo, kin.di] { kin.set_knows(1, knower, true) }
+    kin.mark(1, [kin.bo, kin.cy])
     wait_until(2, 14, 1)
     expect kin.teams() == ["", "ann bo"] and kin.day_of(1) == march(2)
 
     wait_until(3, 17)
-    kin.set_knows(1, kin.di, false)
+    kin.unmark(1, [kin.cy])
     wait_until(4, 13, 59)
     expect kin.teams() == ["", "ann bo"]
     wait_until(4, 14, 1)
-    expect kin.teams() == ["cy di", "ann bo"]
+    expect kin.teams() == ["al cy", "ann bo"]
   })
 }
 
 // Riddle `number` is held from that day on, although it could have a team by the time this returns.
-fn hold(kin: Cousins, number: Int, day: Int, utc_hour: Int = 14) {
+fn hold(kin: Family, number: Int, day: Int, utc_hour: Int = 14) {
   kin.give_day(number, march(day))
-  for knower in [kin.bo, kin.di] { kin.set_knows(number, knower, true) }
+  kin.mark(number, [kin.bo, kin.cy])
   wait_until(day, utc_hour, 1)
-  for knower in [kin.bo, kin.di] { kin.set_knows(number, knower, false) }
+  kin.unmark(number, [kin.bo, kin.cy])
 }
 
 test "a held riddle isn't tried again once its day is changed or cleared" {
@@ -89,7 +90,7 @@ test "a held riddle goes ahead of one with a later day, whatever their numbers" 
     kin.give_day(1, march(3))
     hold(kin, 2, 2)
     wait_until(3, 14, 1)
-    expect kin.teams() == ["cy di", "ann bo"]
+    expect kin.teams() == ["al cy", "ann bo"]
   })
 }
 
@@ -102,7 +103,7 @@ test "a server that was off catches up by day, and a deal that's taken back isn'
     wait_until(5, 9)
     start([])
     wait(5s)
-    expect kin.teams() == ["cy di", "ann bo"]
+    expect kin.teams() == ["al cy", "ann bo"]
 
     kin.organizer.send(Server.helping.take_back(1))
     kill()
@@ -173,9 +174,9 @@ test "but not before its own day has come there" {
     kin = gather_in_new_york(1)
     set_zone(kin.organizer, "Pacific/Kiritimati")
     kin.give_day(1, march(3))
-    for knower in [kin.bo, kin.di] { kin.set_knows(1, knower, true) }
+    kin.mark(1, [kin.bo, kin.cy])
     wait_until(2, 19, 1)
-    kin.set_knows(1, kin.bo, false)
+    kin.unmark(1, [kin.bo])
     set_zone(kin.organizer, "Pacific/Pago_Pago")
     wait_until(3, 19, 59)
     expect kin.teams() == [""]
@@ -202,7 +203,7 @@ test "at the stroke of 9:00, a deal by hand, a clearing and the countdown don't 
 
       wait(1m)
       expect replies.all(reply => reply.status() < 500)
-      expect kin.teams() == ["ann bo", if replies[1].status() < 300 { "" } else { "cy di" }]
+      expect kin.teams() == ["ann bo", if replies[1].status() < 300 { "" } else { "al cy" }]
     })
   })
 }
@@ -216,7 +217,7 @@ test "if the disk is full at 9:00, the riddles are dealt in order once it isn't"
     wait(5m)
     scenarios.set_disk_fault(:ok)
     wait(2m)
-    expect kin.teams() == ["ann bo", "cy di"]
+    expect kin.teams() == ["ann bo", "al cy"]
   })
 }
 
@@ -230,6 +231,6 @@ test "if the power is cut while a morning's riddles are being dealt, each is sti
     scenarios.power_loss()
     start([])
     wait(1m)
-    expect kin.teams() == ["ann bo", "cy di", "ann di", "bo cy"]
+    expect kin.teams() == ["ann bo", "al cy", "ann cy", "al bo"]
   })
 }

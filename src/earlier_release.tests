@@ -10,12 +10,12 @@ import server/scenarios { checkpoint, wait }
 import server/store
 import ./account { sign_in_by_form, signed_in }
 import ./family_rows { Name, Relative }
-import ./game { gather }
+import ./game { april, gather, march, set_zone }
 import ./game_mail { mail_counts_of }
 import ./main { scene_settings }
 import ./riddle_rows { Answer, Manuscript }
 import ./riddles { goat_riddle, rewrite_as }
-import ./schedule { april, march, set_zone }
+import ./schedule
 import ./state
 import ./desk
 import ./party

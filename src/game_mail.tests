@@ -1,10 +1,9 @@
 import server/scenarios { Checkpoint, checkpoint, last_as_reply, set_peer, wait }
-import ./game { gather }
+import ./game { gather, gather_in_new_york, march, wait_until }
 import ./main { play }
 import ./helping
 import ./people { invited }
 import ./riddles { rewrite_as }
-import ./schedule { gather_in_new_york, march, wait_until }
 
 // How many mails Ann, Al, Bo and Cy have each been sent.
 fn mail_counts(since: Checkpoint) -> List<Int> {
@@ -60,12 +59,12 @@ test "each organizer is mailed once about a held riddle, until it's held on a ne
     with scenarios {
   play(() => {
     kin = gather_in_new_york(2)
-    names = ["admin", "olga", "demoted", "removed", "cy"]
+    names = ["admin", "olga", "demoted", "removed", "al"]
     ids = names[1..4].map(name => invited(name, :organizer).1)
     kin.organizer.send(Server.people.set_role(ids[1], :relative))
     kin.organizer.send(Server.people.set_removed(ids[2], true))
     for number in [1, 2] { kin.give_day(number, march(2)) }
-    for knower in [kin.bo, kin.di] { kin.set_knows(1, knower, true) }
+    kin.mark(1, [kin.bo, kin.cy])
 
     since = checkpoint()
     wait_until(2, 14, 1)
@@ -90,7 +89,7 @@ test "mail about a held riddle isn't sent late, to a former organizer or once it
     olga_id = invited("olga", :organizer).1
     for number in [1, 2] {
       kin.give_day(number, march(1))
-      for knower in [kin.bo, kin.di] { kin.set_knows(number, knower, true) }
+      kin.mark(number, [kin.bo, kin.cy])
     }
 
     set_peer("smtp", :down)
@@ -117,7 +116,7 @@ test "no kind of mail has any of a riddle's words, in its subject or its text" w
       kin.give_day(number, march(1))
     }
 
-    for knower in [kin.bo, kin.di] { kin.set_knows(2, knower, true) }
+    kin.mark(2, [kin.bo, kin.cy])
     wait_until(1, 15)
     kin.organizer.send(Server.helping.hint(1, "zebra hint"))
     wait_until(5, 15)

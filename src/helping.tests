@@ -40,7 +40,7 @@ test "an envelope isn't passed to someone who knows the story, or has already ha
   play(() => {
     kin = gather()
     number = kin.deal_first()
-    kin.mark_knows(number, kin.al)
+    kin.mark(number, [kin.al])
     expect replace_holder(kin, number, kin.ann) == "cy"
     expect replace_holder(kin, number, kin.cy) fails e
       and e.message.starts_with("Nobody who would keep")

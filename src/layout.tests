@@ -6,13 +6,12 @@ import server/scenarios { TestClient, wait }
 import ./account { joined }
 import ./branches
 import ./family
-import ./game { gather }
+import ./game { gather, march }
 import ./helping
 import ./main { play }
 import ./margins
 import ./party { Party }
 import ./riddles { rewrite_as }
-import ./schedule { march }
 
 with scenarios, test_tabs
 
@@ -115,14 +114,11 @@ test "every screen fits a phone, with each text as one word of the greatest leng
     kin.ann.open(3)
     _ = kin.ann.answer(3, "M".repeat(100))
     kin.organizer.send(Server.helping.hint(3, passage))
-    kin.mark_knows(4, kin.ann)
+    kin.mark(4, [kin.ann])
 
     // A week on, the third needs an organizer, and so does the fourth, which is held.
-    for knower in [kin.bo, kin.cy] { kin.mark_knows(4, knower) }
-    for (number, day) in [(4, 2), (kin.write(), 31)] {
-      _ = kin.organizer.send(Server.schedule.set_day(number, Edit.of(none, some(march(day)))))
-    }
-
+    kin.mark(4, [kin.bo, kin.cy])
+    for (number, day) in [(4, 2), (kin.write(), 31)] { kin.give_day(number, march(day)) }
     wait(169h)
 
     for_all = ["/", "/riddles/3", "/book", "/book/1", "/book/all", "/family", "/account"]

@@ -119,7 +119,7 @@ test "a mark that's lost while Pass on waits to be confirmed still stops it" {
 test "so does one that another organizer takes off, unseen" {
   play(() => {
     kin = gather()
-    kin.mark_knows(kin.deal_first(), kin.al)
+    kin.mark(kin.deal_first(), [kin.al])
     tab = kin.organizer.open_tab("/desk/1")
     tab.set_network(:offline)
     invited("di", :organizer).0.send(Server.riddles.set_knows(1, kin.al.id, false))
@@ -222,7 +222,7 @@ test "a press only goes through with every mark that the screen showed, whatever
 // Bo and Al are marked, in that order.
 fn open_with_two_marks(kin: Family) -> BrowserTab {
   number = kin.write()
-  for knower in [kin.bo, kin.al] { kin.mark_knows(number, knower) }
+  kin.mark(number, [kin.bo, kin.al])
   kin.organizer.open_tab("/desk/{number}")
 }
 

@@ -1,11 +1,11 @@
 import calls { Seen }
 import test_tabs { css }
 import server/scenarios { wait }
+import ./game { gather_in_new_york, march, wait_until }
 import ./helping
 import ./main { play }
 import ./reminders { dealt_early }
 import ./riddles { goat_riddle }
-import ./schedule { gather_in_new_york, march, wait_until }
 
 with scenarios, test_tabs
 
@@ -13,7 +13,7 @@ test "a held riddle is listed with its reason and a link, until it's dealt" {
   play(() => {
     kin = gather_in_new_york(2)
     for number in [1, 2] { kin.give_day(number, march(2)) }
-    for knower in [kin.bo, kin.di] { kin.set_knows(1, knower, true) }
+    kin.mark(1, [kin.bo, kin.cy])
     wait_until(2, 13, 59)
     tab = kin.organizer.open_tab("/")
     expect not tab.is_visible("Needs you")
@@ -28,7 +28,7 @@ test "a held riddle is listed with its reason and a link, until it's dealt" {
     tab.close()
 
     wait_until(3, 17)
-    kin.set_knows(1, kin.di, false)
+    kin.unmark(1, [kin.cy])
     wait_until(4, 13, 59)
     later = kin.organizer.open_tab("/")
     expect later.texts(css(".needs-you small"))
@@ -50,7 +50,7 @@ test "a riddle is listed from 168 hours after its deal, with whose envelope is s
     wait_until(8, 10, 1)
     expect tab.texts(css(".needs-you a")) == ["Riddle 1: The wedding guest"]
     expect tab.texts(css(".needs-you small"))
-      == ["Dealt on Mar 1, 2027. Still sealed: {if is_passed_on { "di" } else { "bo" }}."]
+      == ["Dealt on Mar 1, 2027. Still sealed: {if is_passed_on { "cy" } else { "bo" }}."]
     expect not kin.ann.client.open_tab("/").is_visible("Needs you")
 
     kin.organizer.send(Server.helping.open_story(1))
@@ -70,7 +70,7 @@ test "held riddles come first, by day, and then the unsolved ones, oldest first"
     for member in [kin.ann, kin.bo] { member.open(2) }
     for (number, day) in [(3, 6), (4, 5), (5, 5), (6, 20)] {
       kin.give_day(number, march(day))
-      for knower in [kin.bo, kin.cy, kin.di] { kin.set_knows(number, knower, true) }
+      kin.mark(number, [kin.bo, kin.al, kin.cy])
     }
 
     wait_until(10, 10)
@@ -81,7 +81,7 @@ test "held riddles come first, by day, and then the unsolved ones, oldest first"
     expect tab.texts(css(".needs-you small"))[1..] == [
       "This riddle has 2 clues, but only 1 of the family can be dealt it. It will be tried again at 9:00 on Mar 10, 2027.",
       "Dealt on Mar 1, 2027. Every envelope is open.",
-      "Dealt on Mar 2, 2027. Still sealed: cy and di.",
+      "Dealt on Mar 2, 2027. Still sealed: al and cy.",
     ]
   })
 }

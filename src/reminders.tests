@@ -1,17 +1,17 @@
 import server/scenarios { Checkpoint, checkpoint, kill, set_peer, start, wait }
+import ./game { Family, gather_in_new_york, march, wait_until }
 import ./game_mail { last_mail_to, mail_counts_of }
 import ./helping
 import ./main { play }
 import ./people
-import ./schedule { Cousins, gather_in_new_york, march, wait_until }
 
 with scenarios
 
-fn mail_counts(since: Checkpoint) -> List<Int> { mail_counts_of(["ann", "bo", "cy", "di"], since) }
+fn mail_counts(since: Checkpoint) -> List<Int> { mail_counts_of(["ann", "bo", "al", "cy"], since) }
 
 // Riddle 1 has 5 March, but is dealt by hand to Ann and Bo at 10:00 UTC on the 1st. Ann opens her
 // envelope.
-pub fn dealt_early(riddle_count: Int = 1) -> Cousins {
+pub fn dealt_early(riddle_count: Int = 1) -> Family {
   kin = gather_in_new_york(riddle_count)
   kin.give_day(1, march(5))
   wait_until(1, 10)
@@ -44,7 +44,7 @@ test "passing an envelope on starts its count anew" {
   play(() => {
     kin = dealt_early()
     wait_until(3, 10)
-    expect kin.organizer.send(Server.helping.pass_on(1, kin.bo.id)) == "di"
+    expect kin.organizer.send(Server.helping.pass_on(1, kin.bo.id)) == "cy"
     wait(1m)
     since = checkpoint()
     wait_until(6, 9, 59)

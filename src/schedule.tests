@@ -1,80 +1,11 @@
-// The scenes of the schedule start on 1 March 2027, just after 09:00 UTC, which is 4:00 in New
-// York. The clocks there go forward on 14 March.
 import test_tabs { css }
-import server/scenarios { TestClient, checkpoint, wait }
-import ./account { signed_in }
-import ./branches
-import ./desk
-import ./game { Player, gather }
+import server/scenarios
+import ./game { gather, gather_in_new_york, march, set_zone, wait_until }
 import ./helping
 import ./main { play }
-import ./party { Party }
-import ./people { invited }
 import ./riddles { goat_riddle }
-import ./dealing
 
 with scenarios
-
-// Ann and Cy are in North, and Bo and Di in South. The first riddle goes to Ann and Bo.
-pub data Cousins { organizer: TestClient, ann: Player, bo: Player, cy: Player, di: Player }
-
-pub fn gather_in_new_york(riddle_count: Int) -> Cousins {
-  organizer = signed_in("admin")
-  set_zone(organizer, "America/New_York")
-  north = organizer.send(Server.branches.add("North"))
-  south = organizer.send(Server.branches.add("South"))
-  for _ in 0..riddle_count { _ = organizer.send(Server.riddles.write(goat_riddle())) }
-  Cousins {
-    organizer,
-    ann: cousin("ann", north),
-    bo: cousin("bo", south),
-    cy: cousin("cy", north),
-    di: cousin("di", south),
-  }
-}
-
-fn cousin(name: Str, branch_id: Text) -> Player {
-  (client, id) = invited(name, branch_id: branch_id)
-  Player { client, id }
-}
-
-pub fn set_zone(organizer: TestClient, zone: Text, birthday: Date = april(10)) {
-  party = Party { honoree: "Rosa", birthday, zone }
-  _ = organizer.send(Server.party.set(Edit.of(organizer.send(Server.party.details()), some(party))))
-}
-
-pub fn march(day: Int) -> Date { Date.of(2027, 3, day) else panic("March has that day") }
-pub fn april(day: Int) -> Date { Date.of(2027, 4, day) else panic("April has that day") }
-
-// How long it is until a time in March, by UTC.
-pub fn time_until(day: Int, hour: Int, minute: Int = 0) -> Duration {
-  Duration.from_ms((march(day).start_of_day() + 1h * hour + 1m * minute).ms() - checkpoint().at)
-}
-
-pub fn wait_until(day: Int, hour: Int, minute: Int = 0) { wait(time_until(day, hour, minute)) }
-
-pub fn Cousins.day_of(self, number: Int) -> Date? {
-  @organizer.send(Server.desk.overview(number)).day
-}
-
-pub fn Cousins.give_day(self, number: Int, day: Date) {
-  _ = @organizer.send(Server.schedule.set_day(number, Edit.of(@day_of(number), some(day))))
-}
-
-pub fn Cousins.deal_by_hand(self, number: Int) {
-  :ready(proposal) =
-    @organizer.send(Server.desk.overview(number)).outlook else panic("it has a team")
-  @organizer.send(Server.dealing.deal(Seen.of(proposal.plan)))
-}
-
-pub fn Cousins.set_knows(self, number: Int, knower: Player, knows: Bool) {
-  @organizer.send(Server.riddles.set_knows(number, knower.id, knows))
-}
-
-// Who holds each riddle, in order of number.
-pub fn Cousins.teams(self) -> List<Text> {
-  @organizer.send(Server.desk.list()).map(entry => entry.team.join(" "))
-}
 
 pub fn too_late(day: Str) -> Text {
   "It's already past 9:00 on {day} 2027, in the family's time zone."

@@ -5,7 +5,7 @@ import time
 import server/scenarios { Reply, TestClient, anonymous }
 import server/two_worlds
 import ./account { Profile, joined }
-import ./game { Family, gather }
+import ./game { Family, april, gather, march, set_zone }
 import ./main { play }
 import ./photos { tiny_photo }
 import ./riddle_rows { Manuscript }
@@ -16,7 +16,7 @@ import ./helping
 import ./margins
 import ./playing
 import ./people
-import ./schedule { april, march, set_zone }
+import ./schedule
 import ./spreading { Slot, Span, Spread }
 
 with scenarios

@@ -3,31 +3,32 @@ import test_tabs { css }
 import server/scenarios { kill, start, wait }
 import ./account { signed_in }
 import ./desk
+import ./game { Family, april, gather_in_new_york, march, set_zone, wait_until }
 import ./main { play }
 import ./riddles { goat_riddle }
-import ./schedule { Cousins, april, gather_in_new_york, march, set_zone, too_late, wait_until }
+import ./schedule { too_late }
 
 with scenarios
 
 // Of seven riddles, number 2 is being played, and number 4 has 20 March.
-fn seven_riddles() -> Cousins {
+fn seven_riddles() -> Family {
   kin = gather_in_new_york(7)
   kin.deal_by_hand(2)
   kin.give_day(4, march(20))
   kin
 }
 
-fn preview_of(kin: Cousins, first: Date, last: Date) -> Preview {
+fn preview_of(kin: Family, first: Date, last: Date) -> Preview {
   kin.organizer.send(Server.spreading.preview(Span { first, last }))
 }
 
-fn shown(kin: Cousins, first: Int, last: Int) -> Seen<Spread> {
+fn shown(kin: Family, first: Int, last: Int) -> Seen<Spread> {
   :ready(spread) = preview_of(kin, march(first), march(last)) else panic("it can be spread")
   Seen.of(spread)
 }
 
 // Each riddle's day of the month, or 0.
-fn days(kin: Cousins) -> List<Int> {
+fn days(kin: Family) -> List<Int> {
   kin.organizer.send(Server.desk.list()).map(entry => Int(entry.day?.day else 0))
 }
 
@@ -42,7 +43,7 @@ test "a spread gives a day to each riddle that isn't dealt and has none" {
     kin.organizer.send(Server.spreading.save(seen))
     expect days(kin) == expected
     wait_until(2, 14, 1)
-    expect kin.teams()[0] == "cy di"
+    expect kin.teams()[0] == "al cy"
   })
 }
 

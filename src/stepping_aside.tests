@@ -5,18 +5,18 @@ import server/scenarios { Checkpoint, becomes_true, checkpoint, kill, start, wai
 import ./branches
 import ./desk
 import ./family
+import ./game { Family, gather_in_new_york, wait_until }
 import ./game_mail { last_mail_to, mail_counts_of }
 import ./helping
 import ./main { play }
 import ./needs
 import ./people { invited }
 import ./playing
-import ./schedule { Cousins, gather_in_new_york, wait_until }
 
 with scenarios
 
 // Riddle 1 is dealt to Ann and Bo at 10:00 UTC on 1 March, and riddle 2 isn't dealt.
-fn dealt_at_ten() -> Cousins {
+fn dealt_at_ten() -> Family {
   kin = gather_in_new_york(2)
   wait_until(1, 10)
   kin.deal_by_hand(1)
@@ -26,41 +26,41 @@ fn dealt_at_ten() -> Cousins {
 }
 
 // Who is marked as knowing each riddle.
-fn knowers(kin: Cousins) -> List<Text> {
+fn knowers(kin: Family) -> List<Text> {
   [1, 2].map(number => {
     kin.organizer.send(Server.desk.overview(number)).knowers.map(tag => Text(tag.name)).join(" ")
   })
 }
 
-fn turn_counts(kin: Cousins) -> List<Int> {
+fn turn_counts(kin: Family) -> List<Int> {
   everyone = kin.organizer.send(Server.family.everyone())
-  [kin.ann, kin.bo, kin.cy, kin.di].filter_map(player => {
+  [kin.ann, kin.bo, kin.al, kin.cy].filter_map(player => {
     everyone.first_where(member => member.tag.id == player.id)?.team_count
   })
 }
 
 fn mail_counts(since: Checkpoint) -> List<Int> {
-  mail_counts_of(["ann", "bo", "cy", "di", "admin"], since)
+  mail_counts_of(["ann", "bo", "al", "cy", "admin"], since)
 }
 
 test "a member is marked and keeps their turn, and only the new holder of their clue is mailed" {
   play(() => {
     (kin, since) = (dealt_at_ten(), checkpoint())
-    expect kin.bo.step_aside(1) == "di"
-    expect kin.teams() == ["ann di", ""] and knowers(kin) == ["bo", ""]
+    expect kin.bo.step_aside(1) == "cy"
+    expect kin.teams() == ["ann cy", ""] and knowers(kin) == ["bo", ""]
     expect turn_counts(kin) == [1, 1, 0, 1]
     expect kin.bo.room(1) fails e and e.kind is :forbidden
 
     wait(1m)
     expect mail_counts(since) == [0, 0, 0, 1, 0]
-    expect last_mail_to("di", since) == [
+    expect last_mail_to("cy", since) == [
       "You've been dealt a clue to a family riddle. Open it, and meet your team:",
       "https://app.example/riddles/1",
     ]
 
-    expect kin.di.room(1).clue is none
-    kin.di.open(1)
-    expect kin.di.room(1).clue == "It ate the veil."
+    expect kin.cy.room(1).clue is none
+    kin.cy.open(1)
+    expect kin.cy.room(1).clue == "It ate the veil."
   })
 }
 
@@ -72,11 +72,11 @@ test "the rest of the team keep their clues and tries, and the hints and wrong a
     kin.organizer.send(Server.helping.hint(1, "Think of farms."))
     _ = kin.bo.step_aside(1)
 
-    (anns, dis) = (kin.ann.room(1), kin.di.room(1))
+    (anns, cys) = (kin.ann.room(1), kin.cy.room(1))
     expect anns.clue == "It had a beard." and anns.tries_left == 2
-    expect anns.team.map(member => member.tag.name) == ["ann", "di"]
-    expect dis.hints == ["Think of farms."] and dis.wrong_answers.map(it => it.text) == ["cat"]
-    expect dis.tries_left == 3
+    expect anns.team.map(member => member.tag.name) == ["ann", "cy"]
+    expect cys.hints == ["Think of farms."] and cys.wrong_answers.map(it => it.text) == ["cat"]
+    expect cys.tries_left == 3
   })
 }
 
@@ -84,9 +84,9 @@ test "the envelope goes to whoever has been on the fewest teams" {
   play(() => {
     kin = dealt_at_ten()
     kin.deal_by_hand(2)
-    _ = invited("ed", branch_id: kin.organizer.send(Server.branches.add("West")))
+    _ = invited("ed", branch_id: kin.organizer.send(Server.branches.add("East")))
     expect kin.bo.step_aside(1) == "ed"
-    expect kin.teams() == ["ann ed", "cy di"]
+    expect kin.teams() == ["ann ed", "al cy"]
   })
 }
 
@@ -94,8 +94,8 @@ test "a member whose envelope nobody can take keeps it, and isn't marked" {
   play(() => {
     kin = dealt_at_ten()
     _ = kin.bo.step_aside(1)
-    expect kin.di.step_aside(1) fails e and e.message.contains("a team needs two branches")
-    expect kin.teams() == ["ann di", ""] and knowers(kin) == ["bo", ""]
+    expect kin.cy.step_aside(1) fails e and e.message.contains("a team needs two branches")
+    expect kin.teams() == ["ann cy", ""] and knowers(kin) == ["bo", ""]
   })
 }
 
@@ -115,7 +115,7 @@ test "the mark outlasts a deal that's taken back" {
     kin.organizer.send(Server.helping.take_back(1))
     expect knowers(kin) == ["bo", ""]
     kin.deal_by_hand(1)
-    expect kin.teams() == ["ann di", ""]
+    expect kin.teams() == ["ann cy", ""]
   })
 }
 
@@ -123,9 +123,9 @@ test "an organizer can take the mark off, but the member gets no other envelope 
   play(() => {
     kin = dealt_at_ten()
     _ = kin.bo.step_aside(1)
-    kin.set_knows(1, kin.bo, false)
+    kin.unmark(1, [kin.bo])
     expect knowers(kin) == ["", ""] and turn_counts(kin) == [1, 1, 0, 1]
-    expect kin.di.step_aside(1) fails e and e.message.starts_with("Nobody can take your envelope")
+    expect kin.cy.step_aside(1) fails e and e.message.starts_with("Nobody can take your envelope")
   })
 }
 
@@ -134,9 +134,9 @@ test "a request that arrives twice moves the envelope once, and only its 72 hour
     kin = dealt_at_ten()
     wait_until(3, 10)
     same_call = kin.bo.client.with_header("idempotency-key", "one-press")
-    for _ in 0..2 { expect same_call.send(Server.playing.step_aside(1)) == "di" }
+    for _ in 0..2 { expect same_call.send(Server.playing.step_aside(1)) == "cy" }
     expect kin.bo.step_aside(1) fails e and e.kind is :forbidden
-    expect kin.teams() == ["ann di", ""] and knowers(kin) == ["bo", ""]
+    expect kin.teams() == ["ann cy", ""] and knowers(kin) == ["bo", ""]
 
     wait(1m)
     since = checkpoint()
@@ -156,7 +156,7 @@ test "it's refused to anyone who isn't on the team, and once the riddle is solve
   play(() => {
     kin = dealt_at_ten()
     for (client, number) in [
-      (kin.cy.client, 1),
+      (kin.al.client, 1),
       (kin.organizer, 1),
       (kin.bo.client, 2),
       (kin.bo.client, 9),
@@ -205,7 +205,7 @@ test "if a member presses just as their envelope is opened or passed on, only on
         and replies.all(reply => reply.status() < 500)
       is_marked = replies[0].status() < 300 or rival == :presses_again
       expect knowers(kin)[0] == if is_marked { "bo" } else { "" }
-      expect kin.teams()[0] == if is_marked or rival == :is_passed_on { "ann di" } else { "ann bo" }
+      expect kin.teams()[0] == if is_marked or rival == :is_passed_on { "ann cy" } else { "ann bo" }
     })
   })
 }
@@ -215,13 +215,13 @@ test "if two members press at once and only one relative is free, only one is ma
   play(() => {
     simulate(only: [], () => {
       kin = dealt_at_ten()
-      for knower in [kin.cy, kin.di] { kin.set_knows(1, knower, true) }
-      _ = invited("ed", branch_id: kin.organizer.send(Server.branches.add("West")))
+      kin.mark(1, [kin.al, kin.cy])
+      _ = invited("ed", branch_id: kin.organizer.send(Server.branches.add("East")))
       team = [kin.ann, kin.bo]
       replies = tasks.map_index(2, i => team[i].client.post_call(Server.playing.step_aside(1)))
       expect replies.count(reply => reply.contains("Nobody can take your envelope")) == 1
       expect (kin.teams()[0], knowers(kin)[0])
-        == if replies[0].status() < 300 { ("ed bo", "cy di ann") } else { ("ann ed", "cy di bo") }
+        == if replies[0].status() < 300 { ("ed bo", "al cy ann") } else { ("ann ed", "al cy bo") }
     })
   })
 }
@@ -232,19 +232,19 @@ test "a press does both or neither, even if the server crashes or its disk fails
     kin = dealt_at_ten()
     same_call = kin.bo.client.with_header("idempotency-key", "one-press")
     _ = simulate(() => same_call.post_call(Server.playing.step_aside(1)))
-    expect (kin.teams()[0], knowers(kin)[0]) is ("ann bo", "") | ("ann di", "bo")
-    expect same_call.send(Server.playing.step_aside(1)) == "di"
+    expect (kin.teams()[0], knowers(kin)[0]) is ("ann bo", "") | ("ann cy", "bo")
+    expect same_call.send(Server.playing.step_aside(1)) == "cy"
 
     kill()
     start([])
-    expect kin.teams() == ["ann di", ""] and knowers(kin) == ["bo", ""]
+    expect kin.teams() == ["ann cy", ""] and knowers(kin) == ["bo", ""]
   })
 }
 
 // ## Through the page
 
 const button = "I already know this story"
-const thanks = "Thank you for saying so. di has your envelope now."
+const thanks = "Thank you for saying so. cy has your envelope now."
 
 test "a member cancels, and then confirms, and is thanked on their first screen" with test_tabs {
   play(() => {
@@ -259,7 +259,7 @@ test "a member cancels, and then confirms, and is thanked on their first screen"
     bo.click("Give it up")
     expect bo.address() == "/" and bo.is_visible(thanks) and bo.count(css(".own-riddle")) == 0
     wait(15s)
-    expect ann.texts(css(".team strong")) == ["ann (you)", "di"]
+    expect ann.texts(css(".team strong")) == ["ann (you)", "cy"]
 
     desk = kin.organizer.open_tab("/desk/1")
     expect desk.has_text(css(".chip"), "bo (South, bo@example.com)")
@@ -279,7 +279,7 @@ test "they're thanked whatever the network does" with test_tabs {
     tab.click("Give it up")
     expect becomes_true(45s, () => tab.is_visible(thanks))
     wait(45s)
-    expect tab.address() == "/" and kin.teams()[0] == "ann di" and knowers(kin)[0] == "bo"
+    expect tab.address() == "/" and kin.teams()[0] == "ann cy" and knowers(kin)[0] == "bo"
   })
 }
 
@@ -305,7 +305,7 @@ test "a member whose press can't go through is told why, and what to do instead"
     tab.click(button)
     (why, instead) = match each(Obstacle.all) {
       :nobody_is_free => {
-        kin.set_knows(1, kin.di, true)
+        kin.mark(1, [kin.cy])
         ("a team needs two branches", "Leave it sealed and tell an organizer")
       }
       :solved => {

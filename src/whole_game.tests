@@ -10,7 +10,7 @@ import ./book
 import ./dealing
 import ./desk
 import ./family
-import ./game { Family, Player, gather }
+import ./game { Family, Player, gather, march, set_zone }
 import ./game_model { Model, Person, Puzzle }
 import ./helping
 import ./main { play }
@@ -19,7 +19,7 @@ import ./people { Placement, invited }
 import ./playing
 import ./riddle_rows { Manuscript }
 import ./riddles { goat_riddle }
-import ./schedule { march, set_zone }
+import ./schedule
 import ./spreading { Span, Spread }
 
 with scenarios
