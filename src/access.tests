@@ -2,7 +2,7 @@ import calls { Edit, Seen }
 import server/access_test { Customer }
 import server/scenarios { TestClient }
 import ./account { joined, signed_in }
-import ./game { april, set_zone }
+import ./game { april, deal_as_offered, set_zone }
 import ./main { play }
 import ./people { id_of, invited }
 import ./photos { Choice, tiny_photo }
@@ -12,8 +12,6 @@ import ./playing
 import ./rooms
 import ./helping
 import ./margins
-import ./desk
-import ./dealing
 import ./board
 import ./schedule
 import ./spreading { Span }
@@ -100,8 +98,6 @@ fn play_every_move(organizer: TestClient, relative: TestClient, name: Str) {
 // The newest relatives have been on the fewest teams, so it goes to them.
 fn deal_another(organizer: TestClient) -> Int {
   number = organizer.send(Server.riddles.write(goat_riddle()))
-  :ready(proposal) =
-    organizer.send(Server.desk.overview(number)).outlook else panic("it has a team")
-  organizer.send(Server.dealing.deal(Seen.of(proposal.plan)))
+  _ = deal_as_offered(organizer, number)
   number
 }

@@ -59,7 +59,7 @@ test "a relative is told the earliest day that's still to come, if there is one"
     tab = kin.ann.client.open_tab("/")
     expect tab.texts(css(".next-day")) == []
     for (number, day) in [(2, 14), (1, 13), (3, 2)] { kin.give_day(number, march(day)) }
-    kin.mark(3, [kin.bo, kin.cy])  // So it's held.
+    kin.leave_without_team(3)  // So it will be held on the 2nd.
     tab.close()
 
     wait_until(13, 13, 59)

@@ -2,12 +2,11 @@ import calls { Edit }
 import tasks
 import server/scenarios
 import ./account { joined }
-import ./game { gather }
+import ./game { deal_as_offered, gather }
 import ./main { play }
 import ./people { Placement }
 import ./riddles { goat_riddle, rewrite_as }
 import ./family
-import ./desk
 
 with scenarios
 
@@ -38,7 +37,7 @@ test "a riddle that can't have a team says why" {
   play(() => {
     kin = gather()
     (pair, trio) = (kin.write(), kin.write(["One", "Two", "Three"]))
-    for number in [pair, trio] { kin.mark(number, [kin.bo, kin.cy]) }
+    for number in [pair, trio] { kin.leave_without_team(number) }
     expect kin.deal_to(pair, [kin.ann, kin.al]) fails e and e.message.contains("from one branch")
     expect kin.deal_to(trio, []) fails e
       and e.message == "This riddle has 3 clues, but only 2 of the family can be dealt it."
@@ -116,9 +115,7 @@ test "after a hundred riddles, everyone has been on as many teams, always across
     kin = gather()
     var pairs = Set<List<Text>>()
     for _ in 0..100 {
-      :ready(proposal) =
-        kin.organizer.send(Server.desk.overview(kin.write())).outlook else panic("it has a team")
-      kin.organizer.send(Server.dealing.deal(Seen.of(proposal.plan)))
+      proposal = deal_as_offered(kin.organizer, kin.write())
       pairs.add(proposal.picks.map(pick => pick.tag.name).sorted())
     }
 

@@ -62,7 +62,7 @@ test "the list shows Held beside a held riddle's day, until it's given another" 
     wait_until(1, 10)
     kin.deal_by_hand(1)
     for (number, day) in [(2, 2), (3, 9)] { kin.give_day(number, march(day)) }
-    kin.mark(2, [kin.bo, kin.cy])
+    kin.leave_without_team(2)
     wait_until(2, 13, 59)
     tab = kin.organizer.open_tab("/desk")
     expect tab.texts(css("td:nth-child(4)")) == ["Played for 1 day", "Mar 2, 2027", "Mar 9, 2027"]
@@ -112,7 +112,7 @@ test "an organizer is told when someone is dealt in early, or there can't be a t
     number = kin.write()
     tab = kin.organizer.open_tab("/desk/{number}")
     expect tab.texts(css(".team strong")) == ["ann", "bo"] and tab.has_text(css("main"), "ahead of")
-    kin.mark(number, [kin.bo, kin.cy])
+    kin.leave_without_team(number)
     tab.reload()
     expect tab.has_text(css(".alert"), "from one branch") and not tab.is_visible("Deal this riddle")
 

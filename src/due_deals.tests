@@ -1,8 +1,7 @@
 import calls { Edit, Seen }
 import tasks
 import server/scenarios { checkpoint, kill, start, wait }
-import ./game { Family, april, gather_in_new_york, march, set_zone, wait_until }
-import ./game_mail { mail_counts_of }
+import ./game { Family, april, gather_in_new_york, mailed, march, set_zone, wait_until }
 import ./helping
 import ./main { play }
 import ./people { id_of, invited }
@@ -20,7 +19,7 @@ test "each riddle is dealt at 9:00 on its day, on either side of the clocks goin
     expect kin.teams() == ["", ""]
     wait_until(13, 14, 1)
     expect kin.teams() == ["ann bo", ""] and kin.day_of(1) is none
-    expect mail_counts_of(["ann", "bo", "al", "cy"], since) == [1, 1, 0, 0]
+    expect mailed(since) == ["ann", "bo"]
 
     wait_until(14, 12, 59)
     expect kin.teams() == ["ann bo", ""]
@@ -45,7 +44,7 @@ test "a riddle that can't have a team delays no other, and is tried at each late
   play(() => {
     kin = gather_in_new_york(2)
     for number in [1, 2] { kin.give_day(number, march(2)) }
-    kin.mark(1, [kin.bo, kin.cy])
+    kin.leave_without_team(1)
     wait_until(2, 14, 1)
     expect kin.teams() == ["", "ann bo"] and kin.day_of(1) == march(2)
 
@@ -59,10 +58,10 @@ test "a riddle that can't have a team delays no other, and is tried at each late
 }
 
 // Riddle `number` is held from that day on, although it could have a team by the time this returns.
-fn hold(kin: Family, number: Int, day: Int, utc_hour: Int = 14) {
+fn hold(kin: Family, number: Int, day: Int) {
   kin.give_day(number, march(day))
-  kin.mark(number, [kin.bo, kin.cy])
-  wait_until(day, utc_hour, 1)
+  kin.leave_without_team(number)
+  wait_until(day, 14, 1)
   kin.unmark(number, [kin.bo, kin.cy])
 }
 
@@ -174,7 +173,7 @@ test "but not before its own day has come there" {
     kin = gather_in_new_york(1)
     set_zone(kin.organizer, "Pacific/Kiritimati")
     kin.give_day(1, march(3))
-    kin.mark(1, [kin.bo, kin.cy])
+    kin.leave_without_team(1)
     wait_until(2, 19, 1)
     kin.unmark(1, [kin.bo])
     set_zone(kin.organizer, "Pacific/Pago_Pago")

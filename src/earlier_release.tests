@@ -10,8 +10,7 @@ import server/scenarios { checkpoint, wait }
 import server/store
 import ./account { sign_in_by_form, signed_in }
 import ./family_rows { Name, Relative }
-import ./game { april, gather, march, set_zone }
-import ./game_mail { mail_counts_of }
+import ./game { april, gather, mailed, march, set_zone }
 import ./main { scene_settings }
 import ./riddle_rows { Answer, Manuscript }
 import ./riddles { goat_riddle, rewrite_as }
@@ -135,9 +134,9 @@ test "envelopes that were already out count from their deal" with scenarios {
   play_after_upgrade(() => {
     (names, since) = (["wyn", "xia", "yan", "zed"], scenarios.Checkpoint {})
     wait(24h - 2m)
-    expect mail_counts_of(names, since) == [0, 0, 1, 0]
+    expect mailed(since, among: names) == ["yan"]
     wait(3m)
-    expect mail_counts_of(names, since) == [1, 0, 1, 0]
+    expect mailed(since, among: names) == ["wyn", "yan"]
   })
 }
 

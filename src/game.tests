@@ -1,7 +1,7 @@
 // The family that the scenes of the game are played with.
 import calls { Edit, Seen }
 import time { Date }
-import server/scenarios { TestClient, checkpoint, wait }
+import server/scenarios { Checkpoint, TestClient, checkpoint, last_as_reply, wait }
 import ./account { Profile, signed_in }
 import ./party { Party }
 import ./people { Placement, invited }
@@ -63,6 +63,10 @@ pub fn Family.unmark(self, number: Int, knowers: [Player]) {
   }
 }
 
+// With Bo and Cy marked, only the North branch is left, so the riddle can't have a team. If it has
+// a day, it's held when that comes.
+pub fn Family.leave_without_team(self, number: Int) { @mark(number, [@bo, @cy]) }
+
 pub fn Family.place(self, player: Player, placement: Placement) {
   person = @organizer.send(Server.people.list()).first_where(it => it.id == player.id)
     else panic("they were invited")
@@ -82,11 +86,15 @@ pub fn Family.deal_first(self) -> Int {
   number
 }
 
-pub fn Family.deal_by_hand(self, number: Int) {
+// Deals it to whichever team the server offers, and returns that offer.
+pub fn deal_as_offered(organizer: TestClient, number: Int) -> desk.Proposal {
   :ready(proposal) =
-    @organizer.send(Server.desk.overview(number)).outlook else panic("it has a team")
-  @organizer.send(Server.dealing.deal(Seen.of(proposal.plan)))
+    organizer.send(Server.desk.overview(number)).outlook else panic("it has a team")
+  organizer.send(Server.dealing.deal(Seen.of(proposal.plan)))
+  proposal
 }
+
+pub fn Family.deal_by_hand(self, number: Int) { _ = deal_as_offered(@organizer, number) }
 
 // Who holds each riddle, in order of number.
 pub fn Family.teams(self) -> List<Text> {
@@ -115,6 +123,18 @@ pub fn Player.answer(self, number: Int, text: Str) -> playing.Verdict {
 pub fn Player.solve(self, number: Int) {
   @open(number)
   expect @answer(number, "goat") == :right
+}
+
+// ## Mail
+
+// Whom the mails since then went to, in the order of `among`. A name is there once for each mail.
+pub fn mailed(since: Checkpoint, among: [Str] = ["ann", "al", "bo", "cy", "admin"]) -> List<Text> {
+  among.flat_map(name => since.outgoing_calls("MAIL {name}@example.com").map(_ => Text(name)))
+}
+
+pub fn last_mail_to(name: Str, since: Checkpoint) -> List<Text> {
+  mail = last_as_reply(since.outgoing_calls("MAIL {name}@example.com"))
+  mail.body.lines().filter(line => not line.is_blank()).map(line => Text(line))
 }
 
 // ## The calendar

@@ -117,7 +117,7 @@ test "every screen fits a phone, with each text as one word of the greatest leng
     kin.mark(4, [kin.ann])
 
     // A week on, the third needs an organizer, and so does the fourth, which is held.
-    kin.mark(4, [kin.bo, kin.cy])
+    kin.leave_without_team(4)
     for (number, day) in [(4, 2), (kin.write(), 31)] { kin.give_day(number, march(day)) }
     wait(169h)
 

@@ -4,8 +4,7 @@ import test_tabs { BrowserTab, css, role }
 import server/scenarios { checkpoint, kill, start, wait }
 import ./desk
 import ./family
-import ./game { Family, gather }
-import ./game_mail { mail_counts_of }
+import ./game { Family, gather, mailed }
 import ./main { play }
 import ./people { invited }
 import ./riddles
@@ -64,7 +63,7 @@ test "a deal that's pressed in an outage doesn't outlive the mark before it" {
     tab.set_network(:ok)
     wait(1m)
     expect team_names(kin, 1) == [] and turns_so_far(kin) == 0
-    expect mail_counts_of(["ann", "al", "bo", "cy"], since) == [0, 0, 0, 0]
+    expect mailed(since) == []
 
     if outage_after_press != 10s {
       expect says_is_lost(tab, :bo) and says(tab, "Nothing was dealt.")

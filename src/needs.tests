@@ -13,7 +13,7 @@ test "a held riddle is listed with its reason and a link, until it's dealt" {
   play(() => {
     kin = gather_in_new_york(2)
     for number in [1, 2] { kin.give_day(number, march(2)) }
-    kin.mark(1, [kin.bo, kin.cy])
+    kin.leave_without_team(1)
     wait_until(2, 13, 59)
     tab = kin.organizer.open_tab("/")
     expect not tab.is_visible("Needs you")

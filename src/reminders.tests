@@ -1,13 +1,10 @@
-import server/scenarios { Checkpoint, checkpoint, kill, set_peer, start, wait }
-import ./game { Family, gather_in_new_york, march, wait_until }
-import ./game_mail { last_mail_to, mail_counts_of }
+import server/scenarios { checkpoint, kill, set_peer, start, wait }
+import ./game { Family, gather_in_new_york, last_mail_to, mailed, march, wait_until }
 import ./helping
 import ./main { play }
 import ./people
 
 with scenarios
-
-fn mail_counts(since: Checkpoint) -> List<Int> { mail_counts_of(["ann", "bo", "al", "cy"], since) }
 
 // Riddle 1 has 5 March, but is dealt by hand to Ann and Bo at 10:00 UTC on the 1st. Ann opens her
 // envelope.
@@ -25,9 +22,9 @@ test "whoever has held a sealed envelope for 72 hours is reminded, and never aga
   play(() => {
     (kin, since) = (dealt_early(), checkpoint())
     wait_until(4, 9, 59)
-    expect mail_counts(since) == [0, 0, 0, 0]
+    expect mailed(since) == []
     wait_until(4, 10, 1)
-    expect mail_counts(since) == [0, 1, 0, 0]
+    expect mailed(since) == ["bo"]
     expect last_mail_to("bo", since) == [
       "Your envelope is still sealed, and your team needs its clue. Open it here:",
       "https://app.example/riddles/1",
@@ -36,7 +33,7 @@ test "whoever has held a sealed envelope for 72 hours is reminded, and never aga
     kill()
     start([])
     wait_until(20, 10)
-    expect mail_counts(since) == [0, 1, 0, 0] and kin.teams() == ["ann bo"]
+    expect mailed(since) == ["bo"] and kin.teams() == ["ann bo"]
   })
 }
 
@@ -48,9 +45,9 @@ test "passing an envelope on starts its count anew" {
     wait(1m)
     since = checkpoint()
     wait_until(6, 9, 59)
-    expect mail_counts(since) == [0, 0, 0, 0]
+    expect mailed(since) == []
     wait_until(6, 10, 1)
-    expect mail_counts(since) == [0, 0, 0, 1]
+    expect mailed(since) == ["cy"]
   })
 }
 
@@ -63,9 +60,9 @@ test "a scheduled deal's envelopes have reminders too, each by its own count" {
     wait(1m)
     since = checkpoint()
     wait_until(4, 14, 1)
-    expect mail_counts(since) == [1, 0, 0, 0]
+    expect mailed(since) == ["ann"]
     wait_until(5, 10, 1)
-    expect mail_counts(since) == [1, 0, 0, 1]
+    expect mailed(since) == ["ann", "cy"]
   })
 }
 
@@ -89,7 +86,7 @@ test "none goes once it's opened, taken back or solved, or its holder removed, e
 
     set_peer("smtp", :ok)
     wait(2h)
-    expect mail_counts(since) == [if reason is :opened | :removed { 1 } else { 0 }, 0, 0, 0]
+    expect mailed(since) == if reason is :opened | :removed { ["ann"] } else { [] }
   })
 }
 
@@ -105,8 +102,8 @@ test "a reminder that's held up isn't sent for a new deal of the same riddle" {
     since = checkpoint()
     set_peer("smtp", :ok)
     wait(1h)
-    expect mail_counts(since) == [1, 1, 0, 0]  // for the new envelopes
+    expect mailed(since) == ["ann", "bo"]  // for the new envelopes
     wait(72h)
-    expect mail_counts(since) == [2, 2, 0, 0]
+    expect mailed(since) == ["ann", "ann", "bo", "bo"]
   })
 }

@@ -1,9 +1,6 @@
 // Editing a riddle that's dealt while its form is open.
-import calls { Seen }
 import test_tabs { BrowserTab, css }
 import server/scenarios { wait }
-import ./dealing
-import ./desk
 import ./game { Family, gather }
 import ./main { play }
 import ./riddle_rows { Clue, Manuscript }
@@ -153,9 +150,7 @@ test "whatever was done to the clues, the rest is saved once the riddle has been
       :add => it.clues.push(Clue { id: 7, text: "It had horns." })
     })
 
-    :ready(proposal) =
-      kin.organizer.send(Server.desk.overview(1)).outlook else panic("it has a team")
-    kin.organizer.send(Server.dealing.deal(Seen.of(proposal.plan)))
+    kin.deal_by_hand(1)
     dealt = saved(kin).clues.map(clue => Text(clue.text))
     wait(2s)
     if is_solved { kin.ann.solve(1) }

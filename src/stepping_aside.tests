@@ -1,12 +1,11 @@
 // "I already know this story", which is `playing.step_aside`.
 import tasks
 import test_tabs { css }
-import server/scenarios { Checkpoint, becomes_true, checkpoint, kill, start, wait }
+import server/scenarios { becomes_true, checkpoint, kill, start, wait }
 import ./branches
 import ./desk
 import ./family
-import ./game { Family, gather_in_new_york, wait_until }
-import ./game_mail { last_mail_to, mail_counts_of }
+import ./game { Family, gather_in_new_york, last_mail_to, mailed, wait_until }
 import ./helping
 import ./main { play }
 import ./needs
@@ -32,15 +31,12 @@ fn knowers(kin: Family) -> List<Text> {
   })
 }
 
+// Those of Ann, Al, Bo and Cy.
 fn turn_counts(kin: Family) -> List<Int> {
   everyone = kin.organizer.send(Server.family.everyone())
-  [kin.ann, kin.bo, kin.al, kin.cy].filter_map(player => {
+  [kin.ann, kin.al, kin.bo, kin.cy].filter_map(player => {
     everyone.first_where(member => member.tag.id == player.id)?.team_count
   })
-}
-
-fn mail_counts(since: Checkpoint) -> List<Int> {
-  mail_counts_of(["ann", "bo", "al", "cy", "admin"], since)
 }
 
 test "a member is marked and keeps their turn, and only the new holder of their clue is mailed" {
@@ -48,11 +44,11 @@ test "a member is marked and keeps their turn, and only the new holder of their 
     (kin, since) = (dealt_at_ten(), checkpoint())
     expect kin.bo.step_aside(1) == "cy"
     expect kin.teams() == ["ann cy", ""] and knowers(kin) == ["bo", ""]
-    expect turn_counts(kin) == [1, 1, 0, 1]
+    expect turn_counts(kin) == [1, 0, 1, 1]
     expect kin.bo.room(1) fails e and e.kind is :forbidden
 
     wait(1m)
-    expect mail_counts(since) == [0, 0, 0, 1, 0]
+    expect mailed(since) == ["cy"]
     expect last_mail_to("cy", since) == [
       "You've been dealt a clue to a family riddle. Open it, and meet your team:",
       "https://app.example/riddles/1",
@@ -124,7 +120,7 @@ test "an organizer can take the mark off, but the member gets no other envelope 
     kin = dealt_at_ten()
     _ = kin.bo.step_aside(1)
     kin.unmark(1, [kin.bo])
-    expect knowers(kin) == ["", ""] and turn_counts(kin) == [1, 1, 0, 1]
+    expect knowers(kin) == ["", ""] and turn_counts(kin) == [1, 0, 1, 1]
     expect kin.cy.step_aside(1) fails e and e.message.starts_with("Nobody can take your envelope")
   })
 }
@@ -141,9 +137,9 @@ test "a request that arrives twice moves the envelope once, and only its 72 hour
     wait(1m)
     since = checkpoint()
     wait_until(6, 9, 59)
-    expect mail_counts(since) == [1, 0, 0, 0, 0]  // Ann's reminder, on the 4th
+    expect mailed(since) == ["ann"]  // Ann's reminder, on the 4th
     wait_until(6, 10, 1)
-    expect mail_counts(since) == [1, 0, 0, 1, 0]
+    expect mailed(since) == ["ann", "cy"]
 
     wait_until(8, 9, 59)
     expect kin.organizer.send(Server.needs.stalled()).is_empty()
