@@ -72,7 +72,7 @@ test "capitals, accents, spaces and punctuation make no difference" (first: Phra
   expect are_same(first.text(), first.words.map(typed => typed.word.plain).join(""))
 }
 
-test "nor does a leading article" (phrase: Phrase, gap: Break) {
+test "a leading article makes no difference to an answer" (phrase: Phrase, gap: Break) {
   article = each("a", "An", "THE")
   expect are_same(phrase.text(), "{article}{gap.text}{phrase.text()}")
   expect are_same("the {phrase.text()}", "{article}{gap.text}{phrase.text()}")
@@ -83,7 +83,7 @@ test "two phrases match just when the model says so" (first: Phrase, second: Phr
     == should_match(first.words.map(typed => typed.word), second.words.map(typed => typed.word))
 }
 
-test "and so do all phrases of one or two words" {
+test "all phrases of one or two words match just when the model says so" {
   var phrases = Word.all.map(word => List<Word>() + [word])
   for one in Word.all {
     for other in Word.all { phrases.push([one, other]) }

@@ -168,7 +168,7 @@ test "a held riddle is tried at the new zone's next 9:00" {
 }
 
 // It's held at 9:00 on 3 March in Kiritimati, which is 8:00 on 2 March in Pago Pago.
-test "but not before its own day has come there" {
+test "a held riddle isn't tried in a new zone before its own day has come there" {
   play(() => {
     kin = gather_in_new_york(1)
     set_zone(kin.organizer, "Pacific/Kiritimati")

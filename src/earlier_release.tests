@@ -140,7 +140,7 @@ test "envelopes that were already out count from their deal" with scenarios {
   })
 }
 
-test "its birthday's form only has to be saved again, with the zone that it suggests"
+test "a saved game's birthday only has to be saved again, with the zone that its form suggests"
     with scenarios, test_tabs {
   play_after_upgrade(() => {
     organizer = signed_in("admin")

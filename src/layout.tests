@@ -133,7 +133,7 @@ test "every screen fits a phone, with each text as one word of the greatest leng
   })
 }
 
-test "so does the refusal of a hint, which repeats the clue" {
+test "the refusal of a hint, which repeats the clue, fits a phone" {
   set_time_limit(3m)
   play(() => {
     (kin, clue) = (gather(), "It was {"W".repeat(493)}")
@@ -147,7 +147,7 @@ test "so does the refusal of a hint, which repeats the clue" {
   })
 }
 
-test "and the thanks for giving up an envelope, which names its new holder" {
+test "the thanks for giving up an envelope, which names its new holder, fits a phone" {
   set_time_limit(3m)
   play(() => {
     name = "W".repeat(60)

@@ -77,7 +77,7 @@ test "a deal that's pressed in an outage doesn't outlive the mark before it" {
   })
 }
 
-test "nor does passing an envelope on" {
+test "a Pass on that's pressed in an outage doesn't outlive the marks before it" {
   play(() => {
     kin = gather()
     tab = kin.organizer.open_tab("/desk/{kin.deal_first()}")
@@ -115,7 +115,7 @@ test "a mark that's lost while Pass on waits to be confirmed still stops it" {
   })
 }
 
-test "so does one that another organizer takes off, unseen" {
+test "a mark that another organizer takes off, unseen, stops Pass on" {
   play(() => {
     kin = gather()
     kin.mark(kin.deal_first(), [kin.al])

@@ -107,7 +107,8 @@ test "a photo that's slow to arrive doesn't replace one that was chosen after it
   })
 }
 
-test "nor does one that failed and is tried again, and the page says why" with test_tabs {
+test "a photo that failed and is tried again doesn't replace a later one, and the page says why"
+    with test_tabs {
   play(() => {
     kin = gather()
     tab = kin.organizer.open_tab("/desk/{kin.write()}")

@@ -77,7 +77,8 @@ test "printing waits for the last photo, and starts once"
   })
 }
 
-test "leaving the screen ends the wait" with Printer = FakePrinter([:loaded, :slow]) {
+test "leaving the screen ends the wait for the photos"
+    with Printer = FakePrinter([:loaded, :slow]) {
   play(() => {
     tab = open_book(2)
     tab.click("Print the book")
@@ -89,7 +90,7 @@ test "leaving the screen ends the wait" with Printer = FakePrinter([:loaded, :sl
   })
 }
 
-test "so does leaving for a screen that's slow to come, and going back before it has"
+test "leaving for a screen that's slow to come ends the wait, even on going back before it has"
     with Printer = FakePrinter([:loaded, :slow]) {
   play(() => {
     tab = open_book(2)
@@ -119,7 +120,7 @@ test "a photo that can't be loaded is named by its story, and the book can be pr
   })
 }
 
-test "none of the notices is printed, and they fit a phone"
+test "the notices about photos aren't printed, and they fit a phone"
     with Printer = FakePrinter([:broken, :slower]) {
   set_time_limit(3m)
   play(() => {

@@ -68,7 +68,7 @@ test "a scheduled deal's envelopes have reminders too, each by its own count" {
 
 type Reason = opened | taken_back | solved | removed
 
-test "none goes once it's opened, taken back or solved, or its holder removed, even from the queue" {
+test "no reminder goes, even from the queue, after an opening, a take-back, a solving or a removal" {
   (reason, is_queued) = (each(Reason.all), each(false, true))
   play(() => {
     kin = gather_in_new_york(1)

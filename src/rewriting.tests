@@ -44,7 +44,7 @@ test "a change to a clue is dropped when its riddle is dealt, and the story can 
   })
 }
 
-test "so is a clue that was added, even if the riddle has been solved too" {
+test "a clue that was added is dropped when its riddle is dealt, even if it has been solved too" {
   is_solved = each(false, true)
   play(() => {
     kin = gather()
@@ -61,7 +61,7 @@ test "so is a clue that was added, even if the riddle has been solved too" {
   })
 }
 
-test "the question is then checked against the clues that are held, and not the ones that were dropped" {
+test "after a deal, the form's question is checked against the dealt clues, and not the dropped ones" {
   play(() => {
     kin = gather()
     tab = begin_rewriting(kin, kin.write())

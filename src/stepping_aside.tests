@@ -95,7 +95,7 @@ test "a member whose envelope nobody can take keeps it, and isn't marked" {
   })
 }
 
-test "so does one who has opened it, since its clue would have a second reader" {
+test "a member who has opened their envelope keeps it, since its clue would have a second reader" {
   play(() => {
     kin = dealt_at_ten()
     kin.bo.open(1)
@@ -104,7 +104,7 @@ test "so does one who has opened it, since its clue would have a second reader" 
   })
 }
 
-test "the mark outlasts a deal that's taken back" {
+test "the mark of a member who stepped aside outlasts a deal that's taken back" {
   play(() => {
     kin = dealt_at_ten()
     _ = kin.bo.step_aside(1)
@@ -148,7 +148,7 @@ test "a request that arrives twice moves the envelope once, and only its 72 hour
   })
 }
 
-test "it's refused to anyone who isn't on the team, and once the riddle is solved" {
+test "nobody steps aside who isn't on the team, or once the riddle is solved" {
   play(() => {
     kin = dealt_at_ten()
     for (client, number) in [
@@ -264,7 +264,7 @@ test "a member cancels, and then confirms, and is thanked on their first screen"
   })
 }
 
-test "they're thanked whatever the network does" with test_tabs {
+test "a member who steps aside is thanked, whatever the network does" with test_tabs {
   play(() => {
     kin = dealt_at_ten()
     tab = kin.bo.client.open_tab("/riddles/1")
@@ -279,7 +279,8 @@ test "they're thanked whatever the network does" with test_tabs {
   })
 }
 
-test "they aren't shown a refusal while their first screen is loading" with test_tabs {
+test "a member who steps aside isn't shown a refusal while their first screen is loading"
+    with test_tabs {
   play(() => {
     kin = dealt_at_ten()
     tab = kin.bo.client.open_tab("/riddles/1")
@@ -325,7 +326,7 @@ test "a member whose press can't go through is told why, and what to do instead"
   })
 }
 
-test "if the riddle is solved while they're being asked, the question goes and they see why"
+test "if the riddle is solved while a member is asked to confirm, the question goes and they see why"
     with test_tabs {
   play(() => {
     kin = dealt_at_ten()
@@ -338,7 +339,7 @@ test "if the riddle is solved while they're being asked, the question goes and t
   })
 }
 
-test "one whose envelope is open is told at once" with test_tabs {
+test "a member whose envelope is open is told at once that they can't step aside" with test_tabs {
   play(() => {
     kin = dealt_at_ten()
     tab = kin.bo.client.open_tab("/riddles/1")

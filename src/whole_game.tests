@@ -394,7 +394,7 @@ test "in any game, no clue has a second reader, and the server agrees with the m
   })
 }
 
-test "and in one that goes on for longer than a session lasts" {
+test "the server agrees with the model in a game that goes on for longer than a session lasts" {
   set_time_limit(5m)
   play(() => {
     var game = start_game()
@@ -418,7 +418,7 @@ fn random_move(edit rng: random.Rng, model: Model) -> Move {
   }
 }
 
-test "so do long games, in which every kind of move goes through and someone runs out of tries" {
+test "long games agree with the model, with every kind of move and someone running out of tries" {
   set_time_limit(5m)
   var allowed = Set<Kind>(), has_run_out = false
   for seed in 0..8 {
@@ -447,7 +447,7 @@ fn random_slow_move(edit rng: random.Rng, model: Model) -> Move {
   Move { ..random_move(edit rng, model), kind, at: rng.below(6), is_on: rng.below(2) == 0 }
 }
 
-test "and so do slow games, in which the countdown deals a riddle that it had held" {
+test "slow games agree with the model, with the countdown dealing a riddle that it had held" {
   set_time_limit(5m)
   var has_dealt_held = false, has_reminded = false
   for seed in 0..6 {
