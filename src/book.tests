@@ -1,10 +1,11 @@
 import calls { Edit }
 import test_tabs { css }
 import time
-import server/scenarios
-import ./game { gather }
+import server/scenarios { wait }
+import ./game { gather, gather_in_new_york }
 import ./main { play }
 import ./party { Party }
+import ./people
 import ./riddles { rewrite_as }
 
 with scenarios
@@ -72,5 +73,41 @@ test "the book has the solved stories in the order of her life, and who held eac
 
     tab.visit("/book/all")
     expect tab.texts(css(".page h2")) == ["School", "Moon", "Undated"]
+  })
+}
+
+test "stories of one year go by number, and one from before her birth has no age" with test_tabs {
+  play(() => {
+    kin = gather_in_new_york(4)
+    for i, year in [1948, 1948, 1927, 1920] {
+      rewrite_as(kin.organizer, i + 1, it => { (it.title, it.year) = ("Story {i + 1}", year) })
+      kin.deal_by_hand(i + 1)
+    }
+
+    for (number, member) in [(2, kin.al), (1, kin.ann), (3, kin.ann), (4, kin.al)] {
+      member.solve(number)
+      wait(1m)
+    }
+
+    tab = kin.cy.client.open_tab("/book")
+    expect tab.texts(css(".timeline h3")) == ["Story 4", "Story 3", "Story 1", "Story 2"]
+    expect tab.texts(css(".when > *"))
+      == ["1920", "1927", "newborn", "1948", "age 21", "1948", "age 21"]
+  })
+}
+
+test "a member who was removed keeps their name in the book, but not in the family" with test_tabs {
+  play(() => {
+    kin = gather(["Ann", "Al", "Bo", "Cy"])
+    number = kin.deal_first()
+    kin.organizer.send(Server.people.set_removed(kin.bo.id, true))
+    kin.ann.solve(number)
+
+    tab = kin.cy.client.open_tab("/book/{number}")
+    expect tab.is_visible("Solved by Ann and Bo on March 1, 2027.")
+    expect tab.texts(css(".clues small")) == ["Ann's clue", "Bo's clue"]
+    expect tab.has_text(css(".clues li:last-child"), "It ate the veil.")
+    tab.click("Family")
+    expect tab.texts(css(".branch strong")) == ["Al", "Ann", "Cy (you)", "Organizer"]
   })
 }

@@ -1,6 +1,7 @@
 import test_tabs { css }
 import server/scenarios
 import ./account { signed_in }
+import ./game { gather }
 import ./main { play }
 import ./people { Placement, invited }
 
@@ -14,6 +15,19 @@ test "two branches can't share a name, however it's typed" {
     expect organizer.send(Server.branches.add("ÉLISE'S")) fails e and e.message.contains("already")
     expect organizer.send(Server.branches.rename(other, Edit.of("Tom's", "élise's"))) fails _
     expect organizer.send(Server.branches.rename(other, Edit.of("Tom's", "TOM'S"))) == "TOM'S"
+  })
+}
+
+test "a space tells two branches apart, but not two people" {
+  play(() => {
+    kin = gather()
+    for name in ["De Luca", "DeLuca"] { _ = kin.organizer.send(Server.branches.add(name)) }
+    expect kin.organizer.send(Server.branches.add("DE LUCA")) fails e
+      and e.message == "There's already a branch with that name."
+
+    kin.ann.rename("De Luca")
+    expect kin.bo.rename("DeLuca") fails e
+      and e.message.starts_with("Someone else in the family goes by that name.")
   })
 }
 

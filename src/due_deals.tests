@@ -28,6 +28,18 @@ test "each riddle is dealt at 9:00 on its day, on either side of the clocks goin
   })
 }
 
+test "a riddle is dealt on its day, even one after the birthday" {
+  play(() => {
+    kin = gather_in_new_york(1)
+    set_zone(kin.organizer, "America/New_York", birthday: march(3))
+    kin.give_day(1, march(5))
+    wait_until(5, 13, 59)
+    expect kin.teams() == [""]
+    wait_until(5, 14, 1)
+    expect kin.teams() == ["ann bo"]
+  })
+}
+
 test "a day stands when whoever gave it is removed, and the team goes by the marks at the time" {
   play(() => {
     first = gather_in_new_york(1)

@@ -46,3 +46,22 @@ test "relatives write in the margins, and erase their own notes" with test_tabs 
     expect tab.texts(css("blockquote")) == ["I have that curtain."]
   })
 }
+
+test "a sixth note is refused until an organizer erases one, and then goes last" with test_tabs {
+  play(() => {
+    kin = gather()
+    number = kin.deal_first()
+    kin.ann.solve(number)
+    tab = kin.cy.client.open_tab("/book/{number}")
+    for i in 1..=6 {
+      tab.type("What does this bring back for you?", "Note {i}")
+      tab.click("Add to the book")
+    }
+
+    expect tab.is_visible("You have 5 notes on this page. Erase one to make room.")
+    first = kin.organizer.send(Server.book.story(number)).notes[0]
+    kin.organizer.send(Server.margins.erase(number, first.id))
+    tab.click("Add to the book")
+    expect tab.texts(css("blockquote")) == ["Note 2", "Note 3", "Note 4", "Note 5", "Note 6"]
+  })
+}

@@ -1,12 +1,15 @@
 // Marking who knows a story, through the page.
 import test_server
 import test_tabs { BrowserTab, css, role }
-import server/scenarios { checkpoint, kill, start, wait }
+import server/scenarios { anonymous, checkpoint, kill, start, wait }
+import ./account { mailed_code }
+import ./branches
 import ./desk
 import ./family
 import ./game { Family, gather, mailed }
 import ./main { play }
-import ./people { invited }
+import ./people { id_of, invited }
+import ./reset
 import ./riddles
 
 with scenarios, test_tabs
@@ -45,6 +48,21 @@ fn says(tab: BrowserTab, words: Str) -> Bool { tab.has_text(css("body"), words) 
 
 fn says_is_lost(tab: BrowserTab, cousin: Cousin) -> Bool {
   says(tab, "The mark for {cousin.label} wasn't saved.")
+}
+
+test "a mark that's made before an invitation is accepted lasts, and is only for its riddle" {
+  play(() => {
+    kin = gather()
+    (_, second, third) = (kin.deal_first(), kin.write(), kin.write())
+    (east, since) = (kin.organizer.send(Server.branches.add("East")), checkpoint())
+    kin.organizer.send(Server.people.invite("ivy", "ivy@example.com", east))
+    kin.organizer.send(Server.riddles.set_knows(second, id_of(kin.organizer, "ivy"), true))
+    anonymous().send(Server.reset.set_password(mailed_code("ivy", since), "a-password"))
+    expect marked_names(kin, second) == ["ivy"]
+
+    kin.deal_to(second, [kin.al, kin.cy])
+    expect kin.organizer.open_tab("/desk/{third}").texts(css(".team strong")).has("ivy")
+  })
 }
 
 // ## A mark that's lost

@@ -1,7 +1,9 @@
 import tasks
 import server/scenarios { kill, start, wait }
+import ./book
 import ./game { gather }
 import ./main { play }
+import ./riddles { rewrite_as }
 
 with scenarios
 
@@ -40,6 +42,20 @@ test "each member has three tries a day, and repeating the team's answer costs n
     wait(19h)
     expect kin.ann.room(number).tries_left == 1
     expect kin.ann.answer(number, "pepito") == :right and kin.bo.room(number).is_solved
+  })
+}
+
+test "a wrong answer that an organizer adds to the right ones solves the riddle once it's sent again" {
+  play(() => {
+    kin = gather()
+    number = kin.deal_first()
+    kin.ann.open(number)
+    expect kin.ann.answer(number, "billy goat") == :wrong
+    rewrite_as(kin.organizer, number, it => it.other_answers.push("Billy goat"))
+    expect not kin.ann.room(number).is_solved
+
+    expect kin.ann.answer(number, "billy goat") == :right
+    expect kin.cy.client.send(Server.book.story(number)).chapter.is_solved_by_team
   })
 }
 

@@ -2,6 +2,7 @@ import test_tabs { css }
 import server/scenarios { TestClient }
 import ./account { signed_in }
 import ./game { gather }
+import ./helping
 import ./main { play }
 import ./people { invited }
 import ./riddle_rows { Clue }
@@ -123,6 +124,24 @@ test "a clue can't be changed to words from the question, unless it's only one o
 
     expect rewrite_as(organizer, number, it => { it.clues[0].text = "Lose in Paris" }) fails e
       and e.message.contains("clue 1, “Lose in Paris”")
+  })
+}
+
+test "a capital tells two clues apart, an accent keeps a hint from quoting, and an answer needs neither"
+    with scenarios {
+  play(() => {
+    kin = gather()
+    written = Manuscript { ..goat_riddle(["It was the café.", "it was the café."]), answer: "Café" }
+    number = kin.organizer.send(Server.riddles.write(written))
+    kin.deal_to(number, [kin.ann, kin.bo])
+
+    kin.organizer.send(Server.helping.hint(number, "It was the cafe"))
+    expect kin.organizer.send(Server.helping.hint(number, "IT WAS THE CAFÉ")) fails e
+      and e.message.starts_with("That quotes clue 1,")
+    expect kin.bo.room(number).hints == ["It was the cafe"]
+
+    kin.ann.open(number)
+    expect kin.ann.answer(number, "cafe") == :right and kin.bo.room(number).is_solved
   })
 }
 
