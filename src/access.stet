@@ -20,8 +20,8 @@ pub check Viewer { pub readonly id: Text, pub readonly is_organizer: Bool }
 pub fn viewer_for(db: State, user: User) -> Viewer {
   claim succeeds == (db.relatives.row(user.id)?.standing == :joined)
   claim if succeeds {
-    is_marked = db.relatives.row(user.id)?.has_organized == true
-    result.id == user.id and result.is_organizer == (roles.is_organizer(user.role) and is_marked)
+    is_on_record = db.relatives.row(user.id)?.has_organized == true
+    result.id == user.id and result.is_organizer == (roles.is_organizer(user.role) and is_on_record)
   }
 
   relative = db.relatives.get(user.id)
@@ -29,7 +29,7 @@ pub fn viewer_for(db: State, user: User) -> Viewer {
     fail calls.forbidden("An organizer hasn't let you in yet.").with_code("waiting")
   }
 
-  // The role always comes with the mark, and it's the mark that's proved to keep them off teams.
+  // Whoever has the role is on record, and it's the record that's proved to keep them off teams.
   is_organizer = roles.is_organizer(user.role) and relative?.has_organized == true
   Viewer { id: user.id, is_organizer }
 }

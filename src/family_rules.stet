@@ -61,36 +61,36 @@ pub fn keeps_those_who_joined(before: State, after: State) -> Bool {
 
 fn has_joined(row: Relative?) -> Bool { row?.standing is some(:joined | :removed) }
 
-// An organizer can read every clue. So whoever is given the role is marked, and for good.
-pub fn marks_organizers(after: State, accounts: members.Members) -> Bool {
+// An organizer can read every clue. So whoever is given the role goes on record, and for good.
+pub fn records_organizers(after: State, accounts: members.Members) -> Bool {
   accounts.new_roles().all(given => {
     not roles.is_organizer(given.role) or after.relatives.get(given.id)?.has_organized == true
   })
 }
 
-pub fn keeps_marks(before: State, after: State) -> Bool {
+pub fn keeps_organizers_on_record(before: State, after: State) -> Bool {
   after.relatives.all_changes(before.relatives, (_, was, now) => {
     was?.has_organized != true or now?.has_organized == true
   })
 }
 
-// It takes two tests, since it can be broken by marking a holder or by dealing to someone who is
-// marked. Each lets off what was already wrong, as those in dealing_rules.stet do.
+// It takes two tests, since it can be broken by promoting a holder or by dealing to someone who has
+// organized. Each lets off what was already wrong, as those in dealing_rules.stet do.
 pub fn keeps_organizers_out(before: State, after: State) -> Bool {
-  marks_no_holder = after.relatives.all_changes(before.relatives, (id, _, _) => {
-    is_marked(before, id) or not is_marked(after, id) or not after.holds_unsolved_clue(id)
+  promotes_no_holder = after.relatives.all_changes(before.relatives, (id, _, _) => {
+    has_organized(before, id) or not has_organized(after, id) or not after.holds_unsolved_clue(id)
   })
 
-  marks_no_holder and after.riddles.all_changes(before.riddles, (_, was, now) => {
+  promotes_no_holder and after.riddles.all_changes(before.riddles, (_, was, now) => {
     playing_seats(now).all(seat => {
-      not is_marked(after, seat.holder_id)
-        or (is_marked(before, seat.holder_id)
+      not has_organized(after, seat.holder_id)
+        or (has_organized(before, seat.holder_id)
           and playing_seats(was).any(earlier => earlier.holder_id == seat.holder_id))
     })
   })
 }
 
-fn is_marked(db: State, id: Str) -> Bool { db.relatives.get(id)?.has_organized == true }
+fn has_organized(db: State, id: Str) -> Bool { db.relatives.get(id)?.has_organized == true }
 
 fn playing_seats(row: Riddle?) -> List<Seat> {
   if row is some(riddle) and riddle.solving is none { riddle.team } else { [] }

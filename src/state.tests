@@ -234,39 +234,39 @@ test "a riddle that isn't dealt is nobody's turn" {
     == "a riddle that isn't dealt is nobody's turn"
 }
 
-fn set_mark(edit db: State, id: Str, has_organized: Bool) {
+fn set_has_organized(edit db: State, id: Str, has_organized: Bool) {
   change_relative(edit db, id, it => { it.has_organized = has_organized })
 }
 
 test "no organizer holds a clue" {
   rule = "no organizer holds a clue"
-  expect broken_by("olga", db => set_mark(edit db, "al", true)) == ""
-  expect broken_by("olga", db => set_mark(edit db, each("ann", "bo"), true)) == rule
+  expect broken_by("olga", db => set_has_organized(edit db, "al", true)) == ""
+  expect broken_by("olga", db => set_has_organized(edit db, each("ann", "bo"), true)) == rule
   expect broken_by("olga", db => {
-    set_mark(edit db, "al", true)
+    set_has_organized(edit db, "al", true)
     seat(edit db, 2, ["al", "cy"])
   }) == rule
 
   var solved = sample_state()
   solve(edit solved, "ann", "goat")
-  expect broken_from(solved, "olga", db => set_mark(edit db, "ann", true)) == ""
+  expect broken_from(solved, "olga", db => set_has_organized(edit db, "ann", true)) == ""
 }
 
-test "an organizer's mark never comes off" {
-  rule = "an organizer's mark never comes off"
-  expect broken_by("olga", db => set_mark(edit db, "olga", false)) == rule
+test "whoever has organized stays on record" {
+  rule = "whoever has organized stays on record"
+  expect broken_by("olga", db => set_has_organized(edit db, "olga", false)) == rule
   expect broken_by("olga", db => db.relatives.remove("olga")) == rule
 }
 
-test "an organizer is marked as one" {
-  (is_marked, expected) = each((true, ""), (false, "an organizer is marked as one"))
+test "an organizer is on record as one" {
+  (is_on_record, expected) = each((true, ""), (false, "an organizer is on record as one"))
   rank = Role.organizer.rank()
   before = sample_state()
   var after = copy before, tx = saved_state.fake_tx("olga", Moment.epoch(), rank)
   account = members.add_account(edit tx, "new@example.com", members.no_password(), database)
   members.set_role(edit tx, account.id, rank, members.allowed_by_app(), database)
   set_standing(edit after, account.id, :joined)
-  set_mark(edit after, account.id, is_marked)
+  set_has_organized(edit after, account.id, is_on_record)
   expect first_broken(before, after, edit tx) == expected
 }
 

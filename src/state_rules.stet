@@ -53,12 +53,17 @@ pub State is saved_state.Stored {
     proved require kept_names
 
     // A proof can't tell which roles a change has set. None rests on this, since access.stet only
-    // shows a riddle's words to an organizer who has the mark.
-    tx.guard_rule("an organizer is marked as one", family_rules.marks_organizers(after, tx.members))
+    // shows a riddle's words to an organizer who is on record as one.
+    tx.guard_rule(
+      "an organizer is on record as one",
+      family_rules.records_organizers(after, tx.members),
+    )
 
-    kept_marks =
-      tx.keeps_rule("an organizer's mark never comes off", family_rules.keeps_marks(before, after))
-    proved require kept_marks
+    kept_record = tx.keeps_rule(
+      "whoever has organized stays on record",
+      family_rules.keeps_organizers_on_record(before, after),
+    )
+    proved require kept_record
 
     kept_relatives = tx.keeps_rule(
       "nobody who has joined is ever deleted",
