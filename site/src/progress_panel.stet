@@ -81,13 +81,14 @@ action pass_on(number: Int, holder: NameTag, marks: knower_marks) {
   skip if running
 
   // A mark can be lost while they read the question, so those from before it count too.
-  var marked_ids = copy marks.shown_ids
+  shown_earlier = copy marks.shown_ids
   detail = "{holder.name} leaves this team without seeing the clue, and the next in line takes their place."
   if await dialog.confirm("Pass this envelope on?", detail, accept: "Pass it on") {
-    marked_ids += marks.shown_ids
-    name = await Server.helping.pass_on(number, holder.id, marked_ids: marked_ids) catch error {
-      fail marks.explain(error, marked_ids, "Nothing was passed on.")
-    }
+    name = await marks.send_with(
+      ids => await Server.helping.pass_on(number, holder.id, marked_ids: ids),
+      nothing_done: "Nothing was passed on.",
+      shown_earlier: shown_earlier,
+    )
 
     toasts.show("{name} has the envelope now.", kind: :success)
   }

@@ -7,9 +7,9 @@ import ../../src/desk { Overview }
 import ../../src/party
 import ../../src/riddles { Manuscript }
 import ./day_form { DayCard }
-import ./deal_panel { DealPanel, KnowerPicker }
+import ./deal_panel { DealPanel }
 import ./desk_screen { StageBadge }
-import ./knower_marks { knower_marks }
+import ./knower_marks { KnowerPicker, knower_marks }
 import ./layout { Shell }
 import ./photo { PhotoPicker }
 import ./progress_panel { ProgressPanel }
@@ -44,10 +44,9 @@ view RiddleScreen(number: Int) at "/desk/{number}" in Shell {
         />
 
         // A mark still matters, since an envelope may be passed on.
-        if @overview.stage == :in_play {
-          <div class="card stack"><KnowerPicker marks={@marks}/></div>
-        }
+        if @overview.stage == :in_play { <KnowerPicker marks={@marks}/> }
       } else {
+        <KnowerPicker marks={@marks}/>
         <DealPanel overview={@overview} marks={@marks}/>
         <DayCard
           number={number}
