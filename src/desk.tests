@@ -1,8 +1,7 @@
-import test_tabs { css, role }
+import test_tabs { css }
 import server/scenarios { wait }
 import ./game { april, gather, gather_in_new_york, march, wait_until }
 import ./main { play }
-import ./people { Placement }
 
 with scenarios
 
@@ -77,30 +76,6 @@ test "the list shows Held beside a held riddle's day, until it's given another" 
   })
 }
 
-test "an organizer marks who knows a story, sees the team change, and deals it" with test_tabs {
-  play(() => {
-    kin = gather()
-    _ = kin.deal_first()
-    tab = kin.organizer.open_tab("/desk/{kin.write()}")
-    expect tab.texts(css(".team strong")) == ["al", "cy"]
-      and not tab.has_text(css("main"), "ahead of")
-
-    tab.type("Who already knows this story?", "c")
-    tab.click(role(:option, "cy (West, cy@example.com)"))
-    expect tab.texts(css(".team strong")) == ["al", "bo"]
-    expect tab.texts(css(".team small")) == ["No teams so far", "1 team so far"]
-
-    tab.click("Deal this riddle")
-    expect tab.is_visible("Being played") and kin.bo.room(2).team.size == 2
-    expect tab.texts(css(".clues small")) == ["al's clue", "bo's clue"]
-    expect tab.has_text(css(".clues li:last-child"), "It ate the veil.")
-    expect tab.is_visible("Answer: A goat (or Pepito)") and tab.is_visible("The story, 1948")
-
-    tab.visit("/family")
-    expect tab.texts(css(".branch small")) == ["1 team", "1 team", "2 teams"]
-  })
-}
-
 test "an organizer is told when someone is dealt in early, or there can't be a team"
     with test_tabs {
   play(() => {
@@ -131,127 +106,5 @@ test "a riddle is dealt once, whatever the network does" with test_tabs {
     wait(45s)
     expect tab.is_visible("Being played") and not tab.has_text(css("body"), "already been dealt")
     expect kin.ann.client.send(Server.family.everyone()).sum(member => member.team_count) == 2
-  })
-}
-
-test "a deal doesn't overtake a mark that was made before it" with test_tabs {
-  play(() => {
-    kin = gather()
-    number = kin.write()
-    tab = kin.organizer.open_tab("/desk/{number}")
-    tab.set_network(:late_request(5s))
-    for (typed, option) in [
-      ("cy", "cy (West, cy@example.com)"),
-      ("bo", "bo (South, bo@example.com)"),
-    ] {
-      tab.type("Who already knows this story?", typed)
-      tab.click(role(:option, option))
-    }
-
-    tab.click("Deal this riddle")
-    wait(45s)
-    expect kin.bo.room(number) fails e and e.message == "You aren't on this riddle's team."
-    expect tab.is_visible("Not dealt yet") and tab.has_text(css("main"), "from one branch")
-  })
-}
-
-table Cousin | label: Str {
-  al         | "al (North, al@example.com)"
-  cy         | "cy (West, cy@example.com)"
-}
-
-type Toggles = List<Cousin> where it.size <= 4
-type Trouble = slow_there | slow_back | offline
-
-// Ann and Bo hold riddle 1. So Al and Cy are next in line, for its envelopes and for riddle 2.
-test "marks count from when they're made, whatever is pressed next and however slow the network is" (
-  toggles: Toggles,
-  trouble: Trouble,
-  passes_on: Bool,
-) with test_tabs {
-  set_time_limit(3m)
-  number = if passes_on { 1 } else { 2 }
-  play(() => {
-    kin = gather()
-    _ = (kin.deal_first(), kin.write())
-    tab = kin.organizer.open_tab("/desk/{number}")
-    match trouble {
-      :slow_there => tab.set_network(:late_request(5s), optional: true)
-      :slow_back => tab.set_network(:late_reply(5s), optional: true)
-      :offline => tab.set_network(:offline, optional: true)
-    }
-
-    var marked = Set<Text>()
-    for cousin in toggles {
-      if marked.swap_remove(cousin.name) {
-        tab.click("Remove: {cousin.label}")
-      } else {
-        marked.add(cousin.name)
-        tab.type("Who already knows this story?", cousin.name)
-        tab.click(role(:option, cousin.label))
-      }
-    }
-
-    if passes_on {
-      tab.click("Pass on ann's envelope")
-      tab.click("Pass it on")
-    } else {
-      tab.click("Deal this riddle")
-    }
-
-    tab.set_network(:ok)
-    wait(45s)
-    overview = kin.organizer.send(Server.desk.overview(number))
-    expect Set.of(overview.knowers.map(knower => knower.name)) == marked
-    if overview.outlook is :dealt(progress) {
-      expect not progress.team.any(member => marked.has(member.tag.name))
-    }
-  })
-}
-
-test "an organizer can tell a father from his son when marking who knows a story" with test_tabs {
-  play(() => {
-    kin = gather(["John", "John", "bo", "cy"])
-    number = kin.write()
-    tab = kin.organizer.open_tab("/desk/{number}")
-    tab.type("Who already knows this story?", "john")
-    offered = tab.texts(css("[role=option]"))
-    expect offered.size == 2 and offered[0] != offered[1]
-
-    tab.click(role(:option, "John (North, al@example.com)"))
-    expect kin.organizer.send(Server.desk.overview(number)).knowers.map(it => it.id) == [kin.al.id]
-  })
-}
-
-// People choose their own names, so a name may read like anyone else's name or label.
-table Alias | text: Str {
-  john      | "John"
-  padded    | " John "
-  cyrillic  | "J\u{43e}hn"
-  labeled   | "John (North)"
-}
-
-type Position = Int where 0 <= it < 4
-
-test "whatever relatives call themselves, the one who is picked by address is marked" (
-  aliases: [Alias; 4],
-  at: Position,
-) with test_tabs {
-  set_time_limit(3m)
-  play(() => {
-    kin = gather(aliases.map(alias => alias.text))
-    players = [kin.ann, kin.al, kin.bo, kin.cy]
-    kin.place(kin.cy, Placement { branch_id: none })
-    address = "{["ann", "al", "bo", "cy"][at]}@example.com"
-
-    number = kin.write()
-    tab = kin.organizer.open_tab("/desk/{number}")
-    tab.type("Who already knows this story?", "hn")
-    offered = tab.texts(css("[role=option]")).filter(label => label.contains(address))
-    expect offered.size == 1
-    tab.click(role(:option, offered[0]))
-    expect kin.organizer.send(Server.desk.overview(number)).knowers.map(it => it.id)
-      == [players[at].id]
-    expect tab.has_text(css(".chip"), address)
   })
 }

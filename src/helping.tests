@@ -1,5 +1,5 @@
 import tasks
-import test_tabs { css, role }
+import test_tabs { css }
 import server/scenarios { becomes_true, checkpoint, wait }
 import ./game { Family, Player, gather }
 import ./main { play }
@@ -232,27 +232,6 @@ test "an organizer who takes a deal back is told if an envelope has just been op
     desk.click("Take them back")
     expect desk.has_text(css("body"), "Someone has opened their envelope")
       and desk.is_visible("Being played")
-  })
-}
-
-test "an organizer can mark a knower in the middle of a game, but not one on the team"
-    with test_tabs {
-  play(() => {
-    kin = gather()
-    desk = kin.organizer.open_tab("/desk/{kin.deal_first()}")
-    for (typed, option) in [
-      ("al", "al (North, al@example.com)"),
-      ("bo", "bo (South, bo@example.com)"),
-    ] {
-      desk.type("Who already knows this story?", typed)
-      desk.click(role(:option, option))
-    }
-
-    expect desk.has_text(css("body"), "They're already on this riddle's team.")
-      and desk.count(css(".chip")) == 1
-    desk.click("Pass on ann's envelope")
-    desk.click("Pass it on")
-    expect desk.texts(css(".team strong")) == ["cy", "bo"]
   })
 }
 

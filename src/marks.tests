@@ -1,4 +1,5 @@
-// Marking who knows a story, through the page.
+// Marking who knows a story, through the page. Its side of that is site/src/knower_marks.stet, and
+// the server's is `riddles.set_knows` and `dealing.check_are_marked`.
 import test_server
 import test_tabs { BrowserTab, css, role }
 import server/scenarios { anonymous, checkpoint, kill, start, wait }
@@ -8,7 +9,7 @@ import ./desk
 import ./family
 import ./game { Family, gather, mailed }
 import ./main { play }
-import ./people { id_of, invited }
+import ./people { Placement, id_of, invited }
 import ./reset
 import ./riddles
 
@@ -50,6 +51,45 @@ fn says_is_lost(tab: BrowserTab, cousin: Cousin) -> Bool {
   says(tab, "The mark for {cousin.label} wasn't saved.")
 }
 
+// ## Making a mark
+
+test "an organizer marks who knows a story, sees the team change, and deals it" {
+  play(() => {
+    kin = gather()
+    _ = kin.deal_first()
+    tab = kin.organizer.open_tab("/desk/{kin.write()}")
+    expect tab.texts(css(".team strong")) == ["al", "cy"]
+      and not tab.has_text(css("main"), "ahead of")
+
+    tab.type(field, "c")
+    tab.click(role(:option, Cousin.cy.label))
+    expect tab.texts(css(".team strong")) == ["al", "bo"]
+    expect tab.texts(css(".team small")) == ["No teams so far", "1 team so far"]
+
+    tab.click("Deal this riddle")
+    expect tab.is_visible("Being played") and kin.bo.room(2).team.size == 2
+    expect tab.texts(css(".clues small")) == ["al's clue", "bo's clue"]
+    expect tab.has_text(css(".clues li:last-child"), "It ate the veil.")
+    expect tab.is_visible("Answer: A goat (or Pepito)") and tab.is_visible("The story, 1948")
+
+    tab.visit("/family")
+    expect tab.texts(css(".branch small")) == ["1 team", "1 team", "2 teams"]
+  })
+}
+
+test "an organizer can mark a knower in the middle of a game, but not one on the team" {
+  play(() => {
+    kin = gather()
+    tab = kin.organizer.open_tab("/desk/{kin.deal_first()}")
+    for cousin in [Cousin.al, Cousin.bo] { mark(tab, cousin) }
+    expect tab.has_text(css("body"), "They're already on this riddle's team.")
+      and tab.count(css(".chip")) == 1
+    tab.click("Pass on ann's envelope")
+    tab.click("Pass it on")
+    expect tab.texts(css(".team strong")) == ["cy", "bo"]
+  })
+}
+
 test "a mark that's made before an invitation is accepted lasts, and is only for its riddle" {
   play(() => {
     kin = gather()
@@ -62,6 +102,115 @@ test "a mark that's made before an invitation is accepted lasts, and is only for
 
     kin.deal_to(second, [kin.al, kin.cy])
     expect kin.organizer.open_tab("/desk/{third}").texts(css(".team strong")).has("ivy")
+  })
+}
+
+test "an organizer can tell a father from his son when marking who knows a story" {
+  play(() => {
+    kin = gather(["John", "John", "bo", "cy"])
+    number = kin.write()
+    tab = kin.organizer.open_tab("/desk/{number}")
+    tab.type(field, "john")
+    offered = tab.texts(css("[role=option]"))
+    expect offered.size == 2 and offered[0] != offered[1]
+
+    tab.click(role(:option, "John (North, al@example.com)"))
+    expect kin.organizer.send(Server.desk.overview(number)).knowers.map(it => it.id) == [kin.al.id]
+  })
+}
+
+// People choose their own names, so a name may read like anyone else's name or label.
+table Alias | text: Str {
+  john      | "John"
+  padded    | " John "
+  cyrillic  | "J\u{43e}hn"
+  labeled   | "John (North)"
+}
+
+type Position = Int where 0 <= it < 4
+
+test "whatever relatives call themselves, the one who is picked by address is marked" (
+  aliases: [Alias; 4],
+  at: Position,
+) {
+  set_time_limit(3m)
+  play(() => {
+    kin = gather(aliases.map(alias => alias.text))
+    players = [kin.ann, kin.al, kin.bo, kin.cy]
+    kin.place(kin.cy, Placement { branch_id: none })
+    address = "{["ann", "al", "bo", "cy"][at]}@example.com"
+
+    number = kin.write()
+    tab = kin.organizer.open_tab("/desk/{number}")
+    tab.type(field, "hn")
+    offered = tab.texts(css("[role=option]")).filter(label => label.contains(address))
+    expect offered.size == 1
+    tab.click(role(:option, offered[0]))
+    expect kin.organizer.send(Server.desk.overview(number)).knowers.map(it => it.id)
+      == [players[at].id]
+    expect tab.has_text(css(".chip"), address)
+  })
+}
+
+// ## A mark that's slow
+
+test "a deal doesn't overtake a mark that was made before it" {
+  play(() => {
+    kin = gather()
+    number = kin.write()
+    tab = kin.organizer.open_tab("/desk/{number}")
+    tab.set_network(:late_request(5s))
+    for cousin in [Cousin.cy, Cousin.bo] { mark(tab, cousin) }
+    tab.click("Deal this riddle")
+    wait(45s)
+    expect kin.bo.room(number) fails e and e.message == "You aren't on this riddle's team."
+    expect tab.is_visible("Not dealt yet") and tab.has_text(css("main"), "from one branch")
+  })
+}
+
+type NextInLine = Cousin where it != :bo
+type SlowToggles = List<NextInLine> where it.size <= 4
+type Trouble = slow_there | slow_back | offline
+
+// Ann and Bo hold riddle 1. So Al and Cy are next in line, for its envelopes and for riddle 2.
+test "marks count from when they're made, whatever is pressed next and however slow the network is" (
+  toggles: SlowToggles,
+  trouble: Trouble,
+  passes_on: Bool,
+) {
+  set_time_limit(3m)
+  number = if passes_on { 1 } else { 2 }
+  play(() => {
+    kin = gather()
+    _ = (kin.deal_first(), kin.write())
+    tab = kin.organizer.open_tab("/desk/{number}")
+    match trouble {
+      :slow_there => tab.set_network(:late_request(5s), optional: true)
+      :slow_back => tab.set_network(:late_reply(5s), optional: true)
+      :offline => tab.set_network(:offline, optional: true)
+    }
+
+    var marked = Set<Text>()
+    for cousin in toggles {
+      if marked.swap_remove(cousin.name) {
+        tab.click("Remove: {cousin.label}")
+      } else {
+        marked.add(cousin.name)
+        mark(tab, cousin)
+      }
+    }
+
+    if passes_on {
+      tab.click("Pass on ann's envelope")
+      tab.click("Pass it on")
+    } else {
+      tab.click("Deal this riddle")
+    }
+
+    tab.set_network(:ok)
+    wait(45s)
+    expect Set.of(marked_names(kin, number)) == marked
+    expect not team_names(kin, number).any(name => marked.has(name))
   })
 }
 
