@@ -31,10 +31,10 @@ export mutation set_profile(user: User, edit db: State, change: Edit<Profile>) -
 
 // A namesake can keep the name that they have. Someone who is only waiting has no hold on theirs.
 fn check_may_rename(db: State, old_name: Str, new_name: Str) {
-  key = wording.name_key(new_name)
-  if key == wording.name_key(old_name) { return }
+  key = wording.person_key(new_name)
+  if key == wording.person_key(old_name) { return }
   is_taken = db.relatives.all().values().any(other => {
-    other.standing != :waiting and wording.name_key(other.profile.name) == key
+    other.standing != :waiting and wording.person_key(other.profile.name) == key
   })
 
   if is_taken {

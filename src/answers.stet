@@ -1,7 +1,9 @@
-// Comparing what a team typed with a riddle's answers.
+// Comparing what a team typed with a riddle's answers. wording.stet sets this beside the other ways
+// of comparing text.
 import text_search
 import unicode
 import ./riddle_rows { Manuscript }
+import ./wording
 
 pub fn is_right(written: Manuscript, guess: Str) -> Bool {
   // Whatever an organizer wrote, the riddle can be solved.
@@ -18,9 +20,9 @@ pub fn are_same(first: Str, second: Str) -> Bool {
   readings(first).any(reading => others.any(other => agree(reading, other)))
 }
 
-// What's typed between two digits. A lone mark matters, so that 3.5 isn't 35. A comma or a space
-// is `loose`, and agrees with either, so that 1,000 is 1000 and 3 - 5 is 3-5.
-type Gap = touching | marked | loose
+// What's typed between two digits. Lone punctuation matters, so that 3.5 isn't 35. A comma or a
+// space is `loose`, and agrees with either, so that 1,000 is 1000 and 3 - 5 is 3-5.
+type Gap = touching | punctuated | loose
 
 // A character that counts, and the gap before it.
 data Sign { char: Char, gap: Gap = :loose }
@@ -29,7 +31,9 @@ fn agree(one: [Sign], other: [Sign]) -> Bool {
   if one.size != other.size { return false }
   for i, sign in one {
     if sign.char != other[i].char { return false }
-    if (sign.gap, other[i].gap) is (:touching, :marked) | (:marked, :touching) { return false }
+    if (sign.gap, other[i].gap) is (:touching, :punctuated) | (:punctuated, :touching) {
+      return false
+    }
   }
 
   true
@@ -39,10 +43,10 @@ fn agree(one: [Sign], other: [Sign]) -> Bool {
 // starts with one is read both with and without it.
 fn readings(answer: Str) -> List<List<Sign>> {
   folded = text_search.fold(answer)
-  from_first_word = unicode.split_prefix_where(folded, c => not is_letter(c)).1
-  (first_word, rest) = unicode.split_prefix_where(from_first_word, is_letter)
+  from_first_word = unicode.split_prefix_where(folded, c => not is_visible_letter(c)).1
+  (first_word, rest) = unicode.split_prefix_where(from_first_word, is_visible_letter)
   if first_word is "a" | "an" | "the" {
-    if rest.chars.any(is_letter) { return [signs_of(folded), signs_of(rest)] }
+    if rest.chars.any(is_visible_letter) { return [signs_of(folded), signs_of(rest)] }
     if rest.chars.any(is_symbol) { return [signs_of(rest)] }
   }
 
@@ -51,7 +55,7 @@ fn readings(answer: Str) -> List<List<Sign>> {
 
 // An answer with no letters, such as "🐐", goes by its symbols, or else by its punctuation.
 fn signs_of(text: Str) -> List<Sign> {
-  if text.chars.any(is_letter) { return letters_of(text) }
+  if text.chars.any(is_visible_letter) { return letters_of(text) }
   has_symbol = text.chars.any(is_symbol)
   text.chars
     .filter(c => if has_symbol { is_symbol(c) } else { unicode.is_punctuation_or_symbol(c) })
@@ -61,23 +65,23 @@ fn signs_of(text: Str) -> List<Sign> {
 fn letters_of(text: Str) -> List<Sign> {
   var kept = List<Sign>(), gap = Gap.touching
   for char in text.chars {
-    if is_letter(char) {
+    if is_visible_letter(char) {
       is_in_number = char.is_digit() and kept.last()?.char.is_digit() == true
       kept.push(Sign { char, gap: if is_in_number { gap } else { :loose } })
       gap = :touching
     } else {
-      is_mark = unicode.is_punctuation_or_symbol(char) and char != ','
-      gap = if is_mark and gap == :touching { :marked } else { :loose }
+      is_punctuation = unicode.is_punctuation_or_symbol(char) and char != ','
+      gap = if is_punctuation and gap == :touching { :punctuated } else { :loose }
     }
   }
 
   kept
 }
 
-// This takes in digits and fractions. It leaves out the invisible mark that follows many emoji.
-fn is_letter(c: Char) -> Bool {
-  (unicode.is_word_char(c) or unicode.category(c) == :other_number)
-    and not unicode.is_default_ignorable(c)
+// Digits count too. An answer still has its invisible characters, which wording.stet takes out
+// first, and the one that follows many emoji would otherwise pass for a letter.
+fn is_visible_letter(c: Char) -> Bool {
+  wording.is_letter_or_digit(c) and not unicode.is_default_ignorable(c)
 }
 
 // An emoji that's newer than the library is unassigned.

@@ -1,9 +1,9 @@
 // The branches of the family, which organizers name.
 import calls { Edit }
-import unicode
 import server/backend { Staff, Tx }
 import ./family_rows { Branch, Name }
 import ./state { State }
+import ./wording
 
 export mutation add(_: Staff, edit db: State, edit tx: Tx, name: Name) -> Text {
   id = tx.new_id()
@@ -30,7 +30,7 @@ export mutation delete(_: Staff, edit db: State, id: Text) {
 
 fn check_name_is_free(db: State, id: Str, name: Str) {
   for row in db.branches.all() {
-    if row.key() != id and unicode.name_key(row.value().name) == unicode.name_key(name) {
+    if row.key() != id and wording.branch_key(row.value().name) == wording.branch_key(name) {
       fail calls.invalid("There's already a branch with that name.")
     }
   }

@@ -38,8 +38,8 @@ pub fn borrows_no_name(before: State, after: State) -> Bool {
   after.relatives.all_changes(before.relatives, (id, was, now) => {
     (some(earlier), some(later)) = (was, now) else return true
     if later.profile.name == earlier.profile.name { return true }
-    key = wording.name_key(later.profile.name)
-    key == wording.name_key(earlier.profile.name)
+    key = wording.person_key(later.profile.name)
+    key == wording.person_key(earlier.profile.name)
       or after.relatives.all().keys().all(other => other == id or not goes_by(after, other, key))
   })
 }
@@ -47,7 +47,7 @@ pub fn borrows_no_name(before: State, after: State) -> Bool {
 fn goes_by(db: State, id: Str, key: Str) -> Bool {
   db.relatives.get(id) is some(relative)
     and relative.standing != :waiting
-    and wording.name_key(relative.profile.name) == key
+    and wording.person_key(relative.profile.name) == key
 }
 
 // Turns, envelopes and the book go by a relative's id, so their row has to last. One who was sent

@@ -1,6 +1,5 @@
 // Writing riddles, which only organizers do.
 import calls { Edit, Seen }
-import unicode
 import server/backend { Staff, User }
 import ./access
 import ./riddle_rows { Riddle, Secret }
@@ -84,19 +83,9 @@ export mutation set_knows(user: User, edit db: State, number: Int, relative_id: 
 
 // A clue that's written twice would be shown to two people.
 fn check_clues_differ(written: Manuscript) {
-  if Set.of(written.clues.map(clue => words_as_seen(clue.text))).size < written.clues.size {
+  if Set.of(written.clues.map(clue => wording.clue_key(clue.text))).size < written.clues.size {
     fail calls.invalid("Two of the clues are the same. Give each team member their own.")
   }
-}
-
-// Capitals and accents count, since a clue may turn on one.
-fn words_as_seen(text: Str) -> List<Text> {
-  var visible = ""
-  for char in text.chars {
-    if not unicode.is_default_ignorable(char) { visible.push_char(char) }
-  }
-
-  unicode.words(visible).map(word => unicode.nfc(word))
 }
 
 // Clues that are left alone aren't judged again, so the rest of a riddle can always be edited.

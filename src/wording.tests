@@ -1,3 +1,32 @@
+import ./answers
+
+// The ways of comparing that tell two texts apart.
+fn told_apart_by(one: Str, other: Str) -> Text {
+  ways: [(Str, Bool)] = [
+    ("answer", answers.are_same(one, other)),
+    ("quote", quotes(one, other)),
+    ("person", person_key(one) == person_key(other)),
+    ("clue", clue_key(one) == clue_key(other)),
+    ("branch", branch_key(one) == branch_key(other)),
+  ]
+
+  ways.filter(((_, is_same)) => not is_same).map(((way, _)) => way).join(" ")
+}
+
+// This is the table at the top of wording.stet, after two differences that none of them sees.
+test told_apart_by {
+  "Al was in", " Al was in "           => ""
+  "Al was \u{ed}n", "Al was i\u{301}n" => ""
+  "Al was in", "Al was ín"             => "quote person clue branch"
+  "Al was in", "Al was in."            => "person clue branch"
+  "Al was in", "Al was i n"            => "clue branch"
+  "Al was in", "Al was i\u{7}n"        => "clue branch"
+  "Al was In", "Al was ın"             => "clue branch"
+  "Al was in", "Al was IN"             => "clue"
+  "Al was in", "Al was  in"            => "branch"
+  "Al was in", "Al was i\u{200b}n"     => "branch"
+}
+
 // A word's two spellings differ in capitals and invisible characters. Some words begin or end with
 // another.
 table Word | text: Str   | twin: Str {
@@ -96,8 +125,8 @@ test "two names have one key just when they have the same words" (
     word: if has_same_words { first.word } else { second.word },
   })
 
-  expect (name_key(as_name(one)) == name_key(as_name(other)))
+  expect (person_key(as_name(one)) == person_key(as_name(other)))
     == (one.map(part => part.word) == other.map(part => part.word))
 }
 
-expect name_key("Ann") != name_key(each("Ann B.", "Anne", "Ánn", "Ann."))
+expect person_key("Ann") != person_key(each("Ann B.", "Anne", "Ánn", "Ann."))
