@@ -2,14 +2,19 @@
 // row that's being added, and `now` is none for one that's being removed.
 import server/private_rows { Reader }
 import ./answers
-import ./riddle_rows { Manuscript, Riddle, Seat }
+import ./riddle_rows { Manuscript, Riddle, Seat, Solver }
 import ./state { State }
 import ./wording
 
-// A player can open an envelope and solve a riddle, which have rules of their own.
-pub fn only_plays(before: State, after: State) -> Bool {
+// Only an organizer writes those, so each test of anyone else's change begins with this.
+pub fn changes_no_secret_or_hint(before: State, after: State) -> Bool {
   after.secrets.all_changes(before.secrets, (_, _, _) => false)
     and after.hints.all_changes(before.hints, (_, _, _) => false)
+}
+
+// A player can open an envelope and solve a riddle, which have rules of their own.
+pub fn only_plays(before: State, after: State) -> Bool {
+  changes_no_secret_or_hint(before, after)
     and after.riddles.all_changes(before.riddles, (_, was, now) => {
       (some(earlier), some(later)) = (was, now) else return false
       later.holder_ids() == earlier.holder_ids()
@@ -20,8 +25,7 @@ pub fn only_plays(before: State, after: State) -> Bool {
 // Rule 13 in NOTES.md: the member is marked, their own seat goes to someone else, and
 // that's all. Other rules say who may get the seat, and that its envelope has to be sealed.
 pub fn only_steps_aside(before: State, after: State, user_id: Text, time: Moment) -> Bool {
-  after.secrets.all_changes(before.secrets, (_, _, _) => false)
-    and after.hints.all_changes(before.hints, (_, _, _) => false)
+  changes_no_secret_or_hint(before, after)
     and after.riddles.all_changes(before.riddles, (_, was, now) => {
       (some(earlier), some(later)) = (was, now) else return false
       position = earlier.team.find_where(seat => seat.holder_id == user_id) else return false
@@ -121,19 +125,42 @@ pub fn limits_guesses(before: State, after: State, time: Moment) -> Bool {
     })
 }
 
-pub fn has_try(db: State, number: Int, id: Str, time: Moment) -> Bool {
+fn has_try(db: State, number: Int, id: Str, time: Moment) -> Bool {
   guesses = db.guesses.all().under(number).values()
   guesses.count(guess => guess.author_id == id and time < guess.at + 24h) < 3
 }
 
-pub fn was_guessed(db: State, number: Int, member_id: Str, answer: Str) -> Bool {
+pub fn new_solver(was: Riddle?, now: Riddle?) -> Solver? {
+  if was?.solving is none { now?.solving?.solver } else { none }
+}
+
+// Rule 5 in NOTES.md, for a riddle that `solver` has just solved.
+pub fn is_solving_earned(
+  before: State,
+  number: Int,
+  solver: Solver,
+  user_id: Str,
+  is_organizer: Bool,
+  time: Moment,
+  reader: Reader,
+) -> Bool {
+  match solver {
+    :organizers => is_organizer and has_opened_envelope(before, number)
+    :team(member_id, answer) => (is_organizer and was_guessed(before, number, member_id, answer))
+      or (member_id == user_id
+        and has_try(before, number, user_id, time)
+        and is_rightly_answered(before, number, member_id, answer, reader))
+  }
+}
+
+fn was_guessed(db: State, number: Int, member_id: Str, answer: Str) -> Bool {
   db.guesses.all()
     .under(number)
     .values()
     .any(guess => { guess.author_id == member_id and guess.text == answer })
 }
 
-pub fn is_rightly_answered(
+fn is_rightly_answered(
   db: State,
   number: Int,
   member_id: Str,
@@ -145,7 +172,7 @@ pub fn is_rightly_answered(
     and answers.is_right(written, answer)
 }
 
-pub fn has_opened_envelope(db: State, number: Int) -> Bool {
+fn has_opened_envelope(db: State, number: Int) -> Bool {
   db.riddles.get(number) is some(riddle) and riddle.team.any(seat => seat.is_opened)
 }
 

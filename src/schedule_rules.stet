@@ -2,12 +2,12 @@
 // added, and `now` is none for one that's being removed.
 import ./mornings
 import ./riddle_rows { Riddle }
+import ./riddle_rules
 import ./state { State }
 
 // Each riddle that changes was a draft whose 9:00 had come. It gets a team, and loses its day.
 pub fn only_deals_due_riddles(before: State, after: State, time: Moment) -> Bool {
-  after.secrets.all_changes(before.secrets, (_, _, _) => false)
-    and after.hints.all_changes(before.hints, (_, _, _) => false)
+  riddle_rules.changes_no_secret_or_hint(before, after)
     and after.riddles.all_changes(before.riddles, (number, was, now) => {
       (some(earlier), some(later)) = (was, now) else return false
       is_dealt(before, after, number)

@@ -162,29 +162,22 @@ pub State is saved_state.Stored {
     )
     proved require kept_tries
 
-    is_earned = riddles.all_changes(before.riddles, (number, was, now) => {
-      solving = now?.solving else return true
-      if was?.solving is not none { return true }
-      :team(member_id, answer) =
-        solving.solver else return is_organizer and riddle_rules.has_opened_envelope(before, number)
-      if is_organizer and riddle_rules.was_guessed(before, number, member_id, answer) {
-        return true
-      }
-
-      member_id == tx.user_id
-        and riddle_rules.has_try(before, number, tx.user_id, tx.now)
-        and riddle_rules.is_rightly_answered(
-          before,
-          number,
-          member_id,
-          answer,
-          private_rows.read_as("{number}"),
-        )
+    solvings_are_earned = riddles.all_changes(before.riddles, (number, was, now) => {
+      solver = riddle_rules.new_solver(was, now) else return true
+      riddle_rules.is_solving_earned(
+        before,
+        number,
+        solver,
+        tx.user_id,
+        is_organizer,
+        tx.now,
+        private_rows.read_as("{number}"),
+      )
     })
 
     kept_solving = tx.keeps_rule(
       "a riddle is only solved by its team's right or accepted answer, or opened by an organizer",
-      is_earned,
+      solvings_are_earned,
     )
     proved require kept_solving
 
