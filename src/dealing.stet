@@ -13,10 +13,6 @@ pub data Plan { number: Int, member_ids: List<Text> }
 
 // Everyone who may be dealt this riddle, and hasn't been.
 pub fn candidates(db: State, riddle: Riddle) -> List<Candidate> {
-  claim every candidate in result {
-    not riddle.knower_ids.has(candidate.id) and not riddle.has_had(candidate.id)
-  }
-
   claim every id: Text {
     is_free = db.relatives.row(id)?.can_be_dealt() == true
       and not riddle.knower_ids.has(id)

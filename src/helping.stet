@@ -11,9 +11,13 @@ import ./state { State }
 
 fn riddle_in_play(db: State, organizer: Viewer, number: Int) -> Riddle {
   riddle = access.riddle(db, organizer, number)
+  check_is_in_play(riddle)
+  riddle
+}
+
+fn check_is_in_play(riddle: Riddle) {
   if riddle.stage() == :solved { fail calls.invalid("That riddle has already been solved.") }
   if riddle.stage() == :draft { fail calls.invalid("That riddle isn't with a team.") }
-  riddle
 }
 
 // Gives a sealed envelope to whoever is next in line, and returns their name.
@@ -48,8 +52,9 @@ export mutation pass_on(
   }
 
   organizer = access.organizer_for(db, user)
-  dealing.check_are_marked(db, organizer, access.riddle(db, organizer, number), marked_ids)
-  riddle = riddle_in_play(db, organizer, number)
+  riddle = access.riddle(db, organizer, number)
+  dealing.check_are_marked(db, organizer, riddle, marked_ids)
+  check_is_in_play(riddle)
   position = riddle.team.find_where(seat => seat.holder_id == holder_id)
     else fail calls.invalid("They're no longer on this team.")
   if riddle.team[position].is_opened {

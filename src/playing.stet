@@ -57,9 +57,7 @@ export mutation step_aside(user: User, edit db: State, edit tx: Tx, number: Int)
     "Nobody can take your envelope: a team needs two branches, and nobody who is free to play this riddle would keep it that way. Leave it sealed and tell an organizer, or play along and let the others find the answer."
   )
 
-  if riddle.team[position + 1..].any(seat => seat.holder_id == viewer.id) {
-    panic("nobody holds two clues to a riddle")
-  }
+  rule_out_second_seat(riddle, position)
 
   // The mark makes no difference to who is next in line, since they've already had this riddle.
   riddle.knower_ids.push(viewer.id)
@@ -91,6 +89,16 @@ fn check_envelope_may_move(riddle: Riddle, position: Size) {
     fail calls.forbidden(
       "You've opened your envelope, so it stays with you: each clue is shown to just one person. Tell your team your clue, and let them find the answer."
     )
+  }
+}
+
+// The member is about to be marked, so a second seat would leave a knower on the team. The rules
+// never let one be saved, but a proof starts from any rows at all, and only knows that from this.
+// `position` is their first seat.
+fn rule_out_second_seat(riddle: Riddle, position: Size) {
+  holder_id = riddle.team[position].holder_id
+  if riddle.team[position + 1..].any(seat => seat.holder_id == holder_id) {
+    panic("nobody holds two clues to a riddle")
   }
 }
 
