@@ -6,7 +6,8 @@ pub type Name = Text
 
 pub type Line = Text where it.char_count() <= 300, "Keep this to 300 characters."
 
-// `zone` is the name of the family's time zone, such as America/New_York.
+// `zone` is the name of the family's time zone, such as America/New_York. The page has a type of
+// its own for this, and party.stet says why.
 pub data Party { honoree: Name, birthday: time.Date, zone: Text? = none }
 
 pub data Branch { name: Name }
