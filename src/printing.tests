@@ -56,6 +56,8 @@ fn open_book(photo_count: Int) -> BrowserTab {
   kin.cy.client.open_tab("/book/all")
 }
 
+fn photos_drawn(tab: BrowserTab) -> Int { tab.count(css(".page img")) }
+
 fn says(tab: BrowserTab, words: Str) -> Bool { tab.has_text(css("main"), words) }
 
 fn says_failed(tab: BrowserTab, title: Str) -> Bool {
@@ -116,7 +118,52 @@ test "a photo that can't be loaded is named by its story, and the book can be pr
 
     tab.click("Print without it")
     expect times_printed() == 1 and not says_failed(tab, "Wedding")
-    expect tab.count(css(".page img")) == 1 and tab.texts(css(".page h2")).size == 3
+    expect photos_drawn(tab) == 1 and tab.texts(css(".page h2")).size == 3
+  })
+}
+
+// The first photo fails for ten seconds, and would then load by 20. The second takes 40.
+shared type FlakyPrinter { began_at: Moment }
+
+fn FlakyPrinter.new() -> FlakyPrinter { FlakyPrinter { began_at: Clock.now() } }
+
+FlakyPrinter is Printer {
+  fn look_at(self, _photo_ids: List<Text>) -> List<Loading> {
+    elapsed = Clock.now() - @began_at
+    [if elapsed < 10s { :failed } else { Fate.slow.after(elapsed) }, Fate.slower.after(elapsed)]
+  }
+
+  fn print(self) {}
+}
+
+test "pressing again tries a photo that failed again" with Printer = FlakyPrinter() {
+  play(() => {
+    tab = open_book(2)
+    tab.click("Print the book")
+    wait(15s)
+    expect says_failed(tab, "School") and photos_drawn(tab) == 1
+
+    tab.click("Print the book")
+    expect not says_failed(tab, "School") and photos_drawn(tab) == 2
+    wait(1m)
+    expect times_printed() == 1 and photos_drawn(tab) == 2
+  })
+}
+
+test "a photo that's given up stays out of that printing, and is tried again for the next"
+    with Printer = FlakyPrinter() {
+  play(() => {
+    tab = open_book(2)
+    tab.click("Print the book")
+    tab.click("Print without it")
+    wait(15s)
+    tab.click("Print the book")
+    expect times_printed() == 0 and photos_drawn(tab) == 1
+    wait(1m)
+    expect times_printed() == 1 and photos_drawn(tab) == 1
+
+    tab.click("Print the book")
+    expect times_printed() == 2 and photos_drawn(tab) == 2
   })
 }
 
