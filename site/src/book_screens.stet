@@ -4,7 +4,7 @@ import ../../src/book { Chapter }
 import ../../src/party { Party }
 import ./layout { Shell }
 import ./photo { Photo }
-import ./print_button { PrintButton }
+import ./print_button { PrintButton, book_printing }
 import ./story_page { StoryPage, age_text }
 
 view ContentsScreen() at "/book" in Shell {
@@ -73,7 +73,7 @@ view StoryScreen(number: Int) at "/book/{number}" in Shell {
 view WholeBookScreen() at "/book/all" in Shell {
   live stories = await Server.book.whole()
   live details = await Server.party.details()
-  var failed_ids = Set<Text>()
+  live printing = book_printing(@stories.map(story => story.chapter))
 
   <title>{book_title(@details)}</title>
   <div class="cover">
@@ -82,11 +82,11 @@ view WholeBookScreen() at "/book/all" in Shell {
     <p>
       "{@stories.size.with_noun("story", "stories")} for her hundredth birthday, pieced together by her family"
     </p>
-    <PrintButton chapters={@stories.map(story => story.chapter)} failed_ids={edit @failed_ids}/>
+    <PrintButton printing={@printing}/>
   </div>
   for story in @stories key story.chapter.number {
-    has_failed = story.chapter.photo_id is some(id) and @failed_ids.has(id)
-    <StoryPage story={story} shows_photo={not has_failed}/>
+    is_left_out = story.chapter.photo_id is some(id) and @printing.left_out_ids.has(id)
+    <StoryPage story={story} shows_photo={not is_left_out}/>
   }
 }
 
